@@ -1,0 +1,13 @@
+// The tables. Every statement in the program is checked against them.
+import server/db
+
+pub type Migrations {}
+
+// At startup the server runs any of these that it hasn't run before. To change a table, add a step
+// at the end, and never edit one that has run.
+pub Migrations is db.Schema {
+  steps = [
+    db.app_id("aa63e2ef74854ae7"),
+    db.step("create_app", "create table app (id bigserial primary key, name text not null unique)"),
+  ]
+}

@@ -1,0 +1,15 @@
+// The kinds of text that callers send.
+
+// The name of an account, an app, a build or a platform. It can go in a URL as it is.
+pub type Name = Text
+  where is_name(it),
+    "must be 1 to 100 letters, digits or marks from . _ -, and begin with a letter or a digit"
+
+fn is_name(text: Str) -> Bool {
+  1 <= text.size <= 100
+    and text[0] is not '.' | '_' | '-'
+    and text.bytes.all(byte => byte.is_letter() or byte.is_digit() or byte is '.' | '_' | '-')
+}
+
+expect is_name("v1.2-rc_3") and is_name("a".repeat(100))
+expect not is_name(each("", "..", "a/b", "a b", "é", "a".repeat(101)))
