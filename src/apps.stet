@@ -2,13 +2,17 @@
 import error
 import json { Json }
 import sql { Row }
-import server/db { Tx }
-import server/http { Created, Staff }
+import server/db { Page, Tx }
+import server/http { Created, SignedIn, Staff }
+import server/owned
 import server/verbs { Verbs }
 import ./access
 import ./names { Name }
 
-pub fn add_routes(edit router: http.Router<Text>) { router.change("POST /apps", add_app) }
+pub fn add_routes(edit router: http.Router<Text>) {
+  router.change("POST /apps", add_app)
+  router.read("GET /apps", list_apps)
+}
 
 data App is Json, Row { name: Name }
 
@@ -20,4 +24,8 @@ fn add_app(admin: Staff<Text>, edit tx: Tx, new: App) -> Created<App> {
       """)
       else fail error.conflict("There's already an app of that name.", code: "name_taken")
   )
+}
+
+fn list_apps(caller: SignedIn<Text>, paging: owned.Wanted<100>) -> Page<App> {
+  db.page<App>(access.apps(caller), "name", paging.page())
 }

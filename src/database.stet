@@ -9,5 +9,14 @@ pub Migrations is db.Schema {
   steps = [
     db.app_id("aa63e2ef74854ae7"),
     db.step("create_app", "create table app (id bigserial primary key, name text not null unique)"),
+    db.step(
+      "create_account",
+      """
+        create table account (
+          name text primary key,
+          role text not null,
+          token_hash bytea unique)
+        """,
+    ),
   ]
 }

@@ -9,7 +9,8 @@ import system
 import server/config
 import server/db { Db, Tx }
 import server/http
-import ./access { Role }
+import ./access
+import ./accounts
 import ./apps
 import ./database
 
@@ -17,6 +18,7 @@ fn add_routes(edit router: http.Router<Text>) {
   // Whatever a write adds is unique by its name or its content, so a retry can't add it twice.
   router.ignore_idempotency_keys()
 
+  accounts.add_routes(edit router)
   apps.add_routes(edit router)
   router.health("/healthz", () => true)
 }
@@ -31,7 +33,7 @@ fn main() {
     fail config.invalid("ADMIN_TOKEN", "it's under 16 bytes, so it could be guessed")
   }
 
-  http_config = http.Config { max_body: 65_536, staff_role: Int(Role.admin) }
+  http_config = http.Config { max_body: 65_536, staff_role: access.admin_rank }
 
   // Check the settings first, since a migration can't be undone.
   http_config.validate(host)
