@@ -1,0 +1,62 @@
+// The functions and calls of one build, in the form that's saved.
+import bytes { Bytes }
+import json { Json }
+import sql { Row }
+import ./names { Name, Symbol }
+import ./threads { Handoff }
+
+pub const max_platforms = 16
+pub const max_functions = 500_000
+pub const max_calls = 2_000_000
+
+// Positions in a CallGraph's `platforms` and `functions`.
+pub type PlatformId = Int where 0 <= it < max_platforms
+pub type FunctionId = u32 where it < max_functions
+
+pub data PlatformSet { bits: u16 = 0 }
+
+pub fn PlatformSet.has(self, platform: PlatformId) -> Bool { (@bits >> platform) & 1 == 1 }
+
+pub fn PlatformSet.add(edit self, platform: PlatformId) { @bits |= u16(1) << platform }
+
+pub fn PlatformSet.add_all(edit self, other: PlatformSet) { @bits |= other.bits }
+
+// What a slow function waits on.
+pub type SlowWork = disk | network
+pub SlowWork is Json
+pub SlowWork is Row
+
+pub data Function { slow: SlowWork?, location: Symbol? }
+
+// An entry is a call that has no caller.
+pub data Call { caller: FunctionId?, callee: FunctionId, via: Handoff }
+
+// Platforms and functions are in order of name, so two uploads that say the same are equal.
+pub data CallGraph {
+  platforms: List<Name>,
+  functions: Map<Symbol, Function>,
+  calls: Map<Call, PlatformSet>,
+}
+
+pub CallGraph is Bytes
+
+pub fn CallGraph.platform_named(self, name: Str) -> PlatformId? {
+  PlatformId(try @platforms.find_where(platform => platform == name))
+}
+
+pub fn CallGraph.function_named(self, name: Str) -> FunctionId? {
+  FunctionId(try @functions.position(name))
+}
+
+pub fn CallGraph.has_call(self, call: Call, platform: PlatformId) -> Bool {
+  @calls.get(call) is some(platforms) and platforms.has(platform)
+}
+
+test "a set of platforms has just those that were added" (
+  added: List<PlatformId>,
+  asked: PlatformId,
+) {
+  var platforms = PlatformSet {}
+  for platform in added { platforms.add(platform) }
+  expect platforms.has(asked) == added.has(asked)
+}
