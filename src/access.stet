@@ -1,12 +1,14 @@
 // Who is calling, and which rows they may reach. A statement takes each table from one of these
 // functions, so a handler can't write to one without holding the right kind of caller.
 
+import error
 import json { Json }
 import keys
 import sql { Row }
 import server/auth
 import server/http { SignedIn, Staff }
 import server/tables
+import server/verbs
 
 // ## Callers
 
@@ -37,7 +39,18 @@ pub fn sign_in(request: http.SignInRequest, admin_token: keys.Key) -> auth.SignI
   })
 }
 
+pub check Builder { pub readonly name: Text }
+
+pub Builder is verbs.Caller<Text> {
+  checks = ["builder"]
+  fn admit(take by: SignedIn<Text>, _given: (), edit _tx: verbs.NoDatabase) -> Builder {
+    if by.role != Int(Role.builder) { fail error.forbidden("Only a builder may do that.") }
+    Builder { name: by.id }
+  }
+}
+
 // ## Tables
+// Anyone who's signed in may read every app's rows.
 
 pub type Accounts {}
 
@@ -53,6 +66,21 @@ pub fn accounts_for_admin(_: Staff<Text>) -> sql.Writable<Accounts, sql.Everyone
 pub type Apps {}
 Apps is tables.Shared { name = "app" }
 
-pub fn apps(_: SignedIn<Text>) -> sql.Rows<Apps> { Apps.rows().read_only() }
+pub fn apps() -> sql.Rows<Apps> { Apps.rows().read_only() }
 
 pub fn apps_for_admin(_: Staff<Text>) -> sql.Writable<Apps, sql.Everyone> { Apps.rows() }
+
+pub type Builds {}
+
+Builds is tables.Shared {
+  name = "build"
+  fixed = ["app_id", "name", "graph"]
+}
+
+pub fn builds(app_id: Int) -> sql.Rows<Builds> {
+  Builds.rows().where("app_id = {app_id}").read_only()
+}
+
+pub fn builds_for_builder(_: Builder, app_id: Int) -> sql.Writable<Builds, sql.Everyone> {
+  Builds.rows().restrict_to("app_id = {app_id}")
+}

@@ -26,6 +26,12 @@ fn add_app(admin: Staff<Text>, edit tx: Tx, new: App) -> Created<App> {
   )
 }
 
-fn list_apps(caller: SignedIn<Text>, paging: owned.Wanted<100>) -> Page<App> {
-  db.page<App>(access.apps(caller), "name", paging.page())
+fn list_apps(_: SignedIn<Text>, paging: owned.Wanted<100>) -> Page<App> {
+  db.page<App>(access.apps(), "name", paging.page())
+}
+
+// Returns the app's id, or fails with 404.
+pub fn find(edit tx: Tx, name: Str) -> Int {
+  tx.one<Int>("select id from {access.apps()} where name = {name}")
+    else fail error.not_found("There's no such app.")
 }

@@ -31,7 +31,8 @@ pub data Function { slow: SlowWork?, location: Symbol? }
 // An entry is a call that has no caller.
 pub data Call { caller: FunctionId?, callee: FunctionId, via: Handoff }
 
-// Platforms and functions are in order of name, so two uploads that say the same are equal.
+// Everything is sorted, so two uploads that say the same in another order are saved as the same
+// bytes, and get the same reports.
 pub data CallGraph {
   platforms: List<Name>,
   functions: Map<Symbol, Function>,

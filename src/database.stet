@@ -18,5 +18,22 @@ pub Migrations is db.Schema {
           token_hash bytea unique)
         """,
     ),
+    db.step(
+      "create_build",
+      """
+        create table build (
+          id bigserial primary key,
+          app_id bigint not null references app,
+          name text not null,
+          platforms text[] not null,
+          function_count integer not null,
+          call_count integer not null,
+          uploaded_by text not null references account,
+          uploaded_at timestamptz not null default now(),
+          graph bytea not null,
+          unique (app_id, name));
+        create index build_by_app on build (app_id, id)
+        """,
+    ),
   ]
 }

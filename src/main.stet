@@ -12,6 +12,7 @@ import server/http
 import ./access
 import ./accounts
 import ./apps
+import ./builds
 import ./database
 
 fn add_routes(edit router: http.Router<Text>) {
@@ -20,6 +21,7 @@ fn add_routes(edit router: http.Router<Text>) {
 
   accounts.add_routes(edit router)
   apps.add_routes(edit router)
+  builds.add_routes(edit router)
   router.health("/healthz", () => true)
 }
 

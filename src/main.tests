@@ -1,6 +1,7 @@
 // These tests run the real server beside an empty database, on a simulated network and clock.
 import json
 import keys { FakeKeys }
+import tasks
 import server/db { Schema }
 import server/scenarios { Reply, TestClient, anonymous, as_user }
 import server/test_db
@@ -65,5 +66,91 @@ test "a token stops working when it's replaced or revoked" {
     expect admin().delete("/accounts/ann/token").status() == 204
     expect second.get("/apps").status() == 401
     expect admin().post("/accounts/nobody/token", "").status() == 404
+  })
+}
+
+// ## Builds
+
+data Team { ci: TestClient, dev: TestClient, lead: TestClient }
+
+// Runs a scene that has the app "paint", and an account in each role.
+fn with_team(scene: fn(Team)) {
+  with_server(() => {
+    expect add_app("paint").status() == 201
+    scene(Team {
+      ci: add_account("ci", :builder),
+      dev: add_account("dev", :developer),
+      lead: add_account("lead", :lead),
+    })
+  })
+}
+
+// Returns an upload that has these calls, and a click that starts on the interface thread.
+fn paint_with(calls: [Str]) -> Text {
+  head = `
+    "platforms": ["windows", "linux"],
+    "functions": [
+      {"name": "click"}, {"name": "save"}, {"name": "autosave"},
+      {"name": "write", "slow": "disk", "location": "io.c:7"}, {"name": "fetch", "slow": "network"}],
+    "entries": [{"function": "click", "thread": "interface"}]
+    `
+  "\{{head}, \"calls\": [{calls.join(", ")}]}"
+}
+
+const click_saves: Str = `{"from": "click", "to": "save"}`
+const save_writes: Str = `{"from": "save", "to": "write"}`
+
+test "a build can be sent again, in any order, but not changed" {
+  with_team(team => {
+    path = "/apps/paint/builds/1"
+    first = team.ci.put(path, paint_with([click_saves, save_writes]))
+    expect first.status() == 201 and first.text_at("uploaded_by") == "ci"
+
+    again = team.ci.put(path, paint_with([save_writes, click_saves]))
+    expect again.status() == 200 and again.body == first.body
+    expect team.ci.put(path, paint_with([click_saves])).status() == 409
+    expect team.ci.put("/apps/paint/builds/2", paint_with([click_saves])).status() == 201
+    expect team.dev.get("/apps/paint/builds").text_at("items.0.name") == "2"
+  })
+}
+
+test "of two different uploads under one name at once, one is kept" {
+  with_team(team => {
+    bodies = [paint_with([click_saves]), paint_with([save_writes])]
+    statuses = tasks.map_index(2, i => team.ci.put("/apps/paint/builds/1", bodies[i]).status())
+    expect statuses.sorted() == [201, 409]
+  })
+}
+
+test "a bad upload is refused, with the field at fault" {
+  with_team(team => {
+    path = "/apps/paint/builds/1"
+    for (call, field) in [
+      (`{"from": "click", "to": "nothing"}`, "calls[0].to"),
+      (`{"from": "click", "to": "save", "via": "later"}`, "calls[0].via"),
+      (`{"from": "click", "to": "save", "platform": ["linux"]}`, "calls[0].platform"),
+    ] {
+      refusal = team.ci.put(path, paint_with([call]))
+      expect refusal.status() == 400 and refusal.text_at("field") == field
+    }
+
+    expect team.ci.put(path, "not JSON").status() == 400
+    expect team.ci.put("/apps/mail/builds/1", paint_with([])).status() == 404
+    expect team.dev.get("/apps/paint/builds").int_at("items.size") == 0
+  })
+}
+
+test "only a builder uploads or deletes a build, and only in the app that it names" {
+  with_team(team => {
+    path = "/apps/paint/builds/1"
+    expect add_app("mail").status() == 201 and team.ci.put(path, paint_with([])).status() == 201
+    for client in [team.dev, team.lead, admin()] {
+      expect client.put(path, paint_with([])).status() == 403
+        and client.delete(path).status() == 403
+    }
+
+    expect team.dev.get("/apps/mail/builds").int_at("items.size") == 0
+    expect team.ci.delete("/apps/mail/builds/1").status() == 404
+    expect team.ci.delete(path).status() == 204 and team.ci.delete(path).status() == 404
   })
 }

@@ -32,6 +32,14 @@ pub data UploadedCall {
 }
 
 // Fails with a 400 that names the field at fault.
+pub fn parse(body: [u8]) -> CallGraph {
+  upload = json.decode_strict<Upload>(body) catch e {
+    fail e.copy_path_to(error.bad_request(e.reason_as_sentence(), code: "invalid_build"))
+  }
+
+  read(upload)
+}
+
 pub fn read(upload: Upload) -> CallGraph {
   check_size("platforms", upload.platforms.size, call_graph.max_platforms)
   check_size("functions", upload.functions.size, call_graph.max_functions)
@@ -64,6 +72,11 @@ pub fn read(upload: Upload) -> CallGraph {
     add_call(edit graph, Call { caller, callee, via: call.via }, platforms)
   }
 
+  var calls = replace(edit graph.calls, Map()).into_list()
+  calls.sort_by(
+    ((call, _)) => (call.caller is not none, call.caller else 0, call.callee, Int(call.via))
+  )
+  graph.calls = Map.of_pairs(calls)
   graph
 }
 

@@ -7,12 +7,10 @@ const sample: Str = `
   }
   `
 
-fn read_text(text: Str) -> CallGraph { read(json.decode_strict<Upload>(text)) }
-
 // Returns the field that's refused once the sample has been edited.
 fn refused_field(before: Str, after: Str) -> Text? {
   expect sample.contains(before)
-  _ = read_text(sample.replace(before, after)) catch error.Error(e) {
+  _ = parse(sample.replace(before, after)) catch error.Error(e) {
     expect e.status == 400
     return error.field_of(e)
   }
@@ -21,7 +19,7 @@ fn refused_field(before: Str, after: Str) -> Text? {
 }
 
 test "a call exists only on its own platforms, and an entry that lists none on all" {
-  graph = read_text(sample)
+  graph = parse(sample)
   expect graph.platforms == ["linux", "windows"] and graph.functions.keys() == ["click", "save"]
 
   (entry, call) =
@@ -32,8 +30,8 @@ test "a call exists only on its own platforms, and an entry that lists none on a
 
 test "a call that's listed twice exists on the platforms of both" {
   twice = `["linux"]}, {"from": "click", "to": "save", "platforms": ["windows"]}`
-  expect read_text(sample.replace(`["linux"]}`, twice))
-    == read_text(sample.replace(`, "platforms": ["linux"]`, ""))
+  expect parse(sample.replace(`["linux"]}`, twice))
+    == parse(sample.replace(`, "platforms": ["linux"]`, ""))
 }
 
 test "a slip is refused, and its field is named" {

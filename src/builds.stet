@@ -1,0 +1,92 @@
+// Builds upload their call graphs. One that's been uploaded never changes.
+import bytes
+import error
+import json { Json }
+import sql { Row }
+import server/db { Page, Tx }
+import server/http { SignedIn }
+import server/owned
+import server/verbs { Verbs }
+import ./access { Builder }
+import ./apps
+import ./names { Name }
+import ./uploads
+
+pub fn add_routes(edit router: http.Router<Text>) {
+  router.with(http.Options { max_body: 128 << 20, memory: 2 << 30, time_limit: 2m }, large => {
+    large.write("PUT /apps/:app/builds/:build", upload)
+  })
+
+  router.query("GET /apps/:app/builds", list_builds)
+  router.change("DELETE /apps/:app/builds/:build", remove)
+}
+
+data Build is Json, Row {
+  id: Int,
+  name: Text,
+  platforms: List<Text>,
+  function_count: Int,
+  call_count: Int,
+  uploaded_by: Text,
+  uploaded_at: Moment,
+}
+
+const build_columns: Sql =
+  "id, name, platforms, function_count, call_count, uploaded_by, uploaded_at"
+
+// A graph is only ever read whole, so it's saved as one value and not as a row for each call.
+data EncodedGraph { platforms: List<Text>, function_count: Int, call_count: Int, content: List<u8> }
+
+fn encode(body: [u8]) -> EncodedGraph {
+  graph = uploads.parse(body)
+  EncodedGraph {
+    platforms: graph.platforms.map(name => Text(name)),
+    function_count: graph.functions.size,
+    call_count: graph.calls.size,
+    content: bytes.encode(graph),
+  }
+}
+
+// Sending the same graph again is harmless, so a build can retry.
+fn upload(
+  builder: Builder,
+  request: http.Request,
+  app: Name,
+  build: Name,
+  body: http.Body,
+) -> http.Response {
+  graph = request.compute(() => Frozen.of(encode(body.bytes)))
+  db.transaction(tx => {
+    app_id = apps.find(edit tx, app)
+    builds = access.builds_for_builder(builder, app_id)
+    added = tx.execute_one<Build>("""
+      insert into {builds} (app_id, name, platforms, function_count, call_count, uploaded_by, graph)
+      values ({app_id}, {build}, {graph.platforms}::text[], {graph.function_count},
+        {graph.call_count}, {builder.name}, {graph.content})
+      on conflict (app_id, name) do nothing returning {build_columns}
+      """)
+    if added is some(new) { return http.json(201, json.encode(new)) }
+
+    same = tx.one<Build>(
+      "select {build_columns} from {builds} where name = {build} and graph = {graph.content}"
+    ) else fail error.conflict("That build was uploaded with other calls.", code: "name_taken")
+    http.json(200, json.encode(same))
+  })
+}
+
+// The newest come first.
+fn list_builds(
+  _: SignedIn<Text>,
+  edit tx: Tx,
+  app: Name,
+  paging: owned.Wanted<100>,
+) -> Page<Build> {
+  builds = access.builds(apps.find(edit tx, app))
+  rows: sql.Rows<Build> = "select {build_columns} from {builds}"
+  tx.page<Build>(rows, "id desc", paging.page())
+}
+
+fn remove(builder: Builder, edit tx: Tx, app: Name, build: Name) {
+  builds = access.builds_for_builder(builder, apps.find(edit tx, app))
+  tx.must_change("delete from {builds} where name = {build}")
+}
