@@ -1,0 +1,79 @@
+import random
+
+fn hop(from: Int, to: Int) -> Hop { Hop { from: Node(from), to: Node(to), via: :direct } }
+
+// The path through these nodes, which are given from the start on.
+fn path_through(nodes: [Int]) -> Path {
+  List.filled_by(nodes.size - 1, at => hop(nodes[at], nodes[at + 1])).reversed()
+}
+
+// The slow model: it tries every way on from `so_far`, which is in forward order.
+fn every_path(hops: [Hop], so_far: [Hop], goal: Node) -> List<Path> {
+  at = so_far.last()?.to else start
+  if at == goal { return [so_far.reversed()] }
+
+  var found = List<Path>()
+  for next in hops {
+    if next.from == at and next.to != start and so_far.all(before => before.to != next.to) {
+      found.append(every_path(hops, so_far + [next], goal))
+    }
+  }
+
+  found
+}
+
+test "agrees with trying every path, on small graphs with loops" {
+  for seed in 0..1500 {
+    var rng = random.new(u64(seed)), distinct = Set<Hop>()
+    node_count = 2 + rng.below(7)
+    for _ in 0..rng.below(22) {
+      via: Handoff = if rng.below(5) == 0 { :background_wait } else { :direct }
+      distinct.add(Hop { ..hop(rng.below(node_count), rng.below(node_count)), via })
+    }
+
+    (hops, goal) = (distinct.keys(), Node(node_count - 1))
+    every_one = every_path(hops, [], goal)
+    skipped = Set.of(every_one.filter(_ => rng.below(3) == 0))
+    wanted = every_one.filter(path => not skipped.has(path))
+    graph = Graph.new(node_count, hops)
+    expect graph.reaches(goal) == not every_one.is_empty()
+
+    for limit in [1, 3, 100_000] {
+      found = graph.shortest_paths(goal, skipped, limit)
+      expect Set.of(found).size == found.size and found.all(path => wanted.has(path))
+      expect found.map(path => path.size)
+        == wanted.map(path => path.size).sorted().first_items(limit)
+    }
+  }
+}
+
+test "skipping a path leaves another that shares both of its ends" {
+  graph = Graph.new(5, [hop(0, 1), hop(1, 2), hop(1, 3), hop(3, 2), hop(2, 4)])
+  expect graph.shortest_paths(4, Set.of([path_through([0, 1, 2, 4])]), 5)
+    == [path_through([0, 1, 3, 2, 4])]
+}
+
+test "a tangle of recursion with no way out isn't explored path by path" {
+  var hops: List<Hop> = [hop(0, 1), hop(1, 2)]
+  for a in 3..60 {
+    hops.extend([hop(1, a), hop(a, 1)])
+    for b in 3..60 { hops.push(hop(a, b)) }
+  }
+
+  expect Graph.new(60, hops).shortest_paths(2, Set(), 5) == [path_through([0, 1, 2])]
+}
+
+test "a few of 2^60 paths of one length are found without the rest" {
+  var hops = List<Hop>()
+  for at in 0..180 by 3 {
+    hops.extend([hop(at, at + 1), hop(at, at + 2), hop(at + 1, at + 3), hop(at + 2, at + 3)])
+  }
+
+  expect Graph.new(181, hops).shortest_paths(180, Set(), 5).map(path => path.size) == [120; 5]
+}
+
+test "a very long path is found" {
+  nodes = List.filled_by(100_000, n => n)
+  graph = Graph.new(nodes.size, path_through(nodes))
+  expect graph.shortest_paths(99_999, Set(), 2) == [path_through(nodes)]
+}
