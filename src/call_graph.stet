@@ -49,6 +49,8 @@ pub fn CallGraph.function_named(self, name: Str) -> FunctionId? {
   FunctionId(try @functions.position(name))
 }
 
+pub fn CallGraph.slow_work_of(self, function: Str) -> SlowWork? { @functions.get(function)?.slow }
+
 pub fn CallGraph.has_call(self, call: Call, platform: PlatformId) -> Bool {
   @calls.get(call) is some(platforms) and platforms.has(platform)
 }

@@ -1,0 +1,78 @@
+// What makes a chain of calls one that can freeze the window, and which chains are excused.
+import json { Json }
+import ./call_graph { Call, CallGraph, PlatformId, SlowWork }
+import ./names { Name, Symbol }
+import ./threads { Handoff }
+
+// A function, and how it's reached. The first step's `via` is the thread that its entry starts on.
+pub data Step is Json { function: Symbol, via: Handoff }
+
+// A chain goes by names and not by positions or lines, so that it's the same in every build. If its
+// last function turns from one kind of slow work to another, that's a new chain.
+pub data Chain { steps: List<Step>, slow: SlowWork }
+
+pub fn Chain.handoffs(self) -> List<Handoff> { @steps.map(step => step.via) }
+
+// The chain starts at an entry, and each step is called by the one before, all on one platform.
+pub spec fn exists_on(steps: [Step], graph: CallGraph, platform: PlatformId) -> Bool {
+  every at in 0..steps.size {
+    graph.function_named(steps[at].function) is some(callee)
+      and if at == 0 {
+        graph.has_call(Call { caller: none, callee, via: steps[at].via }, platform)
+      } else {
+        graph.function_named(steps[at - 1].function) is some(caller)
+          and graph.has_call(Call { caller, callee, via: steps[at].via }, platform)
+      }
+  }
+}
+
+pub fn Chain.can_freeze(self, graph: CallGraph, platform: PlatformId) -> Bool {
+  claim result
+    == (exists_on(@steps, graph, platform)
+      and threads.ends_holding_window(@handoffs())
+      and @steps.last() is some(last)
+      and graph.slow_work_of(last.function) == @slow)
+
+  var caller: call_graph.FunctionId? = none
+  for at, step in @steps {
+    invariant exists_on(@steps[..at], graph, platform)
+    invariant if at == 0 {
+      caller is none
+    } else {
+      caller is not none and caller == graph.function_named(@steps[at - 1].function)
+    }
+
+    callee = graph.function_named(step.function) else return false
+    if not graph.has_call(Call { caller, callee, via: step.via }, platform) { return false }
+    caller = callee
+  }
+
+  last = @steps.last() else return false
+  graph.slow_work_of(last.function) == @slow
+    and threads.threads_along(@handoffs()).last() is some(thread)
+    and thread.holds_window()
+}
+
+// The platforms on which each chain is excused.
+pub type Excused { platforms_of: Map<Chain, Set<Text>> = Map() }
+
+pub fn Excused.new() -> Excused {
+  claim every chain: Chain, platform: Text { not result.covers(chain, platform) }
+
+  Excused {}
+}
+
+pub fn Excused.covers(self, chain: Chain, platform: Str) -> Bool {
+  @platforms_of.get(chain) is some(platforms) and platforms.has(platform)
+}
+
+pub fn Excused.add(edit self, chain: Chain, platform: Str) {
+  // An excuse is for one chain on one platform, and changes nothing about any other.
+  claim every other: Chain, other_platform: Text {
+    @covers(other, other_platform)
+      == ((old self).covers(other, other_platform)
+        or (other == chain and other_platform == platform))
+  }
+
+  @platforms_of.get_or_insert(chain, Set()).add(platform)
+}
