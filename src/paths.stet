@@ -79,8 +79,13 @@ fn comes_first(a: Branch, b: Branch) -> Bool {
   a.least < b.least or (a.least == b.least and a.tail.hops.size > b.tail.hops.size)
 }
 
-// Returns the `limit` shortest paths to `goal` that aren't in `skipped`, or all if there are fewer.
-pub fn Graph.shortest_paths(self, goal: Node, skipped: Set<Path>, limit: Size) -> List<Path> {
+// Returns the `limit` shortest paths to `goal` that aren't skipped, or all if there are fewer.
+pub fn Graph.shortest_paths(
+  self,
+  goal: Node,
+  limit: Size,
+  is_skipped: fn(Path) -> Bool,
+) -> List<Path> {
   var found = List<Path>(), branches = Heap<Branch>()
   branches.push(
     @branch_from(Tail { goal, hops: [], nearest: @distances[goal] }, goal, 0),
@@ -93,7 +98,7 @@ pub fn Graph.shortest_paths(self, goal: Node, skipped: Set<Path>, limit: Size) -
       :put_off(least) => branches.push(Branch { ..branch, least }, comes_first)
       :follow(option) => {
         path = @follow(branch, option, edit branches) else continue
-        if not skipped.has(path) { found.push(path) }
+        if not is_skipped(path) { found.push(path) }
       }
     }
   }

@@ -39,7 +39,7 @@ test "agrees with trying every path, on small graphs with loops" {
     expect graph.reaches(goal) == not every_one.is_empty()
 
     for limit in [1, 3, 100_000] {
-      found = graph.shortest_paths(goal, skipped, limit)
+      found = graph.shortest_paths(goal, limit, path => skipped.has(path))
       expect Set.of(found).size == found.size and found.all(path => wanted.has(path))
       expect found.map(path => path.size)
         == wanted.map(path => path.size).sorted().first_items(limit)
@@ -49,7 +49,7 @@ test "agrees with trying every path, on small graphs with loops" {
 
 test "skipping a path leaves another that shares both of its ends" {
   graph = Graph.new(5, [hop(0, 1), hop(1, 2), hop(1, 3), hop(3, 2), hop(2, 4)])
-  expect graph.shortest_paths(4, Set.of([path_through([0, 1, 2, 4])]), 5)
+  expect graph.shortest_paths(4, 5, path => path == path_through([0, 1, 2, 4]))
     == [path_through([0, 1, 3, 2, 4])]
 }
 
@@ -60,7 +60,7 @@ test "a tangle of recursion with no way out isn't explored path by path" {
     for b in 3..60 { hops.push(hop(a, b)) }
   }
 
-  expect Graph.new(60, hops).shortest_paths(2, Set(), 5) == [path_through([0, 1, 2])]
+  expect Graph.new(60, hops).shortest_paths(2, 5, _ => false) == [path_through([0, 1, 2])]
 }
 
 test "a few of 2^60 paths of one length are found without the rest" {
@@ -69,11 +69,11 @@ test "a few of 2^60 paths of one length are found without the rest" {
     hops.extend([hop(at, at + 1), hop(at, at + 2), hop(at + 1, at + 3), hop(at + 2, at + 3)])
   }
 
-  expect Graph.new(181, hops).shortest_paths(180, Set(), 5).map(path => path.size) == [120; 5]
+  expect Graph.new(181, hops).shortest_paths(180, 5, _ => false).map(path => path.size) == [120; 5]
 }
 
 test "a very long path is found" {
   nodes = List.filled_by(100_000, n => n)
   graph = Graph.new(nodes.size, path_through(nodes))
-  expect graph.shortest_paths(99_999, Set(), 2) == [path_through(nodes)]
+  expect graph.shortest_paths(99_999, 2, _ => false) == [path_through(nodes)]
 }
