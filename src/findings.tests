@@ -1,4 +1,8 @@
+import random
+import ./chains { Step }
+import ./model
 import ./samples { chain_of, graph_of }
+import ./uploads
 
 const everything = Wanted { platforms: [0, 1], causes: 100, chains: 100 }
 
@@ -88,4 +92,91 @@ test "excusing the shortest chain shows the next, even if it has the same first 
 test "a chain through recursion can be excused" {
   lines = ["interface:click", "click save", "save save", "save menu", "menu save", "save write"]
   expect found_in(lines, ["interface:click save write"]) == []
+}
+
+// ## Against the model
+
+data World { upload: uploads.Upload, excused: Excused, open: Map<Chain, List<Name>> }
+
+// A random build, in which some of the offending chains are excused on some of their platforms.
+fn random_world(edit rng: random.Rng) -> World {
+  var world = World { upload: model.random_upload(edit rng), excused: Excused(), open: Map() }
+  excused_share = rng.below(5)
+  for platform in world.upload.platforms.sorted() {
+    for chain in model.offending_chains(world.upload, platform) {
+      if rng.below(4) < excused_share {
+        world.excused.add(chain, platform)
+      } else {
+        world.open.get_or_insert(chain, []).push(platform)
+      }
+    }
+  }
+
+  world
+}
+
+fn every_page(build: CallGraph, excused: Excused, first: Wanted) -> List<Cause> {
+  var causes = List<Cause>(), wanted = copy first
+  loop {
+    page = report(build, excused, wanted)
+    expect page.causes.size <= wanted.causes
+      and (wanted.after is none or not page.causes.is_empty())
+    causes.extend(page.causes)
+    wanted.after = page.next else return causes
+  }
+}
+
+fn ends_in(chain: Chain) -> Symbol { chain.steps[chain.steps.size - 1].function }
+
+fn expect_shortest_of(open: Map<Chain, List<Name>>, causes: [Cause], limit: Int) {
+  expect causes.map(cause => cause.function) == Set.of(open.keys().map(ends_in)).keys().sorted()
+  for cause in causes {
+    own = open.filter((chain, _) => ends_in(chain) == cause.function)
+    expect cause.platforms == Set.of(own.values().flat_map(names => names)).keys().sorted()
+    expect cause.has_more_chains == (own.size > limit)
+    expect cause.chains.map(shown => shown.steps.size)
+      == own.map((chain, _) => chain.steps.size).sorted().first_items(limit)
+    expect Set.of(cause.chains).size == cause.chains.size
+    for shown in cause.chains {
+      steps = shown.steps.map(step => Step { function: step.function, via: step.via })
+      expect own.get(Chain { steps, slow: cause.slow }) == shown.platforms
+    }
+  }
+}
+
+test "the pages of a report have the shortest of the model's chains that aren't excused" {
+  for seed in 0..600 {
+    var rng = random.new(u64(seed))
+    world = random_world(edit rng)
+    wanted = Wanted {
+      platforms: [0, 1, 2],
+      causes: CauseCount(1 + rng.below(3)),
+      chains: if rng.below(2) == 0 { 100 } else { ChainCount(1 + rng.below(3)) },
+    }
+
+    causes = every_page(uploads.read(world.upload), world.excused, wanted)
+    expect_shortest_of(world.open, causes, wanted.chains)
+  }
+}
+
+test "a report for one platform, entry or function has just the model's chains for that" {
+  for seed in 0..200 {
+    var rng = random.new(u64(seed))
+    world = random_world(edit rng)
+    (build, all) = (uploads.read(world.upload), Wanted { ..everything, platforms: [0, 1, 2] })
+
+    var on_macos = world.open.filter((_, platforms) => platforms.has("macos"))
+    for _, edit platforms in on_macos { platforms = ["macos"] }
+    expect_shortest_of(
+      on_macos,
+      every_page(build, world.excused, Wanted { ..all, platforms: [1] }),
+      100,
+    )
+
+    from_b = world.open.filter((chain, _) => chain.steps[0].function == "b")
+    expect_shortest_of(from_b, every_page(build, world.excused, Wanted { ..all, entry: 1 }), 100)
+
+    to_b = world.open.filter((chain, _) => ends_in(chain) == "b")
+    expect_shortest_of(to_b, every_page(build, world.excused, Wanted { ..all, function: 1 }), 100)
+  }
 }

@@ -1,0 +1,105 @@
+// A slow, plain model of the spec, for tests to compare with. It works on the upload as it was sent
+// and tries every route, and calls nothing of the program's.
+import random
+import ./chains { Chain, Step }
+import ./names { Name }
+import ./threads { Handoff }
+import ./uploads { Upload, UploadedCall, UploadedEntry, UploadedFunction }
+
+// Every chain that can freeze the window on a platform.
+pub fn offending_chains(upload: Upload, platform: Name) -> Set<Chain> {
+  var found = Set<Chain>()
+  for entry in upload.entries {
+    if not is_on(entry.platforms, platform) { continue }
+    is_interface = entry.thread == :interface
+    first = Step {
+      function: entry.function,
+      via: if is_interface { :interface } else { :background },
+    }
+
+    walk(upload, platform, [Visit { step: first, window_waits: is_interface }], edit found)
+  }
+
+  found
+}
+
+data Visit { step: Step, window_waits: Bool }
+
+fn is_on(listed: List<Name>?, platform: Name) -> Bool {
+  platforms = listed else return true
+  platforms.has(platform)
+}
+
+fn walk(upload: Upload, platform: Name, route: [Visit], edit found: Set<Chain>) {
+  here = route[route.size - 1]
+  for function in upload.functions {
+    if function.name == here.step.function and here.window_waits and function.slow is some(slow) {
+      found.add(Chain { steps: route.map(visit => visit.step), slow })
+    }
+  }
+
+  for call in upload.calls {
+    if call.from != here.step.function or not is_on(call.platforms, platform) { continue }
+    window_waits = call.via == :interface or (here.window_waits and call.via != :background)
+    if route.any(visit => visit.step.function == call.to and visit.window_waits == window_waits) {
+      continue
+    }
+
+    walk(
+      upload,
+      platform,
+      route + [Visit { step: Step { function: call.to, via: call.via }, window_waits }],
+      edit found,
+    )
+  }
+}
+
+// Small and dense, so that it has loops, ties and calls that are listed twice.
+pub fn random_upload(edit rng: random.Rng) -> Upload {
+  names: List<Text> = ["e", "b", "d", "a", "c"]
+  var upload = Upload {
+    platforms: ["windows", "linux", "macos"],
+    functions: [],
+    entries: [],
+    calls: [],
+  }
+
+  for name in names {
+    upload.functions.push(UploadedFunction {
+      name,
+      slow: match rng.below(4) {
+        0 => :disk
+        1 => :network
+        else => none
+      },
+    })
+  }
+
+  for at in 0..=rng.below(3) {
+    upload.entries.push(UploadedEntry {
+      function: names[rng.below(names.size)],
+      thread: if rng.below(4) == 0 { :background } else { :interface },
+      platforms: if at == 0 { none } else { random_platforms(edit rng) },
+    })
+  }
+
+  for _ in 0..rng.below(16) {
+    upload.calls.push(UploadedCall {
+      from: names[rng.below(names.size)],
+      to: names[rng.below(names.size)],
+      via: if rng.below(3) == 0 { :direct } else { Handoff.all[rng.below(4)] },
+      platforms: random_platforms(edit rng),
+    })
+  }
+
+  upload
+}
+
+fn random_platforms(edit rng: random.Rng) -> List<Name>? {
+  match rng.below(6) {
+    0 => ["linux"]
+    1 => ["windows"]
+    2 => ["macos", "linux"]
+    else => none
+  }
+}
