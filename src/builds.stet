@@ -9,11 +9,15 @@ import server/owned
 import server/verbs { Verbs }
 import ./access { Builder }
 import ./apps
+import ./call_graph { CallGraph }
 import ./names { Name }
 import ./uploads
 
+// For a route that works on a whole graph.
+pub const graph_limits = http.Options { memory: 2 << 30, time_limit: 2m }
+
 pub fn add_routes(edit router: http.Router<Text>) {
-  router.with(http.Options { max_body: 128 << 20, memory: 2 << 30, time_limit: 2m }, large => {
+  router.with(http.Options { ..graph_limits, max_body: 128 << 20 }, large => {
     large.write("PUT /apps/:app/builds/:build", upload)
   })
 
@@ -89,4 +93,18 @@ fn list_builds(
 fn remove(builder: Builder, edit tx: Tx, app: Name, build: Name) {
   builds = access.builds_for_builder(builder, apps.find(edit tx, app))
   tx.must_change("delete from {builds} where name = {build}")
+}
+
+// A graph as it's saved. Decoding a large one takes a while, so that's done after its transaction.
+pub type SavedGraph { content: List<u8> }
+
+pub fn SavedGraph.graph(self) -> CallGraph {
+  bytes.try_decode<CallGraph>(@content) else panic("a saved graph was encoded by `upload`")
+}
+
+// Fails with 404 if there's no such build.
+pub fn load(edit tx: Tx, app_id: Int, build: Str) -> SavedGraph {
+  content = tx.one<List<u8>>("select graph from {access.builds(app_id)} where name = {build}")
+    else fail error.not_found("There's no such build.")
+  SavedGraph { content }
 }

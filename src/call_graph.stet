@@ -41,12 +41,25 @@ pub data CallGraph {
 
 pub CallGraph is Bytes
 
+pub fn CallGraph.platform_ids(self) -> List<PlatformId> {
+  List.filled_by(@platforms.size, at => PlatformId(at))
+}
+
 pub fn CallGraph.platform_named(self, name: Str) -> PlatformId? {
   PlatformId(try @platforms.find_where(platform => platform == name))
 }
 
 pub fn CallGraph.function_named(self, name: Str) -> FunctionId? {
   FunctionId(try @functions.position(name))
+}
+
+pub fn CallGraph.entry_named(self, name: Str) -> FunctionId? {
+  callee = try @function_named(name)
+  if Handoff.all.any(via => @calls.has(Call { caller: none, callee, via })) { callee } else { none }
+}
+
+pub fn CallGraph.slow_function_named(self, name: Str) -> FunctionId? {
+  if @slow_work_of(name) is none { none } else { @function_named(name) }
 }
 
 pub fn CallGraph.slow_work_of(self, function: Str) -> SlowWork? { @functions.get(function)?.slow }

@@ -14,6 +14,7 @@ import ./accounts
 import ./apps
 import ./builds
 import ./database
+import ./reports
 
 fn add_routes(edit router: http.Router<Text>) {
   // Whatever a write adds is unique by its name or its content, so a retry can't add it twice.
@@ -22,6 +23,7 @@ fn add_routes(edit router: http.Router<Text>) {
   accounts.add_routes(edit router)
   apps.add_routes(edit router)
   builds.add_routes(edit router)
+  reports.add_routes(edit router)
   router.health("/healthz", () => true)
 }
 

@@ -154,3 +154,59 @@ test "only a builder uploads or deletes a build, and only in the app that it nam
     expect team.ci.delete(path).status() == 204 and team.ci.delete(path).status() == 404
   })
 }
+
+// ## Reports
+
+fn Team.upload(self, build: Str, calls: [Str]) {
+  expect @ci.put("/apps/paint/builds/{build}", paint_with(calls)).status() == 201
+}
+
+fn Team.report(self, build: Str, query: Str = "") -> Reply {
+  @dev.get("/apps/paint/builds/{build}/report?{query}")
+}
+
+const click_fetches: Str = `{"from": "click", "to": "fetch", "platforms": ["windows"]}`
+const click_writes: Str = `{"from": "click", "to": "write"}`
+
+test "a report shows each step's thread, and the chain's platforms" {
+  with_team(team => {
+    team.upload("1", [
+      `{"from": "click", "to": "save", "via": "background_wait", "platforms": ["linux"]}`,
+      save_writes,
+    ])
+    expect json.normalize(team.report("1").body) == json.normalize(`
+      {"causes": [{
+        "function": "write", "slow": "disk", "platforms": ["linux"],
+        "chains": [{"platforms": ["linux"], "steps": [
+          {"function": "click", "via": "interface", "thread": "interface"},
+          {"function": "save", "via": "background_wait", "thread": "awaited"},
+          {"function": "write", "via": "direct", "thread": "awaited", "location": "io.c:7"}]}],
+        "has_more_chains": false}]}
+      `)
+    expect team.report("2").status() == 404
+    expect anonymous().get("/apps/paint/builds/1/report").status() == 401
+  })
+}
+
+test "a report can be paged and narrowed, but not by a name that the build lacks" {
+  with_team(team => {
+    team.upload("1", [click_saves, save_writes, click_fetches, click_writes])
+    first = team.report("1", "limit=1")
+    expect first.int_at("causes.size") == 1 and first.text_at("causes.0.function") == "fetch"
+
+    second = team.report("1", "limit=1&chains=1&after={first.int_at("next")}")
+    expect second.text_at("causes.0.function") == "write" and not second.contains("next")
+    expect second.int_at("causes.0.chains.size") == 1
+    expect second.json_at("causes.0.has_more_chains") == "true"
+
+    for query in ["platform=linux", "function=write&entry=click"] {
+      expect team.report("1", query).int_at("causes.size") == 1
+    }
+
+    for query in [
+      "platform=macos", "entry=save", "function=save", "function=x", "chains=0", "limit=101",
+    ] {
+      expect team.report("1", query).status() == 400
+    }
+  })
+}

@@ -104,7 +104,7 @@ fn platform_set(graph: CallGraph, listed: List<Name>?) -> PlatformSet? {
     if chosen.is_empty() { return none }
     for name in chosen { platforms.add(try graph.platform_named(name)) }
   } else {
-    for platform in 0..graph.platforms.size { platforms.add(PlatformId(platform)) }
+    for platform in graph.platform_ids() { platforms.add(platform) }
   }
 
   platforms

@@ -1,0 +1,71 @@
+// Reports are worked out when they're asked for, so they're never behind the excuses.
+import error
+import json
+import server/db
+import server/http { SignedIn }
+import server/verbs { Verbs }
+import ./apps
+import ./builds
+import ./call_graph { CallGraph, FunctionId, PlatformId }
+import ./chains { Excused }
+import ./findings { CauseCount, ChainCount, Wanted }
+import ./names { Name, Symbol }
+
+pub fn add_routes(edit router: http.Router<Text>) {
+  router.with(builds.graph_limits, large => {
+    large.read("GET /apps/:app/builds/:build/report", show_report)
+  })
+}
+
+data ReportQuery is http.Query {
+  platform: Name? = none,
+  entry: Symbol? = none,
+  function: Symbol? = none,
+  after: Int? = none,
+  limit: CauseCount = 20,
+  chains: ChainCount = 3,
+}
+
+fn show_report(
+  _: SignedIn<Text>,
+  request: http.Request,
+  app: Name,
+  build: Name,
+  query: ReportQuery,
+) -> http.Response {
+  saved = db.snapshot(tx => builds.load(edit tx, apps.find(edit tx, app), build))
+  http.json(200, request.compute(() => {
+    graph = saved.graph()
+    json.encode(findings.report(graph, Excused(), query.wanted_of(graph)))
+  }))
+}
+
+// A filter that names nothing is refused, since an empty report would pass for good news.
+fn ReportQuery.wanted_of(self, graph: CallGraph) -> Wanted {
+  var wanted = Wanted {
+    platforms: graph.platform_ids(),
+    after: @after,
+    causes: @limit,
+    chains: @chains,
+  }
+
+  if @platform is some(name) {
+    wanted.platforms = [
+      error.check_field("platform", graph.platform_named(name), "isn't one of the build's"),
+    ]
+  }
+
+  if @entry is some(name) {
+    wanted.entry = error.check_field("entry", graph.entry_named(name), "isn't one of the build's")
+  }
+
+  if @function is some(name) {
+    wanted.function = error.check_field(
+      "function",
+      graph.slow_function_named(name),
+      "isn't a slow function of the build",
+    )
+  }
+
+  wanted
+}
