@@ -46,7 +46,7 @@ fn encode(body: [u8]) -> EncodedGraph {
   EncodedGraph {
     platforms: graph.platforms.map(name => Text(name)),
     function_count: graph.functions.size,
-    call_count: graph.calls.size,
+    call_count: graph.calls.count((call, _) => call.caller is not none),
     content: bytes.encode(graph),
   }
 }

@@ -105,6 +105,7 @@ test "a build can be sent again, in any order, but not changed" {
     path = "/apps/paint/builds/1"
     first = team.ci.put(path, paint_with([click_saves, save_writes]))
     expect first.status() == 201 and first.text_at("uploaded_by") == "ci"
+    expect first.int_at("function_count") == 5 and first.int_at("call_count") == 2
 
     again = team.ci.put(path, paint_with([save_writes, click_saves]))
     expect again.status() == 200 and again.body == first.body
