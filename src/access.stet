@@ -49,6 +49,16 @@ pub Builder is verbs.Caller<Text> {
   }
 }
 
+pub check Lead { pub readonly name: Text }
+
+pub Lead is verbs.Caller<Text> {
+  checks = ["lead"]
+  fn admit(take by: SignedIn<Text>, _given: (), edit _tx: verbs.NoDatabase) -> Lead {
+    if by.role != Int(Role.lead) { fail error.forbidden("Only a lead may do that.") }
+    Lead { name: by.id }
+  }
+}
+
 // ## Tables
 // Anyone who's signed in may read every app's rows.
 
@@ -83,4 +93,19 @@ pub fn builds(app_id: Int) -> sql.Rows<Builds> {
 
 pub fn builds_for_builder(_: Builder, app_id: Int) -> sql.Writable<Builds, sql.Everyone> {
   Builds.rows().restrict_to("app_id = {app_id}")
+}
+
+pub type Excuses {}
+
+Excuses is tables.Shared {
+  name = "excuse"
+  fixed = ["app_id", "steps", "slow", "platforms"]
+}
+
+pub fn excuses(app_id: Int) -> sql.Rows<Excuses> {
+  Excuses.rows().where("app_id = {app_id}").read_only()
+}
+
+pub fn excuses_for_lead(_: Lead, app_id: Int) -> sql.Writable<Excuses, sql.Everyone> {
+  Excuses.rows().restrict_to("app_id = {app_id}")
 }

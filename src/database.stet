@@ -35,5 +35,21 @@ pub Migrations is db.Schema {
         create index build_by_app on build (app_id, id)
         """,
     ),
+    db.step(
+      "create_excuse",
+      """
+        create table excuse (
+          id bigserial primary key,
+          app_id bigint not null references app,
+          steps text not null,
+          slow text not null,
+          platforms text[] not null check (cardinality(platforms) > 0),
+          reason text not null,
+          build text not null,
+          excused_by text not null references account,
+          excused_at timestamptz not null default now());
+        create index excuse_by_app on excuse (app_id, id)
+        """,
+    ),
   ]
 }

@@ -14,6 +14,7 @@ import ./accounts
 import ./apps
 import ./builds
 import ./database
+import ./excuses
 import ./reports
 
 fn add_routes(edit router: http.Router<Text>) {
@@ -23,6 +24,7 @@ fn add_routes(edit router: http.Router<Text>) {
   accounts.add_routes(edit router)
   apps.add_routes(edit router)
   builds.add_routes(edit router)
+  excuses.add_routes(edit router)
   reports.add_routes(edit router)
   router.health("/healthz", () => true)
 }

@@ -5,6 +5,7 @@ import tasks
 import server/db { Schema }
 import server/scenarios { Reply, TestClient, anonymous, as_user }
 import server/test_db
+import ./samples
 
 with scenarios
 
@@ -209,5 +210,121 @@ test "a report can be paged and narrowed, but not by a name that the build lacks
     ] {
       expect team.report("1", query).status() == 400
     }
+  })
+}
+
+// ## Excuses
+
+const short_chain: Str = "interface:click save write"
+const click_autosaves: Str = `{"from": "click", "to": "autosave"}`
+const autosave_saves: Str = `{"from": "autosave", "to": "save"}`
+
+fn excuse_body(chain: Str, platforms: List<Text> = ["linux", "windows"], build: Str = "1") -> Text {
+  json.object()
+    .put("build", build)
+    .put("platforms", platforms)
+    .put("reason", "It's a small file.")
+    .put("steps", samples.chain_of(chain).steps)
+    .finish()
+}
+
+fn Team.excuse(self, chain: Str, platforms: List<Text> = ["linux", "windows"]) -> Reply {
+  @lead.post("/apps/paint/excuses", excuse_body(chain, platforms))
+}
+
+test "an excuse lasts into later builds, where a new route to the same function is still caught" {
+  with_team(team => {
+    team.upload("1", [click_saves, save_writes])
+    shown = team.report("1").json_at("causes.0.chains.0")
+    added = team.lead.post(
+      "/apps/paint/excuses",
+      shown.replace(`"steps"`, `"build":"1","reason":"Known","steps"`),
+    )
+    expect added.status() == 201 and added.text_at("excused_by") == "lead"
+    expect team.report("1").int_at("causes.size") == 0
+    expect team.dev.get("/apps/paint/excuses").json_at("items.0") == added.body
+
+    team.upload("2", [click_saves, save_writes, click_autosaves, autosave_saves])
+    expect team.ci.delete("/apps/paint/builds/1").status() == 204
+    expect team.report("2").int_at("causes.0.chains.size") == 1
+    expect team.report("2").text_at("causes.0.chains.0.steps.1.function") == "autosave"
+
+    expect team.lead.delete("/apps/paint/excuses/{added.int_at("id")}").status() == 204
+    expect team.report("2").int_at("causes.0.chains.size") == 2
+  })
+}
+
+test "an excuse doesn't cover another platform, app or kind of slow work" {
+  with_team(team => {
+    body = paint_with([click_saves, save_writes])
+    team.upload("1", [click_saves, save_writes])
+    id = team.excuse(short_chain, ["linux"]).int_at("id")
+    expect team.report("1").json_at("causes.0.chains.0.platforms") == `["windows"]`
+
+    expect add_app("mail").status() == 201
+      and team.ci.put("/apps/mail/builds/1", body).status() == 201
+    expect team.dev.get("/apps/mail/builds/1/report").int_at("causes.0.platforms.size") == 2
+    expect team.dev.get("/apps/mail/excuses").int_at("items.size") == 0
+    expect team.lead.delete("/apps/mail/excuses/{id}").status() == 404
+
+    expect team.ci.put("/apps/paint/builds/2", body.replace("disk", "network")).status() == 201
+    expect team.report("2").int_at("causes.0.platforms.size") == 2
+  })
+}
+
+test "only a lead adds or withdraws an excuse" {
+  with_team(team => {
+    team.upload("1", [click_saves, save_writes])
+    id = team.excuse(short_chain, ["linux"]).int_at("id")
+    for client in [team.dev, team.ci, admin()] {
+      expect client.post("/apps/paint/excuses", excuse_body(short_chain, ["windows"])).status()
+        == 403
+      expect client.delete("/apps/paint/excuses/{id}").status() == 403
+    }
+  })
+}
+
+test "only a chain that offends in the build can be excused, and it takes a reason" {
+  with_team(team => {
+    team.upload("1", [click_saves, save_writes, click_fetches])
+    for chain in ["interface:click write", "interface:click save", "interface:click fetch"] {
+      expect team.excuse(chain).status() == 422
+    }
+
+    expect team.excuse(short_chain, ["linux", "macos"]).status() == 422
+    expect team.excuse(short_chain, []).status() == 400
+    unexplained = excuse_body(short_chain).replace("It's a small file.", " ")
+    expect team.lead.post("/apps/paint/excuses", unexplained).status() == 400
+    expect team.lead.post("/apps/paint/excuses", excuse_body(short_chain, build: "2")).status()
+      == 404
+    expect team.dev.get("/apps/paint/excuses").int_at("items.size") == 0
+  })
+}
+
+test "when several leads excuse one chain at once, it gets one excuse on each platform" {
+  with_team(team => {
+    team.upload("1", [click_saves, save_writes])
+    leads = [team.lead, add_account("bo", :lead), add_account("cy", :lead)]
+    bodies = [
+      excuse_body(short_chain, ["linux"]),
+      excuse_body(short_chain, ["windows"]),
+      excuse_body(short_chain, ["linux"]),
+    ]
+    statuses = tasks.map_index(3, i => leads[i].post("/apps/paint/excuses", bodies[i]).status())
+    expect statuses.sorted() == [201, 201, 409] and team.excuse(short_chain).status() == 409
+  })
+}
+
+test "a retry adds nothing twice, even if a reply is lost" {
+  with_team(team => {
+    body = paint_with([click_saves, save_writes])
+    _ = simulate(
+      only: [:lost_reply],
+      () => (team.ci.put("/apps/paint/builds/1", body), team.excuse(short_chain)),
+    )
+    _ = (team.ci.put("/apps/paint/builds/1", body), team.excuse(short_chain))
+    expect team.dev.get("/apps/paint/builds").int_at("items.size") == 1
+    expect team.dev.get("/apps/paint/excuses").int_at("items.size") == 1
+    expect team.report("1").int_at("causes.size") == 0
   })
 }

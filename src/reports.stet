@@ -5,15 +5,22 @@ import server/db
 import server/http { SignedIn }
 import server/verbs { Verbs }
 import ./apps
-import ./builds
+import ./builds { SavedGraph }
 import ./call_graph { CallGraph, FunctionId, PlatformId }
-import ./chains { Excused }
+import ./excuses { SavedExcuses }
 import ./findings { CauseCount, ChainCount, Wanted }
 import ./names { Name, Symbol }
 
 pub fn add_routes(edit router: http.Router<Text>) {
   router.with(builds.graph_limits, large => {
     large.read("GET /apps/:app/builds/:build/report", show_report)
+  })
+}
+
+fn load(app: Name, build: Name) -> (SavedGraph, SavedExcuses) {
+  db.snapshot(tx => {
+    app_id = apps.find(edit tx, app)
+    (builds.load(edit tx, app_id, build), excuses.load(edit tx, app_id))
   })
 }
 
@@ -33,10 +40,10 @@ fn show_report(
   build: Name,
   query: ReportQuery,
 ) -> http.Response {
-  saved = db.snapshot(tx => builds.load(edit tx, apps.find(edit tx, app), build))
+  (saved_graph, saved_excuses) = load(app, build)
   http.json(200, request.compute(() => {
-    graph = saved.graph()
-    json.encode(findings.report(graph, Excused(), query.wanted_of(graph)))
+    graph = saved_graph.graph()
+    json.encode(findings.report(graph, saved_excuses.excused(), query.wanted_of(graph)))
   }))
 }
 
