@@ -76,3 +76,8 @@ pub fn Excused.add(edit self, chain: Chain, platform: Str) {
 
   @platforms_of.get_or_insert(chain, Set()).add(platform)
 }
+
+// The functions that the excused chains end in.
+pub fn Excused.slow_functions(self) -> Set<Symbol> {
+  Set.of(@platforms_of.filter_map((chain, _) => copy chain.steps.last()?.function))
+}

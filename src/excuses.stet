@@ -167,3 +167,16 @@ pub fn SavedExcuses.excused(self) -> Excused {
 
   excused
 }
+
+// The excuses that cover nothing in a build. They'd hide their chain if it came back, so a lead may
+// want to withdraw them.
+pub fn SavedExcuses.unused_in(self, graph: CallGraph) -> List<Int> {
+  @rows.filter_map(saved => {
+    chain = saved.chain()
+    is_used = saved.platforms.any(name => {
+      graph.platform_named(name) is some(platform) and chain.can_freeze(graph, platform)
+    })
+
+    if is_used { none } else { saved.id }
+  })
+}

@@ -136,3 +136,38 @@ fn show(build: CallGraph, excused: Excused, asked: [PlatformId], chain: Chain) -
     }),
   }
 }
+
+// ## Verdicts
+
+// The slow functions that can freeze the window on a platform, by a chain that isn't excused.
+pub fn open_functions(
+  build: CallGraph,
+  excused: Excused,
+  platform: PlatformId,
+) -> List<FunctionId> {
+  (graph, name) = (hops.graph_on(build, platform, none), build.platforms[platform])
+  has_excuses = excused.slow_functions()
+  var open = List<FunctionId>()
+  for (function, _) in slow_functions(build) {
+    // Most have no excuses, and then there's no need to find a chain.
+    is_open = if has_excuses.has(build.functions.key_at(function)) {
+      not open_paths(build, graph, excused, name, function, 1).is_empty()
+    } else {
+      graph.reaches(hops.node_of(function, :interface))
+    }
+
+    if is_open { open.push(function) }
+  }
+
+  open
+}
+
+// How many slow functions are open on one platform.
+pub data PlatformVerdict { platform: Name, causes: Int }
+
+pub fn verdicts(build: CallGraph, excused: Excused) -> List<PlatformVerdict> {
+  build.platform_ids().map(platform => PlatformVerdict {
+    platform: build.platforms[platform],
+    causes: open_functions(build, excused, platform).size,
+  })
+}

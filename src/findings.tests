@@ -180,3 +180,16 @@ test "a report for one platform, entry or function has just the model's chains f
     expect_shortest_of(to_b, every_page(build, world.excused, Wanted { ..all, function: 1 }), 100)
   }
 }
+
+test "a verdict counts the functions that the model has an open chain to" {
+  for seed in 0..600 {
+    var rng = random.new(u64(seed))
+    world = random_world(edit rng)
+    found = verdicts(uploads.read(world.upload), world.excused)
+    expect found.map(verdict => verdict.platform) == ["linux", "macos", "windows"]
+    for verdict in found {
+      open = world.open.filter((_, platforms) => platforms.has(verdict.platform))
+      expect verdict.causes == Set.of(open.keys().map(ends_in)).size
+    }
+  }
+}

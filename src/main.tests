@@ -3,7 +3,7 @@ import json
 import keys { FakeKeys }
 import tasks
 import server/db { Schema }
-import server/scenarios { Reply, TestClient, anonymous, as_user }
+import server/scenarios { Reply, TestClient, anonymous, as_user, kill, start }
 import server/test_db
 import ./samples
 
@@ -326,5 +326,44 @@ test "a retry adds nothing twice, even if a reply is lost" {
     expect team.dev.get("/apps/paint/builds").int_at("items.size") == 1
     expect team.dev.get("/apps/paint/excuses").int_at("items.size") == 1
     expect team.report("1").int_at("causes.size") == 0
+  })
+}
+
+// ## Verdicts
+
+fn Team.verdict(self, build: Str) -> Reply { @ci.get("/apps/paint/builds/{build}/verdict") }
+
+test "a build is clean only once every chain is excused on every platform" {
+  with_team(team => {
+    team.upload("1", [click_saves, save_writes, click_writes])
+    expect team.excuse("interface:click write").status() == 201
+    expect team.excuse(short_chain, ["windows"]).status() == 201
+    expect team.verdict("1").json_at("is_clean") == "false"
+    expect team.verdict("1").json_at("platforms")
+      == `[{"platform":"linux","causes":1},{"platform":"windows","causes":0}]`
+
+    expect team.excuse(short_chain, ["linux"]).status() == 201
+    kill()
+    start([])
+    expect team.verdict("1").json_at("is_clean") == "true"
+
+    team.upload("2", [click_saves, save_writes, click_writes, click_autosaves, autosave_saves])
+    expect team.verdict("2").json_at("is_clean") == "false" and team.verdict("3").status() == 404
+  })
+}
+
+test "a verdict names the excuses whose chains have been fixed" {
+  with_team(team => {
+    team.upload("1", [click_saves, save_writes, click_writes])
+    (fixed, _) = (team.excuse(short_chain).int_at("id"), team.excuse("interface:click write"))
+    expect team.verdict("1").json_at("unused_excuses") == "[]"
+
+    team.upload("2", [
+      `{"from": "click", "to": "save", "via": "background"}`,
+      save_writes,
+      click_writes,
+    ])
+    expect team.verdict("2").json_at("unused_excuses") == "[{fixed}]"
+    expect team.verdict("2").json_at("is_clean") == "true"
   })
 }

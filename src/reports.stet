@@ -1,6 +1,6 @@
 // Reports are worked out when they're asked for, so they're never behind the excuses.
 import error
-import json
+import json { Json }
 import server/db
 import server/http { SignedIn }
 import server/verbs { Verbs }
@@ -8,12 +8,13 @@ import ./apps
 import ./builds { SavedGraph }
 import ./call_graph { CallGraph, FunctionId, PlatformId }
 import ./excuses { SavedExcuses }
-import ./findings { CauseCount, ChainCount, Wanted }
+import ./findings { CauseCount, ChainCount, PlatformVerdict, Wanted }
 import ./names { Name, Symbol }
 
 pub fn add_routes(edit router: http.Router<Text>) {
   router.with(builds.graph_limits, large => {
     large.read("GET /apps/:app/builds/:build/report", show_report)
+    large.read("GET /apps/:app/builds/:build/verdict", show_verdict)
   })
 }
 
@@ -75,4 +76,20 @@ fn ReportQuery.wanted_of(self, graph: CallGraph) -> Wanted {
   }
 
   wanted
+}
+
+// What a build's pipeline asks, to know whether to fail.
+data Verdict is Json { is_clean: Bool, platforms: List<PlatformVerdict>, unused_excuses: List<Int> }
+
+fn show_verdict(_: SignedIn<Text>, request: http.Request, app: Name, build: Name) -> Verdict {
+  (saved_graph, saved_excuses) = load(app, build)
+  request.compute(() => {
+    graph = saved_graph.graph()
+    platforms = findings.verdicts(graph, saved_excuses.excused())
+    Verdict {
+      is_clean: platforms.all(verdict => verdict.causes == 0),
+      platforms,
+      unused_excuses: saved_excuses.unused_in(graph),
+    }
+  })
 }
