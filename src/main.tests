@@ -1,6 +1,7 @@
 // These tests run the real server beside an empty database, on a simulated network and clock.
 import json
 import keys { FakeKeys }
+import sql
 import tasks
 import server/db { Schema }
 import server/scenarios { Reply, TestClient, anonymous, as_user, kill, start }
@@ -74,15 +75,19 @@ test "a token stops working when it's replaced or revoked" {
 
 data Team { ci: TestClient, dev: TestClient, lead: TestClient }
 
+fn add_team() -> Team {
+  Team {
+    ci: add_account("ci", :builder),
+    dev: add_account("dev", :developer),
+    lead: add_account("lead", :lead),
+  }
+}
+
 // Runs a scene that has the app "paint", and an account in each role.
 fn with_team(scene: fn(Team)) {
   with_server(() => {
     expect add_app("paint").status() == 201
-    scene(Team {
-      ci: add_account("ci", :builder),
-      dev: add_account("dev", :developer),
-      lead: add_account("lead", :lead),
-    })
+    scene(add_team())
   })
 }
 
@@ -366,4 +371,37 @@ test "a verdict names the excuses whose chains have been fixed" {
     expect team.verdict("2").json_at("unused_excuses") == "[{fixed}]"
     expect team.verdict("2").json_at("is_clean") == "true"
   })
+}
+
+// ## Quotas
+
+// `fill` adds excuses to "paint", until just one more fits.
+fn expect_room_for_one_excuse(fill: Sql) {
+  inserts: List<Sql> = [
+    "insert into app (name) values ('paint')",
+    "insert into account (name, role) values ('old', 'lead')",
+    fill,
+  ]
+  test_db.run(main, database.Migrations.steps, inserts: inserts, () => {
+    team = add_team()
+    team.upload("1", [click_saves, save_writes])
+    id = team.excuse(short_chain, ["linux"]).int_at("id")
+    expect team.excuse(short_chain, ["windows"]).text_at("code") == "too_many_excuses"
+    expect team.lead.delete("/apps/paint/excuses/{id}").status() == 204
+    expect team.excuse(short_chain, ["windows"]).status() == 201
+  })
+}
+
+test "an app has room for 20,000 excuses" {
+  expect_room_for_one_excuse("""
+    insert into excuse (app_id, steps, slow, platforms, reason, build, excused_by)
+    select id, '[]', 'disk', array['linux'], 'Old', '0', 'old' from app, generate_series(1, 19999)
+    """)
+}
+
+test "an app has room for 32 MiB of excused steps" {
+  expect_room_for_one_excuse("""
+    insert into excuse (app_id, steps, slow, platforms, reason, build, excused_by)
+    select id, rpad('[]', (32 << 20) - 200), 'disk', array['linux'], 'Old', '0', 'old' from app
+    """)
 }
