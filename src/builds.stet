@@ -13,8 +13,9 @@ import ./call_graph { CallGraph }
 import ./names { Name }
 import ./uploads
 
-// For a route that works on a whole graph.
-pub const graph_limits = http.Options { memory: 2 << 30, time_limit: 2m }
+// For a route that works on a whole graph. The long work is in `compute`, but just sending the
+// largest graph to the database, or reading it back, takes more CPU time than the default allows.
+pub const graph_limits = http.Options { cpu: 5s, memory: 2 << 30, time_limit: 2m }
 
 pub fn add_routes(edit router: http.Router<Text>) {
   router.with(http.Options { ..graph_limits, max_body: 128 << 20 }, large => {
