@@ -6,6 +6,8 @@
 // work depends on how many paths are wanted or skipped, and not on how many there are.
 import ./threads { Handoff }
 
+part proofs/paths
+
 pub type Node = u32
 pub const start: Node = 0
 
@@ -20,15 +22,47 @@ pub type Graph {
   distances: List<Int>,  // The fewest hops from the start, or `unreached`.
   parents: List<Node>,   // The node before each, on one of its shortest paths.
 }
+  claim @distances.size == @incoming.size and @distances.size > 0 and @distances[start] == 0
+  claim every distance in @distances { distance >= 0 }
+  claim every node, hops in @incoming {
+    every hop in hops {
+      hop.from < @distances.size and @distances[node] <= @distances[hop.from] + 1
+    }
+  }
 
-const unreached = 1 << 40
+const unreached = 1 << 60
+
+pub spec fn Graph.has(self, hop: Hop) -> Bool {
+  hop.to < @incoming.size and @incoming[hop.to].has(hop)
+}
+
+// The path leads from the start to `goal` by the graph's hops, and comes to no node twice.
+pub spec fn Graph.is_path(self, path: [Hop], goal: Node) -> Bool {
+  path.size > 0
+    and path[0].to == goal
+    and path[path.size - 1].from == start
+    and (every at in 0..path.size { @has(path[at]) and path[at].from != goal })
+    and (every at in 1..path.size { path[at].to == path[at - 1].from })
+    and every at in 0..path.size {
+      every before in 0..at { path[before].from != path[at].from }
+    }
+}
 
 pub fn Graph.new(node_count: Size, hops: [Hop]) -> Graph {
   require node_count > 0 and hops.all(hop => hop.from < node_count and hop.to < node_count)
+  claim every hop in hops { result.has(hop) }
 
   var incoming = List.filled(node_count, List<Hop>())
   var targets = List.filled(node_count, List<Node>())
-  for hop in hops {
+  for at, hop in hops {
+    invariant incoming.size == node_count and targets.size == node_count
+    invariant every done in hops[..at] { incoming[done.to].has(done) }
+    invariant every node, arrivals in incoming {
+      every done in arrivals {
+        done.to == node and done.from < node_count and targets[done.from].has(done.to)
+      }
+    }
+
     incoming[hop.to].push(hop)
     targets[hop.from].push(hop.to)
   }
@@ -39,13 +73,34 @@ pub fn Graph.new(node_count: Size, hops: [Hop]) -> Graph {
 
 // A breadth-first search. Returns each node's distance and parent.
 fn spread_from_start(targets: [List<Node>]) -> (List<Int>, List<Node>) {
+  claim result.0.size == targets.size and result.0.size > 0 and result.0[start] == 0
+  claim every distance in result.0 { distance >= 0 }
+  claim every node in 0..targets.size { is_settled(targets[node], result.0, node) }
+
   var distances = List.filled(targets.size, unreached), parents = List.filled(targets.size, start)
   var queue: List<Node> = [start], done = 0
   distances[start] = 0
   while done < queue.size {
+    invariant distances.size == targets.size and distances[start] == 0 and 0 <= done <= queue.size
+    invariant every known in distances { 0 <= known <= unreached }
+    invariant every other in 0..targets.size {
+      is_settled(targets[other], distances, other)
+        or any later in done..queue.size { queue[later] == other }
+    }
+
     node = queue[done]
     distance = distances[node] + 1
-    for target in targets[node] {
+    for at, target in targets[node] {
+      invariant distances.size == targets.size and distances[start] == 0
+      invariant done < queue.size and queue[done] == node and distance == distances[node] + 1
+      invariant every known in distances { 0 <= known <= unreached }
+      invariant every other in 0..targets.size {
+        is_settled(targets[other], distances, other)
+          or any later in done..queue.size { queue[later] == other }
+      }
+
+      invariant is_settled(targets[node][..at], distances, node)
+
       if distance < distances[target] {
         distances[target] = distance
         parents[target] = node
@@ -59,7 +114,15 @@ fn spread_from_start(targets: [List<Node>]) -> (List<Int>, List<Node>) {
   (distances, parents)
 }
 
-pub fn Graph.reaches(self, node: Node) -> Bool { @distances[node] < unreached }
+pub fn Graph.reaches(self, node: Node) -> Bool {
+  claim every path: Path {
+    if @is_path(path, node) { result }
+  } by {
+    nears_start(self, path, node)
+  }
+
+  @distances[node] < unreached
+}
 
 // The part of a path that's been chosen so far.
 data Tail {
@@ -86,12 +149,29 @@ pub fn Graph.shortest_paths(
   limit: Size,
   is_skipped: fn(Path) -> Bool,
 ) -> List<Path> {
+  // Any other path is only left out for lack of room, and then none that's returned is longer.
+  claim every path: Path {
+    if @is_path(path, goal) and not is_skipped(path) and not result.has(path) {
+      result.size == limit and result.all(returned => returned.size <= path.size)
+    }
+  }
+
+  claim result.all(path => not is_skipped(path))
+
   var found = List<Path>(), branches = Heap<Branch>()
   branches.push(
     @branch_from(Tail { goal, hops: [], nearest: @distances[goal] }, goal, 0),
     comes_first,
   )
   while found.size < limit {
+    invariant found.size <= limit and found.all(path => not is_skipped(path))
+    invariant is_heap(branches.items(), comes_first)
+    invariant every path: Path {
+      if @is_path(path, goal) and not is_skipped(path) and not found.has(path) {
+        @any_covers(branches.items(), path) and found.all(returned => returned.size <= path.size)
+      }
+    }
+
     branch = branches.pop(comes_first) else break
     match @next_move(branch) {
       :give_up => {}
@@ -108,6 +188,23 @@ pub fn Graph.shortest_paths(
 
 // `tip` is the node that `tail` has got back to.
 fn Graph.branch_from(self, take tail: Tail, tip: Node, least: Int) -> Branch {
+  claim every path: Path {
+    if @goes_on_from(old tail, path)
+        and path[(old tail).hops.size].to == tip
+        and least <= path.size {
+      @covers(result, path)
+    }
+  }
+
+  prove every path: Path {
+    if @goes_on_from(tail, path) {
+      hop = path[tail.hops.size]
+      @has(hop) and @reaches(hop.from) and not tail.visits(hop.from)
+    }
+  } by {
+    keeps_clear(self, tail, path, tail.hops.size)
+  }
+
   options = @incoming[tip].filter(hop => {
     @reaches(hop.from) and (@distances[hop.from] < tail.nearest or not tail.visits(hop.from))
   })
@@ -118,6 +215,14 @@ fn Graph.branch_from(self, take tail: Tail, tip: Node, least: Int) -> Branch {
 // Replaces a branch by one that takes an option and one that has the others. Returns the path
 // instead, if that option completes it.
 fn Graph.follow(self, take branch: Branch, option: Size, edit branches: Heap<Branch>) -> Path? {
+  claim if is_heap((old branches).items(), comes_first) { is_heap(branches.items(), comes_first) }
+  claim if result is some(path) { path.size == (old branch).tail.hops.size + 1 }
+  claim every path: Path {
+    if @covers(old branch, path) or @any_covers((old branches).items(), path) {
+      result == path or @any_covers(branches.items(), path)
+    }
+  }
+
   var tail = take branch.tail, others = take branch.options
   hop = others.swap_remove(option)
   if not others.is_empty() {
@@ -135,10 +240,23 @@ fn Graph.follow(self, take branch: Branch, option: Size, edit branches: Heap<Bra
 type Move = follow(Size) | put_off(Int) | give_up
 
 fn Graph.next_move(self, branch: Branch) -> Move {
+  claim if result is :follow(_) { branch.tail.hops.size < branch.least }
+  claim every path: Path {
+    if @covers(branch, path) {
+      result is :follow(_) or result is :put_off(least) and least <= path.size
+    }
+  }
+
   nearest = branch.options.find_min_by(hop => @distances[hop.from]) else return :give_up
   node = branch.options[nearest].from
   size_so_far = branch.tail.hops.size + 1
   least = size_so_far + @distances[node]
+  prove every path: Path {
+    if @covers(branch, path) { least <= path.size }
+  } by {
+    keeps_clear(self, branch.tail, path, branch.tail.hops.size)
+  }
+
   if least > branch.least { return :put_off(least) }
   if @has_clear_way(node, branch.tail) { return :follow(nearest) }
 
@@ -165,25 +283,94 @@ fn Graph.has_clear_way(self, node: Node, tail: Tail) -> Bool {
 // Searches back from all of a branch's options at once, without crossing its tail. Returns the
 // option that gets to the start first, and how many more hops that takes.
 fn Graph.detour(self, branch: Branch) -> (Size, Int)? {
-  var seen = Set.of(branch.tail.hops.map(hop => hop.from)), layer = List<(Node, Size)>()
+  claim if result is some((_, distance)) { distance >= 0 }
+  claim every path: Path {
+    if @covers(branch, path) {
+      result is some((_, distance)) and branch.tail.hops.size + distance < path.size
+    }
+  }
+
+  var seen = Set.of(branch.tail.hops.map(hop => hop.from)), layer = List<Reached>()
   seen.add(branch.tail.goal)
   for option, hop in branch.options {
-    if seen.add(hop.from) { layer.push((hop.from, option)) }
+    invariant every node in seen {
+      branch.tail.visits(node) or layer.any(each => each.node == node)
+    }
+
+    invariant every earlier in branch.options[..option] { seen.has(earlier.from) }
+
+    if seen.add(hop.from) { layer.push(Reached { node: hop.from, option }) }
   }
 
   var distance = 0
   while not layer.is_empty() {
-    var next = List<(Node, Size)>()
-    for (node, option) in layer {
-      if node == start { return (option, distance) }
-      for hop in @incoming[node] {
-        if @reaches(hop.from) and seen.add(hop.from) { next.push((hop.from, option)) }
-      }
+    invariant distance >= 0 and @is_searched_up_to(layer, seen, branch.tail)
+    invariant every path: Path {
+      if @covers(branch, path) { has_seen(seen, path, branch.tail.hops.size + distance) }
     }
 
-    layer = next
+    if layer.first_where(reached => reached.node == start) is some(reached) {
+      return (reached.option, distance)
+    }
+
+    spec depth = branch.tail.hops.size + distance
+    spec seen_before = seen
+    layer = @next_layer(layer, edit seen)
+    prove every node in seen_before { branch.tail.visits(node) or @has_looked_beyond(seen, node) }
+    prove every path: Path {
+      if @covers(branch, path) { has_seen(seen, path, depth + 1) }
+    } by {
+      keeps_clear(self, branch.tail, path, depth)
+      sees_next(self, seen, branch.tail, path, depth)
+    }
+
     distance += 1
   }
 
+  prove every path: Path {
+    if @covers(branch, path) { false }
+  } by {
+    saw_no_path(self, layer, seen, branch.tail, path, branch.tail.hops.size + distance)
+  }
+
   none
+}
+
+// A node that `detour` has come to, and the option that it came by.
+data Reached { node: Node, option: Size }
+
+fn Graph.next_layer(self, layer: [Reached], edit seen: Set<Node>) -> List<Reached> {
+  claim every node in old seen { seen.has(node) }
+  claim every node in seen {
+    (old seen).has(node) or result.any(each => each.node == node)
+  }
+
+  claim every reached in layer {
+    reached.node < @incoming.size and @has_seen_sources(seen, @incoming[reached.node])
+  }
+
+  var next = List<Reached>()
+  for at, reached in layer {
+    invariant every node in old seen { seen.has(node) }
+    invariant every node in seen { (old seen).has(node) or next.any(each => each.node == node) }
+    invariant every done in layer[..at] {
+      done.node < @incoming.size and @has_seen_sources(seen, @incoming[done.node])
+    }
+
+    for count, hop in @incoming[reached.node] {
+      invariant every node in old seen { seen.has(node) }
+      invariant every node in seen { (old seen).has(node) or next.any(each => each.node == node) }
+      invariant every done in layer[..at] {
+        done.node < @incoming.size and @has_seen_sources(seen, @incoming[done.node])
+      }
+
+      invariant @has_seen_sources(seen, @incoming[reached.node][..count])
+
+      if @reaches(hop.from) and seen.add(hop.from) {
+        next.push(Reached { node: hop.from, option: reached.option })
+      }
+    }
+  }
+
+  next
 }

@@ -1,0 +1,117 @@
+// The terms and lemmas behind the claim that the search misses no path.
+part of paths
+
+// None of a node's targets is more than a hop further from the start than it is.
+spec fn is_settled(targets: [Node], distances: [Int], node: Int) -> Bool {
+  0 <= node < distances.size and every target in targets {
+    target >= distances.size or distances[target] <= distances[node] + 1
+  }
+}
+
+// `path` is a path that begins with `tail`, and is longer.
+spec fn Graph.goes_on_from(self, tail: Tail, path: [Hop]) -> Bool {
+  @is_path(path, tail.goal)
+    and tail.hops.size < path.size
+    and every at in 0..tail.hops.size { path[at] == tail.hops[at] }
+}
+
+// `path` is one of those that `branch` stands for.
+spec fn Graph.covers(self, branch: Branch, path: [Hop]) -> Bool {
+  @goes_on_from(branch.tail, path)
+    and branch.options.has(path[branch.tail.hops.size])
+    and branch.least <= path.size
+}
+
+spec fn Graph.any_covers(self, branches: [Branch], path: [Hop]) -> Bool {
+  any branch in branches { @covers(branch, path) }
+}
+
+spec fn has_seen(seen: Set<Node>, path: [Hop], at: Int) -> Bool {
+  0 <= at < path.size and seen.has(path[at].from)
+}
+
+spec fn Graph.has_seen_sources(self, seen: Set<Node>, hops: [Hop]) -> Bool {
+  every hop in hops {
+    hop.from >= @distances.size or @distances[hop.from] >= unreached or seen.has(hop.from)
+  }
+}
+
+spec fn Graph.has_looked_beyond(self, seen: Set<Node>, node: Node) -> Bool {
+  node != start and node < @incoming.size and @has_seen_sources(seen, @incoming[node])
+}
+
+// `detour` has looked beyond every node that it has seen, apart from those of `layer` and `tail`.
+spec fn Graph.is_searched_up_to(self, layer: [Reached], seen: Set<Node>, tail: Tail) -> Bool {
+  every node in seen {
+    tail.visits(node) or layer.any(each => each.node == node) or @has_looked_beyond(seen, node)
+  }
+}
+
+// No node of a path is further from the start than the rest of that path is long.
+proof fn nears_start(graph: Graph, path: Path, goal: Node) {
+  claim if graph.is_path(path, goal) {
+    graph.distances[goal] <= path.size and every at in 0..path.size {
+      path[at].from < graph.distances.size and graph.distances[path[at].from] < path.size - at
+    }
+  }
+
+  if graph.is_path(path, goal) {
+    prove every at in 0..path.size {
+      path[at].from < graph.distances.size and graph.distances[path[at].from] < path.size - at
+    } by {
+      nears_start_from(graph, path, goal, at)
+    }
+  }
+}
+
+proof fn nears_start_from(graph: Graph, path: Path, goal: Node, at: Int) {
+  require graph.is_path(path, goal) and 0 <= at < path.size
+  claim path[at].from < graph.distances.size and graph.distances[path[at].from] < path.size - at
+  decreases path.size - at
+
+  if at + 1 < path.size { nears_start_from(graph, path, goal, at + 1) }
+}
+
+// Beyond its tail, a path only has nodes that the search is willing to go to.
+proof fn keeps_clear(graph: Graph, tail: Tail, path: Path, at: Int) {
+  claim if graph.goes_on_from(tail, path) and tail.hops.size <= at < path.size {
+    path[at].from < graph.distances.size
+      and graph.distances[path[at].from] < path.size - at
+      and not tail.visits(path[at].from)
+  }
+
+  if graph.goes_on_from(tail, path) and tail.hops.size <= at < path.size {
+    nears_start_from(graph, path, tail.goal, at)
+  }
+}
+
+// If `detour` has looked beyond a path's node, it has seen that path's next one.
+proof fn sees_next(graph: Graph, seen: Set<Node>, tail: Tail, path: Path, at: Int) {
+  require graph.goes_on_from(tail, path) and tail.hops.size <= at < path.size
+  require graph.has_looked_beyond(seen, path[at].from)
+  claim has_seen(seen, path, at + 1)
+
+  keeps_clear(graph, tail, path, at + 1)
+  prove graph.has(path[at + 1])
+}
+
+// If `detour` runs out of nodes, it has seen none of any path's.
+proof fn saw_no_path(
+  graph: Graph,
+  layer: [Reached],
+  seen: Set<Node>,
+  tail: Tail,
+  path: Path,
+  at: Int,
+) {
+  require layer.is_empty() and graph.is_searched_up_to(layer, seen, tail)
+  require graph.goes_on_from(tail, path) and tail.hops.size <= at
+  claim not has_seen(seen, path, at)
+  decreases path.size - at
+
+  if has_seen(seen, path, at) {
+    keeps_clear(graph, tail, path, at)
+    sees_next(graph, seen, tail, path, at)
+    saw_no_path(graph, layer, seen, tail, path, at + 1)
+  }
+}
