@@ -37,7 +37,7 @@ pub data CallGraph {
   platforms: List<Name>,
   functions: Map<Symbol, Function>,
   calls: Map<Call, PlatformSet>,
-}
+} where platforms.size <= max_platforms and functions.size <= max_functions
 
 pub CallGraph is Bytes
 

@@ -1,6 +1,6 @@
 // What makes a chain of calls one that can freeze the window, and which chains are excused.
 import json { Json }
-import ./call_graph { Call, CallGraph, PlatformId, SlowWork }
+import ./call_graph { Call, CallGraph, FunctionId, PlatformId, SlowWork }
 import ./names { Name, Symbol }
 import ./threads { Handoff }
 
@@ -33,7 +33,7 @@ pub fn Chain.can_freeze(self, graph: CallGraph, platform: PlatformId) -> Bool {
       and @steps.last() is some(last)
       and graph.slow_work_of(last.function) == @slow)
 
-  var caller: call_graph.FunctionId? = none
+  var caller: FunctionId? = none
   for at, step in @steps {
     invariant exists_on(@steps[..at], graph, platform)
     invariant if at == 0 {
@@ -51,6 +51,32 @@ pub fn Chain.can_freeze(self, graph: CallGraph, platform: PlatformId) -> Bool {
   graph.slow_work_of(last.function) == @slow
     and threads.threads_along(@handoffs()).last() is some(thread)
     and thread.holds_window()
+}
+
+// The chain doesn't come to a function twice, unless it holds the window only one of those times.
+pub spec fn Chain.is_loop_free(self) -> Bool {
+  every later in 0..@steps.size {
+    every earlier in 0..later {
+      @steps[earlier].function != @steps[later].function
+        or threads.ends_holding_window(@handoffs()[..earlier + 1])
+          != threads.ends_holding_window(@handoffs()[..later + 1])
+    }
+  }
+}
+
+// The chain is one of the routes by which `function` can freeze the window on a platform.
+pub spec fn Chain.is_route_to(
+  self,
+  function: FunctionId,
+  graph: CallGraph,
+  platform: PlatformId,
+) -> Bool {
+  exists_on(@steps, graph, platform)
+    and threads.ends_holding_window(@handoffs())
+    and @is_loop_free()
+    and @steps.last() is some(last)
+    and graph.function_named(last.function) == function
+    and graph.slow_work_of(last.function) == @slow
 }
 
 // The platforms on which each chain is excused.

@@ -43,14 +43,14 @@ pub fn report(build: CallGraph, excused: Excused, wanted: Wanted) -> Report {
   var found = Map<FunctionId, Found>()
   candidates = slow_functions(build).filter(((function, _)) => wanted.includes(function))
   for platform in wanted.platforms {
-    (graph, name) = (hops.graph_on(build, platform, wanted.entry), build.platforms[platform])
+    graph = hops.graph_on(build, platform, wanted.entry)
     var cause_count = 0
     for (function, slow) in candidates {
-      open = open_paths(build, graph, excused, name, function, wanted.chains + 1)
+      open = open_paths(build, graph, excused, platform, function, wanted.chains + 1)
       if open.is_empty() { continue }
 
       edit so_far = found.get_or_insert(function, Found { slow })
-      so_far.platforms.push(name)
+      so_far.platforms.push(build.platforms[platform])
       so_far.paths.extend(open)
       cause_count += 1
       if cause_count > wanted.causes { break }
@@ -70,6 +70,12 @@ fn Wanted.includes(self, function: FunctionId) -> Bool {
 }
 
 fn slow_functions(build: CallGraph) -> List<(FunctionId, SlowWork)> {
+  claim every at in 0..build.functions.size {
+    if build.functions.value_at(at).slow is not none {
+      result.any(((function, _)) => function == at)
+    }
+  }
+
   var found = List<(FunctionId, SlowWork)>()
   for at in 0..build.functions.size {
     if build.functions.value_at(at).slow is some(slow) { found.push((FunctionId(at), slow)) }
@@ -78,19 +84,45 @@ fn slow_functions(build: CallGraph) -> List<(FunctionId, SlowWork)> {
   found
 }
 
+// The chain is a route by which `function` can freeze the window, and nobody has excused it.
+spec fn is_open(
+  chain: Chain,
+  function: FunctionId,
+  build: CallGraph,
+  excused: Excused,
+  platform: PlatformId,
+) -> Bool {
+  platform < build.platforms.size
+    and chain.is_route_to(function, build, platform)
+    and not excused.covers(chain, build.platforms[platform])
+}
+
 // The shortest paths by which a function holds the window on one platform, and that aren't excused.
 fn open_paths(
   build: CallGraph,
   graph: Graph,
   excused: Excused,
-  platform: Name,
+  platform: PlatformId,
   function: FunctionId,
   limit: Size,
 ) -> List<Path> {
+  // Whatever else is excused, a route is only left out if there's no room, and none shown is
+  // longer.
+  claim every chain: Chain {
+    if hops.has_every_call(graph, build, platform)
+        and is_open(chain, function, build, excused, platform) {
+      result.has(hops.path_along(build, chain.steps))
+        or (result.size == limit and result.all(path => path.size <= chain.steps.size))
+    }
+  } by {
+    hops.chain_is_a_path(build, platform, graph, chain, function)
+    hops.path_is_its_chain(build, platform, chain, function)
+  }
+
   graph.shortest_paths(
     hops.node_of(function, :interface),
     limit,
-    path => excused.covers(hops.chain_along(build, path), platform),
+    path => excused.covers(hops.chain_along(build, path), build.platforms[platform]),
   )
 }
 
@@ -139,35 +171,68 @@ fn show(build: CallGraph, excused: Excused, asked: [PlatformId], chain: Chain) -
 
 // ## Verdicts
 
-// The slow functions that can freeze the window on a platform, by a chain that isn't excused.
-pub fn open_functions(
-  build: CallGraph,
-  excused: Excused,
-  platform: PlatformId,
-) -> List<FunctionId> {
-  (graph, name) = (hops.graph_on(build, platform, none), build.platforms[platform])
-  has_excuses = excused.slow_functions()
-  var open = List<FunctionId>()
-  for (function, _) in slow_functions(build) {
-    // Most have no excuses, and then there's no need to find a chain.
-    is_open = if has_excuses.has(build.functions.key_at(function)) {
-      not open_paths(build, graph, excused, name, function, 1).is_empty()
-    } else {
-      graph.reaches(hops.node_of(function, :interface))
+pub data Verdict { is_clean: Bool, platforms: List<PlatformVerdict> }
+
+// How many slow functions can freeze the window on a platform, by a chain that isn't excused.
+pub data PlatformVerdict { platform: Name, causes: Size }
+
+pub fn verdict(build: CallGraph, excused: Excused) -> Verdict {
+  // A build isn't called clean while any route to any slow function is open, on any platform.
+  claim every chain: Chain, function: FunctionId, platform: PlatformId {
+    if is_open(chain, function, build, excused, platform) { not result.is_clean }
+  }
+
+  var platforms = List<PlatformVerdict>()
+  for at, name in build.platforms {
+    invariant platforms.size == at
+    invariant every chain: Chain, function: FunctionId, platform: PlatformId {
+      if platform < at and is_open(chain, function, build, excused, platform) {
+        platforms[platform].causes > 0
+      }
     }
 
-    if is_open { open.push(function) }
+    platforms.push(PlatformVerdict {
+      platform: name,
+      causes: open_functions(build, excused, PlatformId(at)).size,
+    })
+  }
+
+  Verdict { is_clean: platforms.all(platform => platform.causes == 0), platforms }
+}
+
+fn open_functions(build: CallGraph, excused: Excused, platform: PlatformId) -> List<FunctionId> {
+  claim every chain: Chain, function: FunctionId {
+    if is_open(chain, function, build, excused, platform) { result.has(function) }
+  }
+
+  graph = hops.graph_on(build, platform, none)
+  has_excuses = excused.slow_functions()
+  var open = List<FunctionId>()
+  candidates = slow_functions(build)
+  for at, (function, _) in candidates {
+    invariant every (earlier, _) in candidates[..at] {
+      every chain: Chain {
+        if is_open(chain, earlier, build, excused, platform) { open.has(earlier) }
+      }
+    }
+
+    prove every chain: Chain {
+      if is_open(chain, function, build, excused, platform) {
+        graph.is_path(hops.path_along(build, chain.steps), hops.node_of(function, :interface))
+      }
+    } by {
+      hops.chain_is_a_path(build, platform, graph, chain, function)
+    }
+
+    // Most have no excuses, and then there's no need to find a chain.
+    if has_excuses.has(build.functions.key_at(function)) {
+      if not open_paths(build, graph, excused, platform, function, 1).is_empty() {
+        open.push(function)
+      }
+    } else if graph.reaches(hops.node_of(function, :interface)) {
+      open.push(function)
+    }
   }
 
   open
-}
-
-// How many slow functions are open on one platform.
-pub data PlatformVerdict { platform: Name, causes: Int }
-
-pub fn verdicts(build: CallGraph, excused: Excused) -> List<PlatformVerdict> {
-  build.platform_ids().map(platform => PlatformVerdict {
-    platform: build.platforms[platform],
-    causes: open_functions(build, excused, platform).size,
-  })
 }

@@ -185,11 +185,12 @@ test "a verdict counts the functions that the model has an open chain to" {
   for seed in 0..600 {
     var rng = random.new(u64(seed))
     world = random_world(edit rng)
-    found = verdicts(uploads.read(world.upload), world.excused)
-    expect found.map(verdict => verdict.platform) == ["linux", "macos", "windows"]
-    for verdict in found {
-      open = world.open.filter((_, platforms) => platforms.has(verdict.platform))
-      expect verdict.causes == Set.of(open.keys().map(ends_in)).size
+    Verdict { is_clean, platforms: found } = verdict(uploads.read(world.upload), world.excused)
+    expect is_clean == world.open.is_empty()
+    expect found.map(count => count.platform) == ["linux", "macos", "windows"]
+    for count in found {
+      open = world.open.filter((_, platforms) => platforms.has(count.platform))
+      expect count.causes == Set.of(open.keys().map(ends_in)).size
     }
   }
 }

@@ -79,16 +79,20 @@ fn ReportQuery.wanted_of(self, graph: CallGraph) -> Wanted {
 }
 
 // What a build's pipeline asks, to know whether to fail.
-data Verdict is Json { is_clean: Bool, platforms: List<PlatformVerdict>, unused_excuses: List<Int> }
+data ShownVerdict is Json {
+  is_clean: Bool,
+  platforms: List<PlatformVerdict>,
+  unused_excuses: List<Int>,
+}
 
-fn show_verdict(_: SignedIn<Text>, request: http.Request, app: Name, build: Name) -> Verdict {
+fn show_verdict(_: SignedIn<Text>, request: http.Request, app: Name, build: Name) -> ShownVerdict {
   (saved_graph, saved_excuses) = load(app, build)
   request.compute(() => {
     graph = saved_graph.graph()
-    platforms = findings.verdicts(graph, saved_excuses.excused())
-    Verdict {
-      is_clean: platforms.all(verdict => verdict.causes == 0),
-      platforms,
+    verdict = findings.verdict(graph, saved_excuses.excused())
+    ShownVerdict {
+      is_clean: verdict.is_clean,
+      platforms: verdict.platforms,
       unused_excuses: saved_excuses.unused_in(graph),
     }
   })
