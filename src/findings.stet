@@ -1,7 +1,7 @@
 // Finds a build's offending chains, and groups them by the slow function that they end in.
 import json { Json }
 import ./call_graph { CallGraph, FunctionId, PlatformId, SlowWork }
-import ./chains { Chain, Excused }
+import ./chains { Chain, Excused, Step }
 import ./hops
 import ./names { Name, Symbol }
 import ./paths { Graph, Path }
@@ -34,10 +34,31 @@ pub data Cause {
 pub data ShownChain { platforms: List<Name>, steps: List<ShownStep> }
 pub data ShownStep { function: Symbol, via: Handoff, thread: Thread, location: Symbol? }
 
+fn ShownChain.plain_steps(self) -> List<Step> {
+  @steps.map(step => Step { function: step.function, via: step.via })
+}
+
+// All of the chain's calls exist on each platform that it names, and it ends holding the window.
+spec fn ShownChain.is_real(self, build: CallGraph) -> Bool {
+  @platforms.size > 0
+    and threads.ends_holding_window(@plain_steps().map(step => step.via))
+    and every name in @platforms {
+      any platform: PlatformId {
+        platform < build.platforms.size
+          and build.platforms[platform] == name
+          and chains.exists_on(@plain_steps(), build, platform)
+      }
+    }
+}
+
 // What the platforms' searches have found for one slow function.
 data Found { slow: SlowWork, platforms: List<Name> = [], paths: Set<Path> = Set() }
 
 pub fn report(build: CallGraph, excused: Excused, wanted: Wanted) -> Report {
+  claim every cause in result.causes {
+    every chain in cause.chains { chain.is_real(build) }
+  }
+
   // Only one platform's graph is in memory at a time. Each gives one cause and one chain more than
   // can be shown, which says whether there are more.
   var found = Map<FunctionId, Found>()
@@ -133,6 +154,8 @@ fn cause_of(
   function: FunctionId,
   found: Found,
 ) -> Cause {
+  claim every chain in result.chains { chain.is_real(build) }
+
   shortest_first = found.paths.keys().sorted_by(path => path.size)
   Cause {
     function: build.functions.key_at(function),
@@ -146,6 +169,9 @@ fn cause_of(
 
 // A chain that was found on one platform may be open on others too, so each is asked afresh.
 fn show(build: CallGraph, excused: Excused, asked: [PlatformId], chain: Chain) -> ShownChain {
+  claim result.plain_steps() == chain.steps
+  claim result.is_real(build)
+
   platforms = asked.filter(
     platform => chain.can_freeze(build, platform)
       and not excused.covers(chain, build.platforms[platform])

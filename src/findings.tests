@@ -1,5 +1,4 @@
 import random
-import ./chains { Step }
 import ./model
 import ./samples { chain_of, graph_of }
 import ./uploads
