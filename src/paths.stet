@@ -54,9 +54,7 @@ pub fn Graph.new(node_count: Size, hops: [Hop]) -> Graph {
 
   var incoming = List.filled(node_count, List<Hop>())
   var targets = List.filled(node_count, List<Node>())
-  for at, hop in hops {
-    invariant incoming.size == node_count and targets.size == node_count
-    invariant every done in hops[..at] { incoming[done.to].has(done) }
+  for hop in hops {
     invariant every node, arrivals in incoming {
       every done in arrivals {
         done.to == node and done.from < node_count and targets[done.from].has(done.to)
@@ -81,8 +79,7 @@ fn spread_from_start(targets: [List<Node>]) -> (List<Int>, List<Node>) {
   var queue: List<Node> = [start], done = 0
   distances[start] = 0
   while done < queue.size {
-    invariant distances.size == targets.size and distances[start] == 0 and 0 <= done <= queue.size
-    invariant every known in distances { 0 <= known <= unreached }
+    // A node whose distance has fallen is always waiting to pass that on to its targets.
     invariant every other in 0..targets.size {
       is_settled(targets[other], distances, other)
         or any later in done..queue.size { queue[later] == other }
@@ -93,7 +90,6 @@ fn spread_from_start(targets: [List<Node>]) -> (List<Int>, List<Node>) {
     for at, target in targets[node] {
       invariant distances.size == targets.size and distances[start] == 0
       invariant done < queue.size and queue[done] == node and distance == distances[node] + 1
-      invariant every known in distances { 0 <= known <= unreached }
       invariant every other in 0..targets.size {
         is_settled(targets[other], distances, other)
           or any later in done..queue.size { queue[later] == other }
@@ -351,15 +347,7 @@ fn Graph.next_layer(self, layer: [Reached], edit seen: Set<Node>) -> List<Reache
 
   var next = List<Reached>()
   for at, reached in layer {
-    invariant every node in old seen { seen.has(node) }
-    invariant every node in seen { (old seen).has(node) or next.any(each => each.node == node) }
-    invariant every done in layer[..at] {
-      done.node < @incoming.size and @has_seen_sources(seen, @incoming[done.node])
-    }
-
     for count, hop in @incoming[reached.node] {
-      invariant every node in old seen { seen.has(node) }
-      invariant every node in seen { (old seen).has(node) or next.any(each => each.node == node) }
       invariant every done in layer[..at] {
         done.node < @incoming.size and @has_seen_sources(seen, @incoming[done.node])
       }

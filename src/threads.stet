@@ -41,7 +41,6 @@ pub fn threads_along(handoffs: [Handoff]) -> List<Thread> {
 
   var threads = List<Thread>(), thread = Thread.background
   for at, via in handoffs {
-    invariant threads.size == at and (at == 0 or threads[at - 1] == thread)
     invariant thread.holds_window() == ends_holding_window(handoffs[..at])
 
     thread = thread_after(thread, via)

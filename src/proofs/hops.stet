@@ -39,30 +39,6 @@ proof fn has_hop_at(build: CallGraph, platform: PlatformId, graph: Graph, steps:
   require has_every_call(graph, build, platform) and chains.exists_on(steps, build, platform)
   require 0 <= at < steps.size
   claim graph.has(hop_at(build, steps, at))
-
-  if build.function_named(steps[at].function) is some(callee) {
-    caller = if at == 0 { none } else { build.function_named(steps[at - 1].function) }
-    call = Call { caller, callee, via: steps[at].via }
-    prove build.has_call(call, platform)
-    prove hop_at(build, steps, at)
-      == hop_of(call, if holds_after(steps, at) { :interface } else { :background })
-  }
-}
-
-proof fn nodes_differ(
-  build: CallGraph,
-  platform: PlatformId,
-  chain: Chain,
-  earlier: Int,
-  later: Int,
-) {
-  require chains.exists_on(chain.steps, build, platform) and chain.is_loop_free()
-  require 0 <= earlier < later <= chain.steps.size
-  claim node_after(build, chain.steps, earlier) != node_after(build, chain.steps, later)
-
-  holds_by_the_rule(chain, earlier)
-  holds_by_the_rule(chain, later)
-  prove build.function_named(chain.steps[later - 1].function) is not none
 }
 
 pub proof fn chain_is_a_path(
@@ -77,18 +53,14 @@ pub proof fn chain_is_a_path(
 
   (path, size) = (path_along(build, chain.steps), chain.steps.size)
   holds_by_the_rule(chain, size)
-  prove node_after(build, chain.steps, size) == node_of(function, :interface)
   prove every at in 0..size {
     graph.has(path[at]) and path[at].from != node_of(function, :interface)
   } by {
     has_hop_at(build, platform, graph, chain.steps, size - 1 - at)
-    nodes_differ(build, platform, chain, size - 1 - at, size)
   }
 
   prove every at in 0..size {
     every before in 0..at { path[before].from != path[at].from }
-  } by {
-    nodes_differ(build, platform, chain, size - 1 - at, size - 1 - before)
   }
 }
 
@@ -100,9 +72,4 @@ pub proof fn path_is_its_chain(
 ) {
   require chain.is_route_to(function, build, platform)
   claim chain_along(build, path_along(build, chain.steps)) == chain
-
-  (path, size) = (path_along(build, chain.steps), chain.steps.size)
-  prove every at in 0..size { 1 <= path[at].to <= 2 * build.functions.size }
-  prove build.functions.value_at(function_at(path[0].to)).slow == chain.slow
-  prove every at in 0..size { step_of(build, path[size - 1 - at]) == chain.steps[at] }
 }

@@ -58,8 +58,6 @@ proof fn nears_start(graph: Graph, path: Path, goal: Node) {
   if graph.is_path(path, goal) {
     prove every at in 0..path.size {
       path[at].from < graph.distances.size and graph.distances[path[at].from] < path.size - at
-    } by {
-      nears_start_from(graph, path, goal, at)
     }
   }
 }
@@ -92,7 +90,6 @@ proof fn sees_next(graph: Graph, seen: Set<Node>, tail: Tail, path: Path, at: In
   claim has_seen(seen, path, at + 1)
 
   keeps_clear(graph, tail, path, at + 1)
-  prove graph.has(path[at + 1])
 }
 
 // If `detour` runs out of nodes, it has seen none of any path's.
