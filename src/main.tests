@@ -3,6 +3,7 @@ import json
 import keys { FakeKeys }
 import sql
 import tasks
+import server/access_test { Customer }
 import server/db { Schema }
 import server/scenarios { Reply, TestClient, anonymous, as_user, kill, start }
 import server/test_db
@@ -404,4 +405,44 @@ test "an app has room for 32 MiB of excused steps" {
     insert into excuse (app_id, steps, slow, platforms, reason, build, excused_by)
     select id, rpad('[]', (32 << 20) - 200), 'disk', array['linux'], 'Old', '0', 'old' from app
     """)
+}
+
+// ## Every route
+
+fn set_up_team(name: Str) -> Customer {
+  team = Team {
+    ci: add_account("{name}-ci", :builder),
+    dev: add_account("{name}-dev", :developer),
+    lead: add_account("{name}-lead", :lead),
+  }
+
+  expect add_app(name).status() == 201
+  build = "/apps/{name}/builds/1"
+  expect team.ci.put(build, paint_with([click_saves, save_writes])).status() == 201
+  expect team.lead.post("/apps/{name}/excuses", excuse_body(short_chain, ["linux"])).status() == 201
+  for path in [
+    "/apps/{name}/builds",
+    "/apps/{name}/excuses",
+    "{build}/report?entry=click",
+    "{build}/verdict",
+  ] {
+    expect team.dev.get(path).status() == 200 and anonymous().get(path).status() == 401
+  }
+
+  Customer {
+    people: [team.lead, team.ci, team.dev],
+    staff: [admin()],
+    staff_only: ["/accounts/*", "POST /apps"],
+    refused: [(team.dev, "POST PUT PATCH DELETE /*")],
+    never_changes: [
+      ([team.ci, team.dev], "select * from excuse"),
+      ([team.lead, team.dev], "select id from build"),
+    ],
+  }
+}
+
+// This finds each route by itself, so it covers those that are added later.
+test "no route lets a role change what it mayn't" {
+  set_time_limit(5m)
+  access_test.run(with_server, set_up_team, [:shared("/*")], read_rows: test_db.rows)
 }
