@@ -21,3 +21,21 @@
 4. A build is never called clean while a chain that nobody excused can freeze its window.
 5. The chains that I'm shown for a slow function are the shortest that aren't excused.
 6. Only a lead can excuse a chain.
+
+## Other rules
+- A chain is known by its functions' names, its handoffs and its kind of slow work. If any of those
+  changes, it's a new chain, which the old excuse doesn't cover. A change of `location` doesn't count.
+- Two calls between the same functions with the same `via` are one call, on the platforms of both.
+- A chain's length is its number of steps. Causes are in order of name, and ties between chains
+  don't depend on the order of the upload.
+- A chain carries on through a slow function, so any slow function that it calls is a cause too.
+- An upload is refused whole if it has an unknown field, an unlisted function or platform, a function
+  or platform that's listed twice, an empty list of platforms, or a platform with no entry.
+- A report's filter that names nothing in the build is refused, and doesn't give an empty report.
+- An excuse needs a reason, and its chain has to offend in the named build on each of its platforms
+  (422 if not). It's refused with 409 if another already covers the chain on one of them.
+- An excuse lasts until it's withdrawn, even if its build is deleted or its lead's token is revoked.
+  Reports and verdicts use today's excuses, even for an old build.
+- The admin can read everything, but can't upload or excuse. Accounts and apps can't be deleted or
+  renamed, and an account's role can't change.
+- A report or a verdict that needs more than 2 minutes or 2 GiB fails, and is never cut short.

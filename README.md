@@ -1,4 +1,105 @@
 # Frozen Window Finder
 
 An HTTP service that follows a desktop app's calls on each operating system, to find slow work that
-can end up on the thread that draws its window. It keeps its data in Postgres.
+can end up on the thread that draws its window. Builds upload their functions and calls. Developers
+get the shortest offending chains, grouped by the slow function that they end in. Leads excuse known
+chains one at a time, so a new route to the same function is still caught.
+
+## Running it
+
+It keeps its data in Postgres 14 or later. `stet release` writes a release to out/, which needs
+DATABASE_URL and ADMIN_TOKEN, and takes HOST, PORT and HOSTS (the names that it answers to). To try
+it on a development database, at port 8080:
+
+    export ADMIN_TOKEN=$(openssl rand -hex 16)
+    stet run
+
+Then, in a shell that has the same ADMIN_TOKEN:
+
+```sh
+api() { token=$1 path=$2; shift 2; curl -s "127.0.0.1:8080$path" -H "Authorization: Bearer $token" "$@"; echo; }
+
+api $ADMIN_TOKEN /apps --json '{"name": "paint"}'
+api $ADMIN_TOKEN /accounts --json '{"name": "ci", "role": "builder"}'
+api $ADMIN_TOKEN /accounts --json '{"name": "ann", "role": "lead"}'
+CI=$(api $ADMIN_TOKEN /accounts/ci/token -X POST | cut -d'"' -f4)
+ANN=$(api $ADMIN_TOKEN /accounts/ann/token -X POST | cut -d'"' -f4)
+
+api $CI /apps/paint/builds/101 -X PUT --json '{
+  "platforms": ["linux", "windows"],
+  "functions": [{"name": "on_click"}, {"name": "save", "location": "doc.c:40"},
+                {"name": "write", "slow": "disk"}],
+  "entries": [{"function": "on_click", "thread": "interface"}],
+  "calls": [{"from": "on_click", "to": "save", "via": "background", "platforms": ["linux"]},
+            {"from": "on_click", "to": "save", "via": "background_wait", "platforms": ["windows"]},
+            {"from": "save", "to": "write"}]}'
+
+api $ANN /apps/paint/builds/101/report    # one chain to write, on windows only
+
+api $ANN /apps/paint/excuses --json '{
+  "build": "101", "platforms": ["windows"], "reason": "Until the new saver lands",
+  "steps": [{"function": "on_click", "via": "interface"},
+            {"function": "save", "via": "background_wait"}, {"function": "write", "via": "direct"}]}'
+
+api $CI /apps/paint/builds/101/verdict    # "is_clean":true
+```
+
+## The API
+
+| Route | Who | What it does |
+|-|-|-|
+| `POST /accounts`, `GET /accounts` | admin | Adds or lists accounts. A `role` is `developer`, `builder` or `lead` |
+| `POST` or `DELETE /accounts/:account/token` | admin | Replaces or revokes an account's token |
+| `POST /apps` | admin | Adds an app |
+| `PUT /apps/:app/builds/:build` | builder | Uploads a build. Sending it again is 200, and changing it is 409 |
+| `DELETE /apps/:app/builds/:build` | builder | Deletes a build |
+| `GET /apps/:app/builds/:build/report` | all | The shortest chains that aren't excused, by cause |
+| `GET /apps/:app/builds/:build/verdict` | all | `is_clean`, each platform's count of causes, and the ids of excuses that match nothing in the build |
+| `POST /apps/:app/excuses` | lead | Excuses one chain on some platforms, in all of the app's builds. Its `steps` can be pasted from a report |
+| `DELETE /apps/:app/excuses/:id` | lead | Withdraws an excuse |
+| `GET /apps`, `/apps/:app/builds` or `/apps/:app/excuses` | all | Lists them |
+
+Every route but `GET /healthz` needs a bearer token. A list or a report that has more gives a `next`,
+to send back as `after`.
+
+**An upload.** A function may be `slow`, on `disk` or `network`. An entry is a function that the
+system starts, on the `interface` thread or a `background` one. A call or an entry without
+`platforms` exists on all of the build's. A call's `via` says how it gets there:
+
+| `via` | The function runs | The window |
+|-|-|-|
+| `direct` (the default) | on the caller's thread | is held if the caller holds it |
+| `background` | on another thread, and the caller carries on | isn't held |
+| `background_wait` | on another thread, and the caller waits | is held if the caller holds it |
+| `interface` | on the interface thread | is held |
+
+**A report** has up to `limit` causes (20, at most 100), each with up to `chains` chains (3, at most
+100) and `has_more_chains`. Narrow it with `platform`, `entry` or `function`. Each step shows its
+`thread`: `interface`, `background`, or `awaited` for one that the interface thread is waiting for.
+
+**Sizes.** A build may have 16 platforms, 500,000 functions and 2,000,000 calls and entries, in
+128 MiB. A report on one that large took about 8 s and under 1 GB. An app may have 20,000 excuses,
+with 32 MiB of steps. A report gets 507 if a chain of tens of thousands of steps forks at each of
+them, though that build's verdict still works.
+
+## What's proved, and what's tested
+
+A *route* here is a chain without a loop, as NOTES.md defines it. The proofs begin at a build and
+its excuses as they're held in memory.
+
+Proved, for every build:
+- Every chain in a report starts at an entry, and all of its calls exist on each platform it names.
+- In every such chain, some step puts the work on the interface thread, and no later step hands it
+  off without waiting. For both of these, each chain that the search finds is checked again before
+  it's shown, and the request fails if it's wrong.
+- Excusing a chain on a platform covers that, and no other chain or platform.
+- Whatever is excused, the search on a platform finds every other route to a slow function, unless
+  it has already found as many as were asked for, none of them longer. This leaves out reports that
+  are narrowed by `entry`.
+- A verdict is never clean while any route that isn't excused can freeze the window on any platform.
+
+Only tested, against a plain model that tries every route: merging the platforms' chains into a
+report, its paging and filters, a verdict's counts, and that a verdict is clean when it should be.
+
+Only tested, on the running server: reading uploads, saving and loading builds and excuses, keeping
+apps apart, who may do what, retries, writes at the same time, quotas, and the largest builds.
