@@ -32,8 +32,11 @@
 - An upload is refused whole if it has an unknown field, an unlisted function or platform, a function
   or platform that's listed twice, an empty list of platforms, or a platform with no entry.
 - A report's filter that names nothing in the build is refused, and doesn't give an empty report.
-- An excuse needs a reason, and its chain has to offend in the named build on each of its platforms
-  (422 if not). It's refused with 409 if another already covers the chain on one of them.
+- An excuse needs a reason, and its chain has to offend in the named build on each of its platforms,
+  without going round a recursion (422 if not). It's refused with 409 if another already covers the
+  chain on one of them.
+- A verdict calls an excuse unused if its chain is a route on none of the excuse's platforms. That
+  includes any saved excuse that goes round a recursion.
 - An excuse lasts until it's withdrawn, even if its build is deleted or its lead's token is revoked.
   Reports and verdicts use today's excuses, even for an old build.
 - The admin can read everything, but can't upload or excuse. Accounts and apps can't be deleted or

@@ -64,6 +64,18 @@ pub spec fn Chain.is_loop_free(self) -> Bool {
   }
 }
 
+pub fn Chain.has_loop(self) -> Bool {
+  claim result == not @is_loop_free()
+
+  along = threads.threads_along(@handoffs())
+  var visited = Set<(Symbol, Bool)>()
+  for at, step in @steps {
+    if not visited.add((step.function, along[at].holds_window())) { return true }
+  }
+
+  false
+}
+
 // The chain is one of the routes by which `function` can freeze the window on a platform.
 pub spec fn Chain.is_route_to(
   self,

@@ -42,6 +42,19 @@ test "a background thread is safe unless it's waited for" {
   expect frozen(graph, chain_of("interface:click background_wait:write")) == ["linux", "windows"]
 }
 
+test "coming to a function twice is a loop, unless the window is held on just one visit" {
+  expect chain_of(
+    each(
+      "interface:click save save write",
+      "interface:click save menu background_wait:save write",
+      "interface:click background:save interface:click write",
+      "background:sync sync interface:write",
+    )
+  ).has_loop()
+  expect not chain_of("interface:click save write").has_loop()
+  expect not chain_of("interface:click save background:save interface:write").has_loop()
+}
+
 test "an excuse covers its own chain on its own platform" {
   var excused = Excused()
   chain = chain_of("interface:click save write")

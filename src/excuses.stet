@@ -96,6 +96,14 @@ fn NewExcuse.slow_work_in(self, graph: CallGraph) -> SlowWork {
     if not chain.can_freeze(graph, platform) { fail not_offending() }
   }
 
+  if chain.has_loop() {
+    fail error.new(
+      422,
+      "That chain goes round a recursion. Excuse it without the loop, as a report shows it.",
+      code: "has_loop",
+    )
+  }
+
   chain.slow
 }
 
@@ -173,7 +181,7 @@ pub fn SavedExcuses.excused(self) -> Excused {
 pub fn SavedExcuses.unused_in(self, graph: CallGraph) -> List<Int> {
   @rows.filter_map(saved => {
     chain = saved.chain()
-    is_used = saved.platforms.any(name => {
+    is_used = not chain.has_loop() and saved.platforms.any(name => {
       graph.platform_named(name) is some(platform) and chain.can_freeze(graph, platform)
     })
 

@@ -307,6 +307,19 @@ test "only a chain that offends in the build can be excused, and it takes a reas
   })
 }
 
+const save_saves: Str = `{"from": "save", "to": "save"}`
+const looping_chain: Str = "interface:click save save write"
+
+test "a chain that goes round a recursion can't be excused, since no report has it" {
+  with_team(team => {
+    team.upload("1", [click_saves, save_saves, save_writes])
+    refusal = team.excuse(looping_chain)
+    expect refusal.status() == 422 and refusal.text_at("code") == "has_loop"
+    expect team.excuse(short_chain).status() == 201
+    expect team.verdict("1").json_at("is_clean") == "true"
+  })
+}
+
 test "when several leads excuse one chain at once, it gets one excuse on each platform" {
   with_team(team => {
     team.upload("1", [click_saves, save_writes])
@@ -371,6 +384,26 @@ test "a verdict names the excuses whose chains have been fixed" {
     ])
     expect team.verdict("2").json_at("unused_excuses") == "[{fixed}]"
     expect team.verdict("2").json_at("is_clean") == "true"
+  })
+}
+
+// Such excuses were once accepted, so a database may still have them.
+test "a verdict names a saved excuse that goes round a recursion" {
+  steps = json.encode(samples.chain_of(looping_chain).steps)
+  inserts: List<Sql> = [
+    "insert into app (name) values ('paint')",
+    "insert into account (name, role) values ('old', 'lead')",
+    """
+      insert into excuse (app_id, steps, slow, platforms, reason, build, excused_by)
+      select id, {steps}, 'disk', array['linux'], 'Old', '0', 'old' from app
+      """,
+  ]
+  test_db.run(main, database.Migrations.steps, inserts: inserts, () => {
+    team = add_team()
+    team.upload("1", [click_saves, save_saves, save_writes])
+    id = team.dev.get("/apps/paint/excuses").int_at("items.0.id")
+    expect team.verdict("1").json_at("unused_excuses") == "[{id}]"
+    expect team.verdict("1").json_at("is_clean") == "false"
   })
 }
 

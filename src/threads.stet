@@ -37,7 +37,9 @@ pub spec fn ends_holding_window(handoffs: [Handoff]) -> Bool {
 // which is treated as a call from a thread that nothing waits for.
 pub fn threads_along(handoffs: [Handoff]) -> List<Thread> {
   claim result.size == handoffs.size
-  claim if result.last() is some(last) { last.holds_window() == ends_holding_window(handoffs) }
+  claim every at, thread in result {
+    thread.holds_window() == ends_holding_window(handoffs[..at + 1])
+  }
 
   var threads = List<Thread>(), thread = Thread.background
   for at, via in handoffs {
