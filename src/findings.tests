@@ -1,5 +1,5 @@
 import random
-import ./model
+import ./model { OpenChains, ends_in, expect_shortest_of }
 import ./samples { chain_of, graph_of }
 import ./uploads
 
@@ -95,7 +95,7 @@ test "a chain through recursion can be excused" {
 
 // ## Against the model
 
-data World { upload: uploads.Upload, excused: Excused, open: Map<Chain, List<Name>> }
+data World { upload: uploads.Upload, excused: Excused, open: OpenChains }
 
 // A random build, in which some of the offending chains are excused on some of their platforms.
 fn random_world(edit rng: random.Rng) -> World {
@@ -125,24 +125,6 @@ fn every_page(build: CallGraph, excused: Excused, first: Wanted) -> List<Cause> 
   }
 }
 
-fn ends_in(chain: Chain) -> Symbol { chain.steps[chain.steps.size - 1].function }
-
-fn expect_shortest_of(open: Map<Chain, List<Name>>, causes: [Cause], limit: Int) {
-  expect causes.map(cause => cause.function) == Set.of(open.keys().map(ends_in)).keys().sorted()
-  for cause in causes {
-    own = open.filter((chain, _) => ends_in(chain) == cause.function)
-    expect cause.platforms == Set.of(own.values().flat_map(names => names)).keys().sorted()
-    expect cause.has_more_chains == (own.size > limit)
-    expect cause.chains.map(shown => shown.steps.size)
-      == own.map((chain, _) => chain.steps.size).sorted().first_items(limit)
-    expect Set.of(cause.chains).size == cause.chains.size
-    for shown in cause.chains {
-      steps = shown.steps.map(step => Step { function: step.function, via: step.via })
-      expect own.get(Chain { steps, slow: cause.slow }) == shown.platforms
-    }
-  }
-}
-
 test "the pages of a report have the shortest of the model's chains that aren't excused" {
   for seed in 0..600 {
     var rng = random.new(u64(seed))
@@ -154,7 +136,7 @@ test "the pages of a report have the shortest of the model's chains that aren't 
     }
 
     causes = every_page(uploads.read(world.upload), world.excused, wanted)
-    expect_shortest_of(world.open, causes, wanted.chains)
+    expect_shortest_of(world.upload, world.open, causes, wanted.chains)
   }
 }
 
@@ -166,17 +148,31 @@ test "a report for one platform, entry or function has just the model's chains f
 
     var on_macos = world.open.filter((_, platforms) => platforms.has("macos"))
     for _, edit platforms in on_macos { platforms = ["macos"] }
-    expect_shortest_of(
-      on_macos,
-      every_page(build, world.excused, Wanted { ..all, platforms: [1] }),
-      100,
-    )
-
     from_b = world.open.filter((chain, _) => chain.steps[0].function == "b")
-    expect_shortest_of(from_b, every_page(build, world.excused, Wanted { ..all, entry: 1 }), 100)
-
     to_b = world.open.filter((chain, _) => ends_in(chain) == "b")
-    expect_shortest_of(to_b, every_page(build, world.excused, Wanted { ..all, function: 1 }), 100)
+    for (wanted, open) in [
+      (Wanted { ..all, platforms: [1] }, on_macos),
+      (Wanted { ..all, entry: 1 }, from_b),
+      (Wanted { ..all, function: 1 }, to_b),
+    ] {
+      expect_shortest_of(world.upload, open, every_page(build, world.excused, wanted), 100)
+    }
+  }
+}
+
+test "ties between chains don't depend on the order of the upload" {
+  for seed in 0..200 {
+    var rng = random.new(u64(seed))
+    world = random_world(edit rng)
+    var shuffled = copy world.upload
+    rng.shuffle(edit shuffled.platforms)
+    rng.shuffle(edit shuffled.functions)
+    rng.shuffle(edit shuffled.entries)
+    rng.shuffle(edit shuffled.calls)
+
+    wanted = Wanted { platforms: [0, 1, 2], causes: 100, chains: 2 }
+    expect report(uploads.read(shuffled), world.excused, wanted)
+      == report(uploads.read(world.upload), world.excused, wanted)
   }
 }
 

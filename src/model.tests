@@ -2,8 +2,9 @@
 // and tries every route, and calls nothing of the program's.
 import random
 import ./chains { Chain, Step }
-import ./names { Name }
-import ./threads { Handoff }
+import ./findings { Cause, ShownStep }
+import ./names { Name, Symbol }
+import ./threads { Handoff, Thread }
 import ./uploads { Upload, UploadedCall, UploadedEntry, UploadedFunction }
 
 // Every chain that can freeze the window on a platform.
@@ -54,6 +55,57 @@ fn walk(upload: Upload, platform: Name, route: [Visit], edit found: Set<Chain>) 
   }
 }
 
+// The thread that the last of these steps runs on. It's found by looking back along the chain.
+fn thread_at_end(steps: [Step]) -> Thread {
+  var has_left_its_thread = false
+  for step in reverse steps {
+    match step.via {
+      :direct => {}
+      :background_wait => has_left_its_thread = true
+      :background => return :background
+      :interface => return if has_left_its_thread { :awaited } else { :interface }
+    }
+  }
+
+  :background
+}
+
+fn shown_steps(upload: Upload, steps: [Step]) -> List<ShownStep> {
+  List.filled_by(steps.size, at => ShownStep {
+    function: steps[at].function,
+    via: steps[at].via,
+    thread: thread_at_end(steps[..at + 1]),
+    location: upload.functions.first_where(listed => listed.name == steps[at].function)?.location,
+  })
+}
+
+// ## What a report has to say
+
+// The offending chains that aren't excused, each with the platforms that it's open on.
+pub type OpenChains = Map<Chain, List<Name>>
+
+pub fn ends_in(chain: Chain) -> Symbol { chain.steps[chain.steps.size - 1].function }
+
+// `causes` are those of all of a report's pages, with up to `limit` chains each.
+pub fn expect_shortest_of(upload: Upload, open: OpenChains, causes: [Cause], limit: Int) {
+  expect causes.map(cause => cause.function) == Set.of(open.keys().map(ends_in)).keys().sorted()
+  for cause in causes {
+    own = open.filter((chain, _) => ends_in(chain) == cause.function)
+    expect cause.platforms == Set.of(own.values().flat_map(names => names)).keys().sorted()
+    expect cause.has_more_chains == (own.size > limit)
+    expect cause.chains.map(shown => shown.steps.size)
+      == own.map((chain, _) => chain.steps.size).sorted().first_items(limit)
+    expect Set.of(cause.chains).size == cause.chains.size
+    for shown in cause.chains {
+      steps = shown.steps.map(step => Step { function: step.function, via: step.via })
+      expect own.get(Chain { steps, slow: cause.slow }) == shown.platforms
+      expect shown.steps == shown_steps(upload, steps)
+    }
+  }
+}
+
+// ## Random builds
+
 // Small and dense, so that it has loops, ties and calls that are listed twice.
 pub fn random_upload(edit rng: random.Rng) -> Upload {
   names: List<Text> = ["e", "b", "d", "a", "c"]
@@ -72,6 +124,7 @@ pub fn random_upload(edit rng: random.Rng) -> Upload {
         1 => :network
         else => none
       },
+      location: if rng.below(3) == 0 { none } else { "{name}.c:{rng.below(100)}" },
     })
   }
 
