@@ -182,10 +182,6 @@ test "a verdict counts the functions that the model has an open chain to" {
     world = random_world(edit rng)
     Verdict { is_clean, platforms: found } = verdict(uploads.read(world.upload), world.excused)
     expect is_clean == world.open.is_empty()
-    expect found.map(count => count.platform) == ["linux", "macos", "windows"]
-    for count in found {
-      open = world.open.filter((_, platforms) => platforms.has(count.platform))
-      expect count.causes == Set.of(open.keys().map(ends_in)).size
-    }
+    expect found == model.causes_on_each_platform(world.upload, world.open)
   }
 }

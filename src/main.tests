@@ -1,12 +1,15 @@
 // These tests run the real server beside an empty database, on a simulated network and clock.
 import json
 import keys { FakeKeys }
+import random
 import sql
 import tasks
 import server/access_test { Customer }
 import server/db { Schema }
 import server/scenarios { Reply, TestClient, anonymous, as_user, kill, start }
 import server/test_db
+import ./mirror { Mirror, Team }
+import ./model
 import ./samples
 
 with scenarios
@@ -73,8 +76,6 @@ test "a token stops working when it's replaced or revoked" {
 }
 
 // ## Builds
-
-data Team { ci: TestClient, dev: TestClient, lead: TestClient }
 
 fn add_team() -> Team {
   Team {
@@ -404,6 +405,30 @@ test "a verdict names a saved excuse that goes round a recursion" {
     id = team.dev.get("/apps/paint/excuses").int_at("items.0.id")
     expect team.verdict("1").json_at("unused_excuses") == "[{id}]"
     expect team.verdict("1").json_at("is_clean") == "false"
+  })
+}
+
+// ## Against the model
+
+// The two apps have much the same chains, so an excuse that strayed into the other would show.
+test "from uploads and excuses to reports and verdicts, the server agrees with the model" (
+  seed: u64,
+) {
+  set_time_limit(120s)
+  with_team(team => {
+    expect add_app("mail").status() == 201
+    var rng = random.new(seed)
+    base = model.random_upload(edit rng)
+    var mirrors = ["paint", "mail"].map(app => Mirror { team, app, base })
+    for turn in 0..24 {
+      edit mirror = mirrors[Int(turn % 4 == 3)]
+      mirror.act(edit rng)
+      mirror.expect_agreement(edit rng)
+    }
+
+    kill()
+    start([])
+    for mirror in mirrors { mirror.expect_agreement(edit rng) }
   })
 }
 

@@ -2,7 +2,7 @@
 // and tries every route, and calls nothing of the program's.
 import random
 import ./chains { Chain, Step }
-import ./findings { Cause, ShownStep }
+import ./findings { Cause, PlatformVerdict, ShownStep }
 import ./names { Name, Symbol }
 import ./threads { Handoff, Thread }
 import ./uploads { Upload, UploadedCall, UploadedEntry, UploadedFunction }
@@ -10,6 +10,8 @@ import ./uploads { Upload, UploadedCall, UploadedEntry, UploadedFunction }
 // Every chain that can freeze the window on a platform.
 pub fn offending_chains(upload: Upload, platform: Name) -> Set<Chain> {
   var found = Set<Chain>()
+  if not upload.platforms.has(platform) { return found }
+
   for entry in upload.entries {
     if not is_on(entry.platforms, platform) { continue }
     is_interface = entry.thread == :interface
@@ -104,6 +106,52 @@ pub fn expect_shortest_of(upload: Upload, open: OpenChains, causes: [Cause], lim
   }
 }
 
+pub fn causes_on_each_platform(upload: Upload, open: OpenChains) -> List<PlatformVerdict> {
+  upload.platforms.sorted().map(platform => {
+    here = open.filter((_, platforms) => platforms.has(platform))
+    PlatformVerdict { platform, causes: Set.of(here.keys().map(ends_in)).size }
+  })
+}
+
+// ## An app's excuses
+
+pub data Excuse { id: Int, chain: Chain, platforms: List<Name> }
+
+fn is_excused(excuses: [Excuse], chain: Chain, platform: Name) -> Bool {
+  excuses.any(excuse => excuse.chain == chain and excuse.platforms.has(platform))
+}
+
+pub fn open_chains(upload: Upload, excuses: [Excuse]) -> OpenChains {
+  var open: OpenChains = Map()
+  for platform in upload.platforms.sorted() {
+    for chain in offending_chains(upload, platform) {
+      if not is_excused(excuses, chain, platform) { open.get_or_insert(chain, []).push(platform) }
+    }
+  }
+
+  open
+}
+
+// An excuse is unused if the build would have the same open chains without it.
+pub fn unused_excuses(upload: Upload, excuses: [Excuse]) -> List<Int> {
+  without_any = open_chains(upload, [])
+  excuses.filter(excuse => open_chains(upload, [excuse]) == without_any).map(excuse => excuse.id)
+}
+
+// The status that a lead gets for excusing these steps, and the chain if it's accepted.
+pub fn answer_to_excuse(
+  upload: Upload,
+  excuses: [Excuse],
+  steps: [Step],
+  platforms: [Name],
+) -> (Int, Chain?) {
+  offending = open_chains(upload, [])
+  chain = offending.keys().first_where(known => known.steps == steps) else return (422, none)
+  if not platforms.all(platform => offending[chain].has(platform)) { return (422, none) }
+  if platforms.any(platform => is_excused(excuses, chain, platform)) { return (409, none) }
+  (201, chain)
+}
+
 // ## Random builds
 
 // Small and dense, so that it has loops, ties and calls that are listed twice.
@@ -155,4 +203,41 @@ fn random_platforms(edit rng: random.Rng) -> List<Name>? {
     2 => ["macos", "linux"]
     else => none
   }
+}
+
+// A later build of the same app. It keeps many of the chains, so that old excuses still matter.
+pub fn random_revision(edit rng: random.Rng, take upload: Upload) -> Upload {
+  other = random_upload(edit rng)
+  upload.calls.retain(_ => rng.below(8) > 0)
+  upload.calls.extend(other.calls.first_items(2))
+  for at, edit function in upload.functions {
+    function.location = other.functions[at].location
+    if rng.below(8) == 0 { function.slow = other.functions[at].slow }
+  }
+
+  // These come first in order of name, so they move every other function's or platform's position.
+  if rng.below(2) == 0 { upload.functions.push(UploadedFunction { name: "Added" }) }
+  if rng.below(2) == 0 { upload.platforms.push("android") }
+  if rng.below(4) == 0 { remove_platform(edit upload, "windows") }
+  upload
+}
+
+fn remove_platform(edit upload: Upload, platform: Name) {
+  upload.platforms.retain(name => name != platform)
+  upload.entries.retain(entry => entry.platforms is none or not is_on(entry.platforms, platform))
+  upload.calls.retain(call => call.platforms is none or not is_on(call.platforms, platform))
+}
+
+// Follows calls from an entry, heedless of platforms, threads and loops, and stops anywhere.
+pub fn random_walk(edit rng: random.Rng, upload: Upload) -> List<Step> {
+  entry = upload.entries[rng.below(upload.entries.size)]
+  via: Handoff = if entry.thread == :interface { :interface } else { :background }
+  var steps: List<Step> = [Step { function: entry.function, via }]
+  for _ in 0..rng.below(6) {
+    onward = upload.calls.filter(call => call.from == steps[steps.size - 1].function)
+    call = rng.choice(onward) else break
+    steps.push(Step { function: call.to, via: call.via })
+  }
+
+  steps
 }

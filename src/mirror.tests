@@ -1,0 +1,141 @@
+// Takes random actions on an app through the API, and the same ones on the model, and compares what
+// the two say. src/main.tests runs it, on the real server and database.
+import json { Json }
+import random
+import server/scenarios { TestClient }
+import ./chains { Step }
+import ./findings { Cause, PlatformVerdict, Report }
+import ./model { Excuse, OpenChains }
+import ./names { Name }
+import ./uploads { Upload }
+
+pub data Team { ci: TestClient, dev: TestClient, lead: TestClient }
+
+// What the server should have for one app. Every build is a revision of `base`.
+pub data Mirror {
+  team: Team,
+  app: Text,
+  base: Upload,
+  builds: Map<Text, Upload> = Map(),
+  excuses: List<Excuse> = [],
+}
+
+const build_names: List<Text> = ["1", "2"]
+
+fn Mirror.path_of(self, build: Str) -> Text { "/apps/{@app}/builds/{build}" }
+
+pub fn Mirror.act(edit self, edit rng: random.Rng) {
+  build = build_names[rng.below(build_names.size)]
+  upload = @builds.get(build) else return @upload(build, model.random_revision(edit rng, @base))
+  match rng.below(10) {
+    0 => @delete(build)
+    1 | 2 => @withdraw(edit rng)
+    3 => @excuse_what_is_shown(build)
+    4..=6 => {
+      steps = model.random_walk(edit rng, upload)
+      @excuse(build, steps, some_of(edit rng, upload.platforms))
+    }
+    else => {
+      offending = model.open_chains(upload, []).entry_list()
+      chosen = rng.choice(offending) else return
+      @excuse(build, chosen.key.steps, some_of(edit rng, chosen.value))
+    }
+  }
+}
+
+// One or two, in any order, and perhaps the same one twice.
+fn some_of(edit rng: random.Rng, platforms: [Name]) -> List<Name> {
+  List.filled_by(1 + rng.below(2), _ => platforms[rng.below(platforms.size)])
+}
+
+fn Mirror.upload(edit self, build: Str, upload: Upload) {
+  expect @team.ci.put(@path_of(build), json.encode(upload)).status() == 201
+  @builds[build] = upload
+}
+
+fn Mirror.delete(edit self, build: Str) {
+  expect @team.ci.delete(@path_of(build)).status() == 204
+  _ = @builds.swap_remove(build)
+}
+
+fn Mirror.excuse(edit self, build: Str, steps: List<Step>, platforms: List<Name>) {
+  body = json.object().put("build", build).put("platforms", platforms).put("steps", steps)
+  reply = @team.lead.post("/apps/{@app}/excuses", body.put("reason", "Known").finish())
+  (status, accepted) = model.answer_to_excuse(@builds[build], @excuses, steps, platforms)
+  expect reply.status() == status
+  if accepted is some(chain) {
+    @excuses.push(Excuse { id: reply.int_at("id"), chain, platforms })
+  }
+}
+
+// This is what makes builds clean.
+fn Mirror.excuse_what_is_shown(edit self, build: Str) {
+  for cause in @every_page(build, "chains=4") {
+    for chain in cause.chains {
+      steps = chain.steps.map(step => Step { function: step.function, via: step.via })
+      @excuse(build, steps, chain.platforms)
+    }
+  }
+}
+
+fn Mirror.withdraw(edit self, edit rng: random.Rng) {
+  if @excuses.is_empty() { return }
+  excuse = @excuses.remove(rng.below(@excuses.size))
+  expect @team.lead.delete("/apps/{@app}/excuses/{excuse.id}").status() == 204
+}
+
+fn Mirror.every_page(self, build: Str, query: Str) -> List<Cause> {
+  var causes = List<Cause>(), after = ""
+  loop {
+    reply = @team.dev.get("{@path_of(build)}/report?{query}{after}")
+    expect reply.status() == 200
+    page = json.decode_strict<Report>(reply.body)
+    causes.extend(page.causes)
+    after = "&after={page.next else return causes}"
+  }
+}
+
+data Verdict is Json { is_clean: Bool, platforms: List<PlatformVerdict>, unused_excuses: List<Int> }
+
+pub fn Mirror.expect_agreement(self, edit rng: random.Rng) {
+  for build in build_names {
+    verdict = @team.ci.get("{@path_of(build)}/verdict")
+    upload = @builds.get(build) else {
+      expect verdict.status() == 404
+      continue
+    }
+
+    open = model.open_chains(upload, @excuses)
+    expect json.decode_strict<Verdict>(verdict.body) == Verdict {
+      is_clean: open.is_empty(),
+      platforms: model.causes_on_each_platform(upload, open),
+      unused_excuses: model.unused_excuses(upload, @excuses),
+    }
+
+    @expect_report(edit rng, build, open)
+  }
+}
+
+// Asks for the report with any mix of filters and sizes.
+fn Mirror.expect_report(self, edit rng: random.Rng, build: Str, take open: OpenChains) {
+  (upload, chains) = (@builds[build], [1, 2, 100][rng.below(3)])
+  var query = "limit={1 + rng.below(3)}&chains={chains}"
+  if rng.below(3) == 0 and rng.choice(upload.platforms) is some(platform) {
+    query += "&platform={platform}"
+    open.retain((_, platforms) => platforms.has(platform))
+    for _, edit platforms in open { platforms = [platform] }
+  }
+
+  if rng.below(3) == 0 and rng.choice(upload.entries) is some(entry) {
+    query += "&entry={entry.function}"
+    open.retain((chain, _) => chain.steps[0].function == entry.function)
+  }
+
+  slow = upload.functions.filter(function => function.slow is not none)
+  if rng.below(3) == 0 and rng.choice(slow) is some(function) {
+    query += "&function={function.name}"
+    open.retain((chain, _) => model.ends_in(chain) == function.name)
+  }
+
+  model.expect_shortest_of(upload, open, @every_page(build, query), chains)
+}
