@@ -29,6 +29,9 @@ pub type Graph {
       hop.from < @distances.size and @distances[node] <= @distances[hop.from] + 1
     }
   }
+  claim every node, hops in @incoming {
+    every hop in hops { hop.to == node }
+  }
 
 const unreached = 1 << 60
 
@@ -152,7 +155,12 @@ pub fn Graph.shortest_paths(
     }
   }
 
-  claim result.all(path => not is_skipped(path))
+  // What's returned are paths of the graph, each one different.
+  claim result.size <= limit
+  claim every path in result { @is_path(path, goal) and not is_skipped(path) }
+  claim every at in 0..result.size {
+    every before in 0..at { result[before] != result[at] }
+  }
 
   var found = List<Path>(), branches = Heap<Branch>()
   branches.push(
@@ -161,7 +169,13 @@ pub fn Graph.shortest_paths(
   )
   while found.size < limit {
     invariant found.size <= limit and found.all(path => not is_skipped(path))
+    invariant every path in found { @is_path(path, goal) }
+    invariant every at in 0..found.size {
+      every before in 0..at { found[before] != found[at] }
+    }
+
     invariant is_heap(branches.items(), comes_first)
+    invariant every branch in branches.items() { @is_sound(branch) and branch.tail.goal == goal }
     invariant every path: Path {
       if @is_path(path, goal) and not is_skipped(path) and not found.has(path) {
         @any_covers(branches.items(), path) and found.all(returned => returned.size <= path.size)
@@ -174,7 +188,7 @@ pub fn Graph.shortest_paths(
       :put_off(least) => branches.push(Branch { ..branch, least }, comes_first)
       :follow(option) => {
         path = @follow(branch, option, edit branches) else continue
-        if not is_skipped(path) { found.push(path) }
+        if not is_skipped(path) { found.push_unique(path) }
       }
     }
   }
@@ -191,6 +205,9 @@ fn Graph.branch_from(self, take tail: Tail, tip: Node, least: Int) -> Branch {
       @covers(result, path)
     }
   }
+
+  claim result.tail == old tail
+  claim if @is_tail(old tail) and tip == (old tail).tip() { @is_sound(result) }
 
   prove every path: Path {
     if @goes_on_from(tail, path) {
@@ -216,6 +233,13 @@ fn Graph.follow(self, take branch: Branch, option: Size, edit branches: Heap<Bra
   claim every path: Path {
     if @covers(old branch, path) or @any_covers((old branches).items(), path) {
       result == path or @any_covers(branches.items(), path)
+    }
+  }
+
+  claim if @is_sound(old branch) and result is some(path) { @is_path(path, (old branch).tail.goal) }
+  claim every added in branches.items() {
+    if @is_sound(old branch) and not (old branches).items().has(added) {
+      @is_sound(added) and added.tail.goal == (old branch).tail.goal
     }
   }
 

@@ -1,4 +1,4 @@
-// The terms and lemmas behind the claim that the search misses no path.
+// The terms and lemmas behind the claims that the search misses no path, and makes none up.
 part of paths
 
 // None of a node's targets is more than a hop further from the start than it is.
@@ -24,6 +24,35 @@ spec fn Graph.covers(self, branch: Branch, path: [Hop]) -> Bool {
 
 spec fn Graph.any_covers(self, branches: [Branch], path: [Hop]) -> Bool {
   any branch in branches { @covers(branch, path) }
+}
+
+// The node that a tail has got back to.
+spec fn Tail.tip(self) -> Node {
+  if @hops.size == 0 { @goal } else { @hops[@hops.size - 1].from }
+}
+
+// The tail leads back from its goal by the graph's hops, and comes to no node twice.
+spec fn Graph.is_tail(self, tail: Tail) -> Bool {
+  hops = tail.hops
+  tail.goal < @distances.size
+    and tail.nearest <= @distances[tail.goal]
+    and (hops.size == 0 or hops[0].to == tail.goal)
+    and (every hop in hops {
+      @has(hop) and hop.from != tail.goal and tail.nearest <= @distances[hop.from]
+    })
+    and (every at in 1..hops.size { hops[at].to == hops[at - 1].from })
+    and every at in 0..hops.size {
+      every before in 0..at { hops[before].from != hops[at].from }
+    }
+}
+
+// Each of the branch's options would make a longer tail.
+spec fn Graph.is_sound(self, branch: Branch) -> Bool {
+  opaque
+
+  @is_tail(branch.tail) and every hop in branch.options {
+    @has(hop) and hop.to == branch.tail.tip() and not branch.tail.visits(hop.from)
+  }
 }
 
 spec fn has_seen(seen: Set<Node>, path: [Hop], at: Int) -> Bool {
