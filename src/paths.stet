@@ -32,6 +32,12 @@ pub type Graph {
   claim every node, hops in @incoming {
     every hop in hops { hop.to == node }
   }
+  // Each node that's reached can be traced back to the start, by a path that fits in a list.
+  claim every node in 1..@distances.size {
+    @distances[node] == unreached
+      or (@distances[node] < 1 << 48
+        and any hop in @incoming[node] { @distances[hop.from] < @distances[node] })
+  }
 
 const unreached = 1 << 60
 
@@ -54,6 +60,9 @@ pub spec fn Graph.is_path(self, path: [Hop], goal: Node) -> Bool {
 pub fn Graph.new(node_count: Size, hops: [Hop]) -> Graph {
   require node_count > 0 and hops.all(hop => hop.from < node_count and hop.to < node_count)
   claim every hop in hops { result.has(hop) }
+  claim every hop: Hop {
+    if result.has(hop) { hops.has(hop) }
+  }
 
   var incoming = List.filled(node_count, List<Hop>())
   var targets = List.filled(node_count, List<Node>())
@@ -61,6 +70,16 @@ pub fn Graph.new(node_count: Size, hops: [Hop]) -> Graph {
     invariant every node, arrivals in incoming {
       every done in arrivals {
         done.to == node and done.from < node_count and targets[done.from].has(done.to)
+      }
+    }
+
+    invariant every arrivals in incoming {
+      every done in arrivals { hops.has(done) }
+    }
+
+    invariant every node, onward in targets {
+      every target in onward {
+        target < node_count and any done in incoming[target] { done.from == node }
       }
     }
 
@@ -77,6 +96,8 @@ fn spread_from_start(targets: [List<Node>]) -> (List<Int>, List<Node>) {
   claim result.0.size == targets.size and result.0.size > 0 and result.0[start] == 0
   claim every distance in result.0 { distance >= 0 }
   claim every node in 0..targets.size { is_settled(targets[node], result.0, node) }
+  claim is_traced(targets, result.0, result.1)
+    and every distance in result.0 { distance == unreached or distance < 1 << 48 }
 
   var distances = List.filled(targets.size, unreached), parents = List.filled(targets.size, start)
   var queue: List<Node> = [start], done = 0
@@ -87,6 +108,9 @@ fn spread_from_start(targets: [List<Node>]) -> (List<Int>, List<Node>) {
       is_settled(targets[other], distances, other)
         or any later in done..queue.size { queue[later] == other }
     }
+
+    invariant is_traced(targets, distances, parents)
+    invariant every known in distances { known == unreached or known < queue.size }
 
     node = queue[done]
     distance = distances[node] + 1
@@ -99,6 +123,8 @@ fn spread_from_start(targets: [List<Node>]) -> (List<Int>, List<Node>) {
       }
 
       invariant is_settled(targets[node][..at], distances, node)
+      invariant is_traced(targets, distances, parents)
+      invariant every known in distances { known == unreached or known < queue.size }
 
       if distance < distances[target] {
         distances[target] = distance
@@ -118,6 +144,12 @@ pub fn Graph.reaches(self, node: Node) -> Bool {
     if @is_path(path, node) { result }
   } by {
     nears_start(self, path, node)
+  }
+
+  claim if result and node != start {
+    any path: Path { @is_path(path, node) }
+  } by {
+    way_back_is_a_path(self, node)
   }
 
   @distances[node] < unreached

@@ -8,6 +8,43 @@ spec fn is_settled(targets: [Node], distances: [Int], node: Int) -> Bool {
   }
 }
 
+// Each node that's been reached is a target of its parent, which is nearer the start.
+spec fn is_traced(targets: [List<Node>], distances: [Int], parents: [Node]) -> Bool {
+  distances.size == targets.size
+    and parents.size == targets.size
+    and every node in 1..targets.size {
+      parent = parents[node]
+      distances[node] == unreached
+        or (parent < targets.size
+          and distances[parent] < distances[node]
+          and any target in targets[parent] { target == node })
+    }
+}
+
+// Goes back from a node, each time to one that's nearer the start.
+spec fn Graph.way_back(self, node: Node) -> [Hop] {
+  decreases if node < @distances.size { @distances[node] } else { 0 }
+
+  if node == start or node >= @distances.size { return [] }
+  hop = @incoming[node].first_where(hop => @distances[hop.from] < @distances[node]) else return []
+  [hop] + @way_back(hop.from)
+}
+
+proof fn way_back_is_a_path(graph: Graph, node: Node) {
+  require start < node < graph.distances.size and graph.distances[node] < unreached
+  claim graph.is_path(graph.way_back(node), node)
+  claim graph.way_back(node).size <= graph.distances[node]
+  claim every hop in graph.way_back(node) {
+    hop.from < graph.distances.size and graph.distances[hop.from] < graph.distances[node]
+  }
+
+  decreases graph.distances[node]
+
+  if graph.way_back(node).first() is some(hop) and hop.from != start {
+    way_back_is_a_path(graph, hop.from)
+  }
+}
+
 // `path` is a path that begins with `tail`, and is longer.
 spec fn Graph.goes_on_from(self, tail: Tail, path: [Hop]) -> Bool {
   @is_path(path, tail.goal)
