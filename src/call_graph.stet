@@ -64,6 +64,10 @@ pub fn CallGraph.slow_function_named(self, name: Str) -> FunctionId? {
 
 pub fn CallGraph.slow_work_of(self, function: Str) -> SlowWork? { @functions.get(function)?.slow }
 
+pub spec fn CallGraph.is_slow(self, function: Int) -> Bool {
+  0 <= function < @functions.size and @functions.value_at(function).slow is not none
+}
+
 pub fn CallGraph.has_call(self, call: Call, platform: PlatformId) -> Bool {
   @calls.get(call) is some(platforms) and platforms.has(platform)
 }

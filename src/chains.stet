@@ -91,6 +91,11 @@ pub spec fn Chain.is_route_to(
     and graph.slow_work_of(last.function) == @slow
 }
 
+// Any chain passes if `entry` is none.
+pub spec fn Chain.starts_at(self, entry: FunctionId?, graph: CallGraph) -> Bool {
+  entry is none or (@steps.first() is some(first) and graph.function_named(first.function) == entry)
+}
+
 // The platforms on which each chain is excused.
 pub type Excused { platforms_of: Map<Chain, Set<Text>> = Map() }
 

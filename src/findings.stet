@@ -129,14 +129,15 @@ fn open_paths(
 ) -> List<Path> {
   // Whatever else is excused, a route is only left out if there's no room, and none shown is
   // longer.
-  claim every chain: Chain {
-    if hops.has_every_call(graph, build, platform)
-        and is_open(chain, function, build, excused, platform) {
+  claim every chain: Chain, entry: FunctionId? {
+    if hops.is_graph_on(graph, build, platform, entry)
+        and is_open(chain, function, build, excused, platform)
+        and chain.starts_at(entry, build) {
       result.has(hops.path_along(build, chain.steps))
         or (result.size == limit and result.all(path => path.size <= chain.steps.size))
     }
   } by {
-    hops.chain_is_a_path(build, platform, graph, chain, function)
+    hops.chain_is_a_path(build, platform, entry, graph, chain, function)
     hops.path_is_its_chain(build, platform, chain, function)
   }
 
@@ -247,7 +248,7 @@ fn open_functions(build: CallGraph, excused: Excused, platform: PlatformId) -> L
         graph.is_path(hops.path_along(build, chain.steps), hops.node_of(function, :interface))
       }
     } by {
-      hops.chain_is_a_path(build, platform, graph, chain, function)
+      hops.chain_is_a_path(build, platform, none, graph, chain, function)
     }
 
     // Most have no excuses, and then there's no need to find a chain.

@@ -28,25 +28,58 @@ fn hop_of(call: Call, thread: Thread) -> Hop {
   }
 }
 
-pub spec fn has_every_call(graph: Graph, build: CallGraph, platform: PlatformId) -> Bool {
-  every call, platforms in build.calls {
-    if platforms.has(platform) {
+spec fn is_followed(call: Call, only_entry: FunctionId?) -> Bool {
+  call.caller is not none or only_entry is none or only_entry == call.callee
+}
+
+// One of the platform's calls makes this hop.
+spec fn is_called(
+  hop: Hop,
+  build: CallGraph,
+  platform: PlatformId,
+  only_entry: FunctionId?,
+) -> Bool {
+  any call, platforms in build.calls {
+    platforms.has(platform)
+      and is_followed(call, only_entry)
+      and (hop == hop_of(call, :interface) or hop == hop_of(call, :background))
+  }
+}
+
+// The graph has the hops of a platform's calls, and no others.
+pub spec fn is_graph_on(
+  graph: Graph,
+  build: CallGraph,
+  platform: PlatformId,
+  only_entry: FunctionId?,
+) -> Bool {
+  opaque
+
+  (every call, platforms in build.calls {
+    if platforms.has(platform) and is_followed(call, only_entry) {
       graph.has(hop_of(call, :interface)) and graph.has(hop_of(call, :background))
     }
-  }
+  })
+    and every hop: Hop {
+      if graph.has(hop) {
+        hop.to <= 2 * build.functions.size and is_called(hop, build, platform, only_entry)
+      }
+    }
 }
 
 // With `only_entry`, the other entries are left out.
 pub fn graph_on(build: CallGraph, platform: PlatformId, only_entry: FunctionId?) -> Graph {
-  claim if only_entry is none { has_every_call(result, build, platform) }
+  claim is_graph_on(result, build, platform, only_entry)
 
   var hops = List<Hop>()
   for call, platforms in build.calls {
     invariant every done, on in build.calls {
-      if only_entry is none and not _rest.has(done) and on.has(platform) {
+      if not _rest.has(done) and on.has(platform) and is_followed(done, only_entry) {
         hops.has(hop_of(done, :interface)) and hops.has(hop_of(done, :background))
       }
     }
+
+    invariant every hop in hops { is_called(hop, build, platform, only_entry) }
 
     if not platforms.has(platform) { continue }
     if call.caller is not none {

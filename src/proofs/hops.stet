@@ -1,4 +1,5 @@
-// The terms and lemmas behind the claim that each offending chain is one of the graph's paths.
+// The terms and lemmas behind the claim that a build's routes and its graph's paths match one to
+// one.
 part of hops
 
 // Whether the window is held once a chain has taken its first `count` steps.
@@ -35,20 +36,31 @@ pub spec fn path_along(build: CallGraph, steps: [Step]) -> [Hop] {
   range_list(0, steps.size).map(at => hop_at(build, steps, steps.size - 1 - at))
 }
 
-proof fn has_hop_at(build: CallGraph, platform: PlatformId, graph: Graph, steps: [Step], at: Int) {
-  require has_every_call(graph, build, platform) and chains.exists_on(steps, build, platform)
-  require 0 <= at < steps.size
-  claim graph.has(hop_at(build, steps, at))
+// ## From a route to its path
+
+proof fn has_hop_at(
+  build: CallGraph,
+  platform: PlatformId,
+  entry: FunctionId?,
+  graph: Graph,
+  chain: Chain,
+  at: Int,
+) {
+  require is_graph_on(graph, build, platform, entry) and chain.starts_at(entry, build)
+  require chains.exists_on(chain.steps, build, platform) and 0 <= at < chain.steps.size
+  claim graph.has(hop_at(build, chain.steps, at))
 }
 
 pub proof fn chain_is_a_path(
   build: CallGraph,
   platform: PlatformId,
+  entry: FunctionId?,
   graph: Graph,
   chain: Chain,
   function: FunctionId,
 ) {
-  require has_every_call(graph, build, platform) and chain.is_route_to(function, build, platform)
+  require is_graph_on(graph, build, platform, entry)
+  require chain.is_route_to(function, build, platform) and chain.starts_at(entry, build)
   claim graph.is_path(path_along(build, chain.steps), node_of(function, :interface))
 
   (path, size) = (path_along(build, chain.steps), chain.steps.size)
@@ -56,7 +68,7 @@ pub proof fn chain_is_a_path(
   prove every at in 0..size {
     graph.has(path[at]) and path[at].from != node_of(function, :interface)
   } by {
-    has_hop_at(build, platform, graph, chain.steps, size - 1 - at)
+    has_hop_at(build, platform, entry, graph, chain, size - 1 - at)
   }
 
   prove every at in 0..size {
@@ -72,4 +84,79 @@ pub proof fn path_is_its_chain(
 ) {
   require chain.is_route_to(function, build, platform)
   claim chain_along(build, path_along(build, chain.steps)) == chain
+}
+
+// ## From a path to its route
+
+// The path's hops are calls on the platform, one after another, and `steps` has their names.
+spec fn spells(
+  steps: [Step],
+  path: [Hop],
+  build: CallGraph,
+  platform: PlatformId,
+  entry: FunctionId?,
+) -> Bool {
+  steps.size == path.size
+    and path.size > 0
+    and path[path.size - 1].from == paths.start
+    and (every at in 1..path.size { path[at].to == path[at - 1].from })
+    and every at in 0..path.size {
+      hop = path[path.size - 1 - at]
+      1 <= hop.to <= 2 * build.functions.size
+        and is_called(hop, build, platform, entry)
+        and steps[at].via == hop.via
+        and build.function_named(steps[at].function) == function_at(hop.to)
+    }
+}
+
+proof fn spells_hop(
+  steps: [Step],
+  path: [Hop],
+  build: CallGraph,
+  platform: PlatformId,
+  entry: FunctionId?,
+  at: Int,
+) {
+  require spells(steps, path, build, platform, entry) and 0 <= at < steps.size
+  claim hop_at(build, steps, at) == path[path.size - 1 - at]
+  decreases at
+
+  if at > 0 { spells_hop(steps, path, build, platform, entry, at - 1) }
+}
+
+pub proof fn path_is_a_route(
+  build: CallGraph,
+  platform: PlatformId,
+  entry: FunctionId?,
+  graph: Graph,
+  path: paths.Path,
+  function: FunctionId,
+) {
+  require is_graph_on(graph, build, platform, entry) and build.is_slow(function)
+  require graph.is_path(path, node_of(function, :interface))
+  claim every hop in path { 1 <= hop.to <= 2 * build.functions.size }
+  claim chain_along(build, path).is_route_to(function, build, platform)
+  claim chain_along(build, path).starts_at(entry, build)
+  claim path_along(build, chain_along(build, path).steps) == path
+
+  prove every hop in path {
+    1 <= hop.to <= 2 * build.functions.size and is_called(hop, build, platform, entry)
+  }
+
+  (chain, size) = (chain_along(build, path), path.size)
+  prove spells(chain.steps, path, build, platform, entry)
+  prove every at in 0..size { hop_at(build, chain.steps, at) == path[size - 1 - at] } by {
+    spells_hop(chain.steps, path, build, platform, entry, at)
+  }
+
+  prove chains.exists_on(chain.steps, build, platform)
+  holds_by_the_rule(chain, size)
+  prove threads.ends_holding_window(chain.handoffs())
+  prove every later in 0..size {
+    every earlier in 0..later {
+      node_after(build, chain.steps, earlier + 1) != node_after(build, chain.steps, later + 1)
+    }
+  }
+
+  prove chain.is_loop_free()
 }
