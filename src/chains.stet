@@ -120,7 +120,17 @@ pub fn Excused.add(edit self, chain: Chain, platform: Str) {
   @platforms_of.get_or_insert(chain, Set()).add(platform)
 }
 
+pub spec fn Excused.all_end_in(self, functions: Set<Symbol>) -> Bool {
+  every chain: Chain, platform: Text {
+    if @covers(chain, platform) and chain.steps.last() is some(last) {
+      functions.has(last.function)
+    }
+  }
+}
+
 // The functions that the excused chains end in.
 pub fn Excused.slow_functions(self) -> Set<Symbol> {
+  claim @all_end_in(result)
+
   Set.of(@platforms_of.filter_map((chain, _) => copy chain.steps.last()?.function))
 }

@@ -7,6 +7,8 @@ import ./names { Name, Symbol }
 import ./paths { Graph, Path }
 import ./threads { Handoff, Thread }
 
+part proofs/findings
+
 pub type CauseCount = Int where 1 <= it <= 100
 pub type ChainCount = Int where 1 <= it <= 100
 
@@ -67,7 +69,15 @@ pub fn report(build: CallGraph, excused: Excused, wanted: Wanted) -> Report {
     graph = hops.graph_on(build, platform, wanted.entry)
     var cause_count = 0
     for (function, slow) in candidates {
-      open = open_paths(build, graph, excused, platform, function, wanted.chains + 1)
+      open = open_paths(
+        build,
+        graph,
+        excused,
+        platform,
+        proof_only(wanted.entry),
+        function,
+        wanted.chains + 1,
+      )
       if open.is_empty() { continue }
 
       edit so_far = found.get_or_insert(function, Found { slow })
@@ -97,6 +107,14 @@ fn slow_functions(build: CallGraph) -> List<(FunctionId, SlowWork)> {
     }
   }
 
+  claim every (function, slow) in result {
+    function < build.functions.size and build.functions.value_at(function).slow == slow
+  }
+
+  claim every at in 0..result.size {
+    every before in 0..at { result[before].0 < result[at].0 }
+  }
+
   var found = List<(FunctionId, SlowWork)>()
   for at in 0..build.functions.size {
     if build.functions.value_at(at).slow is some(slow) { found.push((FunctionId(at), slow)) }
@@ -118,21 +136,31 @@ spec fn is_open(
     and not excused.covers(chain, build.platforms[platform])
 }
 
+// The function can freeze the window on this platform, by some route that nobody has excused.
+spec fn is_cause(function: Int, build: CallGraph, excused: Excused, platform: PlatformId) -> Bool {
+  opaque
+
+  FunctionId.of(function) is some(id)
+    and any chain: Chain { is_open(chain, id, build, excused, platform) }
+}
+
 // The shortest paths by which a function holds the window on one platform, and that aren't excused.
 fn open_paths(
   build: CallGraph,
   graph: Graph,
   excused: Excused,
   platform: PlatformId,
+  entry: ProofOnly<FunctionId?>,
   function: FunctionId,
   limit: Size,
 ) -> List<Path> {
+  require platform < build.platforms.size
+  proved require hops.is_graph_on(graph, build, platform, entry) and build.is_slow(function)
+
   // Whatever else is excused, a route is only left out if there's no room, and none shown is
   // longer.
-  claim every chain: Chain, entry: FunctionId? {
-    if hops.is_graph_on(graph, build, platform, entry)
-        and is_open(chain, function, build, excused, platform)
-        and chain.starts_at(entry, build) {
+  claim every chain: Chain {
+    if is_open(chain, function, build, excused, platform) and chain.starts_at(entry, build) {
       result.has(hops.path_along(build, chain.steps))
         or (result.size == limit and result.all(path => path.size <= chain.steps.size))
     }
@@ -140,6 +168,20 @@ fn open_paths(
     hops.chain_is_a_path(build, platform, entry, graph, chain, function)
     hops.path_is_its_chain(build, platform, chain, function)
   }
+
+  // Each one is an open route, and none comes twice.
+  claim every path in result {
+    any chain: Chain {
+      is_open(chain, function, build, excused, platform)
+        and chain.starts_at(entry, build)
+        and hops.path_along(build, chain.steps) == path
+    }
+  } by {
+    hops.path_is_a_route(build, platform, entry, graph, path, function)
+    prove is_open(hops.chain_along(build, path), function, build, excused, platform)
+  }
+
+  claim result.all_distinct(path => path)
 
   graph.shortest_paths(
     hops.node_of(function, :interface),
@@ -203,63 +245,94 @@ pub data Verdict { is_clean: Bool, platforms: List<PlatformVerdict> }
 // How many slow functions can freeze the window on a platform, by a chain that isn't excused.
 pub data PlatformVerdict { platform: Name, causes: Size }
 
+spec fn cause_count(build: CallGraph, excused: Excused, platform: PlatformId) -> Int {
+  range_list(0, build.functions.size).count(at => is_cause(at, build, excused, platform))
+}
+
 pub fn verdict(build: CallGraph, excused: Excused) -> Verdict {
   // A build isn't called clean while any route to any slow function is open, on any platform.
   claim every chain: Chain, function: FunctionId, platform: PlatformId {
     if is_open(chain, function, build, excused, platform) { not result.is_clean }
+  } by {
+    counts_open_route(chain, function, build, excused, platform)
+  }
+
+  // It's called clean whenever none is.
+  claim result.is_clean or any chain: Chain, function: FunctionId, platform: PlatformId {
+    is_open(chain, function, build, excused, platform)
+  }
+
+  // Each platform is listed, with just the number of slow functions that have an open route there.
+  claim result.platforms.size == build.platforms.size
+  claim every at, listed in result.platforms {
+    listed.platform == build.platforms[at]
+      and listed.causes == cause_count(build, excused, PlatformId(at))
   }
 
   var platforms = List<PlatformVerdict>()
   for at, name in build.platforms {
-    invariant platforms.size == at
-    invariant every chain: Chain, function: FunctionId, platform: PlatformId {
-      if platform < at and is_open(chain, function, build, excused, platform) {
-        platforms[platform].causes > 0
-      }
-    }
-
     platforms.push(PlatformVerdict {
       platform: name,
-      causes: open_functions(build, excused, PlatformId(at)).size,
+      causes: count_causes(build, excused, PlatformId(at)),
     })
   }
 
   Verdict { is_clean: platforms.all(platform => platform.causes == 0), platforms }
 }
 
-fn open_functions(build: CallGraph, excused: Excused, platform: PlatformId) -> List<FunctionId> {
-  claim every chain: Chain, function: FunctionId {
-    if is_open(chain, function, build, excused, platform) { result.has(function) }
-  }
+fn count_causes(build: CallGraph, excused: Excused, platform: PlatformId) -> Size {
+  require platform < build.platforms.size
+  claim result == cause_count(build, excused, platform)
 
   graph = hops.graph_on(build, platform, none)
   has_excuses = excused.slow_functions()
-  var open = List<FunctionId>()
-  candidates = slow_functions(build)
-  for at, (function, _) in candidates {
-    invariant every (earlier, _) in candidates[..at] {
-      every chain: Chain {
-        if is_open(chain, earlier, build, excused, platform) { open.has(earlier) }
-      }
-    }
+  var count = 0
+  for at in 0..build.functions.size {
+    invariant count == range_list(0, at).count(done => is_cause(done, build, excused, platform))
 
-    prove every chain: Chain {
-      if is_open(chain, function, build, excused, platform) {
-        graph.is_path(hops.path_along(build, chain.steps), hops.node_of(function, :interface))
-      }
-    } by {
-      hops.chain_is_a_path(build, platform, none, graph, chain, function)
-    }
-
-    // Most have no excuses, and then there's no need to find a chain.
-    if has_excuses.has(build.functions.key_at(function)) {
-      if not open_paths(build, graph, excused, platform, function, 1).is_empty() {
-        open.push(function)
-      }
-    } else if graph.reaches(hops.node_of(function, :interface)) {
-      open.push(function)
-    }
+    if build.functions.value_at(at).slow is none { continue }
+    if has_open_route(build, graph, excused, has_excuses, platform, FunctionId(at)) { count += 1 }
   }
 
-  open
+  count
+}
+
+fn has_open_route(
+  build: CallGraph,
+  graph: Graph,
+  excused: Excused,
+  has_excuses: Set<Symbol>,
+  platform: PlatformId,
+  function: FunctionId,
+) -> Bool {
+  require platform < build.platforms.size
+  proved require hops.is_graph_on(graph, build, platform, none) and build.is_slow(function)
+  proved require excused.all_end_in(has_excuses)
+  claim result == any chain: Chain { is_open(chain, function, build, excused, platform) }
+
+  if has_excuses.has(build.functions.key_at(function)) {
+    open = open_paths(build, graph, excused, platform, proof_only(none), function, 1)
+    prove if open.size > 0 { open.has(open[0]) }
+    return not open.is_empty()
+  }
+
+  // Most have no excuses, and then there's no need to find a chain.
+  prove every chain: Chain {
+    if is_open(chain, function, build, excused, platform) {
+      graph.is_path(hops.path_along(build, chain.steps), hops.node_of(function, :interface))
+    }
+  } by {
+    hops.chain_is_a_path(build, platform, none, graph, chain, function)
+  }
+
+  prove every path: Path {
+    if graph.is_path(path, hops.node_of(function, :interface)) {
+      any chain: Chain { is_open(chain, function, build, excused, platform) }
+    }
+  } by {
+    hops.path_is_a_route(build, platform, none, graph, path, function)
+    prove is_open(hops.chain_along(build, path), function, build, excused, platform)
+  }
+
+  graph.reaches(hops.node_of(function, :interface))
 }
