@@ -53,6 +53,59 @@ spec fn ShownChain.is_real(self, build: CallGraph) -> Bool {
     }
 }
 
+// The chain is an open route that the caller asked about, whether it's due on this page or later.
+spec fn Wanted.asks_for(
+  self,
+  chain: Chain,
+  function: FunctionId,
+  build: CallGraph,
+  excused: Excused,
+  platform: PlatformId,
+) -> Bool {
+  is_open(chain, function, build, excused, platform)
+    and @platforms.has(platform)
+    and chain.starts_at(@entry, build)
+    and (@function is none or @function == function)
+    and (if @after is some(after) { function > after })
+}
+
+// The chain names just the platforms on which it's an open route to `function`, and was asked for.
+spec fn ShownChain.is_true(
+  self,
+  function: FunctionId,
+  build: CallGraph,
+  excused: Excused,
+  wanted: Wanted,
+) -> Bool {
+  opaque
+
+  if function >= build.functions.size { return false }
+  slow = build.functions.value_at(function).slow else return false
+  chain = Chain { steps: @plain_steps(), slow }
+  @platforms.size > 0
+    and (every name in @platforms {
+      any platform: PlatformId {
+        wanted.asks_for(chain, function, build, excused, platform)
+          and build.platforms[platform] == name
+      }
+    })
+    and every platform: PlatformId {
+      if wanted.asks_for(chain, function, build, excused, platform) {
+        @platforms.has(build.platforms[platform])
+      }
+    }
+}
+
+// The cause has one or more chains, and each is true of its slow function.
+spec fn Cause.is_true(self, build: CallGraph, excused: Excused, wanted: Wanted) -> Bool {
+  build.function_named(@function) is some(function)
+    and build.slow_work_of(@function) == @slow
+    and 1 <= @chains.size <= wanted.chains
+    and every shown in @chains {
+      shown.is_real(build) and shown.is_true(function, build, excused, wanted)
+    }
+}
+
 // What the platforms' searches have found for one slow function.
 data Found { slow: SlowWork, platforms: List<Name> = [], paths: Set<Path> = Set() }
 
@@ -61,33 +114,10 @@ pub fn report(build: CallGraph, excused: Excused, wanted: Wanted) -> Report {
     every chain in cause.chains { chain.is_real(build) }
   }
 
-  // Only one platform's graph is in memory at a time. Each gives one cause and one chain more than
-  // can be shown, which says whether there are more.
-  var found = Map<FunctionId, Found>()
-  candidates = slow_functions(build).filter(((function, _)) => wanted.includes(function))
-  for platform in wanted.platforms {
-    graph = hops.graph_on(build, platform, wanted.entry)
-    var cause_count = 0
-    for (function, slow) in candidates {
-      open = open_paths(
-        build,
-        graph,
-        excused,
-        platform,
-        proof_only(wanted.entry),
-        function,
-        wanted.chains + 1,
-      )
-      if open.is_empty() { continue }
+  // Each chain ends in its cause's slow function, and isn't excused on a platform that it names.
+  claim every cause in result.causes { cause.is_true(build, excused, wanted) }
 
-      edit so_far = found.get_or_insert(function, Found { slow })
-      so_far.platforms.push(build.platforms[platform])
-      so_far.paths.extend(open)
-      cause_count += 1
-      if cause_count > wanted.causes { break }
-    }
-  }
-
+  found = search(build, excused, wanted)
   functions = found.keys().sorted()
   shown = functions.first_items(wanted.causes)
   Report {
@@ -96,31 +126,63 @@ pub fn report(build: CallGraph, excused: Excused, wanted: Wanted) -> Report {
   }
 }
 
-fn Wanted.includes(self, function: FunctionId) -> Bool {
-  (@function is none or @function == function) and not (@after is some(after) and function <= after)
-}
+// Only one platform's graph is in memory at a time.
+fn search(build: CallGraph, excused: Excused, wanted: Wanted) -> Map<FunctionId, Found> {
+  claim are_sound(result, build, excused, wanted)
 
-fn slow_functions(build: CallGraph) -> List<(FunctionId, SlowWork)> {
-  claim every at in 0..build.functions.size {
-    if build.functions.value_at(at).slow is not none {
-      result.any(((function, _)) => function == at)
+  var found = Map<FunctionId, Found>()
+  for platform in wanted.platforms {
+    invariant are_sound(found, build, excused, wanted)
+
+    for find in search_on(build, excused, wanted, platform) {
+      invariant are_sound(found, build, excused, wanted)
+
+      edit so_far = found.get_or_insert(find.function, Found { slow: find.slow })
+      so_far.platforms.push(build.platforms[platform])
+      so_far.paths.extend(find.paths)
     }
   }
 
-  claim every (function, slow) in result {
-    function < build.functions.size and build.functions.value_at(function).slow == slow
-  }
-
-  claim every at in 0..result.size {
-    every before in 0..at { result[before].0 < result[at].0 }
-  }
-
-  var found = List<(FunctionId, SlowWork)>()
-  for at in 0..build.functions.size {
-    if build.functions.value_at(at).slow is some(slow) { found.push((FunctionId(at), slow)) }
-  }
-
   found
+}
+
+// What one platform's search has found for one slow function.
+data Find { function: FunctionId, slow: SlowWork, paths: List<Path> }
+
+// Gives one cause and one chain more than can be shown, which says whether there are more.
+fn search_on(
+  build: CallGraph,
+  excused: Excused,
+  wanted: Wanted,
+  platform: PlatformId,
+) -> List<Find> {
+  require platform < build.platforms.size
+  proved require wanted.platforms.has(platform)
+  claim every find in result { find.is_sound(build, excused, wanted) }
+
+  graph = hops.graph_on(build, platform, wanted.entry)
+  var finds = List<Find>()
+  for at in 0..build.functions.size {
+    invariant every find in finds { find.is_sound(build, excused, wanted) }
+
+    function = FunctionId(at)
+    slow = build.functions.value_at(at).slow else continue
+    if not wanted.includes(function) { continue }
+
+    limit = wanted.chains + 1
+    open = open_paths(build, graph, excused, platform, proof_only(wanted.entry), function, limit)
+    if open.is_empty() { continue }
+
+    prove every path in open { is_wanted_path(path, function, build, excused, wanted) }
+    finds.push(Find { function, slow, paths: open })
+    if finds.size > wanted.causes { break }
+  }
+
+  finds
+}
+
+fn Wanted.includes(self, function: FunctionId) -> Bool {
+  (@function is none or @function == function) and not (@after is some(after) and function <= after)
 }
 
 // The chain is a route by which `function` can freeze the window, and nobody has excused it.
@@ -197,32 +259,55 @@ fn cause_of(
   function: FunctionId,
   found: Found,
 ) -> Cause {
-  claim every chain in result.chains { chain.is_real(build) }
+  proved require found.is_sound(function, build, excused, wanted)
+  claim build.function_named(result.function) == function
+  claim result.is_true(build, excused, wanted)
 
+  goal: ProofOnly<FunctionId> = proof_only(function)
   shortest_first = found.paths.keys().sorted_by(path => path.size)
   Cause {
     function: build.functions.key_at(function),
     slow: found.slow,
     platforms: found.platforms,
     chains: shortest_first.first_items(wanted.chains)
-      .map(path => show(build, excused, wanted.platforms, hops.chain_along(build, path))),
+      .map(path => show(build, excused, wanted, goal, path)),
     has_more_chains: shortest_first.size > wanted.chains,
   }
 }
 
 // A chain that was found on one platform may be open on others too, so each is asked afresh.
-fn show(build: CallGraph, excused: Excused, asked: [PlatformId], chain: Chain) -> ShownChain {
-  claim result.plain_steps() == chain.steps
+fn show(
+  build: CallGraph,
+  excused: Excused,
+  wanted: Wanted,
+  function: ProofOnly<FunctionId>,
+  path: Path,
+) -> ShownChain {
+  proved require is_wanted_path(path, function, build, excused, wanted)
+  claim hops.path_along(build, result.plain_steps()) == path
   claim result.is_real(build)
+  claim result.is_true(function, build, excused, wanted)
 
-  platforms = asked.filter(
+  chain = hops.chain_along(build, path)
+  prove every route: Chain, platform: PlatformId {
+    if route.is_route_to(function, build, platform)
+        and hops.path_along(build, route.steps) == path {
+      route == chain
+    }
+  } by {
+    hops.path_is_its_chain(build, platform, route, function)
+  }
+
+  prove any platform: PlatformId { wanted.asks_for(chain, function, build, excused, platform) }
+  platforms = wanted.platforms.filter(
     platform => chain.can_freeze(build, platform)
       and not excused.covers(chain, build.platforms[platform])
   )
-  if platforms.is_empty() {
-    panic("the search only finds chains that can freeze the window")
+  prove every platform: PlatformId {
+    platforms.has(platform) == wanted.asks_for(chain, function, build, excused, platform)
   }
 
+  prove platforms.size > 0
   along = threads.threads_along(chain.handoffs())
   ShownChain {
     platforms: platforms.map(platform => build.platforms[platform]),
