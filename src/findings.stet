@@ -4,7 +4,7 @@ import ./call_graph { CallGraph, FunctionId, PlatformId, SlowWork }
 import ./chains { Chain, Excused, Step }
 import ./hops
 import ./names { Name, Symbol }
-import ./paths { Graph, Path }
+import ./paths { Graph, Hop, Path }
 import ./threads { Handoff, Thread }
 
 part proofs/findings
@@ -106,6 +106,28 @@ spec fn Cause.is_true(self, build: CallGraph, excused: Excused, wanted: Wanted) 
     }
 }
 
+// The cause names the platform. It shows the chain there too, unless it's full of chains that are
+// no longer, and says that it has more.
+spec fn Cause.accounts_for(self, chain: Chain, platform: Name, room: Int) -> Bool {
+  @platforms.has(platform)
+    and ((any shown in @chains {
+      shown.plain_steps() == chain.steps and shown.platforms.has(platform)
+    })
+      or (@has_more_chains
+        and @chains.size == room
+        and every shown in @chains { shown.steps.size <= chain.steps.size }))
+}
+
+// The shortest chains come first, and none comes twice.
+spec fn Cause.is_in_order(self) -> Bool {
+  every at in 0..@chains.size {
+    every before in 0..at {
+      @chains[before].steps.size <= @chains[at].steps.size
+        and @chains[before].plain_steps() != @chains[at].plain_steps()
+    }
+  }
+}
+
 // What the platforms' searches have found for one slow function.
 data Found { slow: SlowWork, platforms: List<Name> = [], paths: Set<Path> = Set() }
 
@@ -117,29 +139,99 @@ pub fn report(build: CallGraph, excused: Excused, wanted: Wanted) -> Report {
   // Each chain ends in its cause's slow function, and isn't excused on a platform that it names.
   claim every cause in result.causes { cause.is_true(build, excused, wanted) }
 
+  // Whatever else is excused, no route is hidden. Its cause is on this page, or due on a later one.
+  claim every chain: Chain, function: FunctionId, platform: PlatformId {
+    if wanted.asks_for(chain, function, build, excused, platform) {
+      (result.next is some(next) and function > next) or any cause in result.causes {
+        build.function_named(cause.function) == function
+          and cause.accounts_for(chain, build.platforms[platform], wanted.chains)
+      }
+    }
+  }
+
+  claim every cause in result.causes { cause.is_in_order() }
+
+  // There's only a next page if this one is full, and it starts just after this one's last cause.
+  claim result.causes.size <= wanted.causes
+  claim if result.next is some(next) {
+    result.causes.size == wanted.causes
+      and build.function_named(result.causes[wanted.causes - 1].function) is some(last)
+      and last == next
+  }
+
   found = search(build, excused, wanted)
   functions = found.keys().sorted()
   shown = functions.first_items(wanted.causes)
-  Report {
-    causes: shown.map(function => cause_of(build, excused, wanted, function, found[function])),
-    next: if functions.size > shown.size { Int(shown[shown.size - 1]) } else { none },
+  prove every function: FunctionId {
+    if is_beyond_page(function, found, wanted.causes) {
+      functions.size > wanted.causes and functions[wanted.causes] < function
+    }
+  } by {
+    sorts_beyond_page(function, found, functions, wanted.causes)
   }
+
+  causes = shown.map(function => cause_of(build, excused, wanted, function, found[function]))
+  next: Int? = if functions.size > shown.size { Int(shown[shown.size - 1]) } else { none }
+  prove every chain: Chain, function: FunctionId, platform: PlatformId {
+    if wanted.asks_for(chain, function, build, excused, platform)
+        and not (next is some(last) and function > last) {
+      any at in 0..shown.size {
+        shown[at] == function
+          and causes[at].accounts_for(chain, build.platforms[platform], wanted.chains)
+      }
+    }
+  } by {
+    path = hops.path_along(build, chain.steps)
+    prove is_accounted_for(path, function, build.platforms[platform], found, wanted)
+    prove not is_beyond_page(function, found, wanted.causes)
+    prove found.get(function) is some(so_far)
+      and so_far.accounts_for(path, build.platforms[platform], wanted.chains)
+    prove functions.has(function)
+    prove shown.has(function)
+  }
+
+  Report { causes, next }
 }
 
 // Only one platform's graph is in memory at a time.
 fn search(build: CallGraph, excused: Excused, wanted: Wanted) -> Map<FunctionId, Found> {
   claim are_sound(result, build, excused, wanted)
+  claim are_complete(result, wanted.platforms, build, excused, wanted)
 
   var found = Map<FunctionId, Found>()
-  for platform in wanted.platforms {
+  for at, platform in wanted.platforms {
     invariant are_sound(found, build, excused, wanted)
+    invariant are_complete(found, wanted.platforms[..at], build, excused, wanted)
 
-    for find in search_on(build, excused, wanted, platform) {
-      invariant are_sound(found, build, excused, wanted)
+    finds = search_on(build, excused, wanted, platform)
+    spec before = found
+    for count, find in finds {
+      invariant are_sound(found, build, excused, wanted) and keeps_all_of(found, before)
+      invariant every done in finds[..count] { done.is_in(found, build.platforms[platform]) }
 
       edit so_far = found.get_or_insert(find.function, Found { slow: find.slow })
       so_far.platforms.push(build.platforms[platform])
       so_far.paths.extend(find.paths)
+    }
+
+    prove every chain: Chain, function: FunctionId, done: PlatformId {
+      if wanted.asks_for(chain, function, build, excused, done)
+          and wanted.platforms[..at + 1].has(done) {
+        is_accounted_for(
+          hops.path_along(build, chain.steps),
+          function,
+          build.platforms[done],
+          found,
+          wanted,
+        )
+      }
+    } by {
+      path = hops.path_along(build, chain.steps)
+      if done == platform {
+        accounted_for_once_added(path, function, build.platforms[done], finds, found, wanted)
+      } else {
+        stays_accounted_for(path, function, build.platforms[done], before, found, wanted)
+      }
     }
   }
 
@@ -159,11 +251,26 @@ fn search_on(
   require platform < build.platforms.size
   proved require wanted.platforms.has(platform)
   claim every find in result { find.is_sound(build, excused, wanted) }
+  claim result.all_distinct(find => find.function)
+  claim every chain: Chain, function: FunctionId {
+    if wanted.asks_for(chain, function, build, excused, platform) {
+      is_among(hops.path_along(build, chain.steps), function, result, wanted)
+    }
+  }
 
   graph = hops.graph_on(build, platform, wanted.entry)
   var finds = List<Find>()
   for at in 0..build.functions.size {
-    invariant every find in finds { find.is_sound(build, excused, wanted) }
+    invariant every find in finds { find.is_sound(build, excused, wanted) and find.function < at }
+    invariant finds.all_distinct(find => find.function)
+    invariant every chain: Chain, done: FunctionId {
+      if done < at and wanted.asks_for(chain, done, build, excused, platform) {
+        any find in finds {
+          find.function == done
+            and find.accounts_for(hops.path_along(build, chain.steps), wanted.chains)
+        }
+      }
+    }
 
     function = FunctionId(at)
     slow = build.functions.value_at(at).slow else continue
@@ -261,10 +368,31 @@ fn cause_of(
 ) -> Cause {
   proved require found.is_sound(function, build, excused, wanted)
   claim build.function_named(result.function) == function
-  claim result.is_true(build, excused, wanted)
+  claim result.is_true(build, excused, wanted) and result.is_in_order()
+  claim every chain: Chain, platform: PlatformId {
+    if wanted.asks_for(chain, function, build, excused, platform)
+        and found.accounts_for(
+          hops.path_along(build, chain.steps),
+          build.platforms[platform],
+          wanted.chains,
+        ) {
+      result.accounts_for(chain, build.platforms[platform], wanted.chains)
+    }
+  } by {
+    shows_its_route(result, chain, function, build, excused, wanted, platform)
+  }
 
   goal: ProofOnly<FunctionId> = proof_only(function)
   shortest_first = found.paths.keys().sorted_by(path => path.size)
+  prove shortest_first.all_distinct(path => path)
+  prove every size: Int {
+    if has_too_many(found.paths, size, wanted.chains) {
+      shortest_first.size > wanted.chains and shortest_first[wanted.chains].size <= size
+    }
+  } by {
+    sorts_too_many(found.paths, shortest_first, size, wanted.chains)
+  }
+
   Cause {
     function: build.functions.key_at(function),
     slow: found.slow,
