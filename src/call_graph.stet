@@ -46,6 +46,12 @@ pub fn CallGraph.platform_ids(self) -> List<PlatformId> {
 }
 
 pub fn CallGraph.platform_named(self, name: Str) -> PlatformId? {
+  claim if result is some(platform) {
+    platform < @platforms.size and @platforms[platform] == name
+  } else {
+    not @platforms.any(platform => platform == name)
+  }
+
   PlatformId(try @platforms.find_where(platform => platform == name))
 }
 

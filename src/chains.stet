@@ -91,6 +91,14 @@ pub spec fn Chain.is_route_to(
     and graph.slow_work_of(last.function) == @slow
 }
 
+// The build has a platform of that name, and the chain is a route there to the function it ends in.
+pub spec fn Chain.is_route_on(self, name: Str, graph: CallGraph) -> Bool {
+  graph.platform_named(name) is some(platform)
+    and @steps.last() is some(last)
+    and graph.function_named(last.function) is some(function)
+    and @is_route_to(function, graph, platform)
+}
+
 // Any chain passes if `entry` is none.
 pub spec fn Chain.starts_at(self, entry: FunctionId?, graph: CallGraph) -> Bool {
   entry is none or (@steps.first() is some(first) and graph.function_named(first.function) == entry)

@@ -82,9 +82,22 @@ fn add_excuse(lead: Lead, request: http.Request, app: Name, new: NewExcuse) -> C
   })
 }
 
+spec fn NewExcuse.is_real(self, slow: SlowWork, graph: CallGraph) -> Bool {
+  @platforms.size > 0
+    and every name in @platforms { Chain { steps: @steps, slow }.is_route_on(name, graph) }
+}
+
 // Only a chain that's really there can be excused, so that a slip in an excuse is noticed, and none
 // lies in wait for a chain that has yet to arrive.
 fn NewExcuse.slow_work_in(self, graph: CallGraph) -> SlowWork {
+  // What's accepted is a route on each of the platforms.
+  claim if succeeds { @is_real(result, graph) }
+
+  // Any route can be excused, so a lead can always clear what a report shows.
+  claim every slow: SlowWork {
+    if @is_real(slow, graph) { succeeds and result == slow }
+  }
+
   if @platforms.is_empty() {
     fail error.with_field(error.bad_request("can't be empty"), "platforms")
   }
@@ -167,10 +180,29 @@ fn SavedExcuse.chain(self) -> Chain {
 }
 
 pub fn SavedExcuses.excused(self) -> Excused {
+  // A chain is excused on a platform if one of the rows says so, and not otherwise.
+  claim every chain: Chain, platform: Text {
+    result.covers(chain, platform)
+      == any saved in @rows { saved.chain() == chain and saved.platforms.has(platform) }
+  }
+
   var excused = Excused()
-  for saved in @rows {
+  for at, saved in @rows {
+    invariant every other: Chain, platform: Text {
+      excused.covers(other, platform)
+        == any done in @rows[..at] { done.chain() == other and done.platforms.has(platform) }
+    }
+
     chain = saved.chain()
-    for platform in saved.platforms { excused.add(chain, platform) }
+    spec before = excused
+    for count, platform in saved.platforms {
+      invariant every other: Chain, name: Text {
+        excused.covers(other, name)
+          == (before.covers(other, name) or (other == chain and saved.platforms[..count].has(name)))
+      }
+
+      excused.add(chain, platform)
+    }
   }
 
   excused
@@ -179,12 +211,19 @@ pub fn SavedExcuses.excused(self) -> Excused {
 // The excuses that cover nothing in a build. They'd hide their chain if it came back, so a lead may
 // want to withdraw them.
 pub fn SavedExcuses.unused_in(self, graph: CallGraph) -> List<Int> {
-  @rows.filter_map(saved => {
-    chain = saved.chain()
-    is_used = not chain.has_loop() and saved.platforms.any(name => {
-      graph.platform_named(name) is some(platform) and chain.can_freeze(graph, platform)
-    })
+  claim every id: Int {
+    result.has(id) == any saved in @rows { saved.id == id and not saved.is_used_in(graph) }
+  }
 
-    if is_used { none } else { saved.id }
+  @rows.filter_map(saved => if saved.is_used_in(graph) { none } else { saved.id })
+}
+
+fn SavedExcuse.is_used_in(self, graph: CallGraph) -> Bool {
+  // It's used if its chain is a route on at least one of its platforms.
+  claim result == any name in @platforms { @chain().is_route_on(name, graph) }
+
+  chain = @chain()
+  not chain.has_loop() and @platforms.any(name => {
+    graph.platform_named(name) is some(platform) and chain.can_freeze(graph, platform)
   })
 }
