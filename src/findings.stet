@@ -69,6 +69,20 @@ spec fn Wanted.asks_for(
     and (if @after is some(after) { function > after })
 }
 
+spec fn Wanted.has_route_on(
+  self,
+  name: Name,
+  function: FunctionId,
+  build: CallGraph,
+  excused: Excused,
+) -> Bool {
+  opaque
+
+  any chain: Chain, platform: PlatformId {
+    @asks_for(chain, function, build, excused, platform) and build.platforms[platform] == name
+  }
+}
+
 // The chain names just the platforms on which it's an open route to `function`, and was asked for.
 spec fn ShownChain.is_true(
   self,
@@ -151,8 +165,14 @@ pub fn report(build: CallGraph, excused: Excused, wanted: Wanted) -> Report {
 
   claim every cause in result.causes { cause.is_in_order() }
 
+  // A cause names a platform only if it has an open route there.
+  claim every cause in result.causes {
+    build.function_named(cause.function) is some(function)
+      and every name in cause.platforms { wanted.has_route_on(name, function, build, excused) }
+  }
+
   // There's only a next page if this one is full, and it starts just after this one's last cause.
-  claim result.causes.size <= wanted.causes
+  claim result.causes.size <= wanted.causes and result.causes.all_distinct(cause => cause.function)
   claim if result.next is some(next) {
     result.causes.size == wanted.causes
       and build.function_named(result.causes[wanted.causes - 1].function) is some(last)
@@ -251,6 +271,10 @@ fn search_on(
   require platform < build.platforms.size
   proved require wanted.platforms.has(platform)
   claim every find in result { find.is_sound(build, excused, wanted) }
+  claim every find in result {
+    wanted.has_route_on(build.platforms[platform], find.function, build, excused)
+  }
+
   claim result.all_distinct(find => find.function)
   claim every chain: Chain, function: FunctionId {
     if wanted.asks_for(chain, function, build, excused, platform) {
@@ -262,6 +286,10 @@ fn search_on(
   var finds = List<Find>()
   for at in 0..build.functions.size {
     invariant every find in finds { find.is_sound(build, excused, wanted) and find.function < at }
+    invariant every find in finds {
+      wanted.has_route_on(build.platforms[platform], find.function, build, excused)
+    }
+
     invariant finds.all_distinct(find => find.function)
     invariant every chain: Chain, done: FunctionId {
       if done < at and wanted.asks_for(chain, done, build, excused, platform) {
@@ -281,6 +309,8 @@ fn search_on(
     if open.is_empty() { continue }
 
     prove every path in open { is_wanted_path(path, function, build, excused, wanted) }
+    prove open.has(open[0])
+      and wanted.has_route_on(build.platforms[platform], function, build, excused)
     finds.push(Find { function, slow, paths: open })
     if finds.size > wanted.causes { break }
   }
@@ -367,7 +397,7 @@ fn cause_of(
   found: Found,
 ) -> Cause {
   proved require found.is_sound(function, build, excused, wanted)
-  claim build.function_named(result.function) == function
+  claim build.function_named(result.function) == function and result.platforms == found.platforms
   claim result.is_true(build, excused, wanted) and result.is_in_order()
   claim every chain: Chain, platform: PlatformId {
     if wanted.asks_for(chain, function, build, excused, platform)

@@ -50,6 +50,23 @@ fn show_report(
 
 // A filter that names nothing is refused, since an empty report would pass for good news.
 fn ReportQuery.wanted_of(self, graph: CallGraph) -> Wanted {
+  // A report is narrowed only as the query says. With no filter, it covers every platform.
+  claim if succeeds {
+    (if @platform is some(name) {
+      result.platforms is [only] and graph.platform_named(name) == only
+    } else {
+      every platform: PlatformId {
+        result.platforms.has(platform) == (platform < graph.platforms.size)
+      }
+    })
+      and result.entry == (if @entry is some(name) { graph.function_named(name) } else { none })
+      and result.function
+        == (if @function is some(name) { graph.function_named(name) } else { none })
+      and result.after == @after
+      and result.causes == @limit
+      and result.chains == @chains
+  }
+
   var wanted = Wanted {
     platforms: graph.platform_ids(),
     after: @after,

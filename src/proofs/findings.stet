@@ -36,7 +36,8 @@ spec fn Found.is_sound(
   function < build.functions.size
     and build.functions.value_at(function).slow == @slow
     and @paths.size > 0
-    and every path in @paths { is_wanted_path(path, function, build, excused, wanted) }
+    and (every path in @paths { is_wanted_path(path, function, build, excused, wanted) })
+    and every name in @platforms { wanted.has_route_on(name, function, build, excused) }
 }
 
 spec fn are_sound(
