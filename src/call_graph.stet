@@ -17,9 +17,17 @@ pub data PlatformSet { bits: u16 = 0 }
 
 pub fn PlatformSet.has(self, platform: PlatformId) -> Bool { (@bits >> platform) & 1 == 1 }
 
-pub fn PlatformSet.add(edit self, platform: PlatformId) { @bits |= u16(1) << platform }
+pub fn PlatformSet.add(edit self, platform: PlatformId) {
+  claim every asked: PlatformId { @has(asked) == ((old self).has(asked) or asked == platform) }
 
-pub fn PlatformSet.add_all(edit self, other: PlatformSet) { @bits |= other.bits }
+  @bits |= u16(1) << platform
+}
+
+pub fn PlatformSet.add_all(edit self, other: PlatformSet) {
+  claim every asked: PlatformId { @has(asked) == ((old self).has(asked) or other.has(asked)) }
+
+  @bits |= other.bits
+}
 
 // What a slow function waits on.
 pub type SlowWork = disk | network
