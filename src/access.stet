@@ -44,6 +44,8 @@ pub check Builder { pub readonly name: Text }
 pub Builder is verbs.Caller<Text> {
   checks = ["builder"]
   fn admit(take by: SignedIn<Text>, _given: (), edit _tx: verbs.NoDatabase) -> Builder {
+    claim succeeds == ((old by).role == Int(Role.builder))
+
     if by.role != Int(Role.builder) { fail error.forbidden("Only a builder may do that.") }
     Builder { name: by.id }
   }
@@ -54,6 +56,8 @@ pub check Lead { pub readonly name: Text }
 pub Lead is verbs.Caller<Text> {
   checks = ["lead"]
   fn admit(take by: SignedIn<Text>, _given: (), edit _tx: verbs.NoDatabase) -> Lead {
+    claim succeeds == ((old by).role == Int(Role.lead))
+
     if by.role != Int(Role.lead) { fail error.forbidden("Only a lead may do that.") }
     Lead { name: by.id }
   }

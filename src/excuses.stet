@@ -93,7 +93,7 @@ fn NewExcuse.slow_work_in(self, graph: CallGraph) -> SlowWork {
   // What's accepted is a route on each of the platforms.
   claim if succeeds { @is_real(result, graph) }
 
-  // Any route can be excused, so a lead can always clear what a report shows.
+  // No such route is refused.
   claim every slow: SlowWork {
     if @is_real(slow, graph) { succeeds and result == slow }
   }

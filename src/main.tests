@@ -288,6 +288,33 @@ test "only a lead adds or withdraws an excuse" {
         == 403
       expect client.delete("/apps/paint/excuses/{id}").status() == 403
     }
+
+    expect team.report("1").json_at("causes.0.platforms") == `["windows"]`
+  })
+}
+
+test "a lead whose token is revoked can't excuse, though their earlier excuses stand" {
+  with_team(team => {
+    team.upload("1", [click_saves, save_writes])
+    expect team.excuse(short_chain, ["linux"]).status() == 201
+    expect admin().delete("/accounts/lead/token").status() == 204
+    expect team.excuse(short_chain, ["windows"]).status() == 401
+    expect team.report("1").json_at("causes.0.platforms") == `["windows"]`
+  })
+}
+
+test "an excuse matches its chain through the database, whatever its functions are called" {
+  name = each(`operator""_kb<'a', \>`, "\{a,b} NULL", "é 保存 🖌\n\t", "x".repeat(4096))
+  with_team(team => {
+    renamed = json.quote(name)
+    body = paint_with([click_saves, save_writes]).replace(`"save"`, renamed)
+    expect team.ci.put("/apps/paint/builds/1", body).status() == 201
+    expect team.report("1").text_at("causes.0.chains.0.steps.1.function") == name
+
+    excuse = excuse_body(short_chain).replace(`"save"`, renamed)
+    expect team.lead.post("/apps/paint/excuses", excuse).status() == 201
+    expect team.lead.post("/apps/paint/excuses", excuse).status() == 409
+    expect team.verdict("1").json_at("is_clean") == "true"
   })
 }
 
@@ -302,6 +329,8 @@ test "only a chain that offends in the build can be excused, and it takes a reas
     expect team.excuse(short_chain, []).status() == 400
     unexplained = excuse_body(short_chain).replace("It's a small file.", " ")
     expect team.lead.post("/apps/paint/excuses", unexplained).status() == 400
+    with_nul = excuse_body(short_chain).replace("small", `\u0000`)
+    expect team.lead.post("/apps/paint/excuses", with_nul).status() == 400
     expect team.lead.post("/apps/paint/excuses", excuse_body(short_chain, build: "2")).status()
       == 404
     expect team.dev.get("/apps/paint/excuses").int_at("items.size") == 0
@@ -447,7 +476,11 @@ fn expect_room_for_one_excuse(fill: Sql) {
     id = team.excuse(short_chain, ["linux"]).int_at("id")
     expect team.excuse(short_chain, ["windows"]).text_at("code") == "too_many_excuses"
     expect team.lead.delete("/apps/paint/excuses/{id}").status() == 204
-    expect team.excuse(short_chain, ["windows"]).status() == 201
+
+    // Of two that ask for the last place at once, one gets it.
+    platforms: List<Text> = ["linux", "windows"]
+    statuses = tasks.map_index(2, i => team.excuse(short_chain, [platforms[i]]).status())
+    expect statuses.sorted() == [201, 409]
   })
 }
 
