@@ -187,12 +187,7 @@ pub fn SavedExcuses.excused(self) -> Excused {
   }
 
   var excused = Excused()
-  for at, saved in @rows {
-    invariant every other: Chain, platform: Text {
-      excused.covers(other, platform)
-        == any done in @rows[..at] { done.chain() == other and done.platforms.has(platform) }
-    }
-
+  for saved in @rows {
     chain = saved.chain()
     spec before = excused
     for count, platform in saved.platforms {

@@ -115,9 +115,7 @@ spec fn Cause.is_true(self, build: CallGraph, excused: Excused, wanted: Wanted) 
   build.function_named(@function) is some(function)
     and build.slow_work_of(@function) == @slow
     and 1 <= @chains.size <= wanted.chains
-    and every shown in @chains {
-      shown.is_real(build) and shown.is_true(function, build, excused, wanted)
-    }
+    and every shown in @chains { shown.is_true(function, build, excused, wanted) }
 }
 
 // The cause names the platform. It shows the chain there too, unless it's full of chains that are
@@ -180,18 +178,8 @@ pub fn report(build: CallGraph, excused: Excused, wanted: Wanted) -> Report {
   }
 
   found = search(build, excused, wanted)
-  functions = found.keys().sorted()
-  shown = functions.first_items(wanted.causes)
-  prove every function: FunctionId {
-    if is_beyond_page(function, found, wanted.causes) {
-      functions.size > wanted.causes and functions[wanted.causes] < function
-    }
-  } by {
-    sorts_beyond_page(function, found, functions, wanted.causes)
-  }
-
+  (shown, next) = first_page(found, wanted.causes)
   causes = shown.map(function => cause_of(build, excused, wanted, function, found[function]))
-  next: Int? = if functions.size > shown.size { Int(shown[shown.size - 1]) } else { none }
   prove every chain: Chain, function: FunctionId, platform: PlatformId {
     if wanted.asks_for(chain, function, build, excused, platform)
         and not (next is some(last) and function > last) {
@@ -203,14 +191,38 @@ pub fn report(build: CallGraph, excused: Excused, wanted: Wanted) -> Report {
   } by {
     path = hops.path_along(build, chain.steps)
     prove is_accounted_for(path, function, build.platforms[platform], found, wanted)
-    prove not is_beyond_page(function, found, wanted.causes)
     prove found.get(function) is some(so_far)
       and so_far.accounts_for(path, build.platforms[platform], wanted.chains)
-    prove functions.has(function)
     prove shown.has(function)
   }
 
   Report { causes, next }
+}
+
+// Returns the functions that fit on a page, and the `after` for the next one.
+fn first_page(found: Map<FunctionId, Found>, room: CauseCount) -> (List<FunctionId>, Int?) {
+  claim result.0.size <= room and result.0.all_distinct(function => function)
+  claim every function in result.0 { found.has(function) }
+  claim if result.1 is some(next) { result.0.size == room and result.0[room - 1] == next }
+  claim every function, _ in found {
+    result.0.has(function) or (result.1 is some(next) and function > next)
+  }
+
+  claim every function: FunctionId {
+    if is_beyond_page(function, found, room) { result.1 is some(next) and function > next }
+  }
+
+  functions = found.keys().sorted()
+  prove every function: FunctionId {
+    if is_beyond_page(function, found, room) {
+      functions.size > room and functions[room] < function
+    }
+  } by {
+    sorts_beyond_page(function, found, functions, room)
+  }
+
+  if functions.size <= room { return (functions, none) }
+  (functions[..room], Int(functions[room - 1]))
 }
 
 // Only one platform's graph is in memory at a time.
@@ -308,7 +320,6 @@ fn search_on(
     open = open_paths(build, graph, excused, platform, proof_only(wanted.entry), function, limit)
     if open.is_empty() { continue }
 
-    prove every path in open { is_wanted_path(path, function, build, excused, wanted) }
     prove open.has(open[0])
       and wanted.has_route_on(build.platforms[platform], function, build, excused)
     finds.push(Find { function, slow, paths: open })
@@ -377,7 +388,6 @@ fn open_paths(
     }
   } by {
     hops.path_is_a_route(build, platform, entry, graph, path, function)
-    prove is_open(hops.chain_along(build, path), function, build, excused, platform)
   }
 
   claim result.all_distinct(path => path)
@@ -398,6 +408,7 @@ fn cause_of(
 ) -> Cause {
   proved require found.is_sound(function, build, excused, wanted)
   claim build.function_named(result.function) == function and result.platforms == found.platforms
+  claim every chain in result.chains { chain.is_real(build) }
   claim result.is_true(build, excused, wanted) and result.is_in_order()
   claim every chain: Chain, platform: PlatformId {
     if wanted.asks_for(chain, function, build, excused, platform)
@@ -414,7 +425,6 @@ fn cause_of(
 
   goal: ProofOnly<FunctionId> = proof_only(function)
   shortest_first = found.paths.keys().sorted_by(path => path.size)
-  prove shortest_first.all_distinct(path => path)
   prove every size: Int {
     if has_too_many(found.paths, size, wanted.chains) {
       shortest_first.size > wanted.chains and shortest_first[wanted.chains].size <= size
@@ -465,20 +475,32 @@ fn show(
     platforms.has(platform) == wanted.asks_for(chain, function, build, excused, platform)
   }
 
-  prove platforms.size > 0
-  along = threads.threads_along(chain.handoffs())
-  ShownChain {
+  shown = ShownChain {
     platforms: platforms.map(platform => build.platforms[platform]),
-    steps: List.filled_by(chain.steps.size, at => {
-      step = chain.steps[at]
-      ShownStep {
-        function: step.function,
-        via: step.via,
-        thread: along[at],
-        location: build.functions[step.function].location,
-      }
-    }),
+    steps: show_steps(build, chain),
   }
+
+  // The claims are about the steps as they're shown, and the facts above are about the chain's.
+  prove shown.plain_steps() == chain.steps and shown.platforms.size > 0
+  shown
+}
+
+fn show_steps(build: CallGraph, chain: Chain) -> List<ShownStep> {
+  claim result.size == chain.steps.size
+  claim every at, step in chain.steps {
+    result[at].function == step.function and result[at].via == step.via
+  }
+
+  along = threads.threads_along(chain.handoffs())
+  List.filled_by(chain.steps.size, at => {
+    step = chain.steps[at]
+    ShownStep {
+      function: step.function,
+      via: step.via,
+      thread: along[at],
+      location: build.functions[step.function].location,
+    }
+  })
 }
 
 // ## Verdicts

@@ -73,10 +73,6 @@ pub fn Graph.new(node_count: Size, hops: [Hop]) -> Graph {
       }
     }
 
-    invariant every arrivals in incoming {
-      every done in arrivals { hops.has(done) }
-    }
-
     invariant every node, onward in targets {
       every target in onward {
         target < node_count and any done in incoming[target] { done.from == node }
@@ -109,21 +105,12 @@ fn spread_from_start(targets: [List<Node>]) -> (List<Int>, List<Node>) {
         or any later in done..queue.size { queue[later] == other }
     }
 
-    invariant is_traced(targets, distances, parents)
-    invariant every known in distances { known == unreached or known < queue.size }
-
     node = queue[done]
     distance = distances[node] + 1
     for at, target in targets[node] {
-      invariant distances.size == targets.size and distances[start] == 0
       invariant done < queue.size and queue[done] == node and distance == distances[node] + 1
-      invariant every other in 0..targets.size {
-        is_settled(targets[other], distances, other)
-          or any later in done..queue.size { queue[later] == other }
-      }
 
       invariant is_settled(targets[node][..at], distances, node)
-      invariant is_traced(targets, distances, parents)
       invariant every known in distances { known == unreached or known < queue.size }
 
       if distance < distances[target] {

@@ -43,6 +43,7 @@ pub fn threads_along(handoffs: [Handoff]) -> List<Thread> {
 
   var threads = List<Thread>(), thread = Thread.background
   for at, via in handoffs {
+    // The thread that's carried along says all that the rule needs to know of the earlier steps.
     invariant thread.holds_window() == ends_holding_window(handoffs[..at])
 
     thread = thread_after(thread, via)
