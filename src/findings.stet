@@ -7,7 +7,7 @@ import ./names { Name, Symbol }
 import ./paths { Graph, Hop, Path }
 import ./threads { Handoff, Thread }
 
-part proofs/findings
+part searches, verdicts, proofs/findings
 
 pub type CauseCount = Int where 1 <= it <= 100
 pub type ChainCount = Int where 1 <= it <= 100
@@ -38,6 +38,21 @@ pub data ShownStep { function: Symbol, via: Handoff, thread: Thread, location: S
 
 fn ShownChain.plain_steps(self) -> List<Step> {
   @steps.map(step => Step { function: step.function, via: step.via })
+}
+
+// ## What's claimed of a report
+
+// The chain is a route by which `function` can freeze the window, and nobody has excused it.
+spec fn is_open(
+  chain: Chain,
+  function: FunctionId,
+  build: CallGraph,
+  excused: Excused,
+  platform: PlatformId,
+) -> Bool {
+  platform < build.platforms.size
+    and chain.is_route_to(function, build, platform)
+    and not excused.covers(chain, build.platforms[platform])
 }
 
 // All of the chain's calls exist on each platform that it names, and it ends holding the window.
@@ -140,8 +155,7 @@ spec fn Cause.is_in_order(self) -> Bool {
   }
 }
 
-// What the platforms' searches have found for one slow function.
-data Found { slow: SlowWork, platforms: List<Name> = [], paths: Set<Path> = Set() }
+// ## Making a report
 
 pub fn report(build: CallGraph, excused: Excused, wanted: Wanted) -> Report {
   claim every cause in result.causes {
@@ -223,180 +237,6 @@ fn first_page(found: Map<FunctionId, Found>, room: CauseCount) -> (List<Function
 
   if functions.size <= room { return (functions, none) }
   (functions[..room], Int(functions[room - 1]))
-}
-
-// Only one platform's graph is in memory at a time.
-fn search(build: CallGraph, excused: Excused, wanted: Wanted) -> Map<FunctionId, Found> {
-  claim are_sound(result, build, excused, wanted)
-  claim are_complete(result, wanted.platforms, build, excused, wanted)
-
-  var found = Map<FunctionId, Found>()
-  for at, platform in wanted.platforms {
-    invariant are_sound(found, build, excused, wanted)
-    invariant are_complete(found, wanted.platforms[..at], build, excused, wanted)
-
-    finds = search_on(build, excused, wanted, platform)
-    spec before = found
-    for count, find in finds {
-      invariant are_sound(found, build, excused, wanted) and keeps_all_of(found, before)
-      invariant every done in finds[..count] { done.is_in(found, build.platforms[platform]) }
-
-      edit so_far = found.get_or_insert(find.function, Found { slow: find.slow })
-      so_far.platforms.push(build.platforms[platform])
-      so_far.paths.extend(find.paths)
-    }
-
-    prove every chain: Chain, function: FunctionId, done: PlatformId {
-      if wanted.asks_for(chain, function, build, excused, done)
-          and wanted.platforms[..at + 1].has(done) {
-        is_accounted_for(
-          hops.path_along(build, chain.steps),
-          function,
-          build.platforms[done],
-          found,
-          wanted,
-        )
-      }
-    } by {
-      path = hops.path_along(build, chain.steps)
-      if done == platform {
-        accounted_for_once_added(path, function, build.platforms[done], finds, found, wanted)
-      } else {
-        stays_accounted_for(path, function, build.platforms[done], before, found, wanted)
-      }
-    }
-  }
-
-  found
-}
-
-// What one platform's search has found for one slow function.
-data Find { function: FunctionId, slow: SlowWork, paths: List<Path> }
-
-// Gives one cause and one chain more than can be shown, which says whether there are more.
-fn search_on(
-  build: CallGraph,
-  excused: Excused,
-  wanted: Wanted,
-  platform: PlatformId,
-) -> List<Find> {
-  require platform < build.platforms.size
-  proved require wanted.platforms.has(platform)
-  claim every find in result { find.is_sound(build, excused, wanted) }
-  claim every find in result {
-    wanted.has_route_on(build.platforms[platform], find.function, build, excused)
-  }
-
-  claim result.all_distinct(find => find.function)
-  claim every chain: Chain, function: FunctionId {
-    if wanted.asks_for(chain, function, build, excused, platform) {
-      is_among(hops.path_along(build, chain.steps), function, result, wanted)
-    }
-  }
-
-  graph = hops.graph_on(build, platform, wanted.entry)
-  var finds = List<Find>()
-  for at in 0..build.functions.size {
-    invariant every find in finds { find.is_sound(build, excused, wanted) and find.function < at }
-    invariant every find in finds {
-      wanted.has_route_on(build.platforms[platform], find.function, build, excused)
-    }
-
-    invariant finds.all_distinct(find => find.function)
-    invariant every chain: Chain, done: FunctionId {
-      if done < at and wanted.asks_for(chain, done, build, excused, platform) {
-        any find in finds {
-          find.function == done
-            and find.accounts_for(hops.path_along(build, chain.steps), wanted.chains)
-        }
-      }
-    }
-
-    function = FunctionId(at)
-    slow = build.functions.value_at(at).slow else continue
-    if not wanted.includes(function) { continue }
-
-    limit = wanted.chains + 1
-    open = open_paths(build, graph, excused, platform, proof_only(wanted.entry), function, limit)
-    if open.is_empty() { continue }
-
-    prove open.has(open[0])
-      and wanted.has_route_on(build.platforms[platform], function, build, excused)
-    finds.push(Find { function, slow, paths: open })
-    if finds.size > wanted.causes { break }
-  }
-
-  finds
-}
-
-fn Wanted.includes(self, function: FunctionId) -> Bool {
-  (@function is none or @function == function) and not (@after is some(after) and function <= after)
-}
-
-// The chain is a route by which `function` can freeze the window, and nobody has excused it.
-spec fn is_open(
-  chain: Chain,
-  function: FunctionId,
-  build: CallGraph,
-  excused: Excused,
-  platform: PlatformId,
-) -> Bool {
-  platform < build.platforms.size
-    and chain.is_route_to(function, build, platform)
-    and not excused.covers(chain, build.platforms[platform])
-}
-
-// The function can freeze the window on this platform, by some route that nobody has excused.
-spec fn is_cause(function: Int, build: CallGraph, excused: Excused, platform: PlatformId) -> Bool {
-  opaque
-
-  FunctionId.of(function) is some(id)
-    and any chain: Chain { is_open(chain, id, build, excused, platform) }
-}
-
-// The shortest paths by which a function holds the window on one platform, and that aren't excused.
-fn open_paths(
-  build: CallGraph,
-  graph: Graph,
-  excused: Excused,
-  platform: PlatformId,
-  entry: ProofOnly<FunctionId?>,
-  function: FunctionId,
-  limit: Size,
-) -> List<Path> {
-  require platform < build.platforms.size
-  proved require hops.is_graph_on(graph, build, platform, entry) and build.is_slow(function)
-
-  // Whatever else is excused, a route is only left out if there's no room, and none shown is
-  // longer.
-  claim every chain: Chain {
-    if is_open(chain, function, build, excused, platform) and chain.starts_at(entry, build) {
-      result.has(hops.path_along(build, chain.steps))
-        or (result.size == limit and result.all(path => path.size <= chain.steps.size))
-    }
-  } by {
-    hops.chain_is_a_path(build, platform, entry, graph, chain, function)
-    hops.path_is_its_chain(build, platform, chain, function)
-  }
-
-  // Each one is an open route, and none comes twice.
-  claim every path in result {
-    any chain: Chain {
-      is_open(chain, function, build, excused, platform)
-        and chain.starts_at(entry, build)
-        and hops.path_along(build, chain.steps) == path
-    }
-  } by {
-    hops.path_is_a_route(build, platform, entry, graph, path, function)
-  }
-
-  claim result.all_distinct(path => path)
-
-  graph.shortest_paths(
-    hops.node_of(function, :interface),
-    limit,
-    path => excused.covers(hops.chain_along(build, path), build.platforms[platform]),
-  )
 }
 
 fn cause_of(
@@ -501,103 +341,4 @@ fn show_steps(build: CallGraph, chain: Chain) -> List<ShownStep> {
       location: build.functions[step.function].location,
     }
   })
-}
-
-// ## Verdicts
-
-pub data Verdict { is_clean: Bool, platforms: List<PlatformVerdict> }
-
-// How many slow functions can freeze the window on a platform, by a chain that isn't excused.
-pub data PlatformVerdict { platform: Name, causes: Size }
-
-spec fn cause_count(build: CallGraph, excused: Excused, platform: PlatformId) -> Int {
-  range_list(0, build.functions.size).count(at => is_cause(at, build, excused, platform))
-}
-
-pub fn verdict(build: CallGraph, excused: Excused) -> Verdict {
-  // A build isn't called clean while any route to any slow function is open, on any platform.
-  claim every chain: Chain, function: FunctionId, platform: PlatformId {
-    if is_open(chain, function, build, excused, platform) { not result.is_clean }
-  } by {
-    counts_open_route(chain, function, build, excused, platform)
-  }
-
-  // It's called clean whenever none is.
-  claim result.is_clean or any chain: Chain, function: FunctionId, platform: PlatformId {
-    is_open(chain, function, build, excused, platform)
-  }
-
-  // Each platform is listed, with just the number of slow functions that have an open route there.
-  claim result.platforms.size == build.platforms.size
-  claim every at, listed in result.platforms {
-    listed.platform == build.platforms[at]
-      and listed.causes == cause_count(build, excused, PlatformId(at))
-  }
-
-  var platforms = List<PlatformVerdict>()
-  for at, name in build.platforms {
-    platforms.push(PlatformVerdict {
-      platform: name,
-      causes: count_causes(build, excused, PlatformId(at)),
-    })
-  }
-
-  Verdict { is_clean: platforms.all(platform => platform.causes == 0), platforms }
-}
-
-fn count_causes(build: CallGraph, excused: Excused, platform: PlatformId) -> Size {
-  require platform < build.platforms.size
-  claim result == cause_count(build, excused, platform)
-
-  graph = hops.graph_on(build, platform, none)
-  has_excuses = excused.slow_functions()
-  var count = 0
-  for at in 0..build.functions.size {
-    invariant count == range_list(0, at).count(done => is_cause(done, build, excused, platform))
-
-    if build.functions.value_at(at).slow is none { continue }
-    if has_open_route(build, graph, excused, has_excuses, platform, FunctionId(at)) { count += 1 }
-  }
-
-  count
-}
-
-fn has_open_route(
-  build: CallGraph,
-  graph: Graph,
-  excused: Excused,
-  has_excuses: Set<Symbol>,
-  platform: PlatformId,
-  function: FunctionId,
-) -> Bool {
-  require platform < build.platforms.size
-  proved require hops.is_graph_on(graph, build, platform, none) and build.is_slow(function)
-  proved require excused.all_end_in(has_excuses)
-  claim result == any chain: Chain { is_open(chain, function, build, excused, platform) }
-
-  if has_excuses.has(build.functions.key_at(function)) {
-    open = open_paths(build, graph, excused, platform, proof_only(none), function, 1)
-    prove if open.size > 0 { open.has(open[0]) }
-    return not open.is_empty()
-  }
-
-  // Most have no excuses, and then there's no need to find a chain.
-  prove every chain: Chain {
-    if is_open(chain, function, build, excused, platform) {
-      graph.is_path(hops.path_along(build, chain.steps), hops.node_of(function, :interface))
-    }
-  } by {
-    hops.chain_is_a_path(build, platform, none, graph, chain, function)
-  }
-
-  prove every path: Path {
-    if graph.is_path(path, hops.node_of(function, :interface)) {
-      any chain: Chain { is_open(chain, function, build, excused, platform) }
-    }
-  } by {
-    hops.path_is_a_route(build, platform, none, graph, path, function)
-    prove is_open(hops.chain_along(build, path), function, build, excused, platform)
-  }
-
-  graph.reaches(hops.node_of(function, :interface))
 }
