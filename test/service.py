@@ -1,0 +1,56 @@
+"""What the scripts here share. `run` starts the built program, and `call` prints how long a request takes."""
+import json, os, subprocess, time, urllib.error, urllib.request
+
+URL, ADMIN = os.environ["URL"], "the-admin-token-for-this-script"
+MAX_FUNCTIONS, MAX_CALLS = 500_000, 2_000_000
+
+
+def call(token, method, path, body=None, expect=200, quiet=False):
+    data = None if body is None else json.dumps(body, separators=(",", ":")).encode()
+    headers = {"authorization": f"Bearer {token}", "content-type": "application/json"}
+    began = time.monotonic()
+    try:
+        reply = urllib.request.urlopen(urllib.request.Request(URL + path, data, headers, method=method))
+    except urllib.error.HTTPError as refusal:
+        reply = refusal
+    text = reply.read()
+    if not quiet:
+        print(f"{time.monotonic() - began:6.2f} s  {method} {path}, {len(data or '')} bytes in, {len(text)} out")
+    assert reply.status == expect, (method, path, reply.status, text[:300])
+    return json.loads(text) if text else None
+
+
+def wait_for_server():
+    for _ in range(300):
+        try:
+            return urllib.request.urlopen(URL + "/healthz").close()
+        except OSError:
+            time.sleep(0.1)
+    raise SystemExit("the server didn't start")
+
+
+def add_account(role):
+    call(ADMIN, "POST", "/accounts", {"name": role, "role": role}, 201, quiet=True)
+    return call(ADMIN, "POST", f"/accounts/{role}/token", {}, 201, quiet=True)["token"]
+
+
+def build_of(platforms, names, slow, entries, calls):
+    return {
+        "platforms": platforms,
+        "functions": [{"name": name, "slow": "disk"} if name in slow else {"name": name} for name in names],
+        "entries": [{"function": name, "thread": "interface"} for name in entries],
+        "calls": calls,
+    }
+
+
+def run(scene):
+    """Calls scene(ci, lead) with those two accounts' tokens, on a server that has the app "paint"."""
+    server = subprocess.Popen([os.environ["PROGRAM"]], env={**os.environ, "ADMIN_TOKEN": ADMIN})
+    try:
+        wait_for_server()
+        ci, lead = add_account("builder"), add_account("lead")
+        call(ADMIN, "POST", "/apps", {"name": "paint"}, 201, quiet=True)
+        scene(ci, lead)
+    finally:
+        server.terminate()
+        server.wait()
