@@ -21,6 +21,9 @@
 4. A build is never called clean while a chain that nobody excused can freeze its window.
 5. The chains that I'm shown for a slow function are the shortest that aren't excused.
 6. Only a lead can excuse a chain.
+7. A chain that I'm shown ends in its cause's slow function, and isn't excused on a platform that it
+   names.
+8. A build is called clean once every route that can freeze its window is fixed or excused.
 
 ## Other rules
 - A chain is known by its functions' names, its handoffs and its kind of slow work. If any of those

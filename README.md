@@ -78,28 +78,43 @@ system starts, on the `interface` thread or a `background` one. A call or an ent
 `thread`: `interface`, `background`, or `awaited` for one that the interface thread is waiting for.
 
 **Sizes.** A build may have 16 platforms, 500,000 functions and 2,000,000 calls and entries, in
-128 MiB. A report on one that large took about 8 s and under 1 GB. An app may have 20,000 excuses,
-with 32 MiB of steps. A report gets 507 if a chain of tens of thousands of steps forks at each of
-them, though that build's verdict still works.
+128 MiB. A report on one that large took 8 to 18 s, by the machine, and under 1 GB. An app may have
+20,000 excuses, with 32 MiB of steps, and each is sent in at most 1 MiB. A report gets 507 if a chain
+of tens of thousands of steps forks at each of them, though that build's verdict still works.
 
 ## What's proved, and what's tested
 
-A *route* here is a chain without a loop, as NOTES.md defines it. The proofs begin at a build and
-its excuses as they're held in memory.
+A *route* here is a chain that can freeze the window and has no loop, as NOTES.md defines it. It
+starts at an entry, all of its calls exist on one platform, some step puts the work on the interface
+thread, no later step hands it off without waiting, and it ends in a slow function. It's *open* on
+that platform if nobody has excused it there.
 
-Proved, for every build:
-- Every chain in a report starts at an entry, and all of its calls exist on each platform it names.
-- In every such chain, some step puts the work on the interface thread, and no later step hands it
-  off without waiting. For both of these, each chain that the search finds is checked again before
-  it's shown, and the request fails if it's wrong.
-- Excusing a chain on a platform covers that, and no other chain or platform.
-- Whatever is excused, the search on a platform finds every other route to a slow function, unless
-  it has already found as many as were asked for, none of them longer. This leaves out reports that
-  are narrowed by `entry`.
-- A verdict is never clean while any route that isn't excused can freeze the window on any platform.
+Proved, for every build and set of excuses:
+- **Uploads.** If one is accepted, its graph has just the functions, platforms, entries and calls
+  that it lists, with each entry and call on just its own platforms.
+- **A report makes nothing up.** Each chain ends in its cause's slow function, and meets the
+  report's filters. Of the platforms asked about, it names just those where it's an open route, and
+  there's at least one. A cause has at least one chain, and names no platform without an open route.
+- **A report hides nothing,** whatever else is excused, and with any filters. Each open route that
+  was asked about is shown, or its cause is due on a later page, or its cause names the platform,
+  is full of chains that are no longer, and has `has_more_chains`. Only a full page has a `next`.
+- **A cause's chains** come shortest first, and none comes twice.
+- **A verdict** is clean exactly when no route is open on any platform, and its counts are exact.
+- **Excuses.** A new one's chain passes its check exactly when it's a route on each of its platforms
+  in the named build. A saved one covers that chain on those platforms, and nothing else. It's
+  listed as unused exactly when its chain is a route on none of them.
+- **Roles.** A signed-in caller is admitted as a lead or a builder exactly when that's their role.
 
-Only tested, against a plain model that tries every route: merging the platforms' chains into a
-report, its paging and filters, a verdict's counts, and that a verdict is clean when it should be.
+The proofs start once an upload's JSON or the saved rows have been read, and stop before a reply is
+written as JSON. They don't say that a request finishes: one that panics, or runs out of time or
+memory, fails with no report or verdict.
 
-Only tested, on the running server: reading uploads, saving and loading builds and excuses, keeping
-apps apart, who may do what, retries, writes at the same time, quotas, and the largest builds.
+Only tested, against a plain model that tries every route. One such test takes random uploads,
+excuses and withdrawals in two apps through the server and its database:
+- Reading JSON, accepting a valid upload, saving and loading, and keeping apps apart.
+- That the handlers give the proved functions the right build and excuses, and send their answers.
+- Each step's `thread` and `location`, the order of causes and of ties, and that `has_more_chains`
+  is false when there are no more.
+
+Only tested, by examples: refusing a bad upload or filter, signing in, which role each route needs,
+retries, writes at the same time, quotas, and the largest builds.

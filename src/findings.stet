@@ -84,6 +84,7 @@ spec fn Wanted.asks_for(
     and (if @after is some(after) { function > after })
 }
 
+// A route to `function` that the caller asked about is open on the platform of that name.
 spec fn Wanted.has_route_on(
   self,
   name: Name,
@@ -158,6 +159,7 @@ spec fn Cause.is_in_order(self) -> Bool {
 // ## Making a report
 
 pub fn report(build: CallGraph, excused: Excused, wanted: Wanted) -> Report {
+  // Each chain exists on the platforms that it names, and holds the window.
   claim every cause in result.causes {
     every chain in cause.chains { chain.is_real(build) }
   }
@@ -175,6 +177,7 @@ pub fn report(build: CallGraph, excused: Excused, wanted: Wanted) -> Report {
     }
   }
 
+  // The shortest come first.
   claim every cause in result.causes { cause.is_in_order() }
 
   // A cause names a platform only if it has an open route there.
