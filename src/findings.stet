@@ -208,8 +208,6 @@ pub fn report(build: CallGraph, excused: Excused, wanted: Wanted) -> Report {
   } by {
     path = hops.path_along(build, chain.steps)
     prove is_accounted_for(path, function, build.platforms[platform], found, wanted)
-    prove found.get(function) is some(so_far)
-      and so_far.accounts_for(path, build.platforms[platform], wanted.chains)
     prove shown.has(function)
   }
 
