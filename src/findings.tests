@@ -93,6 +93,24 @@ test "a chain through recursion can be excused" {
   expect found_in(lines, ["interface:click save write"]) == []
 }
 
+// Any handler may open a dialog, which runs the dispatcher again. So each of them leads to every
+// slow function, though only by going round a recursion.
+test "thousands of excuses are checked in time, in an app whose dialogs run the event loop" {
+  var lines: List<Text> = ["interface:main", "main dispatch", "dialog dispatch"]
+  var excused = Excused()
+  for n in 0..40_000 { lines.extend(["dispatch on_{n}", "on_{n} dialog"]) }
+  for n in 0..5000 {
+    lines.push("on_{n} write")
+    for platform in ["linux", "windows"] {
+      excused.add(chain_of("interface:main dispatch on_{n} write"), platform)
+    }
+  }
+
+  build = graph_of(lines.map(line => line[..]))
+  expect verdict(build, excused).is_clean
+  expect report(build, excused, everything).causes.is_empty()
+}
+
 // ## Against the model
 
 data World { upload: uploads.Upload, excused: Excused, open: OpenChains }

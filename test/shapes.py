@@ -37,10 +37,24 @@ def all_excused(ci, lead):
     assert call(ci, "GET", path + "/verdict")["is_clean"]
 
 
+def dialogs(ci):
+    """Every handler opens a dialog, which runs the dispatcher again. That makes no new route."""
+    handlers, slow = [f"h{n}" for n in range(200_000)], [f"s{n}" for n in range(100)]
+    calls = [{"from": "main", "to": "dispatch"}, {"from": "dialog", "to": "dispatch"}]
+    calls += [{"from": "dispatch", "to": name} for name in handlers]
+    calls += [{"from": name, "to": "dialog"} for name in handlers]
+    calls += [{"from": name, "to": slow[n % 100]} for n, name in enumerate(handlers[:10_000])]
+    names, path = ["main", "dispatch", "dialog"] + handlers + slow, "/apps/paint/builds/dialogs"
+    call(ci, "PUT", path, build_of(["linux", "macos", "windows"], names, set(slow), ["main"], calls), 201)
+    causes = call(ci, "GET", path + "/report?limit=100&chains=100")["causes"]
+    assert [(len(cause["chains"]), cause["has_more_chains"]) for cause in causes] == [(100, False)] * 100
+
+
 def every_shape(ci, lead):
     deep(ci)
     wordy(ci)
     all_excused(ci, lead)
+    dialogs(ci)
 
 
 run(every_shape)
