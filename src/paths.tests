@@ -63,6 +63,41 @@ test "a tangle of recursion with no way out isn't explored path by path" {
   expect Graph.new(60, hops).shortest_paths(2, 5, _ => false) == [path_through([0, 1, 2])]
 }
 
+// All that lies behind a gate may lead back to any node before it, but to get to a goal from there,
+// a path would have to pass the gate again. Searching it anew for each goal would take minutes.
+test "a large recursion that adds no path isn't searched again for each goal" {
+  (first_behind, first_goal, node_count) = (6, 10_000, 12_000)
+  for seed in 0..20 {
+    var rng = random.new(u64(seed)), before = Set<Hop>()
+    gate = first_behind - 1
+    for node in 1..first_behind { before.add(hop(rng.below(node), node)) }
+    for _ in 0..rng.below(8) {
+      before.add(hop(rng.below(first_behind), rng.below(first_behind)))
+    }
+
+    var hops = before.keys()
+    behind = first_goal - first_behind
+    for at in 0..behind {
+      hops.push(hop(gate + rng.below(at + 1), first_behind + at))
+      hops.push(hop(first_behind + at, first_behind + rng.below(behind)))
+    }
+
+    for _ in 0..=rng.below(20) {
+      hops.push(hop(first_behind + rng.below(behind), 1 + rng.below(gate)))
+    }
+
+    for node in first_behind..first_goal by 2 { hops.push(hop(node, first_goal - 1)) }
+    hops.push(hop(first_goal - 1, 1 + rng.below(gate)))
+    for goal in first_goal..node_count { hops.push(hop(gate, goal)) }
+
+    (graph, to_gate) = (Graph.new(node_count, hops), every_path(before.keys(), [], Node(gate)))
+    for goal in first_goal..node_count {
+      expect Set.of(graph.shortest_paths(Node(goal), 100, _ => false))
+        == Set.of(to_gate.map(path => [hop(gate, goal)] + path))
+    }
+  }
+}
+
 test "a few of 2^60 paths of one length are found without the rest" {
   var hops = List<Hop>()
   for at in 0..180 by 3 {
