@@ -30,7 +30,7 @@
   changes, it's a new chain, which the old excuse doesn't cover. A change of `location` doesn't count.
 - Two calls between the same functions with the same `via` are one call, on the platforms of both.
 - A chain's length is its number of steps. Causes are in order of name, and ties between chains
-  don't depend on the order of the upload.
+  don't depend on the order of the upload. They may fall another way with other filters or pages.
 - A chain carries on through a slow function, so any slow function that it calls is a cause too.
 - An upload is refused whole if it has an unknown field, an unlisted function or platform, a function
   or platform that's listed twice, an empty list of platforms, or a platform with no entry.

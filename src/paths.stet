@@ -3,7 +3,10 @@
 // One search from the start gives each node's distance. The paths to a goal are then grown backward
 // from it, always taking the branch that can end soonest. A branch is only followed once it's known
 // to reach the start without a loop, so recursion can't lead the search into dead ends, and the
-// work depends on how many paths are wanted or skipped, and not on how many there are.
+// work depends on how many paths are wanted or skipped, and not on how many there are. Knowing that
+// can take a search of its own. Once those have cost enough, the graph's gates are worked out, and
+// they rule out most dead ends at a glance.
+import ./gates { Gates }
 import ./threads { Handoff }
 
 part proofs/paths
@@ -142,6 +145,27 @@ pub fn Graph.reaches(self, node: Node) -> Bool {
   @distances[node] < unreached
 }
 
+// What one search of a graph leaves for the next.
+pub type Memo {
+  gates: Gates? = none,
+  detour_hops: Int = 0,  // How many hops `detour` has looked at.
+}
+
+pub spec fn Memo.suits(self, graph: Graph) -> Bool { graph.has_gates(@gates) }
+
+pub fn Memo.new() -> Memo {
+  claim every graph: Graph { result.suits(graph) }
+
+  Memo {}
+}
+
+// Finding the gates takes twice as long as building the graph, and most searches can do without.
+fn Graph.find_gates_if_due(self, edit memo: Memo) {
+  claim if (old memo).suits(self) { memo.suits(self) }
+
+  if memo.gates is none and memo.detour_hops > 8 * @incoming.size { memo.gates = Gates(@incoming) }
+}
+
 // The part of a path that's been chosen so far.
 data Tail {
   goal: Node,
@@ -150,6 +174,12 @@ data Tail {
 }
 
 fn Tail.visits(self, node: Node) -> Bool { node == @goal or @hops.any(hop => hop.from == node) }
+
+// Whether a node is known to have no way to the start that keeps off this tail.
+fn Tail.cuts_off(self, node: Node, gates: Gates?) -> Bool {
+  known = gates else return false
+  @hops.any(hop => known.is_behind(node, hop.from)) or known.is_behind(node, @goal)
+}
 
 // Stands for all the paths that begin with `tail` and go on with one of `options`. None of them has
 // fewer than `least` hops.
@@ -165,8 +195,12 @@ pub fn Graph.shortest_paths(
   self,
   goal: Node,
   limit: Size,
+  edit memo: Memo,
   is_skipped: fn(Path) -> Bool,
 ) -> List<Path> {
+  proved require memo.suits(self)
+  claim memo.suits(self)
+
   // Any other path is only left out for lack of room, and then none that's returned is longer.
   claim every path: Path {
     if @is_path(path, goal) and not is_skipped(path) and not result.has(path) {
@@ -183,10 +217,11 @@ pub fn Graph.shortest_paths(
 
   var found = List<Path>(), branches = Heap<Branch>()
   branches.push(
-    @branch_from(Tail { goal, hops: [], nearest: @distances[goal] }, goal, 0),
+    @branch_from(Tail { goal, hops: [], nearest: @distances[goal] }, goal, 0, memo.gates),
     comes_first,
   )
   while found.size < limit {
+    invariant memo.suits(self)
     invariant found.size <= limit and found.all(path => not is_skipped(path))
     invariant every path in found { @is_path(path, goal) }
     invariant every at in 0..found.size {
@@ -202,11 +237,12 @@ pub fn Graph.shortest_paths(
     }
 
     branch = branches.pop(comes_first) else break
-    match @next_move(branch) {
+    @find_gates_if_due(edit memo)
+    match @next_move(branch, memo.gates, edit memo.detour_hops) {
       :give_up => {}
       :put_off(least) => branches.push(Branch { ..branch, least }, comes_first)
       :follow(option) => {
-        path = @follow(branch, option, edit branches) else continue
+        path = @follow(branch, option, memo.gates, edit branches) else continue
         if not is_skipped(path) { found.push_unique(path) }
       }
     }
@@ -216,7 +252,8 @@ pub fn Graph.shortest_paths(
 }
 
 // `tip` is the node that `tail` has got back to.
-fn Graph.branch_from(self, take tail: Tail, tip: Node, least: Int) -> Branch {
+fn Graph.branch_from(self, take tail: Tail, tip: Node, least: Int, gates: Gates?) -> Branch {
+  proved require @has_gates(gates)
   claim every path: Path {
     if @goes_on_from(old tail, path)
         and path[(old tail).hops.size].to == tip
@@ -231,14 +268,20 @@ fn Graph.branch_from(self, take tail: Tail, tip: Node, least: Int) -> Branch {
   prove every path: Path {
     if @goes_on_from(tail, path) {
       hop = path[tail.hops.size]
-      @has(hop) and @reaches(hop.from) and not tail.visits(hop.from)
+      @has(hop)
+        and @reaches(hop.from)
+        and not tail.visits(hop.from)
+        and not tail.cuts_off(hop.from, gates)
     }
   } by {
     keeps_clear(self, tail, path, tail.hops.size)
+    is_not_cut_off(self, gates, tail, path, tail.hops.size)
   }
 
   options = @incoming[tip].filter(hop => {
-    @reaches(hop.from) and (@distances[hop.from] < tail.nearest or not tail.visits(hop.from))
+    @reaches(hop.from)
+      and (@distances[hop.from] < tail.nearest
+        or not (tail.cuts_off(hop.from, gates) or tail.visits(hop.from)))
   })
 
   Branch { tail, options, least }
@@ -246,7 +289,14 @@ fn Graph.branch_from(self, take tail: Tail, tip: Node, least: Int) -> Branch {
 
 // Replaces a branch by one that takes an option and one that has the others. Returns the path
 // instead, if that option completes it.
-fn Graph.follow(self, take branch: Branch, option: Size, edit branches: Heap<Branch>) -> Path? {
+fn Graph.follow(
+  self,
+  take branch: Branch,
+  option: Size,
+  gates: Gates?,
+  edit branches: Heap<Branch>,
+) -> Path? {
+  proved require @has_gates(gates)
   claim if is_heap((old branches).items(), comes_first) { is_heap(branches.items(), comes_first) }
   claim if result is some(path) { path.size == (old branch).tail.hops.size + 1 }
   claim every path: Path {
@@ -271,14 +321,15 @@ fn Graph.follow(self, take branch: Branch, option: Size, edit branches: Heap<Bra
   tail.hops.push(hop)
   if hop.from == start { return take tail.hops }
   tail.nearest = min(tail.nearest, @distances[hop.from])
-  branches.push(@branch_from(tail, hop.from, branch.least), comes_first)
+  branches.push(@branch_from(tail, hop.from, branch.least, gates), comes_first)
   none
 }
 
 // A branch is followed if it has a path of just `least` hops, and put off if they're all longer.
 type Move = follow(Size) | put_off(Int) | give_up
 
-fn Graph.next_move(self, branch: Branch) -> Move {
+fn Graph.next_move(self, branch: Branch, gates: Gates?, edit detour_hops: Int) -> Move {
+  proved require @has_gates(gates)
   claim if result is :follow(_) { branch.tail.hops.size < branch.least }
   claim every path: Path {
     if @covers(branch, path) {
@@ -299,7 +350,7 @@ fn Graph.next_move(self, branch: Branch) -> Move {
   if least > branch.least { return :put_off(least) }
   if @has_clear_way(node, branch.tail) { return :follow(nearest) }
 
-  (option, distance) = @detour(branch) else return :give_up
+  (option, distance) = @detour(branch, gates, edit detour_hops) else return :give_up
   if size_so_far + distance > branch.least {
     :put_off(size_so_far + distance)
   } else {
@@ -321,7 +372,8 @@ fn Graph.has_clear_way(self, node: Node, tail: Tail) -> Bool {
 
 // Searches back from all of a branch's options at once, without crossing its tail. Returns the
 // option that gets to the start first, and how many more hops that takes.
-fn Graph.detour(self, branch: Branch) -> (Size, Int)? {
+fn Graph.detour(self, branch: Branch, gates: Gates?, edit hop_count: Int) -> (Size, Int)? {
+  proved require @has_gates(gates)
   claim if result is some((_, distance)) { distance >= 0 }
   claim every path: Path {
     if @covers(branch, path) {
@@ -343,7 +395,7 @@ fn Graph.detour(self, branch: Branch) -> (Size, Int)? {
 
   var distance = 0
   while not layer.is_empty() {
-    invariant distance >= 0 and @is_searched_up_to(layer, seen, branch.tail)
+    invariant distance >= 0 and @is_searched_up_to(layer, seen, branch.tail, gates)
     invariant every path: Path {
       if @covers(branch, path) { has_seen(seen, path, branch.tail.hops.size + distance) }
     }
@@ -354,12 +406,18 @@ fn Graph.detour(self, branch: Branch) -> (Size, Int)? {
 
     spec depth = branch.tail.hops.size + distance
     spec seen_before = seen
+    layer.retain(reached => not branch.tail.cuts_off(reached.node, gates))
+    hop_count += layer.sum(reached => @incoming[reached.node].size)
     layer = @next_layer(layer, edit seen)
-    prove every node in seen_before { branch.tail.visits(node) or @has_looked_beyond(seen, node) }
+    prove every node in seen_before {
+      branch.tail.blocks(node, gates) or @has_looked_beyond(seen, node)
+    }
+
     prove every path: Path {
       if @covers(branch, path) { has_seen(seen, path, depth + 1) }
     } by {
       keeps_clear(self, branch.tail, path, depth)
+      is_not_cut_off(self, gates, branch.tail, path, depth)
       sees_next(self, seen, branch.tail, path, depth)
     }
 
@@ -369,7 +427,7 @@ fn Graph.detour(self, branch: Branch) -> (Size, Int)? {
   prove every path: Path {
     if @covers(branch, path) { false }
   } by {
-    saw_no_path(self, layer, seen, branch.tail, path, branch.tail.hops.size + distance)
+    saw_no_path(self, gates, layer, seen, branch.tail, path, branch.tail.hops.size + distance)
   }
 
   none

@@ -7,6 +7,12 @@ fn path_through(nodes: [Int]) -> Path {
   List.filled_by(nodes.size - 1, at => hop(nodes[at], nodes[at + 1])).reversed()
 }
 
+// A search that no other came before.
+fn Graph.search(self, goal: Node, limit: Size, is_skipped: fn(Path) -> Bool) -> List<Path> {
+  var memo = Memo()
+  @shortest_paths(goal, limit, edit memo, is_skipped)
+}
+
 // The slow model: it tries every way on from `so_far`, which is in forward order.
 fn every_path(hops: [Hop], so_far: [Hop], goal: Node) -> List<Path> {
   at = so_far.last()?.to else start
@@ -38,18 +44,38 @@ test "agrees with trying every path, on small graphs with loops" {
     graph = Graph.new(node_count, hops)
     expect graph.reaches(goal) == not every_one.is_empty()
 
-    for limit in [1, 3, 100_000] {
-      found = graph.shortest_paths(goal, limit, path => skipped.has(path))
-      expect Set.of(found).size == found.size and found.all(path => wanted.has(path))
-      expect found.map(path => path.size)
-        == wanted.map(path => path.size).sorted().first_items(limit)
+    // The first goes without gates unless it needs them, and the second finds them at once.
+    for detour_hops in [0, 1_000_000] {
+      for limit in [1, 3, 100_000] {
+        var memo = Memo { detour_hops }
+        found = graph.shortest_paths(goal, limit, edit memo, path => skipped.has(path))
+        expect Set.of(found).size == found.size and found.all(path => wanted.has(path))
+        expect found.map(path => path.size)
+          == wanted.map(path => path.size).sorted().first_items(limit)
+      }
+    }
+  }
+}
+
+test "a node is behind just the nodes that every path to it has" {
+  for seed in 0..500 {
+    var rng = random.new(u64(seed))
+    node_count = 2 + rng.below(8)
+    hops = List.filled_by(rng.below(18), _ => hop(rng.below(node_count), rng.below(node_count)))
+    found = Gates(Graph.new(node_count, hops).incoming)
+    for node in 1..node_count {
+      ways = every_path(hops, [], Node(node))
+      for gate in 1..node_count {
+        expect found.is_behind(Node(node), Node(gate))
+          == (ways.size > 0 and ways.all(way => way.any(step => step.to == gate)))
+      }
     }
   }
 }
 
 test "skipping a path leaves another that shares both of its ends" {
   graph = Graph.new(5, [hop(0, 1), hop(1, 2), hop(1, 3), hop(3, 2), hop(2, 4)])
-  expect graph.shortest_paths(4, 5, path => path == path_through([0, 1, 2, 4]))
+  expect graph.search(4, 5, path => path == path_through([0, 1, 2, 4]))
     == [path_through([0, 1, 3, 2, 4])]
 }
 
@@ -60,7 +86,7 @@ test "a tangle of recursion with no way out isn't explored path by path" {
     for b in 3..60 { hops.push(hop(a, b)) }
   }
 
-  expect Graph.new(60, hops).shortest_paths(2, 5, _ => false) == [path_through([0, 1, 2])]
+  expect Graph.new(60, hops).search(2, 5, _ => false) == [path_through([0, 1, 2])]
 }
 
 // All that lies behind a gate may lead back to any node before it, but to get to a goal from there,
@@ -91,8 +117,9 @@ test "a large recursion that adds no path isn't searched again for each goal" {
     for goal in first_goal..node_count { hops.push(hop(gate, goal)) }
 
     (graph, to_gate) = (Graph.new(node_count, hops), every_path(before.keys(), [], Node(gate)))
+    var memo = Memo()
     for goal in first_goal..node_count {
-      expect Set.of(graph.shortest_paths(Node(goal), 100, _ => false))
+      expect Set.of(graph.shortest_paths(Node(goal), 100, edit memo, _ => false))
         == Set.of(to_gate.map(path => [hop(gate, goal)] + path))
     }
   }
@@ -104,11 +131,11 @@ test "a few of 2^60 paths of one length are found without the rest" {
     hops.extend([hop(at, at + 1), hop(at, at + 2), hop(at + 1, at + 3), hop(at + 2, at + 3)])
   }
 
-  expect Graph.new(181, hops).shortest_paths(180, 5, _ => false).map(path => path.size) == [120; 5]
+  expect Graph.new(181, hops).search(180, 5, _ => false).map(path => path.size) == [120; 5]
 }
 
 test "a very long path is found" {
   nodes = List.filled_by(100_000, n => n)
   graph = Graph.new(nodes.size, path_through(nodes))
-  expect graph.shortest_paths(99_999, 2, _ => false) == [path_through(nodes)]
+  expect graph.search(99_999, 2, _ => false) == [path_through(nodes)]
 }

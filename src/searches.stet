@@ -74,8 +74,9 @@ fn search_on(
   }
 
   graph = hops.graph_on(build, platform, wanted.entry)
-  var finds = List<Find>()
+  var finds = List<Find>(), memo = Memo()
   for at in 0..build.functions.size {
+    invariant memo.suits(graph)
     invariant every find in finds { find.is_sound(build, excused, wanted) and find.function < at }
     invariant every find in finds {
       wanted.has_route_on(build.platforms[platform], find.function, build, excused)
@@ -96,7 +97,16 @@ fn search_on(
     if not wanted.includes(function) { continue }
 
     limit = wanted.chains + 1
-    open = open_paths(build, graph, excused, platform, proof_only(wanted.entry), function, limit)
+    open = open_paths(
+      build,
+      graph,
+      edit memo,
+      excused,
+      platform,
+      proof_only(wanted.entry),
+      function,
+      limit,
+    )
     if open.is_empty() { continue }
 
     prove open.has(open[0])
@@ -116,6 +126,7 @@ fn Wanted.includes(self, function: FunctionId) -> Bool {
 fn open_paths(
   build: CallGraph,
   graph: Graph,
+  edit memo: Memo,
   excused: Excused,
   platform: PlatformId,
   entry: ProofOnly<FunctionId?>,
@@ -124,6 +135,8 @@ fn open_paths(
 ) -> List<Path> {
   require platform < build.platforms.size
   proved require hops.is_graph_on(graph, build, platform, entry) and build.is_slow(function)
+  proved require memo.suits(graph)
+  claim memo.suits(graph)
 
   // Whatever else is excused, a route is only left out if there's no room, and none shown is
   // longer.
@@ -153,6 +166,7 @@ fn open_paths(
   graph.shortest_paths(
     hops.node_of(function, :interface),
     limit,
+    edit memo,
     path => excused.covers(hops.chain_along(build, path), build.platforms[platform]),
   )
 }

@@ -55,12 +55,15 @@ fn count_causes(build: CallGraph, excused: Excused, platform: PlatformId) -> Siz
 
   graph = hops.graph_on(build, platform, none)
   has_excuses = excused.slow_functions()
-  var count = 0
+  var count = 0, memo = Memo()
   for at in 0..build.functions.size {
+    invariant memo.suits(graph)
     invariant count == range_list(0, at).count(done => is_cause(done, build, excused, platform))
 
     if build.functions.value_at(at).slow is none { continue }
-    if has_open_route(build, graph, excused, has_excuses, platform, FunctionId(at)) { count += 1 }
+    if has_open_route(build, graph, edit memo, excused, has_excuses, platform, FunctionId(at)) {
+      count += 1
+    }
   }
 
   count
@@ -69,6 +72,7 @@ fn count_causes(build: CallGraph, excused: Excused, platform: PlatformId) -> Siz
 fn has_open_route(
   build: CallGraph,
   graph: Graph,
+  edit memo: Memo,
   excused: Excused,
   has_excuses: Set<Symbol>,
   platform: PlatformId,
@@ -76,11 +80,12 @@ fn has_open_route(
 ) -> Bool {
   require platform < build.platforms.size
   proved require hops.is_graph_on(graph, build, platform, none) and build.is_slow(function)
-  proved require excused.all_end_in(has_excuses)
+  proved require excused.all_end_in(has_excuses) and memo.suits(graph)
+  claim memo.suits(graph)
   claim result == any chain: Chain { is_open(chain, function, build, excused, platform) }
 
   if has_excuses.has(build.functions.key_at(function)) {
-    open = open_paths(build, graph, excused, platform, proof_only(none), function, 1)
+    open = open_paths(build, graph, edit memo, excused, platform, proof_only(none), function, 1)
     prove if open.size > 0 { open.has(open[0]) }
     return not open.is_empty()
   }

@@ -106,10 +106,27 @@ spec fn Graph.has_looked_beyond(self, seen: Set<Node>, node: Node) -> Bool {
   node != start and node < @incoming.size and @has_seen_sources(seen, @incoming[node])
 }
 
-// `detour` has looked beyond every node that it has seen, apart from those of `layer` and `tail`.
-spec fn Graph.is_searched_up_to(self, layer: [Reached], seen: Set<Node>, tail: Tail) -> Bool {
+// If any gates are known, they're this graph's.
+spec fn Graph.has_gates(self, gates: Gates?) -> Bool {
+  if gates is some(known) { known.hold_for(@incoming) }
+}
+
+spec fn Tail.blocks(self, node: Node, gates: Gates?) -> Bool {
+  @visits(node) or @cuts_off(node, gates)
+}
+
+// `detour` has looked beyond every node that it has seen, unless it's in `layer` or is blocked.
+spec fn Graph.is_searched_up_to(
+  self,
+  layer: [Reached],
+  seen: Set<Node>,
+  tail: Tail,
+  gates: Gates?,
+) -> Bool {
   every node in seen {
-    tail.visits(node) or layer.any(each => each.node == node) or @has_looked_beyond(seen, node)
+    tail.blocks(node, gates)
+      or layer.any(each => each.node == node)
+      or @has_looked_beyond(seen, node)
   }
 }
 
@@ -149,6 +166,34 @@ proof fn keeps_clear(graph: Graph, tail: Tail, path: Path, at: Int) {
   }
 }
 
+// The rest of a path keeps off its tail, so none of that is behind a node of the tail.
+proof fn is_not_cut_off(graph: Graph, gates: Gates?, tail: Tail, path: Path, at: Int) {
+  require graph.has_gates(gates)
+  claim if graph.goes_on_from(tail, path) and tail.hops.size <= at < path.size {
+    not tail.cuts_off(path[at].from, gates)
+  }
+
+  if gates is some(known) and graph.goes_on_from(tail, path) and tail.hops.size <= at < path.size {
+    passes_its_gates(graph, known, tail, path, at)
+  }
+}
+
+proof fn passes_its_gates(graph: Graph, gates: Gates, tail: Tail, path: Path, at: Int) {
+  require gates.hold_for(graph.incoming)
+  require graph.goes_on_from(tail, path) and tail.hops.size <= at < path.size
+  claim gates.include(path[at].from) and every gate: Node {
+    if gates.is_behind(path[at].from, gate) { not tail.visits(gate) }
+  }
+
+  decreases path.size - at
+
+  keeps_clear(graph, tail, path, at)
+  if at + 1 < path.size {
+    passes_its_gates(graph, gates, tail, path, at + 1)
+    prove gates.hold_across(path[at + 1])
+  }
+}
+
 // If `detour` has looked beyond a path's node, it has seen that path's next one.
 proof fn sees_next(graph: Graph, seen: Set<Node>, tail: Tail, path: Path, at: Int) {
   require graph.goes_on_from(tail, path) and tail.hops.size <= at < path.size
@@ -161,20 +206,23 @@ proof fn sees_next(graph: Graph, seen: Set<Node>, tail: Tail, path: Path, at: In
 // If `detour` runs out of nodes, it has seen none of any path's.
 proof fn saw_no_path(
   graph: Graph,
+  gates: Gates?,
   layer: [Reached],
   seen: Set<Node>,
   tail: Tail,
   path: Path,
   at: Int,
 ) {
-  require layer.is_empty() and graph.is_searched_up_to(layer, seen, tail)
+  require graph.has_gates(gates)
+  require layer.is_empty() and graph.is_searched_up_to(layer, seen, tail, gates)
   require graph.goes_on_from(tail, path) and tail.hops.size <= at
   claim not has_seen(seen, path, at)
   decreases path.size - at
 
   if has_seen(seen, path, at) {
     keeps_clear(graph, tail, path, at)
+    is_not_cut_off(graph, gates, tail, path, at)
     sees_next(graph, seen, tail, path, at)
-    saw_no_path(graph, layer, seen, tail, path, at + 1)
+    saw_no_path(graph, gates, layer, seen, tail, path, at + 1)
   }
 }
