@@ -111,6 +111,14 @@ test "thousands of excuses are checked in time, in an app whose dialogs run the 
   expect report(build, excused, everything).causes.is_empty()
 }
 
+test "a deep chain is found in time, though there's a short way to the same function" {
+  var lines: List<Text> = ["interface:f0", "f0 write", "f5000 write"]
+  for n in 0..5000 { lines.push("f{n} f{n + 1}") }
+
+  found = report(graph_of(lines.map(line => line[..])), Excused(), everything)
+  expect found.causes[0].chains.map(chain => chain.steps.size) == [2, 5002]
+}
+
 // ## Against the model
 
 data World { upload: uploads.Upload, excused: Excused, open: OpenChains }
