@@ -139,3 +139,24 @@ test "a very long path is found" {
   graph = Graph.new(nodes.size, path_through(nodes))
   expect graph.search(99_999, 2, _ => false) == [path_through(nodes)]
 }
+
+test "long paths are found in time, whatever short ones and loops lie beside them" {
+  for seed in 0..30 {
+    var rng = random.new(u64(seed)), distinct = Set<Hop>()
+    for node in 1..5 { distinct.add(hop(rng.below(node), node)) }
+    for _ in 0..6 { distinct.add(hop(rng.below(4), 1 + rng.below(4))) }
+
+    // Each hop of that small graph is either left as it is, or drawn out into a long line.
+    lengths = Map.of(distinct.keys(), small => (small, [1, 1200][rng.below(2)]))
+    var hops = List<Hop>(), node_count = 5
+    for small, length in lengths {
+      between = List.filled_by(length - 1, at => node_count + at)
+      hops.extend(path_through([Int(small.from)] + between + [Int(small.to)]))
+      node_count += between.size
+    }
+
+    wanted = every_path(distinct.keys(), [], 4).map(path => path.sum(small => lengths[small]))
+    expect Graph.new(node_count, hops).search(4, 100, _ => false).map(path => path.size)
+      == wanted.sorted()
+  }
+}
