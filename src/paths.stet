@@ -361,13 +361,18 @@ fn Graph.next_move(self, branch: Branch, gates: Gates?, edit detour_hops: Int) -
 // Whether a node's parents lead to the start without crossing `tail`. They do unless there's
 // recursion.
 fn Graph.has_clear_way(self, node: Node, tail: Tail) -> Bool {
-  var at = node
+  var way = List<Node>(), at = node
   while at != start and @distances[at] >= tail.nearest {
-    if tail.visits(at) { return false }
+    way.push(at)
     at = @parents[at]
   }
 
-  true
+  way.is_empty() or not (@is_on(way, tail.goal) or tail.hops.any(hop => @is_on(way, hop.from)))
+}
+
+// Each node of `way` is a hop nearer the start than the last, so there's just one place to look.
+fn Graph.is_on(self, way: [Node], node: Node) -> Bool {
+  way.get(@distances[way[0]] - @distances[node]) == node
 }
 
 // Searches back from all of a branch's options at once, without crossing its tail. Returns the
