@@ -318,6 +318,21 @@ test "an excuse matches its chain through the database, whatever its functions a
   })
 }
 
+test "a chain that a report shows can be excused, even if its names come to megabytes" {
+  names = List.filled_by(300, n => "f{n}".pad_end(4096, 'x'))
+  var lines: List<Text> = ["interface:{names[0]}", "{names[299]} write"]
+  for n in 0..299 { lines.push("{names[n]} {names[n + 1]}") }
+
+  with_team(team => {
+    upload = samples.upload_of(lines.map(line => line[..]))
+    expect team.ci.put("/apps/paint/builds/1", json.encode(upload)).status() == 201
+    shown = team.report("1").json_at("causes.0.chains.0")
+    pasted = shown.replace(`"steps"`, `"build":"1","reason":"Known","steps"`)
+    expect team.lead.post("/apps/paint/excuses", pasted).status() == 201
+    expect team.verdict("1").json_at("is_clean") == "true"
+  })
+}
+
 test "only a chain that offends in the build can be excused, and it takes a reason" {
   with_team(team => {
     team.upload("1", [click_saves, save_writes, click_fetches])
