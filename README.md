@@ -79,7 +79,7 @@ system starts, on the `interface` thread or a `background` one. A call or an ent
 
 **Sizes.** A build may have 16 platforms, 500,000 functions and 2,000,000 calls and entries, in
 128 MiB. A report on one that large took 8 to 18 s, by the machine, and under 1 GB. An app may have
-20,000 excuses, with 32 MiB of steps, and each is sent in at most 1 MiB. A report gets 507 if a chain
+20,000 excuses, with 32 MiB of steps, and each is sent in at most 128 MiB. A report gets 507 if a chain
 of tens of thousands of steps forks at each of them, though that build's verdict still works.
 
 ## What's proved, and what's tested

@@ -15,14 +15,19 @@ import ./chains { Chain, Excused, Step }
 import ./names { Name }
 
 pub fn add_routes(edit router: http.Router<Text>) {
-  // A chain can be sent just as a report shows it, with its threads and locations. Every field that
-  // matters is required, so a misspelled one is still refused.
+  // A chain can be sent just as a report shows it, with its threads and locations, so it may be as
+  // large as its build. Every field that matters is required, so a misspelled one is still refused.
   router.with(
-    http.Options { ..builds.graph_limits, max_body: 1 << 20, ignores_unknown_names: true },
+    http.Options {
+      ..builds.graph_limits,
+      max_body: builds.max_upload_bytes,
+      ignores_unknown_names: true,
+    },
     large => { large.write("POST /apps/:app/excuses", add_excuse) },
   )
 
-  router.query("GET /apps/:app/excuses", list_excuses)
+  // One page may have all of an app's steps, which takes about the default's whole CPU time.
+  router.with(builds.graph_limits, large => large.query("GET /apps/:app/excuses", list_excuses))
   router.change("DELETE /apps/:app/excuses/:id", withdraw)
 }
 
