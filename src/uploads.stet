@@ -45,7 +45,10 @@ spec fn is_on(listed: List<Name>?, platform: Name) -> Bool {
 }
 
 spec fn UploadedEntry.makes(self, call: Call, graph: CallGraph) -> Bool {
-  call.caller is none and graph.function_named(@function) == call.callee and @thread.via == call.via
+  call.caller is none and graph.function_named(@function) == call.callee and match @thread {
+    :interface => call.via == :interface
+    :background => call.via == :background
+  }
 }
 
 spec fn UploadedCall.makes(self, call: Call, graph: CallGraph) -> Bool {
