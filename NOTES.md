@@ -5,12 +5,18 @@
   group for each, with its shortest chains.
 - **Is going round a recursion "a different route"?** Taken as no, or a chain through a recursive
   function could never be excused. A chain may come to a function twice only if the window is
-  waiting on one visit and not on the other.
+  waiting on one visit and not on the other. So once `click, save, write` is excused, a later
+  `click, save, export, save, write` isn't reported, even if `export` runs on an awaited thread.
+- **Is a second call from the same function "a different route"?** Taken as no, since an upload
+  doesn't tell call sites apart. If `save` gains another call of `write`, the old excuse covers it.
 - **May a lead excuse many routes at once?** Taken as no, since a pattern would hide routes that
   nobody has seen. So a slow function with very many routes has to be fixed, and can't be excused.
 - **Where do chains start?** Only at the entries that the build lists. A function that no entry
   reaches on a platform is taken to be dead there, even if it hands work to the interface thread.
-- **Who are the users?** Taken to be one company. A role holds for every app on the server.
+- **Who are the users?** Taken to be one company. A role holds for every app on the server. Nothing
+  limits how many builds are kept, or how many reports one caller runs at once.
+- **Do real chains run to tens of thousands of steps?** Taken as no. Such a build is accepted, but
+  its report or verdict can run out of memory or time, as README.md says under Sizes.
 
 ## Rules that must always hold
 1. Every call in a chain that I'm shown exists on each platform that the chain names.
@@ -35,6 +41,8 @@
 - An upload is refused whole if it has an unknown field, an unlisted function or platform, a function
   or platform that's listed twice, an empty list of platforms, or a platform with no entry.
 - A report's filter that names nothing in the build is refused, and doesn't give an empty report.
+- A report's `next` is a position in that build, and means nothing in another. An `after` that's past
+  the last cause gives an empty page.
 - An excuse needs a reason, and its chain has to offend in the named build on each of its platforms,
   without going round a recursion (422 if not). It's refused with 409 if another already covers the
   chain on one of them.
@@ -45,3 +53,4 @@
 - The admin can read everything, but can't upload or excuse. Accounts and apps can't be deleted or
   renamed, and an account's role can't change.
 - A report or a verdict that needs more than 2 minutes or 2 GiB fails, and is never cut short.
+- While the database is down, requests get 503, but `/healthz` still says that the server is up.

@@ -78,9 +78,13 @@ system starts, on the `interface` thread or a `background` one. A call or an ent
 `thread`: `interface`, `background`, or `awaited` for one that the interface thread is waiting for.
 
 **Sizes.** A build may have 16 platforms, 500,000 functions and 2,000,000 calls and entries, in
-128 MiB. A report on one that large took 8 to 18 s, by the machine, and under 1 GB. An app may have
-20,000 excuses, with 32 MiB of steps, and each is sent in at most 128 MiB. A report gets 507 if a chain
-of tens of thousands of steps forks at each of them, though that build's verdict still works.
+128 MiB. A report on one that large took 8 to 18 s, by the machine, and under 1 GB. It took 47 s when
+nearly all of the build lay in one recursion behind a dispatcher. An app may have 20,000 excuses, with
+32 MiB of steps, and each is sent in at most 128 MiB.
+
+A chain's time and memory can go by the square of its length. A report gets 507 if a chain of over
+20,000 steps forks at each of them, and may get 504 on one of over 150,000. So may that build's
+verdict, once a chain to the same slow function is excused.
 
 ## What's proved, and what's tested
 
@@ -107,7 +111,8 @@ Proved, for every build and set of excuses:
 
 The proofs start once an upload's JSON or the saved rows have been read, and stop before a reply is
 written as JSON. They don't say that a request finishes: one that panics, or runs out of time or
-memory, fails with no report or verdict.
+memory, fails with no report or verdict. The search skips dead ends by a library's dominator tree,
+which isn't proved. That's checked each time it's made, and a wrong one would be such a panic.
 
 Only tested, against a plain model that tries every route. One such test takes random uploads,
 excuses and withdrawals in two apps through the server and its database:
@@ -117,4 +122,4 @@ excuses and withdrawals in two apps through the server and its database:
   is false when there are no more.
 
 Only tested, by examples: refusing a bad upload or filter, signing in, which role each route needs,
-retries, writes at the same time, quotas, and the largest builds.
+retries, writes at the same time, quotas, and the time that the largest builds and excuses take.
