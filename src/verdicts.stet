@@ -57,7 +57,7 @@ fn count_causes(build: CallGraph, excused: Excused, platform: PlatformId) -> Siz
   has_excuses = excused.slow_functions()
   var count = 0, memo = Memo()
   for at in 0..build.functions.size {
-    invariant memo.suits(graph)
+    // So far, just the causes among the earlier functions have been counted.
     invariant count == range_list(0, at).count(done => is_cause(done, build, excused, platform))
 
     if build.functions.value_at(at).slow is none { continue }

@@ -187,7 +187,6 @@ proof fn passes_its_gates(graph: Graph, gates: Gates, tail: Tail, path: Path, at
 
   decreases path.size - at
 
-  keeps_clear(graph, tail, path, at)
   if at + 1 < path.size {
     passes_its_gates(graph, gates, tail, path, at + 1)
     prove gates.hold_across(path[at + 1])
