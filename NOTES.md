@@ -1,24 +1,11 @@
 # Notes
 
 ## Open questions about the spec
-- **What is a "shared cause"?** Taken to be the slow function that chains end in. A report has one
-  group for each, with its shortest chains.
-- **Is going round a recursion "a different route"?** Taken as no, or a chain through a recursive
-  function could never be excused. A chain may come to a function twice only if the window is
-  waiting on one visit and not on the other. So once `click, save, write` is excused, a later
-  `click, save, export, save, write` isn't reported, even if `export` runs on an awaited thread.
-- **Is a second call from the same function "a different route"?** Taken as no, since an upload
-  doesn't tell call sites apart. If `save` gains another call of `write`, the old excuse covers it.
-- **May a lead excuse many routes at once?** Taken as no, since a pattern would hide routes that
-  nobody has seen. So a slow function with very many routes has to be fixed, and can't be excused.
-- **Where do chains start?** Only at the entries that the build lists. A function that no entry
-  reaches on a platform is taken to be dead there, even if it hands work to the interface thread.
-- **Who are the users?** Taken to be one company. A role holds for every app on the server. Nothing
-  limits how many builds are kept, or how many reports one caller runs at once.
-- **Do real chains run to tens of thousands of steps?** Taken as no. Such a build is accepted, but
-  its report or verdict can run out of memory or time, as README.md says under Sizes.
+None.
 
 ## Rules that must always hold
+In 4, 5, 7 and 8, a route that the app's baseline covers on a platform counts as excused there.
+
 1. Every call in a chain that I'm shown exists on each platform that the chain names.
 2. Work that's handed to a background thread isn't reported, unless the caller waits for it or it's
    handed back to the interface thread.
@@ -30,8 +17,28 @@
 7. A chain that I'm shown ends in its cause's slow function, and isn't excused on a platform that it
    names.
 8. A build is called clean once every route that can freeze its window is fixed or excused.
+9. A baseline never hides a route that its build doesn't have on that platform, even one that shares
+   its entry, its slow function or most of its calls.
+10. A route that the baseline covers on a platform is never shown or counted there, unless I ask to
+    ignore the baseline.
+11. Only a lead can change what the baseline covers.
 
 ## Other rules
+- A "shared cause" is the slow function that chains end in. A report has one group for each, with its
+  shortest chains.
+- Going round a recursion isn't a different route. A chain may come to a function twice only if the
+  window is waiting on one visit and not on the other. So once `click, save, write` is excused, a
+  later `click, save, export, save, write` isn't reported, even if `export` runs on an awaited thread.
+- A second call from the same function isn't a different route, since an upload doesn't tell call
+  sites apart. If `save` gains another call of `write`, the old excuse or baseline covers it.
+- A baseline is the only way to accept many routes at once. An excuse is for one chain, and there are
+  no patterns.
+- Chains start only at the entries that the build lists. A function that no entry reaches on a
+  platform is dead there, even if it hands work to the interface thread.
+- The users are one company, and a role holds for every app on the server. Nothing limits how many
+  builds are kept, or how many reports one caller runs at once.
+- Real chains don't run to tens of thousands of steps. Such a build is accepted, but its report or
+  verdict can run out of memory or time, as README.md says under Sizes.
 - A chain is known by its functions' names, its handoffs and its kind of slow work. If any of those
   changes, it's a new chain, which the old excuse doesn't cover. A change of `location` doesn't count.
 - Two calls between the same functions with the same `via` are one call, on the platforms of both.
@@ -50,7 +57,17 @@
   includes any saved excuse that goes round a recursion.
 - An excuse lasts until it's withdrawn, even if its build is deleted or its lead's token is revoked.
   Reports and verdicts use today's excuses, even for an old build.
-- The admin can read everything, but can't upload or excuse. Accounts and apps can't be deleted or
-  renamed, and an account's role can't change.
-- A report or a verdict that needs more than 2 minutes or 2 GiB fails, and is never cut short.
+- A baseline covers a chain on a platform exactly when it's a route on the platform of that name in
+  the baseline's build, excused or not. Reports and verdicts use today's baseline, even for an old build.
+- A baseline makes no difference to which excuses are accepted, refused or called unused.
+- A baseline only moves to a build that's clean under it and today's excuses, unless the lead says
+  `accept_new`. If the baseline, the build or an excuse that was counted on is replaced or removed
+  during that check, the check is made again.
+- Setting the baseline to the build that it already is replaces its `reason`, `set_by` and `set_at`.
+- A baseline lasts until it's moved or removed, even if its lead's token is revoked.
+- An empty `baseline=` is refused, like any value but `ignore`.
+- The admin can read everything, but can't upload, excuse or change a baseline. Accounts and apps
+  can't be deleted or renamed, and an account's role can't change.
+- A report, a verdict or a baseline's move that needs more than 2 minutes or 2 GiB fails, and is never
+  cut short.
 - While the database is down, requests get 503, but `/healthz` still says that the server is up.
