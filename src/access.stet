@@ -113,3 +113,19 @@ pub fn excuses(app_id: Int) -> sql.Rows<Excuses> {
 pub fn excuses_for_lead(_: Lead, app_id: Int) -> sql.Writable<Excuses, sql.Everyone> {
   Excuses.rows().restrict_to("app_id = {app_id}")
 }
+
+pub type Baselines {}
+
+Baselines is tables.Shared {
+  name = "baseline"
+  fixed = ["app_id"]
+}
+
+// It has at most one row.
+pub fn baseline(app_id: Int) -> sql.Rows<Baselines> {
+  Baselines.rows().where("app_id = {app_id}").read_only()
+}
+
+pub fn baseline_for_lead(_: Lead, app_id: Int) -> sql.Writable<Baselines, sql.Everyone> {
+  Baselines.rows().restrict_to("app_id = {app_id}")
+}

@@ -94,8 +94,19 @@ fn list_builds(
 }
 
 fn remove(builder: Builder, edit tx: Tx, app: Name, build: Name) {
-  builds = access.builds_for_builder(builder, apps.find(edit tx, app))
-  tx.must_change("delete from {builds} where name = {build}")
+  app_id = apps.find(edit tx, app)
+  if tx.one<Text>("select build from {access.baseline(app_id)}") == build {
+    fail error.conflict("That build is the app's baseline.", code: "is_baseline")
+  }
+
+  tx.must_change("delete from {access.builds_for_builder(builder, app_id)} where name = {build}")
+}
+
+// Returns the build's id, or fails with 404. A name can be used again once it's free, but not an
+// id.
+pub fn find(edit tx: Tx, app_id: Int, build: Str) -> Int {
+  tx.one<Int>("select id from {access.builds(app_id)} where name = {build}")
+    else fail error.not_found("There's no such build.")
 }
 
 // A graph as it's saved. Decoding a large one takes a while, so that's done after its transaction.

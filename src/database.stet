@@ -51,5 +51,17 @@ pub Migrations is db.Schema {
         create index excuse_by_app on excuse (app_id, id)
         """,
     ),
+    db.step(
+      "create_baseline",
+      """
+        create table baseline (
+          app_id bigint primary key references app,
+          build text not null,
+          reason text not null,
+          set_by text not null references account,
+          set_at timestamptz not null default now(),
+          foreign key (app_id, build) references build (app_id, name))
+        """,
+    ),
   ]
 }

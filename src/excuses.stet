@@ -12,7 +12,7 @@ import ./apps
 import ./builds
 import ./call_graph { CallGraph, SlowWork }
 import ./chains { Chain, Excused, Step }
-import ./names { Name }
+import ./names { Name, Reason }
 
 pub fn add_routes(edit router: http.Router<Text>) {
   // A chain can be sent just as a report shows it, with its threads and locations, so it may be as
@@ -34,9 +34,6 @@ pub fn add_routes(edit router: http.Router<Text>) {
 // Each report reads all of an app's excuses.
 const max_excuses = 20_000
 const max_step_bytes = 32 << 20
-
-type Reason = Text
-  where not it.is_blank() and it.size <= 2000, "must be 1 to 2000 bytes, and not blank"
 
 data NewExcuse is Json { build: Name, platforms: List<Name>, steps: List<Step>, reason: Reason }
 

@@ -12,6 +12,7 @@ import server/http
 import ./access
 import ./accounts
 import ./apps
+import ./baselines
 import ./builds
 import ./database
 import ./excuses
@@ -23,6 +24,7 @@ fn add_routes(edit router: http.Router<Text>) {
 
   accounts.add_routes(edit router)
   apps.add_routes(edit router)
+  baselines.add_routes(edit router)
   builds.add_routes(edit router)
   excuses.add_routes(edit router)
   reports.add_routes(edit router)

@@ -452,6 +452,88 @@ test "a verdict names a saved excuse that goes round a recursion" {
   })
 }
 
+// ## Baselines
+
+const baseline_path: Str = "/apps/paint/baseline"
+
+fn baseline_body(build: Str) -> Text {
+  json.object().put("build", build).put("reason", "Old debt").finish()
+}
+
+fn Team.set_baseline(self, build: Str) -> Reply { @lead.put(baseline_path, baseline_body(build)) }
+
+test "a lead sets and removes an app's baseline, and anyone who's signed in can read it" {
+  with_team(team => {
+    team.upload("1", [click_saves, save_writes])
+    expect team.dev.get(baseline_path).status() == 404
+    set = team.set_baseline("1")
+    expect set.status() == 200 and set.text_at("build") == "1"
+    expect set.text_at("reason") == "Old debt" and set.text_at("set_by") == "lead"
+
+    for client in [team.dev, team.ci, admin()] {
+      expect client.put(baseline_path, baseline_body("1")).status() == 403
+      expect client.delete(baseline_path).status() == 403
+      expect client.get(baseline_path).body == set.body
+    }
+
+    expect anonymous().get(baseline_path).status() == 401
+    expect add_app("mail").status() == 201 and team.dev.get("/apps/mail/baseline").status() == 404
+    expect team.lead.put("/apps/mail/baseline", baseline_body("1")).status() == 404
+    expect team.lead.delete("/apps/mail/baseline").status() == 404
+
+    scenarios.wait(1m)
+    again = add_account("bo", :lead).put(baseline_path, `{"build":"1","reason":"Still old"}`)
+    expect again.text_at("reason") == "Still old" and again.text_at("set_by") == "bo"
+    expect again.text_at("set_at") > set.text_at("set_at")
+
+    expect team.lead.delete(baseline_path).status() == 204
+    expect team.lead.delete(baseline_path).status() == 404
+    expect team.dev.get(baseline_path).status() == 404
+  })
+}
+
+test "a baseline takes one of the app's builds and a reason, and no unknown field" {
+  with_team(team => {
+    team.upload("1", [click_saves, save_writes])
+    for body in [
+      `{"build":"1"}`,
+      `{"reason":"Old"}`,
+      `{"build":"a/b","reason":"Old"}`,
+      `{"build":"1","reason":" "}`,
+      `{"build":"1","reason":"\u0000"}`,
+      baseline_body("1").replace("Old debt", "x".repeat(2001)),
+      `{"build":"1","reason":"Old","platforms":["linux"]}`,
+    ] {
+      expect team.lead.put(baseline_path, body).status() == 400
+    }
+
+    expect team.set_baseline("2").status() == 404
+    expect team.lead.put("/apps/mail/baseline", baseline_body("1")).status() == 404
+    expect team.dev.get(baseline_path).status() == 404
+  })
+}
+
+test "a build can't be deleted while it's the baseline, even as it's being made one" {
+  with_team(team => {
+    path = "/apps/paint/builds/1"
+    team.upload("1", [click_saves, save_writes])
+    expect team.set_baseline("1").status() == 200
+    refusal = team.ci.delete(path)
+    expect refusal.status() == 409 and refusal.text_at("code") == "is_baseline"
+    expect team.lead.delete(baseline_path).status() == 204
+
+    replies = simulate(only: [], () => tasks.map_index(2, i => {
+      if i == 0 { team.set_baseline("1") } else { team.ci.delete(path) }
+    }))
+
+    if replies[0].status() == 200 {
+      expect replies[1].text_at("code") == "is_baseline" and team.verdict("1").status() == 200
+    } else {
+      expect replies[0].status() == 404 and replies[1].status() == 204
+    }
+  })
+}
+
 // ## Against the model
 
 // The two apps have much the same chains, so an excuse that strayed into the other would show.
@@ -526,7 +608,10 @@ fn set_up_team(name: Str) -> Customer {
   build = "/apps/{name}/builds/1"
   expect team.ci.put(build, paint_with([click_saves, save_writes])).status() == 201
   expect team.lead.post("/apps/{name}/excuses", excuse_body(short_chain, ["linux"])).status() == 201
+  expect team.ci.put("/apps/{name}/builds/0", paint_with([])).status() == 201
+  expect team.lead.put("/apps/{name}/baseline", baseline_body("0")).status() == 200
   for path in [
+    "/apps/{name}/baseline",
     "/apps/{name}/builds",
     "/apps/{name}/excuses",
     "{build}/report?entry=click",
@@ -542,6 +627,7 @@ fn set_up_team(name: Str) -> Customer {
     refused: [(team.dev, "POST PUT PATCH DELETE /*")],
     never_changes: [
       ([team.ci, team.dev], "select * from excuse"),
+      ([team.ci, team.dev], "select * from baseline"),
       ([team.lead, team.dev], "select id from build"),
     ],
   }

@@ -17,3 +17,7 @@ expect not is_name(each("", "..", "a/b", "a b", "é", "a".repeat(101)))
 // A function's name, or its place in the source. C++ templates make for long names.
 pub type Symbol = Text
   where 1 <= it.size <= 4096 and not it.has(0), "must be 1 to 4096 bytes, with no NUL"
+
+// Why a lead excused a chain, or set a baseline.
+pub type Reason = Text
+  where not it.is_blank() and it.size <= 2000, "must be 1 to 2000 bytes, and not blank"
