@@ -8,7 +8,8 @@ import server/row
 import server/verbs { Verbs }
 import ./access { Lead }
 import ./apps
-import ./builds
+import ./builds { SavedGraph }
+import ./chains { Baseline }
 import ./names { Name, Reason }
 
 pub fn add_routes(edit router: http.Router<Text>) {
@@ -44,4 +45,14 @@ fn show_baseline(_: SignedIn<Text>, edit tx: Tx, app: Name) -> ShownBaseline {
 fn remove(lead: Lead, edit tx: Tx, app: Name) {
   app_id = apps.find(edit tx, app)
   tx.must_change("delete from {access.baseline_for_lead(lead, app_id)} where app_id = {app_id}")
+}
+
+// Like any graph, a baseline's is decoded after its transaction.
+pub type SavedBaseline { name: Name, saved: SavedGraph }
+
+pub fn SavedBaseline.baseline(self) -> Baseline { Baseline { name: @name, graph: @saved.graph() } }
+
+pub fn load(edit tx: Tx, app_id: Int) -> SavedBaseline? {
+  name = try tx.one<Name>("select build from {access.baseline(app_id)}")
+  SavedBaseline { name, saved: builds.load(edit tx, app_id, name) }
 }

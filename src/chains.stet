@@ -99,44 +99,65 @@ pub spec fn Chain.is_route_on(self, name: Str, graph: CallGraph) -> Bool {
     and @is_route_to(function, graph, platform)
 }
 
+pub fn Chain.is_found_on(self, name: Str, graph: CallGraph) -> Bool {
+  claim result == @is_route_on(name, graph)
+
+  graph.platform_named(name) is some(platform) and @can_freeze(graph, platform) and not @has_loop()
+}
+
 // Any chain passes if `entry` is none.
 pub spec fn Chain.starts_at(self, entry: FunctionId?, graph: CallGraph) -> Bool {
   entry is none or (@steps.first() is some(first) and graph.function_named(first.function) == entry)
 }
 
-// The platforms on which each chain is excused.
-pub type Excused { platforms_of: Map<Chain, Set<Text>> = Map() }
+// A build whose routes have all been accepted.
+pub data Baseline { name: Name, graph: CallGraph }
+
+// The platforms on which each chain is excused, by an excuse of its own or by the baseline.
+pub type Excused { platforms_of: Map<Chain, Set<Text>> = Map(), pub baseline: Baseline? = none }
 
 pub fn Excused.new() -> Excused {
   claim every chain: Chain, platform: Text { not result.covers(chain, platform) }
+  claim result.baseline is none
 
   Excused {}
 }
 
 pub fn Excused.covers(self, chain: Chain, platform: Str) -> Bool {
+  // A baseline covers just the routes that its build has on the platform of that name.
+  claim result
+    == (@lists(chain, platform)
+      or (@baseline is some(baseline) and chain.is_route_on(platform, baseline.graph)))
+
+  @lists(chain, platform)
+    or (@baseline is some(baseline) and chain.is_found_on(platform, baseline.graph))
+}
+
+// The chain has an excuse of its own.
+pub fn Excused.lists(self, chain: Chain, platform: Str) -> Bool {
   @platforms_of.get(chain) is some(platforms) and platforms.has(platform)
 }
 
 pub fn Excused.add(edit self, chain: Chain, platform: Str) {
   // An excuse is for one chain on one platform, and changes nothing about any other.
   claim every other: Chain, other_platform: Text {
-    @covers(other, other_platform)
-      == ((old self).covers(other, other_platform)
+    @lists(other, other_platform)
+      == ((old self).lists(other, other_platform)
         or (other == chain and other_platform == platform))
   }
+
+  claim identical(@baseline, old @baseline)
 
   @platforms_of.get_or_insert(chain, Set()).add(platform)
 }
 
 pub spec fn Excused.all_end_in(self, functions: Set<Symbol>) -> Bool {
   every chain: Chain, platform: Text {
-    if @covers(chain, platform) and chain.steps.last() is some(last) {
-      functions.has(last.function)
-    }
+    if @lists(chain, platform) and chain.steps.last() is some(last) { functions.has(last.function) }
   }
 }
 
-// The functions that the excused chains end in.
+// The functions that the listed chains end in.
 pub fn Excused.slow_functions(self) -> Set<Symbol> {
   claim @all_end_in(result)
 

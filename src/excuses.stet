@@ -11,7 +11,7 @@ import ./access { Lead }
 import ./apps
 import ./builds
 import ./call_graph { CallGraph, SlowWork }
-import ./chains { Chain, Excused, Step }
+import ./chains { Baseline, Chain, Excused, Step }
 import ./names { Name, Reason }
 
 pub fn add_routes(edit router: http.Router<Text>) {
@@ -181,12 +181,16 @@ fn SavedExcuse.chain(self) -> Chain {
   Chain { steps: steps.value, slow: @slow }
 }
 
-pub fn SavedExcuses.excused(self) -> Excused {
-  // A chain is excused on a platform if one of the rows says so, and not otherwise.
+pub fn SavedExcuses.excused(self, take baseline: Baseline?) -> Excused {
+  // A chain is excused on a platform if one of the rows says so, or if it's a route there in the
+  // baseline, and not otherwise.
   claim every chain: Chain, platform: Text {
     result.covers(chain, platform)
-      == any saved in @rows { saved.chain() == chain and saved.platforms.has(platform) }
+      == ((any saved in @rows { saved.chain() == chain and saved.platforms.has(platform) })
+        or (old baseline is some(accepted) and chain.is_route_on(platform, accepted.graph)))
   }
+
+  claim identical(result.baseline, old baseline)
 
   var excused = Excused()
   for saved in @rows {
@@ -194,14 +198,15 @@ pub fn SavedExcuses.excused(self) -> Excused {
     spec before = excused
     for count, platform in saved.platforms {
       invariant every other: Chain, name: Text {
-        excused.covers(other, name)
-          == (before.covers(other, name) or (other == chain and saved.platforms[..count].has(name)))
+        excused.lists(other, name)
+          == (before.lists(other, name) or (other == chain and saved.platforms[..count].has(name)))
       }
 
       excused.add(chain, platform)
     }
   }
 
+  excused.baseline = baseline
   excused
 }
 

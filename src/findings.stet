@@ -22,8 +22,9 @@ pub data Wanted {
   chains: ChainCount,  // For each cause.
 }
 
-// Causes are in order of name. `next` is the `after` for the following page.
-pub data Report is Json { causes: List<Cause>, next: Int? }
+// Causes are in order of name. `next` is the `after` for the following page. `baseline` is always
+// written, as null if there's none.
+pub data Report is Json { causes: List<Cause>, next: Int?, baseline: Name?? }
 
 pub data Cause {
   function: Symbol,
@@ -211,7 +212,7 @@ pub fn report(build: CallGraph, excused: Excused, wanted: Wanted) -> Report {
     prove shown.has(function)
   }
 
-  Report { causes, next }
+  Report { causes, next, baseline: some(excused.baseline?.name) }
 }
 
 // Returns the functions that fit on a page, and the `after` for the next one.

@@ -11,6 +11,7 @@ import server/test_db
 import ./mirror { Mirror, Team }
 import ./model
 import ./samples
+import ./uploads
 
 with scenarios
 
@@ -190,7 +191,7 @@ test "a report shows each step's thread, and the chain's platforms" {
           {"function": "click", "via": "interface", "thread": "interface"},
           {"function": "save", "via": "background_wait", "thread": "awaited"},
           {"function": "write", "via": "direct", "thread": "awaited", "location": "io.c:7"}]}],
-        "has_more_chains": false}]}
+        "has_more_chains": false}], "baseline": null}
       `)
     expect team.report("2").status() == 404
     expect anonymous().get("/apps/paint/builds/1/report").status() == 401
@@ -534,6 +535,49 @@ test "a build can't be deleted while it's the baseline, even as it's being made 
   })
 }
 
+const first_build: List<Text> = [
+  "interface:click",
+  "click save",
+  "save write",
+  "click background:sync @linux",
+  "click background_wait:sync @windows",
+  "sync fetch",
+]
+
+fn upload_of(lines: [Text]) -> uploads.Upload { samples.upload_of(lines.map(line => line[..])) }
+
+fn Team.send(self, build: Str, upload: uploads.Upload, app: Str = "paint") {
+  expect @ci.put("/apps/{app}/builds/{build}", json.encode(upload)).status() == 201
+}
+
+fn Team.is_clean(self, build: Str) -> Bool { @verdict(build).json_at("is_clean") == "true" }
+
+const one_and_two_causes: Str =
+  `[{"platform":"linux","causes":1},{"platform":"windows","causes":2}]`
+
+test "a baseline covers its build's routes in its own app, unless it's ignored" {
+  with_team(team => {
+    team.send("1", upload_of(first_build))
+    without = (team.report("1").body, team.verdict("1").body)
+    expect team.set_baseline("1").status() == 200
+    expect team.is_clean("1") and team.verdict("1").text_at("baseline") == "1"
+    expect team.report("1").body == `{"causes":[],"baseline":"1"}`
+
+    ignoring = team.dev.get("/apps/paint/builds/1/verdict?baseline=ignore")
+    expect ignoring.json_at("baseline") == "null"
+    expect ignoring.json_at("platforms") == one_and_two_causes
+    expect (team.report("1", "baseline=ignore").body, ignoring.body) == without
+    for query in ["baseline=1", "baseline=", "baseline=IGNORE", "baseline=ignore&baseline=x"] {
+      expect team.report("1", query).status() == 400
+      expect team.dev.get("/apps/paint/builds/1/verdict?{query}").status() == 400
+    }
+
+    expect add_app("mail").status() == 201
+    team.send("1", upload_of(first_build), app: "mail")
+    expect team.ci.get("/apps/mail/builds/1/verdict").body == without.1
+  })
+}
+
 // ## Against the model
 
 // The two apps have much the same chains, so an excuse that strayed into the other would show.
@@ -546,7 +590,7 @@ test "from uploads and excuses to reports and verdicts, the server agrees with t
     var rng = random.new(seed)
     base = model.random_upload(edit rng)
     var mirrors = ["paint", "mail"].map(app => Mirror { team, app, base })
-    for turn in 0..24 {
+    for turn in 0..32 {
       edit mirror = mirrors[Int(turn % 4 == 3)]
       mirror.act(edit rng)
       mirror.expect_agreement(edit rng)

@@ -18,6 +18,7 @@ pub data Mirror {
   base: Upload,
   builds: Map<Text, Upload> = Map(),
   excuses: List<Excuse> = [],
+  baseline: Text? = none,
 }
 
 const build_names: List<Text> = ["1", "2"]
@@ -27,7 +28,9 @@ fn Mirror.path_of(self, build: Str) -> Text { "/apps/{@app}/builds/{build}" }
 pub fn Mirror.act(edit self, edit rng: random.Rng) {
   build = build_names[rng.below(build_names.size)]
   upload = @builds.get(build) else return @upload(build, model.random_revision(edit rng, @base))
-  match rng.below(10) {
+  match rng.below(14) {
+    10..=12 => @set_baseline(build)
+    13 => @remove_baseline()
     0 => @delete(build)
     1 | 2 => @withdraw(edit rng)
     3 => @excuse_what_is_shown(build)
@@ -54,8 +57,20 @@ fn Mirror.upload(edit self, build: Str, upload: Upload) {
 }
 
 fn Mirror.delete(edit self, build: Str) {
-  expect @team.ci.delete(@path_of(build)).status() == 204
-  _ = @builds.swap_remove(build)
+  is_baseline = @baseline == build
+  expect @team.ci.delete(@path_of(build)).status() == if is_baseline { 409 } else { 204 }
+  if not is_baseline { _ = @builds.swap_remove(build) }
+}
+
+fn Mirror.set_baseline(edit self, build: Str) {
+  body = json.object().put("build", build).put("reason", "Old debt")
+  expect @team.lead.put("/apps/{@app}/baseline", body.finish()).status() == 200
+  @baseline = Text(build)
+}
+
+fn Mirror.remove_baseline(edit self) {
+  status = if @baseline.take() is none { 404 } else { 204 }
+  expect @team.lead.delete("/apps/{@app}/baseline").status() == status
 }
 
 fn Mirror.excuse(edit self, build: Str, steps: List<Step>, platforms: List<Name>) {
@@ -70,7 +85,7 @@ fn Mirror.excuse(edit self, build: Str, steps: List<Step>, platforms: List<Name>
 
 // This is what makes builds clean.
 fn Mirror.excuse_what_is_shown(edit self, build: Str) {
-  for cause in @every_page(build, "chains=4") {
+  for cause in @every_page(build, "chains=4", @baseline) {
     for chain in cause.chains {
       steps = chain.steps.map(step => Step { function: step.function, via: step.via })
       @excuse(build, steps, chain.platforms)
@@ -84,42 +99,59 @@ fn Mirror.withdraw(edit self, edit rng: random.Rng) {
   expect @team.lead.delete("/apps/{@app}/excuses/{excuse.id}").status() == 204
 }
 
-fn Mirror.every_page(self, build: Str, query: Str) -> List<Cause> {
+fn Mirror.every_page(self, build: Str, query: Str, baseline: Text?) -> List<Cause> {
   var causes = List<Cause>(), after = ""
   loop {
     reply = @team.dev.get("{@path_of(build)}/report?{query}{after}")
     expect reply.status() == 200
     page = json.decode_strict<Report>(reply.body)
+    expect page.baseline is some(named) and named.map(name => Text(name)) == baseline
     causes.extend(page.causes)
     after = "&after={page.next else return causes}"
   }
 }
 
-data Verdict is Json { is_clean: Bool, platforms: List<PlatformVerdict>, unused_excuses: List<Int> }
+data Verdict is Json {
+  is_clean: Bool,
+  platforms: List<PlatformVerdict>,
+  unused_excuses: List<Int>,
+  baseline: Text??,
+}
 
 pub fn Mirror.expect_agreement(self, edit rng: random.Rng) {
   for build in build_names {
-    verdict = @team.ci.get("{@path_of(build)}/verdict")
+    baseline = if rng.below(4) == 0 { none } else { @baseline }
+    query = if baseline == @baseline { "" } else { "baseline=ignore" }
+    verdict = @team.ci.get("{@path_of(build)}/verdict?{query}")
     upload = @builds.get(build) else {
       expect verdict.status() == 404
       continue
     }
 
-    open = model.open_chains(upload, @excuses)
+    open =
+      model.not_covered(model.open_chains(upload, @excuses), baseline.map(name => @builds[name]))
     expect json.decode_strict<Verdict>(verdict.body) == Verdict {
       is_clean: open.is_empty(),
       platforms: model.causes_on_each_platform(upload, open),
       unused_excuses: model.unused_excuses(upload, @excuses),
+      baseline: some(baseline),
     }
 
-    @expect_report(edit rng, build, open)
+    @expect_report(edit rng, build, baseline, open)
   }
 }
 
 // Asks for the report with any mix of filters and sizes.
-fn Mirror.expect_report(self, edit rng: random.Rng, build: Str, take open: OpenChains) {
+fn Mirror.expect_report(
+  self,
+  edit rng: random.Rng,
+  build: Str,
+  baseline: Text?,
+  take open: OpenChains,
+) {
   (upload, chains) = (@builds[build], [1, 2, 100][rng.below(3)])
   var query = "limit={1 + rng.below(3)}&chains={chains}"
+  if baseline != @baseline { query += "&baseline=ignore" }
   if rng.below(3) == 0 and rng.choice(upload.platforms) is some(platform) {
     query += "&platform={platform}"
     open.retain((_, platforms) => platforms.has(platform))
@@ -137,5 +169,5 @@ fn Mirror.expect_report(self, edit rng: random.Rng, build: Str, take open: OpenC
     open.retain((chain, _) => model.ends_in(chain) == function.name)
   }
 
-  model.expect_shortest_of(upload, open, @every_page(build, query), chains)
+  model.expect_shortest_of(upload, open, @every_page(build, query, baseline), chains)
 }

@@ -132,6 +132,18 @@ pub fn open_chains(upload: Upload, excuses: [Excuse]) -> OpenChains {
   open
 }
 
+// What's left of the open chains, once those that the baseline has on each platform are taken out.
+pub fn not_covered(open: OpenChains, baseline: Upload?) -> OpenChains {
+  covered = open_chains(baseline else return open, [])
+  var left: OpenChains = Map()
+  for chain, platforms in open {
+    uncovered = platforms.filter(name => not (covered.get(chain) is some(on) and on.has(name)))
+    if not uncovered.is_empty() { left[chain] = uncovered }
+  }
+
+  left
+}
+
 // An excuse is unused if the build would have the same open chains without it.
 pub fn unused_excuses(upload: Upload, excuses: [Excuse]) -> List<Int> {
   without_any = open_chains(upload, [])

@@ -1,10 +1,12 @@
-// Reports are worked out when they're asked for, so they're never behind the excuses.
+// Reports are worked out when they're asked for, so they're never behind the excuses or the
+// baseline.
 import error
 import json { Json }
 import server/db
 import server/http { SignedIn }
 import server/verbs { Verbs }
 import ./apps
+import ./baselines { SavedBaseline }
 import ./builds { SavedGraph }
 import ./call_graph { CallGraph, FunctionId, PlatformId }
 import ./excuses { SavedExcuses }
@@ -18,10 +20,24 @@ pub fn add_routes(edit router: http.Router<Text>) {
   })
 }
 
-fn load(app: Name, build: Name) -> (SavedGraph, SavedExcuses) {
+// This is apart from ReportQuery, where an empty value is the same as none.
+data BaselineQuery { baseline: BaselineUse? = none }
+BaselineQuery is http.Query { null_is_none = false }
+
+type BaselineUse = ignore
+
+fn load(
+  app: Name,
+  build: Name,
+  asked: BaselineQuery,
+) -> (SavedGraph, SavedExcuses, SavedBaseline?) {
   db.snapshot(tx => {
     app_id = apps.find(edit tx, app)
-    (builds.load(edit tx, app_id, build), excuses.load(edit tx, app_id))
+    (
+      builds.load(edit tx, app_id, build),
+      excuses.load(edit tx, app_id),
+      if asked.baseline == :ignore { none } else { baselines.load(edit tx, app_id) },
+    )
   })
 }
 
@@ -40,11 +56,13 @@ fn show_report(
   app: Name,
   build: Name,
   query: ReportQuery,
+  asked: BaselineQuery,
 ) -> http.Response {
-  (saved_graph, saved_excuses) = load(app, build)
+  (saved_graph, saved_excuses, saved_baseline) = load(app, build, asked)
   http.json(200, request.compute(() => {
     graph = saved_graph.graph()
-    json.encode(findings.report(graph, saved_excuses.excused(), query.wanted_of(graph)))
+    excused = saved_excuses.excused(saved_baseline.map(saved => saved.baseline()))
+    json.encode(findings.report(graph, excused, query.wanted_of(graph)))
   }))
 }
 
@@ -96,21 +114,32 @@ fn ReportQuery.wanted_of(self, graph: CallGraph) -> Wanted {
 }
 
 // What a build's pipeline asks, to know whether to fail.
-data ShownVerdict is Json {
+data ShownVerdict {
   is_clean: Bool,
   platforms: List<PlatformVerdict>,
   unused_excuses: List<Int>,
+  baseline: Name?,
 }
 
-fn show_verdict(_: SignedIn<Text>, request: http.Request, app: Name, build: Name) -> ShownVerdict {
-  (saved_graph, saved_excuses) = load(app, build)
+ShownVerdict is Json { writes_null = true }
+
+fn show_verdict(
+  _: SignedIn<Text>,
+  request: http.Request,
+  app: Name,
+  build: Name,
+  asked: BaselineQuery,
+) -> ShownVerdict {
+  (saved_graph, saved_excuses, saved_baseline) = load(app, build, asked)
   request.compute(() => {
     graph = saved_graph.graph()
-    verdict = findings.verdict(graph, saved_excuses.excused())
+    excused = saved_excuses.excused(saved_baseline.map(saved => saved.baseline()))
+    verdict = findings.verdict(graph, excused)
     ShownVerdict {
       is_clean: verdict.is_clean,
       platforms: verdict.platforms,
       unused_excuses: saved_excuses.unused_in(graph),
+      baseline: excused.baseline?.name,
     }
   })
 }

@@ -84,7 +84,7 @@ fn has_open_route(
   claim memo.suits(graph)
   claim result == any chain: Chain { is_open(chain, function, build, excused, platform) }
 
-  if has_excuses.has(build.functions.key_at(function)) {
+  if excused.baseline is not none or has_excuses.has(build.functions.key_at(function)) {
     open = open_paths(build, graph, edit memo, excused, platform, proof_only(none), function, 1)
     prove if open.size > 0 { open.has(open[0]) }
     return not open.is_empty()
