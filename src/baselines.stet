@@ -10,23 +10,86 @@ import ./access { Lead }
 import ./apps
 import ./builds { SavedGraph }
 import ./chains { Baseline }
+import ./excuses
+import ./findings
 import ./names { Name, Reason }
 
 pub fn add_routes(edit router: http.Router<Text>) {
-  router.change("PUT /apps/:app/baseline", set_baseline)
+  router.with(builds.graph_limits, large => large.write("PUT /apps/:app/baseline", set_baseline))
   router.query("GET /apps/:app/baseline", show_baseline)
   router.change("DELETE /apps/:app/baseline", remove)
 }
 
-data NewBaseline is Json { build: Name, reason: Reason }
+data NewBaseline is Json { build: Name, reason: Reason, accept_new: Bool = false }
 
 data ShownBaseline is Json, Row { build: Text, reason: Text, set_by: Text, set_at: Moment }
 
 const shown_columns: Sql = "build, reason, set_by, set_at"
 
-fn set_baseline(lead: Lead, edit tx: Tx, app: Name, new: NewBaseline) -> ShownBaseline {
-  app_id = apps.find(edit tx, app)
-  _ = builds.find(edit tx, app_id, new.build)
+// Checking a move takes too long to do in a transaction. So it's only saved if what the check went
+// by still stands, and is otherwise checked again.
+fn set_baseline(lead: Lead, request: http.Request, app: Name, new: NewBaseline) -> ShownBaseline {
+  loop {
+    checked = check_move(request, app, new)
+    saved = db.transaction(tx => {
+      app_id = apps.find(edit tx, app)
+      if new.grounds(edit tx, app_id) is some(now) and not now.follow_from(checked) { return none }
+      some(save(edit tx, lead, app_id, new))
+    })
+
+    if saved is some(shown) { return shown }
+  }
+}
+
+// The ids of all that decides whether a build is clean. None of those rows ever changes.
+data Grounds { build: Int, baseline: Int, excuses: Set<Int> }
+
+// Returns none if there's nothing to check. Fails with 404 if there's no such build.
+fn NewBaseline.grounds(self, edit tx: Tx, app_id: Int) -> Grounds? {
+  build = builds.find(edit tx, app_id, @build)
+  if @accept_new { return none }
+
+  baseline = builds.find(edit tx, app_id, try build_name(edit tx, app_id))
+  Grounds { build, baseline, excuses: excuses.ids(edit tx, app_id) }
+}
+
+// More excuses can't make a clean build unclean.
+fn Grounds.follow_from(self, checked: Grounds?) -> Bool {
+  checked is some(then)
+    and @build == then.build
+    and @baseline == then.baseline
+    and @excuses.has_all(then.excuses)
+}
+
+// Returns the grounds on which the build is clean, if it has to be, or fails with 409.
+fn check_move(request: http.Request, app: Name, new: NewBaseline) -> Grounds? {
+  (grounds, saved_graph, saved_excuses, saved_baseline) = try db.snapshot(tx => {
+    app_id = apps.find(edit tx, app)
+    some(
+      (
+        try new.grounds(edit tx, app_id),
+        builds.load(edit tx, app_id, new.build),
+        excuses.load(edit tx, app_id),
+        try load(edit tx, app_id),
+      )
+    )
+  })
+
+  is_clean = request.compute(() => {
+    findings.verdict(saved_graph.graph(), saved_excuses.excused(saved_baseline.baseline())).is_clean
+  })
+
+  if not is_clean {
+    fail error.conflict(
+      "That build has chains that the baseline doesn't cover. Fix or excuse them, or say accept_new.",
+      code: "has_new_chains",
+    )
+  }
+
+  grounds
+}
+
+fn save(edit tx: Tx, lead: Lead, app_id: Int, new: NewBaseline) -> ShownBaseline {
   row.required(tx.execute_one<ShownBaseline>("""
     insert into {access.baseline_for_lead(lead, app_id)} (app_id, build, reason, set_by)
     values ({app_id}, {new.build}, {new.reason}, {lead.name})
@@ -53,6 +116,10 @@ pub type SavedBaseline { name: Name, saved: SavedGraph }
 pub fn SavedBaseline.baseline(self) -> Baseline { Baseline { name: @name, graph: @saved.graph() } }
 
 pub fn load(edit tx: Tx, app_id: Int) -> SavedBaseline? {
-  name = try tx.one<Name>("select build from {access.baseline(app_id)}")
+  name = try build_name(edit tx, app_id)
   SavedBaseline { name, saved: builds.load(edit tx, app_id, name) }
+}
+
+fn build_name(edit tx: Tx, app_id: Int) -> Name? {
+  tx.one<Name>("select build from {access.baseline(app_id)}")
 }

@@ -173,6 +173,10 @@ pub fn load(edit tx: Tx, app_id: Int) -> SavedExcuses {
   }
 }
 
+pub fn ids(edit tx: Tx, app_id: Int) -> Set<Int> {
+  Set.of(tx.all<Int>("select id from {access.excuses(app_id)}"))
+}
+
 fn SavedExcuse.chain(self) -> Chain {
   steps = json.decode_saved<SavedSteps>(@steps) catch _ {
     panic("saved steps were encoded by `add_excuse`")

@@ -503,6 +503,7 @@ test "a baseline takes one of the app's builds and a reason, and no unknown fiel
       `{"build":"1","reason":" "}`,
       `{"build":"1","reason":"\u0000"}`,
       baseline_body("1").replace("Old debt", "x".repeat(2001)),
+      `{"build":"1","reason":"Old","accept_new":"yes"}`,
       `{"build":"1","reason":"Old","platforms":["linux"]}`,
     ] {
       expect team.lead.put(baseline_path, body).status() == 400
@@ -575,6 +576,99 @@ test "a baseline covers its build's routes in its own app, unless it's ignored" 
     expect add_app("mail").status() == 201
     team.send("1", upload_of(first_build), app: "mail")
     expect team.ci.get("/apps/mail/builds/1/verdict").body == without.1
+  })
+}
+
+fn second_build() -> uploads.Upload {
+  upload_of(first_build + ["interface:key", "key save", "click export", "export save"])
+}
+
+fn third_build() -> uploads.Upload {
+  var upload = upload_of(first_build.map(line => line.replace("background:", "background_wait:")))
+  for edit function in upload.functions {
+    if function.name == "write" { function.slow = :network }
+  }
+
+  upload
+}
+
+fn first_build_without(line: Str) -> uploads.Upload {
+  upload_of(first_build.filter(other => other != line))
+}
+
+fn Team.paste(self, build: Str, shown: Str) -> Reply {
+  @lead.post(
+    "/apps/paint/excuses",
+    shown.replace(`"steps"`, "\"build\":\"{build}\",\"reason\":\"Known\",\"steps\""),
+  )
+}
+
+test "a baseline only moves to a build with new chains once they're excused or accepted" {
+  with_team(team => {
+    team.send("1", upload_of(first_build))
+    team.send("2", second_build())
+    team.send("3", third_build())
+    team.send("5", first_build_without("save write"))
+    expect team.set_baseline("1").status() == 200
+    refusal = team.set_baseline("2")
+    expect refusal.status() == 409 and refusal.text_at("code") == "has_new_chains"
+    expect team.dev.get(baseline_path).text_at("build") == "1"
+
+    shown = team.report("2")
+    ids = [0, 1].map(at => team.paste("2", shown.json_at("causes.0.chains.{at}")).int_at("id"))
+    expect team.set_baseline("2").status() == 200 and team.is_clean("1")
+
+    // The new baseline covers what was excused, and the next one locks in a fix.
+    for id in ids {
+      expect team.lead.delete("/apps/paint/excuses/{id}").status() == 204
+    }
+
+    expect team.is_clean("2")
+    expect team.set_baseline("5").status() == 200 and not team.is_clean("1")
+
+    expect team.set_baseline("3").status() == 409
+    accepting = `{"build":"3","reason":"Old debt","accept_new":true}`
+    expect team.lead.put(baseline_path, accepting).status() == 200 and team.is_clean("3")
+    fetching = excuse_body("interface:click background_wait:sync fetch", ["linux"], build: "3")
+    expect team.lead.post("/apps/paint/excuses", fetching).status() == 201
+    expect team.verdict("3").json_at("unused_excuses") == "[]"
+
+    expect team.lead.delete(baseline_path).status() == 204
+    expect team.verdict("3").json_at("platforms") == one_and_two_causes
+    expect team.ci.delete("/apps/paint/builds/3").status() == 204
+  })
+}
+
+// Each of the two builds has a route that the other lacks.
+test "of two moves at once, one doesn't undo what the other locked in" {
+  has_baseline = each(false, true)
+  with_team(team => {
+    team.send("1", upload_of(first_build))
+    team.send("2", first_build_without("save write"))
+    team.send("3", first_build_without("sync fetch"))
+    if has_baseline { expect team.set_baseline("1").status() == 200 }
+
+    names: List<Text> = ["2", "3"]
+    statuses =
+      simulate(only: [], () => tasks.map_index(2, i => team.set_baseline(names[i]).status()))
+    expect statuses.sorted() == [200, 409]
+    expect team.dev.get(baseline_path).text_at("build") == names[Int(statuses[1] == 200)]
+  })
+}
+
+test "a move isn't saved for a build that's replaced while it's being checked" {
+  with_team(team => {
+    team.send("1", upload_of(first_build))
+    team.send("2", upload_of(first_build))
+    expect team.set_baseline("1").status() == 200
+    statuses = simulate(only: [], () => tasks.map_index(2, i => {
+      if i == 0 { return team.set_baseline("2").status() }
+      status = team.ci.delete("/apps/paint/builds/2").status()
+      if status == 204 { team.send("2", second_build()) }
+      status
+    }))
+
+    expect statuses is [200, 409] | [404, 204] | [409, 204]
   })
 }
 

@@ -29,7 +29,7 @@ pub fn Mirror.act(edit self, edit rng: random.Rng) {
   build = build_names[rng.below(build_names.size)]
   upload = @builds.get(build) else return @upload(build, model.random_revision(edit rng, @base))
   match rng.below(14) {
-    10..=12 => @set_baseline(build)
+    10..=12 => @set_baseline(build, rng.below(3) == 0)
     13 => @remove_baseline()
     0 => @delete(build)
     1 | 2 => @withdraw(edit rng)
@@ -62,10 +62,20 @@ fn Mirror.delete(edit self, build: Str) {
   if not is_baseline { _ = @builds.swap_remove(build) }
 }
 
-fn Mirror.set_baseline(edit self, build: Str) {
-  body = json.object().put("build", build).put("reason", "Old debt")
-  expect @team.lead.put("/apps/{@app}/baseline", body.finish()).status() == 200
-  @baseline = Text(build)
+fn Mirror.set_baseline(edit self, build: Str, accept_new: Bool) {
+  body = json.object().put("build", build).put("reason", "Old debt").put("accept_new", accept_new)
+  is_refused =
+    @baseline is not none and not accept_new and not @open_chains(build, @baseline).is_empty()
+  reply = @team.lead.put("/apps/{@app}/baseline", body.finish())
+  expect reply.status() == if is_refused { 409 } else { 200 }
+  if not is_refused { @baseline = Text(build) }
+}
+
+fn Mirror.open_chains(self, build: Str, baseline: Text?) -> OpenChains {
+  model.not_covered(
+    model.open_chains(@builds[build], @excuses),
+    baseline.map(name => @builds[name]),
+  )
 }
 
 fn Mirror.remove_baseline(edit self) {
@@ -128,8 +138,7 @@ pub fn Mirror.expect_agreement(self, edit rng: random.Rng) {
       continue
     }
 
-    open =
-      model.not_covered(model.open_chains(upload, @excuses), baseline.map(name => @builds[name]))
+    open = @open_chains(build, baseline)
     expect json.decode_strict<Verdict>(verdict.body) == Verdict {
       is_clean: open.is_empty(),
       platforms: model.causes_on_each_platform(upload, open),
