@@ -113,6 +113,30 @@ pub spec fn Chain.starts_at(self, entry: FunctionId?, graph: CallGraph) -> Bool 
 // A build whose routes have all been accepted.
 pub data Baseline { name: Name, graph: CallGraph }
 
+// On the platform of that name, the baseline has the call or entry by which a chain takes a step.
+pub fn Baseline.has_step(self, chain: Chain, at: Size, name: Str) -> Bool {
+  require at < chain.steps.size
+
+  platform = @graph.platform_named(name) else return false
+  callee = @graph.function_named(chain.steps[at].function) else return false
+  caller: FunctionId? = if at == 0 {
+    none
+  } else {
+    @graph.function_named(chain.steps[at - 1].function) else return false
+  }
+
+  @graph.has_call(Call { caller, callee, via: chain.steps[at].via }, platform)
+}
+
+// Those of the platforms on which a chain's step is new. The last is also new if its slow work is.
+pub fn Baseline.new_on(self, chain: Chain, at: Size, platforms: List<Name>) -> List<Name> {
+  require at < chain.steps.size
+
+  is_last = at == chain.steps.size - 1
+  if is_last and @graph.slow_work_of(chain.steps[at].function) != chain.slow { return platforms }
+  platforms.filter(name => not @has_step(chain, at, name))
+}
+
 // The platforms on which each chain is excused, by an excuse of its own or by the baseline.
 pub type Excused { platforms_of: Map<Chain, Set<Text>> = Map(), pub baseline: Baseline? = none }
 

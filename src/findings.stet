@@ -1,7 +1,7 @@
 // Finds a build's offending chains, and groups them by the slow function that they end in.
 import json { Json }
 import ./call_graph { CallGraph, FunctionId, PlatformId, SlowWork }
-import ./chains { Chain, Excused, Step }
+import ./chains { Baseline, Chain, Excused, Step }
 import ./hops
 import ./names { Name, Symbol }
 import ./paths { Graph, Hop, Memo, Path }
@@ -35,7 +35,14 @@ pub data Cause {
 }
 
 pub data ShownChain { platforms: List<Name>, steps: List<ShownStep> }
-pub data ShownStep { function: Symbol, via: Handoff, thread: Thread, location: Symbol? }
+
+pub data ShownStep {
+  function: Symbol,
+  via: Handoff,
+  thread: Thread,
+  location: Symbol?,
+  new_on: List<Name>?,  // It's none without a baseline.
+}
 
 fn ShownChain.plain_steps(self) -> List<Step> {
   @steps.map(step => Step { function: step.function, via: step.via })
@@ -317,17 +324,20 @@ fn show(
     platforms.has(platform) == wanted.asks_for(chain, function, build, excused, platform)
   }
 
-  shown = ShownChain {
-    platforms: platforms.map(platform => build.platforms[platform]),
-    steps: show_steps(build, chain),
-  }
+  names = platforms.map(platform => build.platforms[platform])
+  shown = ShownChain { steps: show_steps(build, excused.baseline, chain, names), platforms: names }
 
   // The claims are about the steps as they're shown, and the facts above are about the chain's.
   prove shown.plain_steps() == chain.steps and shown.platforms.size > 0
   shown
 }
 
-fn show_steps(build: CallGraph, chain: Chain) -> List<ShownStep> {
+fn show_steps(
+  build: CallGraph,
+  baseline: Baseline?,
+  chain: Chain,
+  platforms: List<Name>,
+) -> List<ShownStep> {
   claim result.size == chain.steps.size
   claim every at, step in chain.steps {
     result[at].function == step.function and result[at].via == step.via
@@ -341,6 +351,7 @@ fn show_steps(build: CallGraph, chain: Chain) -> List<ShownStep> {
       via: step.via,
       thread: along[at],
       location: build.functions[step.function].location,
+      new_on: if baseline is some(accepted) { accepted.new_on(chain, at, platforms) } else { none },
     }
   })
 }

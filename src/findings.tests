@@ -211,3 +211,38 @@ test "a verdict counts the functions that the model has an open chain to" {
     expect found == model.causes_on_each_platform(world.upload, world.open)
   }
 }
+
+test "under a baseline, reports and verdicts have just the model's chains that it doesn't cover" {
+  for seed in 0..1500 {
+    var rng = random.new(u64(seed))
+    base = model.random_upload(edit rng)
+    (was, upload) = (model.random_revision(edit rng, base), model.random_revision(edit rng, base))
+    var excused = Excused(), excuses = List<model.Excuse>()
+    for chain, platforms in model.open_chains(upload, []) {
+      if seed % 2 == 0 or rng.below(2) == 0 { continue }
+      excused.add(chain, platforms[0])
+      excuses.push(model.Excuse { id: 0, chain, platforms: [platforms[0]] })
+    }
+
+    excused.baseline = Baseline { name: "1", graph: uploads.read(was) }
+    build = uploads.read(upload)
+    var open = model.not_covered(model.open_chains(upload, excuses), was)
+    expect verdict(build, excused) == Verdict {
+      is_clean: open.is_empty(),
+      platforms: model.causes_on_each_platform(upload, open),
+    }
+
+    var wanted = Wanted {
+      platforms: build.platform_ids(),
+      causes: CauseCount(1 + rng.below(3)),
+      chains: if rng.below(2) == 0 { 100 } else { ChainCount(1 + rng.below(3)) },
+    }
+
+    if rng.below(3) == 0 {
+      wanted.entry = build.function_named("b")
+      open.retain((chain, _) => chain.steps[0].function == "b")
+    }
+
+    expect_shortest_of(upload, open, every_page(build, excused, wanted), wanted.chains, was)
+  }
+}

@@ -8,6 +8,7 @@ import server/access_test { Customer }
 import server/db { Schema }
 import server/scenarios { Reply, TestClient, anonymous, as_user, kill, start }
 import server/test_db
+import ./findings
 import ./mirror { Mirror, Team }
 import ./model
 import ./samples
@@ -594,6 +595,47 @@ fn third_build() -> uploads.Upload {
 
 fn first_build_without(line: Str) -> uploads.Upload {
   upload_of(first_build.filter(other => other != line))
+}
+
+// Each of a report's chains, as in "linux,windows: click[] save[linux] write[]".
+fn Team.arrivals(self, build: Str) -> List<Text> {
+  json.decode<findings.Report>(@report(build).body).causes.flat_map(cause => {
+    expect not cause.has_more_chains
+    cause.chains.map(chain => {
+      steps = chain.steps.map(step => "{step.function}[{step.new_on?.join(",") else "?"}]")
+      "{chain.platforms.join(",")}: {steps.join(" ")}"
+    })
+  })
+}
+
+test "under a baseline, a report shows the new routes, and where each of their steps is new" {
+  with_team(team => {
+    team.send("1", upload_of(first_build))
+    expect team.set_baseline("1").status() == 200
+    both = "linux,windows"
+
+    team.send("2", second_build())
+    expect team.arrivals("2") == [
+      "{both}: key[{both}] save[{both}] write[]",
+      "{both}: click[] export[{both}] save[{both}] write[]",
+    ]
+
+    team.send("3", third_build())
+    expect team.arrivals("3")
+      == ["linux: click[] sync[linux] fetch[]", "{both}: click[] save[] write[{both}]"]
+
+    var with_macos = upload_of(first_build)
+    with_macos.platforms.push("macos")
+    team.send("4", with_macos)
+    expect team.arrivals("4") == ["macos: click[macos] save[macos] write[macos]"]
+
+    team.send("5", first_build_without("save write"))
+    expect team.set_baseline("5").status() == 200
+    expect team.arrivals("1") == ["{both}: click[] save[] write[{both}]"]
+    expect not team.report("1", "baseline=ignore").contains("new_on")
+    expect team.lead.delete(baseline_path).status() == 204
+    expect not team.report("3").contains("new_on")
+  })
 }
 
 fn Team.paste(self, build: Str, shown: Str) -> Reply {

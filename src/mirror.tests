@@ -178,5 +178,11 @@ fn Mirror.expect_report(
     open.retain((chain, _) => model.ends_in(chain) == function.name)
   }
 
-  model.expect_shortest_of(upload, open, @every_page(build, query, baseline), chains)
+  model.expect_shortest_of(
+    upload,
+    open,
+    @every_page(build, query, baseline),
+    chains,
+    baseline.map(name => @builds[name]),
+  )
 }

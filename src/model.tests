@@ -72,12 +72,44 @@ fn thread_at_end(steps: [Step]) -> Thread {
   :background
 }
 
-fn shown_steps(upload: Upload, steps: [Step]) -> List<ShownStep> {
+// Whether an upload lists the entry or the call that leads to the last of these steps.
+fn lists_last_step(upload: Upload, steps: [Step], platform: Name) -> Bool {
+  if not upload.platforms.has(platform) { return false }
+
+  step = steps[steps.size - 1]
+  if steps.size == 1 {
+    return upload.entries.any(entry => {
+      entry.function == step.function
+        and entry.thread.name == step.via.name
+        and is_on(entry.platforms, platform)
+    })
+  }
+
+  upload.calls.any(call => {
+    (call.from, call.to, call.via) == (steps[steps.size - 2].function, step.function, step.via)
+      and is_on(call.platforms, platform)
+  })
+}
+
+fn is_new(baseline: Upload, chain: Chain, at: Int, platform: Name) -> Bool {
+  was_slow = baseline.functions.any(was => was.name == ends_in(chain) and was.slow == chain.slow)
+  not lists_last_step(baseline, chain.steps[..at + 1], platform)
+    or (at == chain.steps.size - 1 and not was_slow)
+}
+
+fn shown_steps(
+  upload: Upload,
+  baseline: Upload?,
+  chain: Chain,
+  platforms: List<Name>,
+) -> List<ShownStep> {
+  steps = chain.steps
   List.filled_by(steps.size, at => ShownStep {
     function: steps[at].function,
     via: steps[at].via,
     thread: thread_at_end(steps[..at + 1]),
     location: upload.functions.first_where(listed => listed.name == steps[at].function)?.location,
+    new_on: baseline.map(was => platforms.filter(platform => is_new(was, chain, at, platform))),
   })
 }
 
@@ -89,7 +121,13 @@ pub type OpenChains = Map<Chain, List<Name>>
 pub fn ends_in(chain: Chain) -> Symbol { chain.steps[chain.steps.size - 1].function }
 
 // `causes` are those of all of a report's pages, with up to `limit` chains each.
-pub fn expect_shortest_of(upload: Upload, open: OpenChains, causes: [Cause], limit: Int) {
+pub fn expect_shortest_of(
+  upload: Upload,
+  open: OpenChains,
+  causes: [Cause],
+  limit: Int,
+  baseline: Upload? = none,
+) {
   expect causes.map(cause => cause.function) == Set.of(open.keys().map(ends_in)).keys().sorted()
   for cause in causes {
     own = open.filter((chain, _) => ends_in(chain) == cause.function)
@@ -100,8 +138,9 @@ pub fn expect_shortest_of(upload: Upload, open: OpenChains, causes: [Cause], lim
     expect Set.of(cause.chains).size == cause.chains.size
     for shown in cause.chains {
       steps = shown.steps.map(step => Step { function: step.function, via: step.via })
-      expect own.get(Chain { steps, slow: cause.slow }) == shown.platforms
-      expect shown.steps == shown_steps(upload, steps)
+      chain = Chain { steps, slow: cause.slow }
+      expect own.get(chain) == shown.platforms
+      expect shown.steps == shown_steps(upload, baseline, chain, shown.platforms)
     }
   }
 }
