@@ -9,7 +9,7 @@
 import ./gates { Gates }
 import ./threads { Handoff }
 
-part proofs/paths
+part new_ways, proofs/paths
 
 pub type Node = u32
 pub const start: Node = 0
@@ -171,6 +171,11 @@ data Tail {
   goal: Node,
   hops: Path,
   nearest: Int,  // The least distance of any of its nodes. A node that's nearer can't be on it.
+}
+
+// The node that a tail has got back to.
+fn Tail.tip(self) -> Node {
+  if @hops.size == 0 { @goal } else { @hops[@hops.size - 1].from }
 }
 
 fn Tail.visits(self, node: Node) -> Bool { node == @goal or @hops.any(hop => hop.from == node) }

@@ -160,3 +160,51 @@ test "long paths are found in time, whatever short ones and loops lie beside the
       == wanted.sorted()
   }
 }
+
+// ## New hops
+
+data Sample { hops: List<Hop>, new: Set<Hop>, graph: Graph }
+
+// A small graph with loops, and a few new hops.
+fn random_sample(edit rng: random.Rng) -> Sample {
+  var distinct = Set<Hop>()
+  node_count = 2 + rng.below(9)
+  for _ in 0..rng.below(3 * node_count) {
+    via: Handoff = if rng.below(8) == 0 { :background_wait } else { :direct }
+    distinct.add(Hop { ..hop(rng.below(node_count), rng.below(node_count)), via })
+  }
+
+  (hops, share) = (distinct.keys(), 2 + rng.below(10))
+  Sample {
+    new: Set.of(hops.filter(_ => rng.below(share) == 0)),
+    graph: Graph.new(node_count, hops),
+    hops,
+  }
+}
+
+fn Sample.new_paths(self, goal: Node) -> List<Path> {
+  every_path(@hops, [], goal).filter(path => path.any(step => @new.has(step)))
+}
+
+test "the shortest way by a new hop is found, or ruled out, as by trying every path" {
+  for seed in 0..4000 {
+    var rng = random.new(u64(seed)), memo = Memo { detour_hops: [0, 1_000_000][seed % 2] }
+    sample = random_sample(edit rng)
+    bounds = Bounds { new: sample.new, least: sample.graph.distances }
+    for goal in 1..sample.graph.distances.size {
+      wanted = sample.new_paths(Node(goal))
+      tail = Tail { goal: Node(goal), hops: [], nearest: sample.graph.distances[goal] }
+      branch = sample.graph.branch_from(tail, Node(goal), 0, none)
+      var budget = 0, way = List<Hop>()
+      while way.is_empty()
+          and sample.graph.new_way(branch, bounds, budget, edit memo) is some(lead) {
+        expect wanted.all(path => lead.least <= path.size)
+        expect lead.least > budget or not lead.way.is_empty()
+        (budget, way) = (max(budget, lead.least), lead.way)
+      }
+
+      expect if wanted.is_empty() { way.is_empty() } else { wanted.has(way.reversed()) }
+      expect way.size == (wanted.map(path => path.size).min() else 0) and way.size <= budget
+    }
+  }
+}

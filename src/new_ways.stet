@@ -1,0 +1,164 @@
+// Finds the shortest way to finish a branch that takes a new hop, which is one that the baseline
+// lacks. Paths that have none are never listed, however many there are.
+//
+// It's easy to find the shortest walk with a new hop, but that may come to a node twice: once
+// before the hop and once after, as when a new handler's dialog runs the dispatcher again. A path
+// can only come to it on one side, so each side is barred in turn, and the search is made again.
+// Tangled recursion can call for very many of those searches. No method avoids that on every graph.
+part of paths
+
+// A graph's new hops. No path that has one gets to a node in fewer than its `least` hops.
+data Bounds { new: Set<Hop>, least: List<Int> }
+
+// Where a walk has got back to, and whether it has yet to take a new hop.
+data Spot { node: Node, lacks_new: Bool }
+
+// Where a walk that still `lacks_new`, or doesn't, gets to by going back along a hop.
+fn Bounds.spot_before(self, hop: Hop, lacks_new: Bool) -> Spot {
+  Spot { node: hop.from, lacks_new: lacks_new and not @new.has(hop) }
+}
+
+// It takes at least this many hops to get back from a spot to the start.
+fn Graph.hops_left(self, spot: Spot, bounds: Bounds) -> Int {
+  if spot.lacks_new { bounds.least[spot.node] } else { @distances[spot.node] }
+}
+
+// None of the paths that were looked for has fewer than `least` hops. If `way` isn't empty, it has
+// the rest of the shortest, beginning at the start.
+data Lead { least: Int, way: List<Hop> = [] }
+
+// Returns none if no path of the branch goes on by a new hop. The lead has a way if such a path has
+// at most `budget` hops, and otherwise its `least` is more than that.
+fn Graph.new_way(self, branch: Branch, bounds: Bounds, budget: Int, edit memo: Memo) -> Lead? {
+  var barred = Set<Spot>()
+  for node in branch.tail.hops.map(hop => hop.from) + [branch.tail.goal] {
+    barred.extend([Spot { node, lacks_new: false }, Spot { node, lacks_new: true }])
+  }
+
+  @new_way_without(barred, branch, bounds, budget, edit memo)
+}
+
+fn Graph.new_way_without(
+  self,
+  barred: Set<Spot>,
+  branch: Branch,
+  bounds: Bounds,
+  budget: Int,
+  edit memo: Memo,
+) -> Lead? {
+  @find_gates_if_due(edit memo)
+  walk = try @shortest_walk(barred, branch, bounds, budget, memo.gates, edit memo.detour_hops)
+  node = first_repeated(walk.way) else return walk
+  if walk.least > budget { return Lead { least: walk.least } }
+
+  var best: Lead? = none
+  for lacks_new in [false, true] {
+    var narrower = copy barred
+    narrower.add(Spot { node, lacks_new })
+
+    // allow(may-not-terminate): each call bars one more of the graph's spots.
+    lead = @new_way_without(narrower, branch, bounds, budget, edit memo) else continue
+    if lead.least <= budget { return Lead { least: walk.least, way: lead.way } }
+    if not (best is some(other) and other.least <= lead.least) { best = lead }
+  }
+
+  best
+}
+
+fn first_repeated(way: [Hop]) -> Node? {
+  var seen = Set<Node>()
+  way.first_where(hop => not seen.add(hop.from))?.from
+}
+
+// ## The shortest walk, by an A* search
+
+// The shortest walk that's known to a spot has `size` hops. It came from `after`, by a hop of
+// `via`.
+data Visit { size: Int, via: Handoff, after: Spot? }
+
+// A spot that has yet to be looked beyond. No path through it has fewer than `least` hops.
+data Due { spot: Spot, size: Int, least: Int }
+
+fn is_due_first(a: Due, b: Due) -> Bool {
+  a.least < b.least or (a.least == b.least and a.size > b.size)
+}
+
+data Walks { visits: Map<Spot, Visit> = Map(), due: Heap<Due> = Heap() }
+
+const walk_end = Spot { node: start, lacks_new: false }
+
+// Like `new_way`, but the way may come to a node twice.
+fn Graph.shortest_walk(
+  self,
+  barred: Set<Spot>,
+  branch: Branch,
+  bounds: Bounds,
+  budget: Int,
+  gates: Gates?,
+  edit hop_count: Int,
+) -> Lead? {
+  var walks = Walks {}, least = 0, work = branch.options.size, work_in_budget = 0
+  @go_back(
+    edit walks,
+    branch.options,
+    none,
+    branch.tail.hops.size,
+    barred,
+    branch.tail,
+    bounds,
+    gates,
+  )
+  hop_count += work
+  loop {
+    next = try walks.due.pop(is_due_first)
+    least = max(least, next.least)
+    if next.spot == walk_end { return Lead { least, way: walks.way(branch.tail.tip()) } }
+
+    // It goes on past the budget for a while, so that raising that needn't repeat much of the work.
+    if least <= budget {
+      work_in_budget = work
+    } else if work > 4 * work_in_budget + 100 {
+      return Lead { least }
+    }
+
+    if walks.visits[next.spot].size < next.size { continue }
+    hops = @incoming[next.spot.node]
+    work += hops.size
+    hop_count += hops.size
+    @go_back(edit walks, hops, next.spot, next.size, barred, branch.tail, bounds, gates)
+  }
+}
+
+// Takes a walk of `size` hops back along each of these. `after` is none if it's just the tail.
+fn Graph.go_back(
+  self,
+  edit walks: Walks,
+  hops: [Hop],
+  after: Spot?,
+  size: Int,
+  barred: Set<Spot>,
+  tail: Tail,
+  bounds: Bounds,
+  gates: Gates?,
+) {
+  for hop in hops {
+    spot = bounds.spot_before(hop, after?.lacks_new else true)
+    left = @hops_left(spot, bounds)
+    if left >= unreached or barred.has(spot) { continue }
+    if walks.visits.get(spot) is some(known) and known.size <= size + 1 { continue }
+    if tail.cuts_off(spot.node, gates) { continue }
+
+    walks.visits[spot] = Visit { size: size + 1, via: hop.via, after }
+    walks.due.push(Due { spot, size: size + 1, least: size + 1 + left }, is_due_first)
+  }
+}
+
+// The hops from the start to `tip`, where the walks began.
+fn Walks.way(self, tip: Node) -> List<Hop> {
+  var way = List<Hop>(), at = walk_end
+  loop {
+    visit = @visits[at]
+    way.push(Hop { from: at.node, to: visit.after?.node else tip, via: visit.via })
+    at = visit.after else return way
+  }
+}
