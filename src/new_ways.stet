@@ -27,15 +27,36 @@ fn Graph.hops_left(self, spot: Spot, bounds: Bounds) -> Int {
 // the rest of the shortest, beginning at the start.
 data Lead { least: Int, way: List<Hop> = [] }
 
+// A search may stop once it has ruled out `size`, and the memo has counted `hop_count` hops.
+data Stop { size: Int, hop_count: Int }
+
+fn Stop.is_due(self, least: Int, memo: Memo) -> Bool {
+  least > @size and memo.detour_hops > @hop_count
+}
+
 // Returns none if no path of the branch goes on by a new hop. The lead has a way if such a path has
-// at most `budget` hops, and otherwise its `least` is more than that.
-fn Graph.new_way(self, branch: Branch, bounds: Bounds, budget: Int, edit memo: Memo) -> Lead? {
+// at most `size` hops, and otherwise its `least` is more than that.
+//
+// `spent` counts the hops that were looked at for this branch. Each search goes on for longer than
+// all those before it, so a branch is only put off a few times.
+fn Graph.new_way(
+  self,
+  branch: Branch,
+  bounds: Bounds,
+  size: Int,
+  edit spent: Int,
+  edit memo: Memo,
+) -> Lead? {
   var barred = Set<Spot>()
   for node in branch.tail.hops.map(hop => hop.from) + [branch.tail.goal] {
     barred.extend([Spot { node, lacks_new: false }, Spot { node, lacks_new: true }])
   }
 
-  @new_way_without(barred, branch, bounds, budget, edit memo)
+  before = memo.detour_hops
+  stop = Stop { size, hop_count: before + 3 * spent + 100 }
+  lead = @new_way_without(barred, branch, bounds, stop, edit memo)
+  spent += memo.detour_hops - before
+  lead
 }
 
 fn Graph.new_way_without(
@@ -43,13 +64,13 @@ fn Graph.new_way_without(
   barred: Set<Spot>,
   branch: Branch,
   bounds: Bounds,
-  budget: Int,
+  stop: Stop,
   edit memo: Memo,
 ) -> Lead? {
   @find_gates_if_due(edit memo)
-  walk = try @shortest_walk(barred, branch, bounds, budget, memo.gates, edit memo.detour_hops)
+  walk = try @shortest_walk(barred, branch, bounds, stop, edit memo)
   node = first_repeated(walk.way) else return walk
-  if walk.least > budget { return Lead { least: walk.least } }
+  if stop.is_due(walk.least, memo) { return Lead { least: walk.least } }
 
   var best: Lead? = none
   for lacks_new in [false, true] {
@@ -57,8 +78,8 @@ fn Graph.new_way_without(
     narrower.add(Spot { node, lacks_new })
 
     // allow(may-not-terminate): each call bars one more of the graph's spots.
-    lead = @new_way_without(narrower, branch, bounds, budget, edit memo) else continue
-    if lead.least <= budget { return Lead { least: walk.least, way: lead.way } }
+    lead = @new_way_without(narrower, branch, bounds, stop, edit memo) else continue
+    if lead.least <= max(stop.size, walk.least) { return Lead { least: walk.least, way: lead.way } }
     if not (best is some(other) and other.least <= lead.least) { best = lead }
   }
 
@@ -93,39 +114,23 @@ fn Graph.shortest_walk(
   barred: Set<Spot>,
   branch: Branch,
   bounds: Bounds,
-  budget: Int,
-  gates: Gates?,
-  edit hop_count: Int,
+  stop: Stop,
+  edit memo: Memo,
 ) -> Lead? {
-  var walks = Walks {}, least = 0, work = branch.options.size, work_in_budget = 0
-  @go_back(
-    edit walks,
-    branch.options,
-    none,
-    branch.tail.hops.size,
-    barred,
-    branch.tail,
-    bounds,
-    gates,
-  )
-  hop_count += work
+  var walks = Walks {}, least = 0
+  tail = branch.tail
+  memo.detour_hops += branch.options.size
+  @go_back(edit walks, branch.options, none, tail.hops.size, barred, tail, bounds, memo.gates)
   loop {
     next = try walks.due.pop(is_due_first)
     least = max(least, next.least)
-    if next.spot == walk_end { return Lead { least, way: walks.way(branch.tail.tip()) } }
-
-    // It goes on past the budget for a while, so that raising that needn't repeat much of the work.
-    if least <= budget {
-      work_in_budget = work
-    } else if work > 4 * work_in_budget + 100 {
-      return Lead { least }
-    }
-
+    if next.spot == walk_end { return Lead { least, way: walks.way(tail.tip()) } }
+    if stop.is_due(least, memo) { return Lead { least } }
     if walks.visits[next.spot].size < next.size { continue }
+
     hops = @incoming[next.spot.node]
-    work += hops.size
-    hop_count += hops.size
-    @go_back(edit walks, hops, next.spot, next.size, barred, branch.tail, bounds, gates)
+    memo.detour_hops += hops.size
+    @go_back(edit walks, hops, next.spot, next.size, barred, tail, bounds, memo.gates)
   }
 }
 

@@ -6,10 +6,11 @@
 // work depends on how many paths are wanted or skipped, and not on how many there are. Knowing that
 // can take a search of its own. Once those have cost enough, the graph's gates are worked out, and
 // they rule out most dead ends at a glance.
+import graph as graphs
 import ./gates { Gates }
 import ./threads { Handoff }
 
-part new_ways, proofs/paths
+part arrivals, new_ways, trails, proofs/paths
 
 pub type Node = u32
 pub const start: Node = 0
@@ -148,7 +149,7 @@ pub fn Graph.reaches(self, node: Node) -> Bool {
 // What one search of a graph leaves for the next.
 pub type Memo {
   gates: Gates? = none,
-  detour_hops: Int = 0,  // How many hops `detour` has looked at.
+  detour_hops: Int = 0,  // How many hops `detour` and `new_way` have looked at.
 }
 
 pub spec fn Memo.suits(self, graph: Graph) -> Bool { graph.has_gates(@gates) }
@@ -221,10 +222,7 @@ pub fn Graph.shortest_paths(
   }
 
   var found = List<Path>(), branches = Heap<Branch>()
-  branches.push(
-    @branch_from(Tail { goal, hops: [], nearest: @distances[goal] }, goal, 0, memo.gates),
-    comes_first,
-  )
+  branches.push(@branch_to(goal, memo.gates), comes_first)
   while found.size < limit {
     invariant memo.suits(self)
     invariant found.size <= limit and found.all(path => not is_skipped(path))
@@ -254,6 +252,13 @@ pub fn Graph.shortest_paths(
   }
 
   found
+}
+
+// The branch that stands for every path to a goal.
+fn Graph.branch_to(self, goal: Node, gates: Gates?) -> Branch {
+  proved require @has_gates(gates)
+
+  @branch_from(Tail { goal, hops: [], nearest: @distances[goal] }, goal, 0, gates)
 }
 
 // `tip` is the node that `tail` has got back to.

@@ -193,11 +193,10 @@ test "the shortest way by a new hop is found, or ruled out, as by trying every p
     bounds = Bounds { new: sample.new, least: sample.graph.distances }
     for goal in 1..sample.graph.distances.size {
       wanted = sample.new_paths(Node(goal))
-      tail = Tail { goal: Node(goal), hops: [], nearest: sample.graph.distances[goal] }
-      branch = sample.graph.branch_from(tail, Node(goal), 0, none)
-      var budget = 0, way = List<Hop>()
+      branch = sample.graph.branch_to(Node(goal), none)
+      var budget = 0, spent = 0, way = List<Hop>()
       while way.is_empty()
-          and sample.graph.new_way(branch, bounds, budget, edit memo) is some(lead) {
+          and sample.graph.new_way(branch, bounds, budget, edit spent, edit memo) is some(lead) {
         expect wanted.all(path => lead.least <= path.size)
         expect lead.least > budget or not lead.way.is_empty()
         (budget, way) = (max(budget, lead.least), lead.way)
@@ -205,6 +204,26 @@ test "the shortest way by a new hop is found, or ruled out, as by trying every p
 
       expect if wanted.is_empty() { way.is_empty() } else { wanted.has(way.reversed()) }
       expect way.size == (wanted.map(path => path.size).min() else 0) and way.size <= budget
+    }
+  }
+}
+
+test "each goal's arrival is its shortest path with a new hop, as found by trying every path" {
+  for seed in 0..6000 {
+    var rng = random.new(u64(seed)), memo = Memo { detour_hops: [0, 1_000_000][seed % 2] }
+    sample = random_sample(edit rng)
+    goals = List
+      .filled_by(sample.graph.distances.size - 1, at => Node(at + 1))
+      .filter(_ => rng.below(3) > 0)
+    arrivals = Arrivals(sample.graph, sample.new, goals, edit memo)
+    for goal in goals {
+      wanted = sample.new_paths(goal)
+      expect arrivals.include(goal) == not wanted.is_empty()
+      expect arrivals.bounds.least[goal] == (wanted.map(path => path.size).min() else unreached)
+      if arrivals.new_trails[goal] is some(trail) {
+        way = arrivals.trails.way(trail)
+        expect wanted.has(way.reversed()) and way.size == arrivals.bounds.least[goal]
+      }
     }
   }
 }

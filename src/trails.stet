@@ -1,0 +1,49 @@
+// Keeps many loop-free paths from the start in little room, by sharing their beginnings.
+part of paths
+
+// A position in `links`. The first is the trail that has no hops.
+type Trail = u32
+
+// A trail is its last hop, and the trail `before` that.
+data Link { hop: Hop, before: Trail, size: u32, has_new: Bool }
+
+data Trails {
+  links: List<Link> = [
+    Link { hop: Hop { from: start, to: start, via: :direct }, before: 0, size: 0, has_new: false },
+  ],
+}
+
+// Returns the trail that goes on from `before` by a hop, or none if that would make a loop.
+fn Trails.extend(edit self, graph: Graph, new: Set<Hop>, before: Trail, hop: Hop) -> Trail? {
+  require hop.from == @links[before].hop.to
+
+  if @comes_to(graph, before, hop.to) { return none }
+  if not graph.incoming[hop.to].has(hop) { panic("a trail is made of its graph's hops") }
+
+  Link { size, has_new, .. } = @links[before]
+  @links.push(Link { hop, before, size: size + 1, has_new: has_new or new.has(hop) })
+  Trail(@links.size - 1)
+}
+
+// Only the trail's end is looked at, since it can't get to a node in fewer hops than its distance.
+fn Trails.comes_to(self, graph: Graph, trail: Trail, node: Node) -> Bool {
+  var at = trail
+  while @links[at].size >= graph.distances[node] {
+    if @links[at].hop.to == node { return true }
+    at = @links[at].before
+  }
+
+  false
+}
+
+// A trail's hops, beginning at the start.
+fn Trails.way(self, trail: Trail) -> List<Hop> {
+  var way = List<Hop>(), at = trail
+  while at != 0 {
+    way.push(@links[at].hop)
+    at = @links[at].before
+  }
+
+  way.reverse()
+  way
+}
