@@ -45,6 +45,37 @@ pub fn Arrivals.include(self, node: Node) -> Bool {
     and @trails.links[trail].has_new
 }
 
+fn Arrivals.is_new(self, path: [Hop]) -> Bool { path.any(hop => @bounds.new.has(hop)) }
+
+// For a branch whose tail has no new hop. Returns it with a way to take one, or else put off until
+// there might be such a way. Returns none if there can't be.
+fn Graph.with_lead(self, take branch: Branch, arrivals: Arrivals, edit memo: Memo) -> Branch? {
+  bounds = arrivals.bounds
+  nearest = try branch.options.min_by(hop => @hops_left(bounds.spot_before(hop, true), bounds))
+  left = @hops_left(bounds.spot_before(nearest, true), bounds)
+  if left >= unreached { return none }
+
+  least = branch.tail.hops.size + 1 + left
+  if least > branch.least { return Branch { ..branch, least } }
+  if @clear_way_by(nearest, branch.tail, arrivals) is some(way) { return Branch { ..branch, way } }
+
+  var spent = branch.spent
+  lead = try @new_way(branch, bounds, branch.least, edit spent, edit memo)
+  Branch { ..branch, least: max(branch.least, lead.least), way: take lead.way, spent }
+}
+
+// The way by this hop that's been worked out already, unless it crosses the tail. It does only if
+// there's recursion. A way can end at a new hop, since any path will do from there.
+fn Graph.clear_way_by(self, hop: Hop, tail: Tail, arrivals: Arrivals) -> List<Hop>? {
+  if arrivals.bounds.new.has(hop) {
+    return if @has_clear_way(hop.from, tail) { [hop] } else { none }
+  }
+
+  way = arrivals.trails.way(try arrivals.new_trails[hop.from])
+  visited = Set.of(tail.hops.map(taken => taken.from) + [tail.goal])
+  if way.any(next => visited.has(next.to)) { none } else { way + [hop] }
+}
+
 // A breadth-first search from nodes that each have a size to begin with. It returns every node's
 // size. When it comes to a node, `settle` says if that size is right, or else gives a later one.
 fn spread(onward: graphs.Graph, firsts: [(Node, Int)], settle: fn(Node, Int) -> Int) -> List<Int> {

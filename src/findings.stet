@@ -4,7 +4,7 @@ import ./call_graph { CallGraph, FunctionId, PlatformId, SlowWork }
 import ./chains { Baseline, Chain, Excused, Step }
 import ./hops
 import ./names { Name, Symbol }
-import ./paths { Graph, Hop, Memo, Path }
+import ./paths { Arrivals, Graph, Hop, Memo, Node, Path }
 import ./threads { Handoff, Thread }
 
 part searches, verdicts, proofs/findings

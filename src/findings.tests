@@ -119,6 +119,75 @@ test "a deep chain is found in time, though there's a short way to the same func
   expect found.causes[0].chains.map(chain => chain.steps.size) == [2, 5002]
 }
 
+// ## Baselines with too many routes to list
+
+// There are 2^60 ways from f0 to write, each of 121 steps.
+fn diamonds() -> List<Text> {
+  var lines = List<Text>()
+  for n in 0..60 {
+    next: Text = if n == 59 { "write" } else { "f{n + 1}" }
+    lines.extend(["f{n} a{n}", "f{n} b{n}", "a{n} {next}", "b{n} {next}"])
+  }
+
+  lines
+}
+
+// Those lie behind a dispatcher, whose handlers each open a dialog that runs it again.
+fn event_loop() -> List<Text> {
+  var lines = diamonds() + ["interface:main", "main dispatch", "dispatch f0", "dialog dispatch"]
+  for n in 0..10_000 { lines.extend(["dispatch on_{n}", "on_{n} dialog"]) }
+  lines
+}
+
+// The report on a build that adds some calls to its baseline. The verdict has to agree with it.
+fn arrivals_in(baseline: List<Text>, added: List<Text>) -> Report {
+  var excused = Excused()
+  excused.baseline = Baseline { name: "1", graph: graph_of(baseline.map(line => line[..])) }
+  lines = baseline + added
+  build = graph_of(lines.map(line => line[..]))
+  found = report(build, excused, Wanted { ..everything, chains: 3 })
+  expect verdict(build, excused).platforms.all(platform => platform.causes == found.causes.size)
+  found
+}
+
+fn expect_many_through(found: Report, function: Str, size: Int) {
+  [cause] = found.causes else panic("only `write` is slow")
+  expect cause.chains.map(chain => chain.steps.size) == [size; 3] and cause.has_more_chains
+  expect cause.chains.all(chain => chain.steps.any(step => step.function == function))
+}
+
+test "a longer new route is found among 2^60 that are covered" {
+  baseline = diamonds() + ["interface:f0"]
+  expect arrivals_in(baseline, []).causes.is_empty()
+  expect_many_through(arrivals_in(baseline, ["f30 x", "x y", "y f31"]), "x", 122)
+  expect arrivals_in(baseline, ["f30 f10", "write f0", "a40 f40"]).causes.is_empty()
+}
+
+// A second way into the dialog means that the dispatcher isn't a gate to it.
+test "a new handler whose dialog runs the dispatcher again makes no new route" {
+  var baseline = event_loop()
+  if each(false, true) {
+    baseline.extend(["background:timer", "timer interface:dialog"])
+  }
+
+  if each(false, true) {
+    for n in 0..60 { baseline.extend(["a{n} dialog", "b{n} dialog"]) }
+  }
+
+  handler: List<Text> = ["dispatch on_new", "on_new dialog"]
+  expect arrivals_in(baseline, handler).causes.is_empty()
+
+  found = arrivals_in(baseline, handler + ["on_new write"])
+  expect found.causes.size == 1 and not found.causes[0].has_more_chains
+  expect lines_of(found).filter(line => not line.contains("timer"))
+    == ["interface:main dispatch on_new write @linux,windows"]
+  expect lines_of(found).size == if baseline.has("background:timer") { 2 } else { 1 }
+
+  // The way round the recursion is shorter than this, which is a route.
+  long_way: List<Text> = ["main v", "v w", "w x", "x y", "y z", "z dialog"]
+  expect_many_through(arrivals_in(baseline, handler + long_way), "x", 129)
+}
+
 // ## Against the model
 
 data World { upload: uploads.Upload, excused: Excused, open: OpenChains }

@@ -28,7 +28,7 @@ fn hop_of(call: Call, thread: Thread) -> Hop {
   }
 }
 
-spec fn is_followed(call: Call, only_entry: FunctionId?) -> Bool {
+fn is_followed(call: Call, only_entry: FunctionId?) -> Bool {
   call.caller is not none or only_entry is none or only_entry == call.callee
 }
 
@@ -91,6 +91,33 @@ pub fn graph_on(build: CallGraph, platform: PlatformId, only_entry: FunctionId?)
   }
 
   Graph(1 + 2 * build.functions.size, hops)
+}
+
+// The hops of `graph_on` whose calls an earlier build lacks, on its own platform `was_on`.
+pub fn new_hops_on(
+  build: CallGraph,
+  platform: PlatformId,
+  only_entry: FunctionId?,
+  earlier: CallGraph,
+  was_on: PlatformId,
+) -> Set<Hop> {
+  ids = build.functions.map((name, _) => earlier.function_named(name))
+  var new = Set<Hop>()
+  for call, platforms in build.calls {
+    if not platforms.has(platform) or not is_followed(call, only_entry) { continue }
+    if renumbered(call, ids) is some(was) and earlier.has_call(was, was_on) { continue }
+    new.add(hop_of(call, :interface))
+    new.add(hop_of(call, :background))
+  }
+
+  new
+}
+
+// The same call in a build whose functions have these ids, if it has both of them.
+fn renumbered(call: Call, ids: [FunctionId?]) -> Call? {
+  callee = try ids[call.callee]
+  caller = call.caller else return Call { ..call, callee }
+  Call { caller: try ids[caller], callee, via: call.via }
 }
 
 pub fn chain_along(build: CallGraph, path: [Hop]) -> Chain {

@@ -189,7 +189,14 @@ fn Tail.cuts_off(self, node: Node, gates: Gates?) -> Bool {
 
 // Stands for all the paths that begin with `tail` and go on with one of `options`. None of them has
 // fewer than `least` hops.
-data Branch { tail: Tail, options: List<Hop>, least: Int }
+data Branch {
+  tail: Tail,
+  options: List<Hop>,
+  least: Int,
+  // If it's known how the shortest goes on, that's here, with the next hop last.
+  way: List<Hop> = [],
+  spent: Int = 0,  // The work that's gone into looking for that.
+}
 
 // Of equal branches the deepest comes first, so that one path is finished before another is begun.
 fn comes_first(a: Branch, b: Branch) -> Bool {
@@ -197,10 +204,12 @@ fn comes_first(a: Branch, b: Branch) -> Bool {
 }
 
 // Returns the `limit` shortest paths to `goal` that aren't skipped, or all if there are fewer.
+// With `only`, paths that lack a new hop are passed over, without being listed.
 pub fn Graph.shortest_paths(
   self,
   goal: Node,
   limit: Size,
+  only: read Arrivals?,
   edit memo: Memo,
   is_skipped: fn(Path) -> Bool,
 ) -> List<Path> {
@@ -240,6 +249,11 @@ pub fn Graph.shortest_paths(
     }
 
     branch = branches.pop(comes_first) else break
+    if only is some(arrivals) and branch.way.is_empty() and not arrivals.is_new(branch.tail.hops) {
+      branches.push(@with_lead(branch, arrivals, edit memo) else continue, comes_first)
+      continue
+    }
+
     @find_gates_if_due(edit memo)
     match @next_move(branch, memo.gates, edit memo.detour_hops) {
       :give_up => {}
@@ -322,7 +336,7 @@ fn Graph.follow(
     }
   }
 
-  var tail = take branch.tail, others = take branch.options
+  var tail = take branch.tail, others = take branch.options, way = take branch.way
   hop = others.swap_remove(option)
   if not others.is_empty() {
     branches.push(Branch { tail: copy tail, options: others, least: branch.least }, comes_first)
@@ -331,7 +345,10 @@ fn Graph.follow(
   tail.hops.push(hop)
   if hop.from == start { return take tail.hops }
   tail.nearest = min(tail.nearest, @distances[hop.from])
-  branches.push(@branch_from(tail, hop.from, branch.least, gates), comes_first)
+  var onward = @branch_from(tail, hop.from, branch.least, gates)
+  _ = way.pop()
+  onward.way = way
+  branches.push(onward, comes_first)
   none
 }
 
@@ -345,6 +362,11 @@ fn Graph.next_move(self, branch: Branch, gates: Gates?, edit detour_hops: Int) -
     if @covers(branch, path) {
       result is :follow(_) or result is :put_off(least) and least <= path.size
     }
+  }
+
+  if branch.way.last() is some(hop) {
+    if branch.tail.hops.size + branch.way.size > branch.least { panic("a way is the shortest") }
+    return :follow(branch.options.find(hop) else panic("a way goes on from its branch"))
   }
 
   nearest = branch.options.find_min_by(hop => @distances[hop.from]) else return :give_up

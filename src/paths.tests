@@ -10,7 +10,7 @@ fn path_through(nodes: [Int]) -> Path {
 // A search that no other came before.
 fn Graph.search(self, goal: Node, limit: Size, is_skipped: fn(Path) -> Bool) -> List<Path> {
   var memo = Memo()
-  @shortest_paths(goal, limit, edit memo, is_skipped)
+  @shortest_paths(goal, limit, none, edit memo, is_skipped)
 }
 
 // The slow model: it tries every way on from `so_far`, which is in forward order.
@@ -48,7 +48,7 @@ test "agrees with trying every path, on small graphs with loops" {
     for detour_hops in [0, 1_000_000] {
       for limit in [1, 3, 100_000] {
         var memo = Memo { detour_hops }
-        found = graph.shortest_paths(goal, limit, edit memo, path => skipped.has(path))
+        found = graph.shortest_paths(goal, limit, none, edit memo, path => skipped.has(path))
         expect Set.of(found).size == found.size and found.all(path => wanted.has(path))
         expect found.map(path => path.size)
           == wanted.map(path => path.size).sorted().first_items(limit)
@@ -119,7 +119,7 @@ test "a large recursion that adds no path isn't searched again for each goal" {
     (graph, to_gate) = (Graph.new(node_count, hops), every_path(before.keys(), [], Node(gate)))
     var memo = Memo()
     for goal in first_goal..node_count {
-      expect Set.of(graph.shortest_paths(Node(goal), 100, edit memo, _ => false))
+      expect Set.of(graph.shortest_paths(Node(goal), 100, none, edit memo, _ => false))
         == Set.of(to_gate.map(path => [hop(gate, goal)] + path))
     }
   }
@@ -166,9 +166,9 @@ test "long paths are found in time, whatever short ones and loops lie beside the
 data Sample { hops: List<Hop>, new: Set<Hop>, graph: Graph }
 
 // A small graph with loops, and a few new hops.
-fn random_sample(edit rng: random.Rng) -> Sample {
+fn random_sample(edit rng: random.Rng, most_nodes: Int = 10) -> Sample {
   var distinct = Set<Hop>()
-  node_count = 2 + rng.below(9)
+  node_count = 2 + rng.below(most_nodes - 1)
   for _ in 0..rng.below(3 * node_count) {
     via: Handoff = if rng.below(8) == 0 { :background_wait } else { :direct }
     distinct.add(Hop { ..hop(rng.below(node_count), rng.below(node_count)), via })
@@ -224,6 +224,22 @@ test "each goal's arrival is its shortest path with a new hop, as found by tryin
         way = arrivals.trails.way(trail)
         expect wanted.has(way.reversed()) and way.size == arrivals.bounds.least[goal]
       }
+    }
+  }
+}
+
+// These are too large for the model, so the plain search is given each old path to skip.
+test "passing over the paths that have no new hop is the same as skipping them" {
+  for seed in 0..2000 {
+    var rng = random.new(u64(seed)), memo = Memo { detour_hops: [0, 1_000_000][seed % 2] }
+    sample = random_sample(edit rng, 18)
+    goal = Node(sample.graph.distances.size - 1)
+    arrivals = Arrivals(sample.graph, sample.new, [goal].filter(_ => seed % 3 > 0), edit memo)
+    wanted = sample.graph.search(goal, 100_000, path => not path.any(step => sample.new.has(step)))
+    for limit in [1, 3, 100_000] {
+      found = sample.graph.shortest_paths(goal, limit, arrivals, edit memo, _ => false)
+      expect Set.of(found).size == found.size and Set.of(wanted).has_all(Set.of(found))
+      expect found.map(path => path.size) == wanted.map(path => path.size).first_items(limit)
     }
   }
 }

@@ -75,6 +75,7 @@ fn search_on(
 
   graph = hops.graph_on(build, platform, wanted.entry)
   var finds = List<Find>(), memo = Memo()
+  arrivals = arrivals_on(build, graph, edit memo, excused, platform, wanted.entry)
   for at in 0..build.functions.size {
     invariant memo.suits(graph)
     invariant every find in finds { find.is_sound(build, excused, wanted) and find.function < at }
@@ -100,6 +101,7 @@ fn search_on(
     open = open_paths(
       build,
       graph,
+      arrivals,
       edit memo,
       excused,
       platform,
@@ -122,10 +124,46 @@ fn Wanted.includes(self, function: FunctionId) -> Bool {
   (@function is none or @function == function) and not (@after is some(after) and function <= after)
 }
 
+// Which calls are new since the baseline. It's none if no baseline has the platform.
+fn arrivals_on(
+  build: CallGraph,
+  graph: Graph,
+  edit memo: Memo,
+  excused: Excused,
+  platform: PlatformId,
+  entry: FunctionId?,
+) -> Arrivals? {
+  require platform < build.platforms.size
+
+  baseline = excused.baseline else return none
+  was_on = try baseline.graph.platform_named(build.platforms[platform])
+  var goals = List<Node>()
+  for at in 0..build.functions.size {
+    function = FunctionId(at)
+    if was_as_slow(build, excused, function) { goals.push(hops.node_of(function, :interface)) }
+  }
+
+  Arrivals(
+    graph,
+    hops.new_hops_on(build, platform, entry, baseline.graph, was_on),
+    goals,
+    edit memo,
+  )
+}
+
+// The baseline has this slow function, as the same kind of work. So it covers the routes there that
+// have no new call. If not, it covers none of them.
+fn was_as_slow(build: CallGraph, excused: Excused, function: FunctionId) -> Bool {
+  build.functions.value_at(function).slow is some(slow)
+    and excused.baseline is some(baseline)
+    and baseline.graph.slow_work_of(build.functions.key_at(function)) == slow
+}
+
 // The shortest paths by which a function holds the window on one platform, and that aren't excused.
 fn open_paths(
   build: CallGraph,
   graph: Graph,
+  arrivals: Arrivals?,
   edit memo: Memo,
   excused: Excused,
   platform: PlatformId,
@@ -166,6 +204,7 @@ fn open_paths(
   graph.shortest_paths(
     hops.node_of(function, :interface),
     limit,
+    if arrivals is some(known) and was_as_slow(build, excused, function) { known } else { none },
     edit memo,
     path => excused.covers(hops.chain_along(build, path), build.platforms[platform]),
   )

@@ -56,12 +56,22 @@ fn count_causes(build: CallGraph, excused: Excused, platform: PlatformId) -> Siz
   graph = hops.graph_on(build, platform, none)
   has_excuses = excused.slow_functions()
   var count = 0, memo = Memo()
+  arrivals = arrivals_on(build, graph, edit memo, excused, platform, none)
   for at in 0..build.functions.size {
     // So far, just the causes among the earlier functions have been counted.
     invariant count == range_list(0, at).count(done => is_cause(done, build, excused, platform))
 
     if build.functions.value_at(at).slow is none { continue }
-    if has_open_route(build, graph, edit memo, excused, has_excuses, platform, FunctionId(at)) {
+    if has_open_route(
+      build,
+      graph,
+      arrivals,
+      edit memo,
+      excused,
+      has_excuses,
+      platform,
+      FunctionId(at),
+    ) {
       count += 1
     }
   }
@@ -72,6 +82,7 @@ fn count_causes(build: CallGraph, excused: Excused, platform: PlatformId) -> Siz
 fn has_open_route(
   build: CallGraph,
   graph: Graph,
+  arrivals: Arrivals?,
   edit memo: Memo,
   excused: Excused,
   has_excuses: Set<Symbol>,
@@ -84,8 +95,22 @@ fn has_open_route(
   claim memo.suits(graph)
   claim result == any chain: Chain { is_open(chain, function, build, excused, platform) }
 
-  if excused.baseline is not none or has_excuses.has(build.functions.key_at(function)) {
-    open = open_paths(build, graph, edit memo, excused, platform, proof_only(none), function, 1)
+  goal = hops.node_of(function, :interface)
+  is_listed = has_excuses.has(build.functions.key_at(function))
+  if not is_listed and arrivals is some(known) and known.include(goal) { return true }
+
+  if is_listed or (arrivals is not none and was_as_slow(build, excused, function)) {
+    open = open_paths(
+      build,
+      graph,
+      arrivals,
+      edit memo,
+      excused,
+      platform,
+      proof_only(none),
+      function,
+      1,
+    )
     prove if open.size > 0 { open.has(open[0]) }
     return not open.is_empty()
   }
@@ -108,5 +133,5 @@ fn has_open_route(
     prove is_open(hops.chain_along(build, path), function, build, excused, platform)
   }
 
-  graph.reaches(hops.node_of(function, :interface))
+  graph.reaches(goal)
 }
