@@ -14,19 +14,17 @@ pub type Arrivals {
 
 // Only the nodes that lead to one of `goals` are worked out in full.
 pub fn Arrivals.new(graph: Graph, take new: Set<Hop>, goals: [Node], edit memo: Memo) -> Arrivals {
-  backward = graphs.Graph.of(graph.incoming, (edges, hops) => {
-    for hop in hops { edges.add(hop.from) }
-  })
-
-  // allow(slow-guard): it's checked once, and costs less than the search.
-  leads_to_goal = backward.reached(goals.map(goal => Int(goal)))
-  onward = backward.reversed()
   firsts = new.map(hop => (hop.to, graph.distances[hop.from] + 1))
   var arrivals = Arrivals {
-    bounds: Bounds { new, least: graph.distances },
+    bounds: graph.first_bounds(new),
     new_trails: List.filled(graph.incoming.size, none),
     shortest_trails: List.filled(graph.incoming.size, none),
   }
+
+  onward = copy arrivals.bounds.onward
+
+  // allow(slow-guard): it's checked once, and costs less than the search.
+  leads_to_goal = onward.reversed().reached(goals.map(goal => Int(goal)))
 
   // The first pass allows loops. Its sizes guide the searches of the second.
   arrivals.bounds.raise(graph, spread(onward, firsts, (_, size) => size))

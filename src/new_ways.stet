@@ -8,7 +8,17 @@
 part of paths
 
 // A graph's new hops. No path that has one gets to a node in fewer than its `least` hops.
-data Bounds { new: Set<Hop>, least: List<Int> }
+// `onward` has the targets of each node's hops.
+data Bounds { new: Set<Hop>, least: List<Int>, onward: graphs.Graph }
+
+// These say no more than the distances do.
+fn Graph.first_bounds(self, take new: Set<Hop>) -> Bounds {
+  backward = graphs.Graph.of(@incoming, (edges, hops) => {
+    for hop in hops { edges.add(hop.from) }
+  })
+
+  Bounds { new, least: @distances, onward: backward.reversed() }
+}
 
 // Where a walk has got back to, and whether it has yet to take a new hop.
 data Spot { node: Node, lacks_new: Bool }
@@ -47,6 +57,10 @@ fn Graph.new_way(
   edit spent: Int,
   edit memo: Memo,
 ) -> Lead? {
+  if spent > bounds.onward.targets.size / 16 and not @may_have_new_way(branch, bounds) {
+    return none
+  }
+
   var barred = Set<Spot>()
   for node in branch.tail.hops.map(hop => hop.from) + [branch.tail.goal] {
     barred.extend([Spot { node, lacks_new: false }, Spot { node, lacks_new: true }])
@@ -89,6 +103,38 @@ fn Graph.new_way_without(
 fn first_repeated(way: [Hop]) -> Node? {
   var seen = Set<Node>()
   way.first_where(hop => not seen.add(hop.from))?.from
+}
+
+// Whether any walk with a new hop gets to the branch from the start, without crossing its tail. To
+// find that none does, this takes a small part of the time that `shortest_walk` would.
+fn Graph.may_have_new_way(self, branch: Branch, bounds: Bounds) -> Bool {
+  var is_free = List.filled(@incoming.size, true)
+  is_free[branch.tail.goal] = false
+  for hop in branch.tail.hops { is_free[hop.from] = false }
+
+  before = bounds.flood([start], is_free)
+  firsts = bounds.new.filter_map(hop => if before[hop.from] { hop.to } else { none })
+  after = bounds.flood(firsts.filter(node => is_free[node]), is_free)
+
+  // The library's search isn't tied to this graph by any proof, so what it found is checked.
+  is_closed = before[start]
+    and @incoming.all(hops => hops.all(hop => {
+      carries(hop, before, before, is_free) and carries(hop, after, after, is_free)
+    }))
+    and bounds.new.all(hop => carries(hop, before, after, is_free))
+  if not is_closed { panic("a flood follows every hop to a free node") }
+
+  branch.options.any(hop => after[hop.from] or (before[hop.from] and bounds.new.has(hop)))
+}
+
+// Marks these nodes, and all that they lead to by way of free ones.
+fn Bounds.flood(self, nodes: [Node], is_free: [Bool]) -> List<Bool> {
+  // allow(slow-guard): it's checked once, and costs less than the search.
+  @onward.reached_along(nodes.map(node => Int(node)), (_, to) => is_free[to])
+}
+
+fn carries(hop: Hop, from: [Bool], to: [Bool], is_free: [Bool]) -> Bool {
+  to[hop.to] or not is_free[hop.to] or not from[hop.from]
 }
 
 // ## The shortest walk, by an A* search

@@ -190,10 +190,12 @@ test "the shortest way by a new hop is found, or ruled out, as by trying every p
   for seed in 0..4000 {
     var rng = random.new(u64(seed)), memo = Memo { detour_hops: [0, 1_000_000][seed % 2] }
     sample = random_sample(edit rng)
-    bounds = Bounds { new: sample.new, least: sample.graph.distances }
+    bounds = sample.graph.first_bounds(sample.new)
     for goal in 1..sample.graph.distances.size {
       wanted = sample.new_paths(Node(goal))
       branch = sample.graph.branch_to(Node(goal), none)
+      expect wanted.is_empty() or sample.graph.may_have_new_way(branch, bounds)
+
       var budget = 0, spent = 0, way = List<Hop>()
       while way.is_empty()
           and sample.graph.new_way(branch, bounds, budget, edit spent, edit memo) is some(lead) {
@@ -242,4 +244,10 @@ test "passing over the paths that have no new hop is the same as skipping them" 
       expect found.map(path => path.size) == wanted.map(path => path.size).first_items(limit)
     }
   }
+}
+
+test "a recursion's new hop is seen to be no way to its own gate" {
+  graph = Graph.new(4, [hop(0, 1), hop(1, 2), hop(2, 3), hop(3, 1)])
+  bounds = graph.first_bounds(Set.of([hop(1, 2)]))
+  expect not graph.may_have_new_way(graph.branch_to(1, none), bounds)
 }
