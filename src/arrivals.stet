@@ -7,33 +7,130 @@ part of paths
 pub type Arrivals {
   bounds: Bounds,
   trails: Trails = Trails {},
-  new_trails: List<Trail?>,       // By node: its shortest path with a new hop, if that's known.
-  shortest_trails: List<Trail?>,  // By node: its shortest path of all, if that's been needed.
-  spent: Map<Node, Int> = Map(),  // The work that's gone into a node's own searches.
+  new_trails: List<Trail?>,        // By node: the path that has its `least` hops.
+  shortest_trails: List<Trail?>,   // By node: its shortest path of all, if that's been needed.
+  is_wanted: List<Bool>,           // By node: whether it leads to a goal.
+  waiting: List<List<Node>> = [],  // By size: the nodes whose paths have yet to be gone on from.
 }
 
-// Only the nodes that lead to one of `goals` are worked out in full.
+// It begins by supposing that there are no such paths, and lowers a node's bound whenever it finds
+// one. It's done when it can't find any more. A node that leads to none of `goals` just gets a
+// bound.
 pub fn Arrivals.new(graph: Graph, take new: Set<Hop>, goals: [Node], edit memo: Memo) -> Arrivals {
-  firsts = new.map(hop => (hop.to, graph.distances[hop.from] + 1))
+  bounds = graph.bounds_of(new, List.filled(graph.incoming.size, unreached))
   var arrivals = Arrivals {
-    bounds: graph.first_bounds(new),
+    // allow(slow-guard): it's checked once, and costs less than the search.
+    is_wanted: bounds.onward.reversed().reached(goals.map(goal => Int(goal))),
+    bounds,
     new_trails: List.filled(graph.incoming.size, none),
     shortest_trails: List.filled(graph.incoming.size, none),
   }
 
-  onward = copy arrivals.bounds.onward
+  for hop in arrivals.bounds.new.keys() {
+    size = graph.distances[hop.from] + 1
+    if size >= arrivals.bounds.least[hop.to] { continue }
+    arrivals.offer(graph, hop.to, size, arrivals.shortest_trail(graph, hop.from), hop.via)
+  }
 
-  // allow(slow-guard): it's checked once, and costs less than the search.
-  leads_to_goal = onward.reversed().reached(goals.map(goal => Int(goal)))
+  loop {
+    arrivals.spread(graph)
+    if not arrivals.search_doubtful(graph, edit memo) { return arrivals }
+  }
+}
 
-  // The first pass allows loops. Its sizes guide the searches of the second.
-  arrivals.bounds.raise(graph, spread(onward, firsts, (_, size) => size))
-  sizes = spread(onward, firsts, (node, size) => {
-    if leads_to_goal[node] { arrivals.settle(graph, node, size, edit memo) } else { size }
-  })
+// A breadth-first search from the nodes that are waiting.
+fn Arrivals.spread(edit self, graph: Graph) {
+  var size = 0
+  while size < @waiting.size {
+    for node in replace(edit @waiting[size], []) {
+      if @bounds.least[node] != size { continue }
+      for at in 0..@bounds.onward.successors(node).size {
+        next = @bounds.onward.successors(node)[at]
+        if size + 1 < @bounds.least[next] { @offer(graph, next, size + 1, @new_trails[node], none) }
+      }
+    }
 
-  arrivals.bounds.raise(graph, sizes)
-  arrivals
+    size += 1
+  }
+}
+
+// Takes a trail on to a node, unless that makes a loop. If `via` is none, any hop will do.
+fn Arrivals.offer(edit self, graph: Graph, node: Node, size: Int, before: Trail?, via: Handoff?) {
+  if not @is_wanted[node] { return @lower(node, size, none) }
+
+  trail = before else panic("what leads to a wanted node is wanted, and so has a trail")
+  if @trails.extend(graph, @bounds.new, trail, node, via) is some(longer) {
+    @lower(node, size, longer)
+  }
+}
+
+fn Arrivals.lower(edit self, node: Node, size: Int, trail: Trail?) {
+  @bounds.least[node] = size
+  @new_trails[node] = trail
+  if @waiting.size <= size { @waiting.grow_to(size + 1, []) }
+  @waiting[size].push(node)
+}
+
+fn Arrivals.shortest_trail(edit self, graph: Graph, node: Node) -> Trail {
+  var way = List<Node>(), at = node
+  while at != start and @shortest_trails[at] is none {
+    way.push(at)
+    at = graph.parents[at]
+  }
+
+  var trail = @shortest_trails[at] else 0
+  for next in reverse way {
+    trail = @trails.extend(graph, @bounds.new, trail, next, none) else panic("parents make no loop")
+    @shortest_trails[next] = trail
+  }
+
+  trail
+}
+
+// Searches for each node whose bound is more than a hop beyond a neighbor's. Returns whether that
+// lowered any.
+fn Arrivals.search_doubtful(edit self, graph: Graph, edit memo: Memo) -> Bool {
+  var has_lowered = false
+  for node in graph.doubtful(@bounds) {
+    way = graph.shorter_way(node, @bounds, edit memo) else continue
+    var trail: Trail = 0
+    for hop in way {
+      trail = @trails.extend(graph, @bounds.new, trail, hop.to, hop.via)
+        else panic("a new way has no loop")
+    }
+
+    @lower(node, way.size, trail)
+    has_lowered = true
+  }
+
+  has_lowered
+}
+
+fn Graph.doubtful(self, bounds: Bounds) -> Set<Node> {
+  var nodes = Set<Node>()
+  for hops in @incoming {
+    for hop in hops {
+      if bounds.least[hop.to] > bounds.least[hop.from] + 1 { nodes.add(hop.to) }
+    }
+  }
+
+  for hop in bounds.new {
+    if bounds.least[hop.to] > @distances[hop.from] + 1 { nodes.add(hop.to) }
+  }
+
+  nodes
+}
+
+// A way with a new hop that gets to a node in fewer hops than its bound, and keeps to the others'.
+fn Graph.shorter_way(self, node: Node, bounds: Bounds, edit memo: Memo) -> List<Hop>? {
+  branch = @branch_to(node, memo.gates)
+  var size = 0, spent = 0
+  loop {
+    lead = try @new_way(branch, bounds, size, edit spent, edit memo)
+    if lead.least >= bounds.least[node] { return none }
+    if not lead.way.is_empty() { return take lead.way }
+    size = lead.least
+  }
 }
 
 // Whether a path with a new hop is known to lead to the node.
@@ -72,108 +169,4 @@ fn Graph.clear_way_by(self, hop: Hop, tail: Tail, arrivals: Arrivals) -> List<Ho
   way = arrivals.trails.way(try arrivals.new_trails[hop.from])
   visited = Set.of(tail.hops.map(taken => taken.from) + [tail.goal])
   if way.any(next => visited.has(next.to)) { none } else { way + [hop] }
-}
-
-// A breadth-first search from nodes that each have a size to begin with. It returns every node's
-// size. When it comes to a node, `settle` says if that size is right, or else gives a later one.
-fn spread(onward: graphs.Graph, firsts: [(Node, Int)], settle: fn(Node, Int) -> Int) -> List<Int> {
-  var levels = Levels { sizes: List.filled(onward.node_count, unreached) }, size = 0
-  for (node, first_size) in firsts {
-    if first_size < levels.sizes[node] { levels.put(node, first_size) }
-  }
-
-  while size < levels.nodes.size {
-    for node in replace(edit levels.nodes[size], []) {
-      if levels.sizes[node] != size { continue }
-      later = settle(node, size)
-      if later > size {
-        levels.put(node, later)
-        continue
-      }
-
-      for next in onward.successors(node) {
-        if size + 1 < levels.sizes[next] { levels.put(next, size + 1) }
-      }
-    }
-
-    size += 1
-  }
-
-  take levels.sizes
-}
-
-// Each node's size, and the nodes that are waiting at each size.
-data Levels { sizes: List<Int>, nodes: List<List<Node>> = [] }
-
-fn Levels.put(edit self, node: Node, size: Int) {
-  @sizes[node] = size
-  if size >= unreached { return }
-  if @nodes.size <= size { @nodes.grow_to(size + 1, []) }
-  @nodes[size].push(node)
-}
-
-// `spread` isn't proved, and a size that's too large would hide a route. So each has to be known
-// already, or follow from those of the nodes before it.
-fn Bounds.raise(edit self, graph: Graph, take sizes: List<Int>) {
-  holds = sizes.size == @least.size
-    and graph.incoming.all(hops => hops.all(hop => @allow(hop, sizes, sizes[hop.from])))
-    and @new.all(hop => @allow(hop, sizes, graph.distances[hop.from]))
-  if not holds { panic("no hop leads to a node sooner than `spread` did") }
-  @least = sizes
-}
-
-fn Bounds.allow(self, hop: Hop, sizes: [Int], size_before: Int) -> Bool {
-  sizes[hop.to] <= size_before + 1 or sizes[hop.to] <= @least[hop.to]
-}
-
-// Looks for a path of `size` hops to a node, given that there's none shorter. Returns that size if
-// there is one, and otherwise the next that there might be.
-fn Arrivals.settle(edit self, graph: Graph, node: Node, size: Int, edit memo: Memo) -> Int {
-  if @bounds.least[node] > size { return @bounds.least[node] }
-  if @new_trails[node] is not none { return size }
-
-  for hop in graph.incoming[node] {
-    before = @trail_before(graph, hop, size - 1) else continue
-    @new_trails[node] = @trails.extend(graph, @bounds.new, before, hop) else continue
-    return size
-  }
-
-  branch = graph.branch_to(node, memo.gates)
-  edit spent = @spent.get_or_insert(node, 0)
-  lead = graph.new_way(branch, @bounds, size, edit spent, edit memo) else Lead { least: unreached }
-  @bounds.least[node] = max(@bounds.least[node], lead.least)
-  if not lead.way.is_empty() { @new_trails[node] = @lay(graph, lead.way) }
-  max(size, lead.least)
-}
-
-// A trail of `size` hops, after which this hop ends a walk that has a new one.
-fn Arrivals.trail_before(edit self, graph: Graph, hop: Hop, size: Int) -> Trail? {
-  if @new_trails[hop.from] is some(trail) and @trails.links[trail].size == size { return trail }
-  if graph.distances[hop.from] != size or not @bounds.new.has(hop) { return none }
-
-  var way = List<Hop>(), at = hop.from
-  while at != start and @shortest_trails[at] is none {
-    way.push(
-      graph.incoming[at].first_where(last => last.from == graph.parents[at])
-        else panic("a node is reached from its parent")
-    )
-    at = graph.parents[at]
-  }
-
-  var trail = @shortest_trails[at] else 0
-  for next in reverse way {
-    trail = @trails.extend(graph, @bounds.new, trail, next) else panic("parents make no loop")
-    @shortest_trails[next.to] = trail
-  }
-
-  trail
-}
-
-fn Arrivals.lay(edit self, graph: Graph, way: [Hop]) -> Trail {
-  var trail: Trail = 0
-  for hop in way {
-    trail = @trails.extend(graph, @bounds.new, trail, hop) else panic("a new way has no loop")
-  }
-
-  trail
 }

@@ -188,6 +188,27 @@ test "a new handler whose dialog runs the dispatcher again makes no new route" {
   expect_many_through(arrivals_in(baseline, handler + long_way), "x", 129)
 }
 
+test "thousands of handlers may each gain a recursion, with or without a new route to them all" {
+  var baseline = event_loop(), added = List<Text>()
+  baseline.push("dialog write")
+  for n in 0..10_000 { added.extend(["on_{n} retry_{n}", "retry_{n} on_{n}"]) }
+  expect arrivals_in(baseline, added).causes.is_empty()
+  long_way: List<Text> = ["main w", "w x", "x y", "y z", "z dispatch"]
+  expect_many_through(arrivals_in(baseline, added + long_way), "x", 9)
+}
+
+// Each loop can be entered at either end, and what they all lead to calls them again.
+test "hundreds of dispatchers in one recursion may each gain a handler" {
+  var baseline = diamonds() + ["interface:main"], added = List<Text>()
+  for n in 0..300 {
+    baseline.extend(["main loop_{n}", "main dialog_{n}", "dialog_{n} loop_{n}"])
+    baseline.extend(["loop_{n} f0", "write dialog_{n}"])
+    added.extend(["loop_{n} on_{n}", "on_{n} dialog_{n}"])
+  }
+
+  expect arrivals_in(baseline, added).causes.is_empty()
+}
+
 // ## Against the model
 
 data World { upload: uploads.Upload, excused: Excused, open: OpenChains }

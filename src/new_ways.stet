@@ -11,13 +11,12 @@ part of paths
 // `onward` has the targets of each node's hops.
 data Bounds { new: Set<Hop>, least: List<Int>, onward: graphs.Graph }
 
-// These say no more than the distances do.
-fn Graph.first_bounds(self, take new: Set<Hop>) -> Bounds {
+fn Graph.bounds_of(self, take new: Set<Hop>, take least: List<Int>) -> Bounds {
   backward = graphs.Graph.of(@incoming, (edges, hops) => {
     for hop in hops { edges.add(hop.from) }
   })
 
-  Bounds { new, least: @distances, onward: backward.reversed() }
+  Bounds { new, least, onward: backward.reversed() }
 }
 
 // Where a walk has got back to, and whether it has yet to take a new hop.
@@ -171,11 +170,11 @@ fn Graph.shortest_walk(
     next = try walks.due.pop(is_due_first)
     least = max(least, next.least)
     if next.spot == walk_end { return Lead { least, way: walks.way(tail.tip()) } }
-    if stop.is_due(least, memo) { return Lead { least } }
     if walks.visits[next.spot].size < next.size { continue }
 
     hops = @incoming[next.spot.node]
     memo.detour_hops += hops.size
+    if stop.is_due(least, memo) { return Lead { least } }
     @go_back(edit walks, hops, next.spot, next.size, barred, tail, bounds, memo.gates)
   }
 }

@@ -190,7 +190,7 @@ test "the shortest way by a new hop is found, or ruled out, as by trying every p
   for seed in 0..4000 {
     var rng = random.new(u64(seed)), memo = Memo { detour_hops: [0, 1_000_000][seed % 2] }
     sample = random_sample(edit rng)
-    bounds = sample.graph.first_bounds(sample.new)
+    bounds = sample.graph.bounds_of(sample.new, sample.graph.distances)
     for goal in 1..sample.graph.distances.size {
       wanted = sample.new_paths(Node(goal))
       branch = sample.graph.branch_to(Node(goal), none)
@@ -248,6 +248,6 @@ test "passing over the paths that have no new hop is the same as skipping them" 
 
 test "a recursion's new hop is seen to be no way to its own gate" {
   graph = Graph.new(4, [hop(0, 1), hop(1, 2), hop(2, 3), hop(3, 1)])
-  bounds = graph.first_bounds(Set.of([hop(1, 2)]))
+  bounds = graph.bounds_of(Set.of([hop(1, 2)]), graph.distances)
   expect not graph.may_have_new_way(graph.branch_to(1, none), bounds)
 }

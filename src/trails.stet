@@ -13,13 +13,22 @@ data Trails {
   ],
 }
 
-// Returns the trail that goes on from `before` by a hop, or none if that would make a loop.
-fn Trails.extend(edit self, graph: Graph, new: Set<Hop>, before: Trail, hop: Hop) -> Trail? {
-  require hop.from == @links[before].hop.to
+// Returns the trail that goes on from `before` to a node, or none if that would make a loop. If
+// `via` is none, any hop will do.
+fn Trails.extend(
+  edit self,
+  graph: Graph,
+  new: Set<Hop>,
+  before: Trail,
+  node: Node,
+  via: Handoff?,
+) -> Trail? {
+  if @comes_to(graph, before, node) { return none }
 
-  if @comes_to(graph, before, hop.to) { return none }
-  if not graph.incoming[hop.to].has(hop) { panic("a trail is made of its graph's hops") }
-
+  end = @links[before].hop.to
+  hop = graph.incoming[node].first_where(
+    last => last.from == end and (via is none or last.via == via)
+  ) else panic("a trail is made of its graph's hops")
   Link { size, has_new, .. } = @links[before]
   @links.push(Link { hop, before, size: size + 1, has_new: has_new or new.has(hop) })
   Trail(@links.size - 1)
