@@ -17,6 +17,9 @@ pub type Arrivals {
 // one. It's done when it can't find any more. A node that leads to none of `goals` just gets a
 // bound.
 pub fn Arrivals.new(graph: Graph, take new: Set<Hop>, goals: [Node], edit memo: Memo) -> Arrivals {
+  proved require memo.suits(graph)
+  claim memo.suits(graph) and result.suit(graph) and identical(result.new_hops(), old new)
+
   bounds = graph.bounds_of(new, List.filled(graph.incoming.size, unreached))
   var arrivals = Arrivals {
     // allow(slow-guard): it's checked once, and costs less than the search.
@@ -40,6 +43,9 @@ pub fn Arrivals.new(graph: Graph, take new: Set<Hop>, goals: [Node], edit memo: 
 
 // A breadth-first search from the nodes that are waiting.
 fn Arrivals.spread(edit self, graph: Graph) {
+  proved require @trails.are_in(graph, @bounds.new)
+  claim @trails.are_in(graph, @bounds.new) and identical(@bounds.new, old @bounds.new)
+
   var size = 0
   while size < @waiting.size {
     for node in replace(edit @waiting[size], []) {
@@ -56,6 +62,9 @@ fn Arrivals.spread(edit self, graph: Graph) {
 
 // Takes a trail on to a node, unless that makes a loop. If `via` is none, any hop will do.
 fn Arrivals.offer(edit self, graph: Graph, node: Node, size: Int, before: Trail?, via: Handoff?) {
+  proved require @trails.are_in(graph, @bounds.new)
+  claim @trails.are_in(graph, @bounds.new) and identical(@bounds.new, old @bounds.new)
+
   if not @is_wanted[node] { return @lower(node, size, none) }
 
   trail = before else panic("what leads to a wanted node is wanted, and so has a trail")
@@ -72,6 +81,9 @@ fn Arrivals.lower(edit self, node: Node, size: Int, trail: Trail?) {
 }
 
 fn Arrivals.shortest_trail(edit self, graph: Graph, node: Node) -> Trail {
+  proved require @trails.are_in(graph, @bounds.new)
+  claim @trails.are_in(graph, @bounds.new) and identical(@bounds.new, old @bounds.new)
+
   var way = List<Node>(), at = node
   while at != start and @shortest_trails[at] is none {
     way.push(at)
@@ -90,8 +102,18 @@ fn Arrivals.shortest_trail(edit self, graph: Graph, node: Node) -> Trail {
 // Searches for each node whose bound is more than a hop beyond a neighbor's. Returns whether that
 // lowered any.
 fn Arrivals.search_doubtful(edit self, graph: Graph, edit memo: Memo) -> Bool {
+  proved require @trails.are_in(graph, @bounds.new)
+  claim @trails.are_in(graph, @bounds.new) and identical(@bounds.new, old @bounds.new)
+  proved require memo.suits(graph)
+  claim memo.suits(graph) and (result or graph.is_final(@bounds))
+
+  doubtful = graph.doubtful(@bounds).keys()
   var has_lowered = false
-  for node in graph.doubtful(@bounds) {
+  for count, node in doubtful {
+    invariant has_lowered or identical(@bounds, old @bounds)
+    invariant has_lowered
+      or every done in doubtful[..count] { graph.has_no_shorter(done, old @bounds) }
+
     way = graph.shorter_way(node, @bounds, edit memo) else continue
     var trail: Trail = 0
     for hop in way {
@@ -107,22 +129,41 @@ fn Arrivals.search_doubtful(edit self, graph: Graph, edit memo: Memo) -> Bool {
 }
 
 fn Graph.doubtful(self, bounds: Bounds) -> Set<Node> {
-  var nodes = Set<Node>()
-  for hops in @incoming {
-    for hop in hops {
-      if bounds.least[hop.to] > bounds.least[hop.from] + 1 { nodes.add(hop.to) }
-    }
+  claim every hop: Hop {
+    if @has(hop) { @agrees_across(hop, bounds) or result.has(hop.to) }
   }
 
+  var nodes = Set<Node>()
+  for node, hops in @incoming {
+    invariant every done in 0..node {
+      every hop in @incoming[done] {
+        nodes.has(hop.to) or keeps_to(hop, bounds.least, bounds.least)
+      }
+    }
+
+    if not hops.all(hop => keeps_to(hop, bounds.least, bounds.least)) { nodes.add(Node(node)) }
+  }
+
+  spec before = nodes
   for hop in bounds.new {
-    if bounds.least[hop.to] > @distances[hop.from] + 1 { nodes.add(hop.to) }
+    invariant every node in before { nodes.has(node) }
+    invariant every done in bounds.new {
+      _rest.has(done) or nodes.has(done.to) or keeps_to(done, @distances, bounds.least)
+    }
+
+    if not keeps_to(hop, @distances, bounds.least) { nodes.add(hop.to) }
   }
 
   nodes
 }
 
+fn keeps_to(hop: Hop, from: [Int], to: [Int]) -> Bool { to[hop.to] <= from[hop.from] + 1 }
+
 // A way with a new hop that gets to a node in fewer hops than its bound, and keeps to the others'.
 fn Graph.shorter_way(self, node: Node, bounds: Bounds, edit memo: Memo) -> List<Hop>? {
+  proved require memo.suits(self)
+  claim memo.suits(self) and if result is none { @has_no_shorter(node, bounds) }
+
   branch = @branch_to(node, memo.gates)
   var size = 0, spent = 0
   loop {
@@ -134,7 +175,12 @@ fn Graph.shorter_way(self, node: Node, bounds: Bounds, edit memo: Memo) -> List<
 }
 
 // Whether a path with a new hop is known to lead to the node.
-pub fn Arrivals.include(self, node: Node) -> Bool {
+pub fn Arrivals.include(self, node: Node, graph: ProofOnly<Graph>) -> Bool {
+  proved require @suit(graph)
+  claim if result {
+    any path: Path { graph.is_path(path, node) and has_new_hop(path, @new_hops()) }
+  }
+
   @new_trails[node] is some(trail)
     and @trails.links[trail].hop.to == node
     and @trails.links[trail].has_new
@@ -145,7 +191,31 @@ fn Arrivals.is_new(self, path: [Hop]) -> Bool { path.any(hop => @bounds.new.has(
 // For a branch whose tail has no new hop. Returns it with a way to take one, or else put off until
 // there might be such a way. Returns none if there can't be.
 fn Graph.with_lead(self, take branch: Branch, arrivals: Arrivals, edit memo: Memo) -> Branch? {
+  proved require memo.suits(self) and arrivals.suit(self)
+  proved require not has_new_hop(branch.tail.hops, arrivals.new_hops())
+  claim memo.suits(self)
+  claim if result is some(led) {
+    led.tail == (old branch).tail and led.options == (old branch).options
+  }
+
+  claim every path: Path {
+    if @covers(old branch, path) and has_new_hop(path, arrivals.new_hops()) {
+      result is some(led) and @covers(led, path)
+    }
+  }
+
   bounds = arrivals.bounds
+  prove every path: Path {
+    if @covers(branch, path) and has_new_hop(path, bounds.new) {
+      size = branch.tail.hops.size
+      @seeks(branch, bounds, path)
+        and @left_from(bounds.spot_before(path[size], true), bounds) < path.size - size
+    }
+  } by {
+    keeps_to_bounds(self, bounds, path, branch.tail.goal)
+    keeps_clear(self, branch.tail, path, branch.tail.hops.size)
+  }
+
   nearest = try branch.options.min_by(hop => @hops_left(bounds.spot_before(hop, true), bounds))
   left = @hops_left(bounds.spot_before(nearest, true), bounds)
   if left >= unreached { return none }

@@ -147,11 +147,16 @@ pub fn Excused.new() -> Excused {
   Excused {}
 }
 
-pub fn Excused.covers(self, chain: Chain, platform: Str) -> Bool {
-  // A baseline covers just the routes that its build has on the platform of that name.
-  claim result
-    == (@lists(chain, platform)
-      or (@baseline is some(baseline) and chain.is_route_on(platform, baseline.graph)))
+// A baseline covers just the routes that its build has on the platform of that name.
+pub spec fn Excused.covers(self, chain: Chain, platform: Str) -> Bool {
+  opaque
+
+  @lists(chain, platform)
+    or (@baseline is some(baseline) and chain.is_route_on(platform, baseline.graph))
+}
+
+pub fn Excused.has(self, chain: Chain, platform: Str) -> Bool {
+  claim result == @covers(chain, platform)
 
   @lists(chain, platform)
     or (@baseline is some(baseline) and chain.is_found_on(platform, baseline.graph))

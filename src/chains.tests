@@ -59,7 +59,7 @@ test "an excuse covers its own chain on its own platform" {
   var excused = Excused()
   chain = chain_of("interface:click save write")
   excused.add(chain, "linux")
-  expect excused.covers(chain, "linux") and not excused.covers(chain, "windows")
-  expect not excused.covers(Chain { ..chain, slow: :network }, "linux")
-  expect not excused.covers(chain_of("interface:click background_wait:save write"), "linux")
+  expect excused.has(chain, "linux") and not excused.has(chain, "windows")
+  expect not excused.has(Chain { ..chain, slow: :network }, "linux")
+  expect not excused.has(chain_of("interface:click background_wait:save write"), "linux")
 }

@@ -197,7 +197,12 @@ pub fn SavedExcuses.excused(self, take baseline: Baseline?) -> Excused {
   claim identical(result.baseline, old baseline)
 
   var excused = Excused()
-  for saved in @rows {
+  for done, saved in @rows {
+    invariant every other: Chain, name: Text {
+      excused.lists(other, name)
+        == any earlier in @rows[..done] { earlier.chain() == other and earlier.platforms.has(name) }
+    }
+
     chain = saved.chain()
     spec before = excused
     for count, platform in saved.platforms {

@@ -282,12 +282,18 @@ fn cause_of(
     sorts_too_many(found.paths, shortest_first, size, wanted.chains)
   }
 
+  listed =
+    shortest_first.first_items(wanted.chains).map(path => show(build, excused, wanted, goal, path))
+  prove every at, shown in listed {
+    hops.path_along(build, shown.plain_steps()) == shortest_first[at]
+      and shown.steps.size == shortest_first[at].size
+  }
+
   Cause {
     function: build.functions.key_at(function),
     slow: found.slow,
     platforms: found.platforms,
-    chains: shortest_first.first_items(wanted.chains)
-      .map(path => show(build, excused, wanted, goal, path)),
+    chains: listed,
     has_more_chains: shortest_first.size > wanted.chains,
   }
 }
@@ -318,7 +324,7 @@ fn show(
   prove any platform: PlatformId { wanted.asks_for(chain, function, build, excused, platform) }
   platforms = wanted.platforms.filter(
     platform => chain.can_freeze(build, platform)
-      and not excused.covers(chain, build.platforms[platform])
+      and not excused.has(chain, build.platforms[platform])
   )
   prove every platform: PlatformId {
     platforms.has(platform) == wanted.asks_for(chain, function, build, excused, platform)

@@ -101,9 +101,20 @@ pub fn new_hops_on(
   earlier: CallGraph,
   was_on: PlatformId,
 ) -> Set<Hop> {
+  claim are_new(result, build, platform, only_entry, earlier, was_on)
+
   ids = build.functions.map((name, _) => earlier.function_named(name))
   var new = Set<Hop>()
   for call, platforms in build.calls {
+    invariant every hop in new { not was_made(hop, build, earlier, was_on) }
+    invariant every done, on in build.calls {
+      if not _rest.has(done) and on.has(platform) and is_followed(done, only_entry) {
+        every thread in [Thread.interface, Thread.background] {
+          new.has(hop_of(done, thread)) or was_made(hop_of(done, thread), build, earlier, was_on)
+        }
+      }
+    }
+
     if not platforms.has(platform) or not is_followed(call, only_entry) { continue }
     if renumbered(call, ids) is some(was) and earlier.has_call(was, was_on) { continue }
     new.add(hop_of(call, :interface))

@@ -7,11 +7,13 @@
 // Tangled recursion can call for very many of those searches. No method avoids that on every graph.
 part of paths
 
-// A graph's new hops. No path that has one gets to a node in fewer than its `least` hops.
-// `onward` has the targets of each node's hops.
+// A graph's new hops. The searches here take it that no path with one gets to a node in fewer than
+// its `least` hops. `onward` has the targets of each node's hops.
 data Bounds { new: Set<Hop>, least: List<Int>, onward: graphs.Graph }
 
 fn Graph.bounds_of(self, take new: Set<Hop>, take least: List<Int>) -> Bounds {
+  claim identical(result.new, old new)
+
   backward = graphs.Graph.of(@incoming, (edges, hops) => {
     for hop in hops { edges.add(hop.from) }
   })
@@ -56,13 +58,26 @@ fn Graph.new_way(
   edit spent: Int,
   edit memo: Memo,
 ) -> Lead? {
+  proved require memo.suits(self)
+  claim memo.suits(self)
+  claim every path: Path {
+    if @seeks(branch, bounds, path) { allows_for(result, path) }
+  }
+
   if spent > bounds.onward.targets.size / 16 and not @may_have_new_way(branch, bounds) {
     return none
   }
 
   var barred = Set<Spot>()
-  for node in branch.tail.hops.map(hop => hop.from) + [branch.tail.goal] {
-    barred.extend([Spot { node, lacks_new: false }, Spot { node, lacks_new: true }])
+  for lacks_new in [false, true] {
+    invariant every spot in barred { branch.tail.visits(spot.node) }
+
+    barred.add(Spot { node: branch.tail.goal, lacks_new })
+    barred.extend(branch.tail.hops.map(hop => Spot { node: hop.from, lacks_new }))
+  }
+
+  prove every path: Path {
+    if @seeks(branch, bounds, path) { avoids(path, barred, branch.tail, bounds.new) }
   }
 
   before = memo.detour_hops
@@ -80,13 +95,31 @@ fn Graph.new_way_without(
   stop: Stop,
   edit memo: Memo,
 ) -> Lead? {
+  proved require memo.suits(self)
+  claim memo.suits(self)
+  claim every path: Path {
+    if @seeks(branch, bounds, path) and avoids(path, barred, branch.tail, bounds.new) {
+      allows_for(result, path)
+    }
+  }
+
   @find_gates_if_due(edit memo)
   walk = try @shortest_walk(barred, branch, bounds, stop, edit memo)
   node = first_repeated(walk.way) else return walk
   if stop.is_due(walk.least, memo) { return Lead { least: walk.least } }
 
   var best: Lead? = none
-  for lacks_new in [false, true] {
+  for count, lacks_new in [false, true] {
+    invariant memo.suits(self)
+    invariant every path: Path {
+      if @seeks(branch, bounds, path)
+          and avoids(path, barred, branch.tail, bounds.new)
+          and ((count > 0 and misses(path, Spot { node, lacks_new: false }, bounds.new))
+            or (count > 1 and misses(path, Spot { node, lacks_new: true }, bounds.new))) {
+        allows_for(best, path)
+      }
+    }
+
     var narrower = copy barred
     narrower.add(Spot { node, lacks_new })
 
@@ -94,6 +127,14 @@ fn Graph.new_way_without(
     lead = @new_way_without(narrower, branch, bounds, stop, edit memo) else continue
     if lead.least <= max(stop.size, walk.least) { return Lead { least: walk.least, way: lead.way } }
     if not (best is some(other) and other.least <= lead.least) { best = lead }
+  }
+
+  prove every path: Path {
+    if @seeks(branch, bounds, path) and avoids(path, barred, branch.tail, bounds.new) {
+      allows_for(best, path)
+    }
+  } by {
+    misses_one_side(self, path, branch.tail.goal, bounds.new, node)
   }
 
   best
@@ -107,9 +148,17 @@ fn first_repeated(way: [Hop]) -> Node? {
 // Whether any walk with a new hop gets to the branch from the start, without crossing its tail. To
 // find that none does, this takes a small part of the time that `shortest_walk` would.
 fn Graph.may_have_new_way(self, branch: Branch, bounds: Bounds) -> Bool {
+  claim every path: Path {
+    if @seeks(branch, bounds, path) { result }
+  }
+
   var is_free = List.filled(@incoming.size, true)
   is_free[branch.tail.goal] = false
-  for hop in branch.tail.hops { is_free[hop.from] = false }
+  for hop in branch.tail.hops {
+    invariant every node in 0..is_free.size { is_free[node] or branch.tail.visits(Node(node)) }
+
+    is_free[hop.from] = false
+  }
 
   before = bounds.flood([start], is_free)
   firsts = bounds.new.filter_map(hop => if before[hop.from] { hop.to } else { none })
@@ -122,6 +171,16 @@ fn Graph.may_have_new_way(self, branch: Branch, bounds: Bounds) -> Bool {
     }))
     and bounds.new.all(hop => carries(hop, before, after, is_free))
   if not is_closed { panic("a flood follows every hop to a free node") }
+
+  prove @is_flooded(before, after, branch.tail, bounds.new)
+  prove every path: Path {
+    if @seeks(branch, bounds, path) {
+      hop = path[branch.tail.hops.size]
+      is_marked(after, hop.from) or (is_marked(before, hop.from) and bounds.new.has(hop))
+    }
+  } by {
+    floods_path(self, before, after, branch.tail, bounds.new, path, branch.tail.hops.size)
+  }
 
   branch.options.any(hop => after[hop.from] or (before[hop.from] and bounds.new.has(hop)))
 }
@@ -162,12 +221,42 @@ fn Graph.shortest_walk(
   stop: Stop,
   edit memo: Memo,
 ) -> Lead? {
+  proved require memo.suits(self)
+  claim memo.suits(self)
+  claim every path: Path {
+    if @seeks(branch, bounds, path) and avoids(path, barred, branch.tail, bounds.new) {
+      allows_for(result, path)
+    }
+  }
+
   var walks = Walks {}, least = 0
   tail = branch.tail
   memo.detour_hops += branch.options.size
   @go_back(edit walks, branch.options, none, tail.hops.size, barred, tail, bounds, memo.gates)
   loop {
+    invariant memo.suits(self) and is_heap(walks.due.items(), is_due_first)
+    invariant @is_explored(walks, barred, tail, bounds, memo.gates)
+    invariant @has_gone_back(
+      walks, branch.options, true, tail.hops.size, barred, tail, bounds, memo.gates,
+    )
+    invariant every path: Path {
+      if @seeks(branch, bounds, path) and avoids(path, barred, tail, bounds.new) {
+        least <= path.size
+      }
+    }
+
+    prove every path: Path {
+      if @seeks(branch, bounds, path) and avoids(path, barred, tail, bounds.new) {
+        any due in walks.due.items() { due.least <= path.size }
+      }
+    } by {
+      is_not_ruled_out(self, barred, branch, bounds, memo.gates, path, tail.hops.size)
+      has_some_due(self, walks, barred, branch, bounds, memo.gates, path, tail.hops.size)
+    }
+
+    spec before = walks
     next = try walks.due.pop(is_due_first)
+    prove every due in before.due.items() { due == next or walks.due.items().has(due) }
     least = max(least, next.least)
     if next.spot == walk_end { return Lead { least, way: walks.way(tail.tip()) } }
     if walks.visits[next.spot].size < next.size { continue }
@@ -175,7 +264,9 @@ fn Graph.shortest_walk(
     hops = @incoming[next.spot.node]
     memo.detour_hops += hops.size
     if stop.is_due(least, memo) { return Lead { least } }
+    spec popped = walks
     @go_back(edit walks, hops, next.spot, next.size, barred, tail, bounds, memo.gates)
+    proof stays_explored(self, before, popped, walks, next, barred, tail, bounds, memo.gates)
   }
 }
 
@@ -191,7 +282,26 @@ fn Graph.go_back(
   bounds: Bounds,
   gates: Gates?,
 ) {
-  for hop in hops {
+  claim if is_heap((old walks).due.items(), is_due_first) {
+    is_heap(walks.due.items(), is_due_first)
+  }
+
+  claim @has_only_added(walks, old walks, bounds)
+  claim @has_gone_back(walks, hops, after?.lacks_new else true, size, barred, tail, bounds, gates)
+
+  for count, hop in hops {
+    invariant @has_only_added(walks, old walks, bounds)
+    invariant @has_gone_back(
+      walks,
+      hops[..count],
+      after?.lacks_new else true,
+      size,
+      barred,
+      tail,
+      bounds,
+      gates,
+    )
+
     spot = bounds.spot_before(hop, after?.lacks_new else true)
     left = @hops_left(spot, bounds)
     if left >= unreached or barred.has(spot) { continue }

@@ -10,7 +10,7 @@ import graph as graphs
 import ./gates { Gates }
 import ./threads { Handoff }
 
-part arrivals, new_ways, trails, proofs/paths
+part arrivals, new_ways, trails, proofs/arrivals, proofs/paths
 
 pub type Node = u32
 pub const start: Node = 0
@@ -213,12 +213,15 @@ pub fn Graph.shortest_paths(
   edit memo: Memo,
   is_skipped: fn(Path) -> Bool,
 ) -> List<Path> {
-  proved require memo.suits(self)
+  proved require memo.suits(self) and if only is some(arrivals) { arrivals.suit(self) }
   claim memo.suits(self)
 
   // Any other path is only left out for lack of room, and then none that's returned is longer.
   claim every path: Path {
-    if @is_path(path, goal) and not is_skipped(path) and not result.has(path) {
+    if @is_path(path, goal)
+        and is_wanted(path, only)
+        and not is_skipped(path)
+        and not result.has(path) {
       result.size == limit and result.all(returned => returned.size <= path.size)
     }
   }
@@ -243,7 +246,10 @@ pub fn Graph.shortest_paths(
     invariant is_heap(branches.items(), comes_first)
     invariant every branch in branches.items() { @is_sound(branch) and branch.tail.goal == goal }
     invariant every path: Path {
-      if @is_path(path, goal) and not is_skipped(path) and not found.has(path) {
+      if @is_path(path, goal)
+          and is_wanted(path, only)
+          and not is_skipped(path)
+          and not found.has(path) {
         @any_covers(branches.items(), path) and found.all(returned => returned.size <= path.size)
       }
     }
@@ -271,6 +277,10 @@ pub fn Graph.shortest_paths(
 // The branch that stands for every path to a goal.
 fn Graph.branch_to(self, goal: Node, gates: Gates?) -> Branch {
   proved require @has_gates(gates)
+  claim result.tail.goal == goal and result.tail.hops.is_empty() and @is_sound(result)
+  claim every path: Path {
+    if @is_path(path, goal) { @covers(result, path) }
+  }
 
   @branch_from(Tail { goal, hops: [], nearest: @distances[goal] }, goal, 0, gates)
 }

@@ -220,7 +220,7 @@ test "each goal's arrival is its shortest path with a new hop, as found by tryin
     arrivals = Arrivals(sample.graph, sample.new, goals, edit memo)
     for goal in goals {
       wanted = sample.new_paths(goal)
-      expect arrivals.include(goal) == not wanted.is_empty()
+      expect arrivals.include(goal, proof_only(sample.graph)) == not wanted.is_empty()
       expect arrivals.bounds.least[goal] == (wanted.map(path => path.size).min() else unreached)
       if arrivals.new_trails[goal] is some(trail) {
         way = arrivals.trails.way(trail)

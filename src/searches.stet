@@ -134,6 +134,8 @@ fn arrivals_on(
   entry: FunctionId?,
 ) -> Arrivals? {
   require platform < build.platforms.size
+  proved require hops.is_graph_on(graph, build, platform, entry) and memo.suits(graph)
+  claim memo.suits(graph) and tell_coverage(result, build, graph, excused, platform, entry)
 
   baseline = excused.baseline else return none
   was_on = try baseline.graph.platform_named(build.platforms[platform])
@@ -143,12 +145,20 @@ fn arrivals_on(
     if was_as_slow(build, excused, function) { goals.push(hops.node_of(function, :interface)) }
   }
 
-  Arrivals(
-    graph,
-    hops.new_hops_on(build, platform, entry, baseline.graph, was_on),
-    goals,
-    edit memo,
-  )
+  new = hops.new_hops_on(build, platform, entry, baseline.graph, was_on)
+  prove every chain: Chain, function: FunctionId {
+    if chain.is_route_to(function, build, platform) and chain.starts_at(entry, build) {
+      chain.is_route_on(build.platforms[platform], baseline.graph)
+        == (was_as_slow(build, excused, function)
+          and not paths.has_new_hop(hops.path_along(build, chain.steps), new))
+    }
+  } by {
+    hops.is_old_unless_a_hop_is_new(
+      new, build, platform, entry, graph, baseline.graph, was_on, chain,
+    )
+  }
+
+  Arrivals(graph, new, goals, edit memo)
 }
 
 // The baseline has this slow function, as the same kind of work. So it covers the routes there that
@@ -174,6 +184,7 @@ fn open_paths(
   require platform < build.platforms.size
   proved require hops.is_graph_on(graph, build, platform, entry) and build.is_slow(function)
   proved require memo.suits(graph)
+    and tell_coverage(arrivals, build, graph, excused, platform, entry)
   claim memo.suits(graph)
 
   // Whatever else is excused, a route is only left out if there's no room, and none shown is
@@ -206,6 +217,6 @@ fn open_paths(
     limit,
     if arrivals is some(known) and was_as_slow(build, excused, function) { known } else { none },
     edit memo,
-    path => excused.covers(hops.chain_along(build, path), build.platforms[platform]),
+    path => excused.has(hops.chain_along(build, path), build.platforms[platform]),
   )
 }

@@ -92,12 +92,24 @@ fn has_open_route(
   require platform < build.platforms.size
   proved require hops.is_graph_on(graph, build, platform, none) and build.is_slow(function)
   proved require excused.all_end_in(has_excuses) and memo.suits(graph)
+  proved require tell_coverage(arrivals, build, graph, excused, platform, none)
   claim memo.suits(graph)
   claim result == any chain: Chain { is_open(chain, function, build, excused, platform) }
 
   goal = hops.node_of(function, :interface)
   is_listed = has_excuses.has(build.functions.key_at(function))
-  if not is_listed and arrivals is some(known) and known.include(goal) { return true }
+  if not is_listed and arrivals is some(known) and known.include(goal, proof_only(graph)) {
+    prove every path: Path {
+      if graph.is_path(path, goal) and paths.has_new_hop(path, known.new_hops()) {
+        any chain: Chain { is_open(chain, function, build, excused, platform) }
+      }
+    } by {
+      hops.path_is_a_route(build, platform, none, graph, path, function)
+      prove is_open(hops.chain_along(build, path), function, build, excused, platform)
+    }
+
+    return true
+  }
 
   if is_listed or (arrivals is not none and was_as_slow(build, excused, function)) {
     open = open_paths(

@@ -235,3 +235,27 @@ proof fn counts_open_route(
 
   prove is_cause(range_list(0, build.functions.size)[function], build, excused, platform)
 }
+
+// ## Baselines
+
+// The arrivals tell which of the platform's routes the baseline covers.
+spec fn tell_coverage(
+  arrivals: Arrivals?,
+  build: CallGraph,
+  graph: Graph,
+  excused: Excused,
+  platform: PlatformId,
+  entry: FunctionId?,
+) -> Bool {
+  (if arrivals is some(known) { known.suit(graph) })
+    and platform < build.platforms.size
+    and every chain: Chain, function: FunctionId {
+      if chain.is_route_to(function, build, platform) and chain.starts_at(entry, build) {
+        excused.covers(chain, build.platforms[platform])
+          == (excused.lists(chain, build.platforms[platform])
+            or (arrivals is some(known)
+              and was_as_slow(build, excused, function)
+              and not paths.has_new_hop(hops.path_along(build, chain.steps), known.new_hops())))
+      }
+    }
+}

@@ -160,3 +160,66 @@ pub proof fn path_is_a_route(
 
   prove chain.is_loop_free()
 }
+
+// ## From new hops to new routes
+
+// The function that an earlier build has under the name of this node's.
+spec fn known_as(node: Node, build: CallGraph, earlier: CallGraph) -> FunctionId? {
+  if not 1 <= node <= 2 * build.functions.size { return none }
+  earlier.function_named(build.functions.key_at(function_at(node)))
+}
+
+// The earlier build has the call or the entry that makes this hop.
+spec fn was_made(hop: Hop, build: CallGraph, earlier: CallGraph, was_on: PlatformId) -> Bool {
+  caller = known_as(hop.from, build, earlier)
+  known_as(hop.to, build, earlier) is some(callee)
+    and (hop.from == paths.start or caller is not none)
+    and earlier.has_call(Call { caller, callee, via: hop.via }, was_on)
+}
+
+// Of the platform's hops, `new` has just those that the earlier build doesn't make.
+pub spec fn are_new(
+  new: Set<Hop>,
+  build: CallGraph,
+  platform: PlatformId,
+  only_entry: FunctionId?,
+  earlier: CallGraph,
+  was_on: PlatformId,
+) -> Bool {
+  opaque
+
+  every hop: Hop {
+    if is_called(hop, build, platform, only_entry) {
+      new.has(hop) == not was_made(hop, build, earlier, was_on)
+    }
+  }
+}
+
+pub proof fn is_old_unless_a_hop_is_new(
+  new: Set<Hop>,
+  build: CallGraph,
+  platform: PlatformId,
+  entry: FunctionId?,
+  graph: Graph,
+  earlier: CallGraph,
+  was_on: PlatformId,
+  chain: Chain,
+) {
+  require is_graph_on(graph, build, platform, entry)
+  require are_new(new, build, platform, entry, earlier, was_on)
+  require chains.exists_on(chain.steps, build, platform) and chain.starts_at(entry, build)
+  claim chains.exists_on(chain.steps, earlier, was_on)
+    == not paths.has_new_hop(path_along(build, chain.steps), new)
+
+  (path, size) = (path_along(build, chain.steps), chain.steps.size)
+  prove every at in 0..size {
+    hop = hop_at(build, chain.steps, at)
+    hop == path[size - 1 - at] and new.has(hop) == not was_made(hop, build, earlier, was_on)
+  } by {
+    has_hop_at(build, platform, entry, graph, chain, at)
+  }
+
+  prove chains.exists_on(chain.steps, earlier, was_on) == every at in 0..size {
+    was_made(hop_at(build, chain.steps, at), build, earlier, was_on)
+  }
+}
