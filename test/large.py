@@ -1,24 +1,11 @@
 #!/usr/bin/env python3
 """Runs the largest build through the built program."""
-import random
-from service import MAX_CALLS, MAX_FUNCTIONS, build_of, call, run
+from service import call, largest_build, run
 
 
 def tangled(ci, lead):
-    """As many functions, calls and platforms as are allowed, with nearly all in one recursion."""
-    rng = random.Random(1)
-    platforms = [f"p{n}" for n in range(16)]
-    names = [f"f{n}" for n in range(MAX_FUNCTIONS)]
-    count = MAX_CALLS - 1000
-    ends = zip(rng.choices(names, k=count), rng.choices(names, k=count))
-    calls = [{"from": caller, "to": callee} for caller, callee in ends]
-    for handed_off in rng.sample(calls, count // 10):
-        handed_off["via"] = rng.choice(["background", "background_wait", "interface"])
-    for limited in rng.sample(calls, count // 10):
-        limited["platforms"] = rng.sample(platforms, 2)
-
     path = "/apps/paint/builds/tangled"
-    build = build_of(platforms, names, set(names[::100]), names[1:1001], calls)
+    build = largest_build()
     call(ci, "PUT", path, build, 201)
     causes = call(ci, "GET", path + "/report?limit=100&chains=100")["causes"]
     assert len(causes) == 100
@@ -30,7 +17,7 @@ def tangled(ci, lead):
     assert len(after[0]["steps"]) == len(second["steps"])
     assert not call(ci, "GET", path + "/verdict")["is_clean"]
 
-    calls.append(calls[0])
+    build["calls"].append(build["calls"][0])
     assert call(ci, "PUT", path, build, 400)["field"] == "calls"
 
 

@@ -1,5 +1,5 @@
 """What the scripts here share. `run` starts the built program, and `call` prints how long a request takes."""
-import json, os, subprocess, time, urllib.error, urllib.request
+import json, os, random, subprocess, time, urllib.error, urllib.request
 
 URL, ADMIN = os.environ["URL"], "the-admin-token-for-this-script"
 MAX_FUNCTIONS, MAX_CALLS = 500_000, 2_000_000
@@ -41,6 +41,22 @@ def build_of(platforms, names, slow, entries, calls):
         "entries": [{"function": name, "thread": "interface"} for name in entries],
         "calls": calls,
     }
+
+
+def largest_build(seed=1):
+    """As many functions, calls and platforms as are allowed, with nearly all in one recursion."""
+    rng = random.Random(seed)
+    platforms = [f"p{n}" for n in range(16)]
+    names = [f"f{n}" for n in range(MAX_FUNCTIONS)]
+    count = MAX_CALLS - 1000
+    ends = zip(rng.choices(names, k=count), rng.choices(names, k=count))
+    calls = [{"from": caller, "to": callee} for caller, callee in ends]
+    for handed_off in rng.sample(calls, count // 10):
+        handed_off["via"] = rng.choice(["background", "background_wait", "interface"])
+    for limited in rng.sample(calls, count // 10):
+        limited["platforms"] = rng.sample(platforms, 2)
+
+    return build_of(platforms, names, set(names[::100]), names[1:1001], calls)
 
 
 def run(scene):
