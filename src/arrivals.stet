@@ -186,13 +186,10 @@ pub fn Arrivals.include(self, node: Node, graph: ProofOnly<Graph>) -> Bool {
     and @trails.links[trail].has_new
 }
 
-fn Arrivals.is_new(self, path: [Hop]) -> Bool { path.any(hop => @bounds.new.has(hop)) }
-
-// For a branch whose tail has no new hop. Returns it with a way to take one, or else put off until
-// there might be such a way. Returns none if there can't be.
+// Returns the branch with a way on to a path that has a new hop, or else put off until there might
+// be such a way. Returns none if there can't be.
 fn Graph.with_lead(self, take branch: Branch, arrivals: Arrivals, edit memo: Memo) -> Branch? {
   proved require memo.suits(self) and arrivals.suit(self)
-  proved require not has_new_hop(branch.tail.hops, arrivals.new_hops())
   claim memo.suits(self)
   claim if result is some(led) {
     led.tail == (old branch).tail and led.options == (old branch).options
@@ -205,24 +202,27 @@ fn Graph.with_lead(self, take branch: Branch, arrivals: Arrivals, edit memo: Mem
   }
 
   bounds = arrivals.bounds
+  lacks_new = branch.tail.lacks(bounds.new)
   prove every path: Path {
     if @covers(branch, path) and has_new_hop(path, bounds.new) {
       size = branch.tail.hops.size
       @seeks(branch, bounds, path)
-        and @left_from(bounds.spot_before(path[size], true), bounds) < path.size - size
+        and @left_from(bounds.spot_before(path[size], lacks_new), bounds) < path.size - size
     }
   } by {
     keeps_to_bounds(self, bounds, path, branch.tail.goal)
     keeps_clear(self, branch.tail, path, branch.tail.hops.size)
   }
 
-  nearest = try branch.options.min_by(hop => @hops_left(bounds.spot_before(hop, true), bounds))
-  left = @hops_left(bounds.spot_before(nearest, true), bounds)
+  nearest = try branch.options.min_by(hop => @hops_left(bounds.spot_before(hop, lacks_new), bounds))
+  left = @hops_left(bounds.spot_before(nearest, lacks_new), bounds)
   if left >= unreached { return none }
 
   least = branch.tail.hops.size + 1 + left
   if least > branch.least { return Branch { ..branch, least } }
-  if @clear_way_by(nearest, branch.tail, arrivals) is some(way) { return Branch { ..branch, way } }
+  if @clear_way_by(nearest, lacks_new, branch.tail, arrivals) is some(way) {
+    return Branch { ..branch, way }
+  }
 
   var spent = branch.spent
   lead = try @new_way(branch, bounds, branch.least, edit spent, edit memo)
@@ -230,9 +230,15 @@ fn Graph.with_lead(self, take branch: Branch, arrivals: Arrivals, edit memo: Mem
 }
 
 // The way by this hop that's been worked out already, unless it crosses the tail. It does only if
-// there's recursion. A way can end at a new hop, since any path will do from there.
-fn Graph.clear_way_by(self, hop: Hop, tail: Tail, arrivals: Arrivals) -> List<Hop>? {
-  if arrivals.bounds.new.has(hop) {
+// there's recursion. Once there's a new hop, any path will do, so the way is just this hop.
+fn Graph.clear_way_by(
+  self,
+  hop: Hop,
+  lacks_new: Bool,
+  tail: Tail,
+  arrivals: Arrivals,
+) -> List<Hop>? {
+  if not arrivals.bounds.spot_before(hop, lacks_new).lacks_new {
     return if @has_clear_way(hop.from, tail) { [hop] } else { none }
   }
 

@@ -1,5 +1,5 @@
-// Finds the shortest way to finish a branch that takes a new hop, which is one that the baseline
-// lacks. Paths that have none are never listed, however many there are.
+// Finds the shortest way to finish a branch as a path with a new hop, which is one that the
+// baseline lacks. Paths that have none are never listed, however many there are.
 //
 // It's easy to find the shortest walk with a new hop, but that may come to a node twice: once
 // before the hop and once after, as when a new handler's dialog runs the dispatcher again. A path
@@ -20,6 +20,8 @@ fn Graph.bounds_of(self, take new: Set<Hop>, take least: List<Int>) -> Bounds {
 
   Bounds { new, least, onward: backward.reversed() }
 }
+
+fn Tail.lacks(self, new: Set<Hop>) -> Bool { not @hops.any(hop => new.has(hop)) }
 
 // Where a walk has got back to, and whether it has yet to take a new hop.
 data Spot { node: Node, lacks_new: Bool }
@@ -45,7 +47,7 @@ fn Stop.is_due(self, least: Int, memo: Memo) -> Bool {
   least > @size and memo.detour_hops > @hop_count
 }
 
-// Returns none if no path of the branch goes on by a new hop. The lead has a way if such a path has
+// Returns none if no path of the branch has a new hop. The lead has a way if such a path has
 // at most `size` hops, and otherwise its `least` is more than that.
 //
 // `spent` counts the hops that were looked at for this branch. Each search goes on for longer than
@@ -64,8 +66,9 @@ fn Graph.new_way(
     if @seeks(branch, bounds, path) { allows_for(result, path) }
   }
 
-  if spent > bounds.onward.targets.size / 16 and not @may_have_new_way(branch, bounds) {
-    return none
+  if spent > bounds.onward.targets.size / 16 {
+    memo.detour_hops += bounds.onward.targets.size / 4  // That many would take as long.
+    if not @may_have_new_way(branch, bounds) { return none }
   }
 
   var barred = Set<Spot>()
@@ -172,17 +175,20 @@ fn Graph.may_have_new_way(self, branch: Branch, bounds: Bounds) -> Bool {
     and bounds.new.all(hop => carries(hop, before, after, is_free))
   if not is_closed { panic("a flood follows every hop to a free node") }
 
+  lacks_new = branch.tail.lacks(bounds.new)
   prove @is_flooded(before, after, branch.tail, bounds.new)
   prove every path: Path {
     if @seeks(branch, bounds, path) {
       hop = path[branch.tail.hops.size]
-      is_marked(after, hop.from) or (is_marked(before, hop.from) and bounds.new.has(hop))
+      is_marked(if bounds.spot_before(hop, lacks_new).lacks_new { after } else { before }, hop.from)
     }
   } by {
     floods_path(self, before, after, branch.tail, bounds.new, path, branch.tail.hops.size)
   }
 
-  branch.options.any(hop => after[hop.from] or (before[hop.from] and bounds.new.has(hop)))
+  branch.options.any(hop => {
+    if bounds.spot_before(hop, lacks_new).lacks_new { after[hop.from] } else { before[hop.from] }
+  })
 }
 
 // Marks these nodes, and all that they lead to by way of free ones.
@@ -231,13 +237,24 @@ fn Graph.shortest_walk(
 
   var walks = Walks {}, least = 0
   tail = branch.tail
+  lacks_new = tail.lacks(bounds.new)
   memo.detour_hops += branch.options.size
-  @go_back(edit walks, branch.options, none, tail.hops.size, barred, tail, bounds, memo.gates)
+  @go_back(
+    edit walks,
+    branch.options,
+    none,
+    lacks_new,
+    tail.hops.size,
+    barred,
+    tail,
+    bounds,
+    memo.gates,
+  )
   loop {
     invariant memo.suits(self) and is_heap(walks.due.items(), is_due_first)
     invariant @is_explored(walks, barred, tail, bounds, memo.gates)
     invariant @has_gone_back(
-      walks, branch.options, true, tail.hops.size, barred, tail, bounds, memo.gates,
+      walks, branch.options, lacks_new, tail.hops.size, barred, tail, bounds, memo.gates,
     )
     invariant every path: Path {
       if @seeks(branch, bounds, path) and avoids(path, barred, tail, bounds.new) {
@@ -265,7 +282,17 @@ fn Graph.shortest_walk(
     memo.detour_hops += hops.size
     if stop.is_due(least, memo) { return Lead { least } }
     spec popped = walks
-    @go_back(edit walks, hops, next.spot, next.size, barred, tail, bounds, memo.gates)
+    @go_back(
+      edit walks,
+      hops,
+      next.spot,
+      next.spot.lacks_new,
+      next.size,
+      barred,
+      tail,
+      bounds,
+      memo.gates,
+    )
     proof stays_explored(self, before, popped, walks, next, barred, tail, bounds, memo.gates)
   }
 }
@@ -276,6 +303,7 @@ fn Graph.go_back(
   edit walks: Walks,
   hops: [Hop],
   after: Spot?,
+  lacks_new: Bool,
   size: Int,
   barred: Set<Spot>,
   tail: Tail,
@@ -287,22 +315,13 @@ fn Graph.go_back(
   }
 
   claim @has_only_added(walks, old walks, bounds)
-  claim @has_gone_back(walks, hops, after?.lacks_new else true, size, barred, tail, bounds, gates)
+  claim @has_gone_back(walks, hops, lacks_new, size, barred, tail, bounds, gates)
 
   for count, hop in hops {
     invariant @has_only_added(walks, old walks, bounds)
-    invariant @has_gone_back(
-      walks,
-      hops[..count],
-      after?.lacks_new else true,
-      size,
-      barred,
-      tail,
-      bounds,
-      gates,
-    )
+    invariant @has_gone_back(walks, hops[..count], lacks_new, size, barred, tail, bounds, gates)
 
-    spot = bounds.spot_before(hop, after?.lacks_new else true)
+    spot = bounds.spot_before(hop, lacks_new)
     left = @hops_left(spot, bounds)
     if left >= unreached or barred.has(spot) { continue }
     if walks.visits.get(spot) is some(known) and known.size <= size + 1 { continue }

@@ -255,7 +255,7 @@ pub fn Graph.shortest_paths(
     }
 
     branch = branches.pop(comes_first) else break
-    if only is some(arrivals) and branch.way.is_empty() and not arrivals.is_new(branch.tail.hops) {
+    if only is some(arrivals) and branch.way.is_empty() {
       branches.push(@with_lead(branch, arrivals, edit memo) else continue, comes_first)
       continue
     }

@@ -57,9 +57,7 @@ spec fn Bounds.fit(self, path: [Hop]) -> Bool {
 
 // The path is one of those that `new_way` looks for.
 spec fn Graph.seeks(self, branch: Branch, bounds: Bounds, path: [Hop]) -> Bool {
-  @covers(branch, path)
-    and bounds.fit(path)
-    and branch.tail.hops.size <= first_new(path, bounds.new)
+  @covers(branch, path) and bounds.fit(path)
 }
 
 spec fn spot_at(path: [Hop], at: Int, new: Set<Hop>) -> Spot {
