@@ -3,7 +3,8 @@
 An HTTP service that follows a desktop app's calls on each operating system, to find slow work that
 can end up on the thread that draws its window. Builds upload their functions and calls. Developers
 get the shortest offending chains, grouped by the slow function that they end in. Leads excuse known
-chains one at a time, so a new route to the same function is still caught.
+chains one at a time, or accept all that one build has as a baseline. Either way, a new route to the
+same function is still caught.
 
 ## Running it
 
@@ -52,11 +53,14 @@ api $CI /apps/paint/builds/101/verdict    # "is_clean":true
 | `POST` or `DELETE /accounts/:account/token` | admin | Replaces or revokes an account's token |
 | `POST /apps` | admin | Adds an app |
 | `PUT /apps/:app/builds/:build` | builder | Uploads a build. Sending it again is 200, and changing it is 409 |
-| `DELETE /apps/:app/builds/:build` | builder | Deletes a build |
-| `GET /apps/:app/builds/:build/report` | all | The shortest chains that aren't excused, by cause |
+| `DELETE /apps/:app/builds/:build` | builder | Deletes a build, unless it's the baseline (409 `is_baseline`) |
+| `GET /apps/:app/builds/:build/report` | all | The shortest chains that aren't excused or covered by the baseline, by cause |
 | `GET /apps/:app/builds/:build/verdict` | all | `is_clean`, each platform's count of causes, and the ids of excuses that match nothing in the build |
 | `POST /apps/:app/excuses` | lead | Excuses one chain on some platforms, in all of the app's builds. Its `steps` can be pasted from a report |
 | `DELETE /apps/:app/excuses/:id` | lead | Withdraws an excuse |
+| `PUT /apps/:app/baseline` | lead | Makes a `build` the app's baseline, with a `reason` |
+| `GET /apps/:app/baseline` | all | Its `build`, `reason`, `set_by` and `set_at`, or 404 |
+| `DELETE /apps/:app/baseline` | lead | Removes the baseline |
 | `GET /apps`, `/apps/:app/builds` or `/apps/:app/excuses` | all | Lists them |
 
 Every route but `GET /healthz` needs a bearer token. A list or a report that has more gives a `next`,
@@ -77,23 +81,45 @@ system starts, on the `interface` thread or a `background` one. A call or an ent
 100) and `has_more_chains`. Narrow it with `platform`, `entry` or `function`. Each step shows its
 `thread`: `interface`, `background`, or `awaited` for one that the interface thread is waiting for.
 
+**A baseline** covers a chain on a platform if its build has the same route there. A covered chain
+counts as excused in all of the app's builds, so only new arrivals fail.
+
+    api $ANN /apps/paint/baseline -X PUT --json '{"build": "101", "reason": "What we had in January"}'
+
+- Reports and verdicts give the `baseline`'s name, or null. With `baseline=ignore`, they answer as if
+  there were none.
+- Each step's `new_on` lists those of the chain's platforms on which the baseline lacks that call or
+  entry. The last step lists them all if the baseline lacks that function as that kind of slow work.
+- Move the baseline to a later build to lock in its fixes. If that build isn't clean, the move gets
+  409 `has_new_chains`, unless it says `"accept_new": true`.
+
 **Sizes.** A build may have 16 platforms, 500,000 functions and 2,000,000 calls and entries, in
 128 MiB. A report on one that large took 8 to 18 s, by the machine, and under 1 GB. It took 47 s when
 nearly all of the build lay in one recursion behind a dispatcher. An app may have 20,000 excuses, with
 32 MiB of steps, and each is sent in at most 128 MiB.
 
+Against a baseline as large, the largest build took 15 to 45 s for a report, a verdict or a move, and
+under 1 GB. Covered routes are never listed, so their number doesn't matter: with 2^60 of them behind
+a dispatcher that 200,000 handlers' dialogs run again, an answer took under a second.
+
+Tangled recursion can still exhaust the 2 minutes or 2 GiB under a baseline, and the request then gets
+504 or 507. That takes a new call in or near a recursion with many ways in, where the ways to that
+call and the ways on from it keep crossing. It happened on one of 3,300 random builds, in which 5,000
+functions called their neighbors in both directions. `baseline=ignore` and `accept_new` still work.
+
 A chain's time and memory can go by the square of its length. A report gets 507 if a chain of over
 20,000 steps forks at each of them, and may get 504 on one of over 150,000. So may that build's
-verdict, once a chain to the same slow function is excused.
+verdict, once a chain to the same slow function is excused or there's a baseline. `new_on` counts
+toward an excuse's 128 MiB, so leave it out of a chain of over 10,000 steps that gets 413.
 
 ## What's proved, and what's tested
 
 A *route* here is a chain that can freeze the window and has no loop, as NOTES.md defines it. It
 starts at an entry, all of its calls exist on one platform, some step puts the work on the interface
 thread, no later step hands it off without waiting, and it ends in a slow function. It's *open* on
-that platform if nobody has excused it there.
+that platform if nobody has excused it there, and the baseline doesn't cover it there.
 
-Proved, for every build and set of excuses:
+Proved, for every build, set of excuses and baseline:
 - **Uploads.** If one is accepted, its graph has just the functions, platforms, entries and calls
   that it lists, with each entry and call on just its own platforms.
 - **A report makes nothing up.** Each chain ends in its cause's slow function, and meets the
@@ -107,19 +133,25 @@ Proved, for every build and set of excuses:
 - **Excuses.** A new one's chain passes its check exactly when it's a route on each of its platforms
   in the named build. A saved one covers that chain on those platforms, and nothing else. It's
   listed as unused exactly when its chain is a route on none of them.
+- **A baseline** covers a chain on a platform exactly when it's a route on the platform of that name
+  in the baseline's build. So by the above, it hides no other route, and none that it covers is shown
+  or counted.
 - **Roles.** A signed-in caller is admitted as a lead or a builder exactly when that's their role.
 
 The proofs start once an upload's JSON or the saved rows have been read, and stop before a reply is
 written as JSON. They don't say that a request finishes: one that panics, or runs out of time or
 memory, fails with no report or verdict. The search skips dead ends by a library's dominator tree,
-which isn't proved. That's checked each time it's made, and a wrong one would be such a panic.
+and under a baseline by its search for reachable nodes. Those are checked each time they're made, and
+a wrong one would be such a panic.
 
 Only tested, against a plain model that tries every route. One such test takes random uploads,
-excuses and withdrawals in two apps through the server and its database:
+excuses, withdrawals and baselines in two apps through the server and its database:
 - Reading JSON, accepting a valid upload, saving and loading, and keeping apps apart.
-- That the handlers give the proved functions the right build and excuses, and send their answers.
-- Each step's `thread` and `location`, the order of causes and of ties, and that `has_more_chains`
-  is false when there are no more.
+- That the handlers give the proved functions the right build, excuses and baseline, and send their
+  answers. That includes `baseline=ignore`, and which moves of the baseline are refused.
+- Each step's `thread`, `location` and `new_on`, the order of causes and of ties, and that
+  `has_more_chains` is false when there are no more.
 
 Only tested, by examples: refusing a bad upload or filter, signing in, which role each route needs,
-retries, writes at the same time, quotas, and the time that the largest builds and excuses take.
+retries, writes at the same time, quotas, and the time that the largest builds, excuses and baselines
+take. slow/baselines.py has the sizes that take too long for `stet test --scripts`.

@@ -1,4 +1,5 @@
-// What makes a chain of calls one that can freeze the window, and which chains are excused.
+// What makes a chain of calls one that can freeze the window, and which chains are excused
+// or covered by a baseline.
 import json { Json }
 import ./call_graph { Call, CallGraph, FunctionId, PlatformId, SlowWork }
 import ./names { Name, Symbol }

@@ -50,7 +50,8 @@ fn ShownChain.plain_steps(self) -> List<Step> {
 
 // ## What's claimed of a report
 
-// The chain is a route by which `function` can freeze the window, and nobody has excused it.
+// The chain is a route by which `function` can freeze the window, and neither an excuse nor the
+// baseline covers it.
 spec fn is_open(
   chain: Chain,
   function: FunctionId,
