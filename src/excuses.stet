@@ -197,12 +197,7 @@ pub fn SavedExcuses.excused(self, take baseline: Baseline?) -> Excused {
   claim identical(result.baseline, old baseline)
 
   var excused = Excused()
-  for done, saved in @rows {
-    invariant every other: Chain, name: Text {
-      excused.lists(other, name)
-        == any earlier in @rows[..done] { earlier.chain() == other and earlier.platforms.has(name) }
-    }
-
+  for saved in @rows {
     chain = saved.chain()
     spec before = excused
     for count, platform in saved.platforms {

@@ -113,7 +113,6 @@ fn Graph.new_way_without(
 
   var best: Lead? = none
   for count, lacks_new in [false, true] {
-    invariant memo.suits(self)
     invariant every path: Path {
       if @seeks(branch, bounds, path)
           and avoids(path, barred, branch.tail, bounds.new)
@@ -130,14 +129,6 @@ fn Graph.new_way_without(
     lead = @new_way_without(narrower, branch, bounds, stop, edit memo) else continue
     if lead.least <= max(stop.size, walk.least) { return Lead { least: walk.least, way: lead.way } }
     if not (best is some(other) and other.least <= lead.least) { best = lead }
-  }
-
-  prove every path: Path {
-    if @seeks(branch, bounds, path) and avoids(path, barred, branch.tail, bounds.new) {
-      allows_for(best, path)
-    }
-  } by {
-    misses_one_side(self, path, branch.tail.goal, bounds.new, node)
   }
 
   best
@@ -256,11 +247,6 @@ fn Graph.shortest_walk(
     invariant @has_gone_back(
       walks, branch.options, lacks_new, tail.hops.size, barred, tail, bounds, memo.gates,
     )
-    invariant every path: Path {
-      if @seeks(branch, bounds, path) and avoids(path, barred, tail, bounds.new) {
-        least <= path.size
-      }
-    }
 
     prove every path: Path {
       if @seeks(branch, bounds, path) and avoids(path, barred, tail, bounds.new) {
@@ -273,7 +259,6 @@ fn Graph.shortest_walk(
 
     spec before = walks
     next = try walks.due.pop(is_due_first)
-    prove every due in before.due.items() { due == next or walks.due.items().has(due) }
     least = max(least, next.least)
     if next.spot == walk_end { return Lead { least, way: walks.way(tail.tip()) } }
     if walks.visits[next.spot].size < next.size { continue }

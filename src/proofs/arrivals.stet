@@ -74,15 +74,9 @@ spec fn allows_for(lead: Lead?, path: [Hop]) -> Bool {
   lead is some(found) and found.least <= path.size
 }
 
+// A path comes to a node just once, so it always misses one of that node's two spots.
 spec fn misses(path: [Hop], spot: Spot, new: Set<Hop>) -> Bool {
   every at in 0..path.size { spot_at(path, at, new) != spot }
-}
-
-// A path comes to a node just once, so it's only ever on one side of its new hop there.
-proof fn misses_one_side(graph: Graph, path: [Hop], goal: Node, new: Set<Hop>, node: Node) {
-  require graph.is_path(path, goal)
-  claim misses(path, Spot { node, lacks_new: false }, new)
-    or misses(path, Spot { node, lacks_new: true }, new)
 }
 
 // The same as `hops_left`, but for any spot.
@@ -322,11 +316,7 @@ proof fn keeps_to_bounds(graph: Graph, bounds: Bounds, path: Path, goal: Node) {
   decreases path.size
 
   nears_start_from(graph, path, goal, 0)
-  if not bounds.new.has(path[0]) {
-    prove first_new(path[1..], bounds.new) == first_new(path, bounds.new) - 1
-    prove graph.is_path(path[1..], path[0].from)
-    keeps_to_bounds(graph, bounds, path[1..], path[0].from)
-  }
+  if not bounds.new.has(path[0]) { keeps_to_bounds(graph, bounds, path[1..], path[0].from) }
 
   prove bounds.fit(path)
 }

@@ -218,8 +218,4 @@ pub proof fn is_old_unless_a_hop_is_new(
   } by {
     has_hop_at(build, platform, entry, graph, chain, at)
   }
-
-  prove chains.exists_on(chain.steps, earlier, was_on) == every at in 0..size {
-    was_made(hop_at(build, chain.steps, at), build, earlier, was_on)
-  }
 }
