@@ -28,7 +28,7 @@ fn hop_of(call: Call, thread: Thread) -> Hop {
   }
 }
 
-fn is_followed(call: Call, only_entry: FunctionId?) -> Bool {
+spec fn is_followed(call: Call, only_entry: FunctionId?) -> Bool {
   call.caller is not none or only_entry is none or only_entry == call.callee
 }
 
@@ -115,7 +115,8 @@ pub fn new_hops_on(
       }
     }
 
-    if not platforms.has(platform) or not is_followed(call, only_entry) { continue }
+    if not platforms.has(platform) { continue }
+    if call.caller is none and only_entry is some(entry) and entry != call.callee { continue }
     if renumbered(call, ids) is some(was) and earlier.has_call(was, was_on) { continue }
     new.add(hop_of(call, :interface))
     new.add(hop_of(call, :background))

@@ -260,7 +260,7 @@ fn Graph.shortest_walk(
     spec before = walks
     next = try walks.due.pop(is_due_first)
     least = max(least, next.least)
-    if next.spot == walk_end { return Lead { least, way: walks.way(tail.tip()) } }
+    if next.spot == walk_end { return Lead { least, way: walks.way(branch.options[0].to) } }
     if walks.visits[next.spot].size < next.size { continue }
 
     hops = @incoming[next.spot.node]

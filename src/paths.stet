@@ -174,11 +174,6 @@ data Tail {
   nearest: Int,  // The least distance of any of its nodes. A node that's nearer can't be on it.
 }
 
-// The node that a tail has got back to.
-fn Tail.tip(self) -> Node {
-  if @hops.size == 0 { @goal } else { @hops[@hops.size - 1].from }
-}
-
 fn Tail.visits(self, node: Node) -> Bool { node == @goal or @hops.any(hop => hop.from == node) }
 
 // Whether a node is known to have no way to the start that keeps off this tail.

@@ -63,6 +63,11 @@ spec fn Graph.any_covers(self, branches: [Branch], path: [Hop]) -> Bool {
   any branch in branches { @covers(branch, path) }
 }
 
+// The node that a tail has got back to.
+spec fn Tail.tip(self) -> Node {
+  if @hops.size == 0 { @goal } else { @hops[@hops.size - 1].from }
+}
+
 // The tail leads back from its goal by the graph's hops, and comes to no node twice.
 spec fn Graph.is_tail(self, tail: Tail) -> Bool {
   hops = tail.hops
