@@ -1,7 +1,16 @@
 # Notes
 
 ## Open questions about the spec
-None.
+- **May a part add routes to the baseline's build?** The ticket on parts says that a part is added to
+  any build, but a builder could then widen what the baseline covers, against rule 11. So such a part
+  gets 409 `is_baseline`. A retry still gets 200, and a part that has no route is still added. The
+  other way would be to take the part, and have a baseline cover only the platforms that it was set with.
+- **What counts toward the 128 MiB of a build that's sent in parts?** For now, its size as one upload
+  that has each function, entry and call once, with no spaces, escapes or default values. A call's or an
+  entry's `platforms` isn't counted, since no part has to list them. So a build may be accepted in parts
+  that's too long to `PUT`.
+- **Should a build say which platforms it's waiting for?** For now it doesn't. Its verdict is about the
+  platforms that have arrived, so it can be clean until another part comes.
 
 ## Rules that must always hold
 In 4, 5, 7 and 8, a route that the app's baseline covers on a platform counts as excused there.
@@ -22,6 +31,9 @@ In 4, 5, 7 and 8, a route that the app's baseline covers on a platform counts as
 10. A route that the baseline covers on a platform is never shown or counted there, unless I ask to
     ignore the baseline.
 11. Only a lead can change what the baseline covers.
+12. A build that's sent in parts has the same chains as if it were sent whole, in whatever order the
+    parts arrive.
+13. No accepted part is lost, even when several arrive at once, and a refused one changes nothing.
 
 ## Other rules
 - A "shared cause" is the slow function that chains end in. A report has one group for each, with its
@@ -47,9 +59,14 @@ In 4, 5, 7 and 8, a route that the app's baseline covers on a platform counts as
 - A chain carries on through a slow function, so any slow function that it calls is a cause too.
 - An upload is refused whole if it has an unknown field, an unlisted function or platform, a function
   or platform that's listed twice, an empty list of platforms, or a platform with no entry.
+- A part is checked in this order: as an upload (400), `slow_differs`, a retry or `has_platform`, the
+  whole build's limits (400), and `is_baseline`.
+- Locations make no difference to whether a part is a retry, and a retry doesn't add one.
+- Any builder may add a part to any build. A part for a build that's been deleted starts a new one.
 - A report's filter that names nothing in the build is refused, and doesn't give an empty report.
-- A report's `next` is a position in that build, and means nothing in another. An `after` that's past
-  the last cause gives an empty page.
+- A report's `next` is a position in that build, and means nothing in another. If a part is added
+  between two pages, the second may repeat causes, and the first lacks the part's. An `after` that's
+  past the last cause gives an empty page.
 - An excuse needs a reason, and its chain has to offend in the named build on each of its platforms,
   without going round a recursion (422 if not). It's refused with 409 if another already covers the
   chain on one of them.
@@ -62,12 +79,12 @@ In 4, 5, 7 and 8, a route that the app's baseline covers on a platform counts as
 - A baseline makes no difference to which excuses are accepted, refused or called unused.
 - A baseline only moves to a build that's clean under it and today's excuses, unless the lead says
   `accept_new`. If the baseline, the build or an excuse that was counted on is replaced or removed
-  during that check, the check is made again.
+  during that check, or either build gains a part, the check is made again.
 - Setting the baseline to the build that it already is replaces its `reason`, `set_by` and `set_at`.
 - A baseline lasts until it's moved or removed, even if its lead's token is revoked.
 - An empty `baseline=` is refused, like any value but `ignore`.
 - The admin can read everything, but can't upload, excuse or change a baseline. Accounts and apps
   can't be deleted or renamed, and an account's role can't change.
-- A report, a verdict or a baseline's move that needs more than 2 minutes or 2 GiB fails, and is never
-  cut short.
+- A report, a verdict, a part or a baseline's move that needs more than 2 minutes or 2 GiB fails, and
+  is never cut short.
 - While the database is down, requests get 503, but `/healthz` still says that the server is up.
