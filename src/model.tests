@@ -203,6 +203,33 @@ pub fn answer_to_excuse(
   (201, chain)
 }
 
+// ## A build that's sent in parts
+
+// The same upload, in which each entry and call lists its platforms.
+fn spelled_out(take upload: Upload) -> Upload {
+  for edit entry in upload.entries { entry.platforms = entry.platforms else upload.platforms }
+  for edit call in upload.calls { call.platforms = call.platforms else upload.platforms }
+  upload
+}
+
+// A build and a part for other platforms, written as one upload.
+pub fn with_part(build: Upload, sent: Upload) -> Upload {
+  var whole = spelled_out(build)
+  added = spelled_out(sent)
+  whole.platforms.extend(added.platforms)
+  whole.entries.extend(added.entries)
+  whole.calls.extend(added.calls)
+  for function in added.functions {
+    if edit whole.functions.first_where(listed => listed.name == function.name) is some(listed) {
+      listed.location = listed.location else function.location
+    } else {
+      whole.functions.push(function)
+    }
+  }
+
+  whole
+}
+
 // ## Random builds
 
 // Small and dense, so that it has loops, ties and calls that are listed twice.
@@ -291,4 +318,35 @@ pub fn random_walk(edit rng: random.Rng, upload: Upload) -> List<Step> {
   }
 
   steps
+}
+
+// What the job for some of a build's platforms would send. It may leave out the functions that it
+// has no use for, and has its own locations.
+pub fn random_part(edit rng: random.Rng, whole: Upload, platforms: List<Name>) -> Upload {
+  var sent = Upload { ..spelled_out(whole), platforms }
+  for edit entry in sent.entries { entry.platforms = narrowed(entry.platforms, platforms) }
+  for edit call in sent.calls { call.platforms = narrowed(call.platforms, platforms) }
+  sent.entries.retain(entry => entry.platforms is not some([]))
+  sent.calls.retain(call => call.platforms is not some([]))
+
+  used = sent.entries.map(entry => entry.function)
+    + sent.calls.flat_map(call => [call.from, call.to])
+  sent.functions.retain(function => used.has(function.name) or rng.below(2) == 0)
+  for edit function in sent.functions {
+    function.location = if rng.below(2) == 0 { none } else { "{function.name}.c:{rng.below(100)}" }
+  }
+
+  sent
+}
+
+fn narrowed(listed: List<Name>?, platforms: [Name]) -> List<Name>? {
+  kept = platforms.filter(platform => is_on(listed, platform))
+  if kept.size == platforms.size { none } else { kept }
+}
+
+// Between them, the parts have each of the build's platforms once. They're in no order.
+pub fn random_parts(edit rng: random.Rng, whole: Upload) -> List<Upload> {
+  var platforms = copy whole.platforms
+  rng.shuffle(edit platforms)
+  platforms.chunks(1 + rng.below(2)).map(chosen => random_part(edit rng, whole, copy chosen))
 }

@@ -127,7 +127,7 @@ pub fn read(upload: Upload) -> CallGraph {
   graph
 }
 
-fn in_order(take unordered: Map<Call, PlatformSet>) -> Map<Call, PlatformSet> {
+pub fn in_order(take unordered: Map<Call, PlatformSet>) -> Map<Call, PlatformSet> {
   claim every call: Call { result.get(call) == (old unordered).get(call) }
 
   var calls = unordered.into_list()
@@ -181,7 +181,7 @@ fn platform_set(graph: CallGraph, listed: List<Name>?) -> PlatformSet? {
 }
 
 // The same call may be listed once for each place in the source, each with its own platforms.
-fn add_call(edit graph: CallGraph, call: Call, platforms: PlatformSet) {
+pub fn add_call(edit graph: CallGraph, call: Call, platforms: PlatformSet) {
   claim identical(graph, CallGraph { ..old graph, calls: graph.calls })
   claim every other: Call, platform: PlatformId {
     graph.has_call(other, platform)
