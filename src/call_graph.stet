@@ -29,6 +29,12 @@ pub fn PlatformSet.add_all(edit self, other: PlatformSet) {
   @bits |= other.bits
 }
 
+pub fn PlatformSet.intersection(self, other: PlatformSet) -> PlatformSet {
+  claim every asked: PlatformId { result.has(asked) == (@has(asked) and other.has(asked)) }
+
+  PlatformSet { bits: @bits & other.bits }
+}
+
 // What a slow function waits on.
 pub type SlowWork = disk | network
 pub SlowWork is Json

@@ -4,8 +4,39 @@ import ./call_graph { Call, CallGraph, Function, FunctionId, PlatformId, Platfor
 import ./names { Symbol }
 import ./uploads
 
+// What comes of sending a part to a build. Only `grown` changes it.
+pub type Outcome = grown(CallGraph) | retry | has_platform | slow_differs(Symbol)
+
+pub fn add_part(build: CallGraph, sent: CallGraph) -> Outcome {
+  for name, function in sent.functions {
+    if build.functions.get(name) is some(known) and known.slow != function.slow {
+      return :slow_differs(name)
+    }
+  }
+
+  if sent.platforms.any(name => build.platforms.has(name)) {
+    return if is_retry(build, sent) { :retry } else { :has_platform }
+  }
+
+  :grown(merged(build, sent))
+}
+
+// The build has all of the part's functions and platforms, with just its entries and calls there.
+fn is_retry(build: CallGraph, sent: CallGraph) -> Bool {
+  if not sent.functions.all((name, _) => build.functions.has(name)) { return false }
+
+  var own = PlatformSet {}
+  for name in sent.platforms { own.add(build.platform_named(name) else return false) }
+
+  var alone = CallGraph { platforms: build.platforms, functions: build.functions, calls: Map() }
+  copy_calls(edit alone, sent)
+  alone.calls.all((call, _) => build.calls.has(call)) and build.calls.all((call, platforms) => {
+    platforms.intersection(own) == (alone.calls.get(call) else PlatformSet {})
+  })
+}
+
 // The two have no platform in common, and agree on which functions are slow.
-pub fn merged(build: CallGraph, added: CallGraph) -> CallGraph {
+fn merged(build: CallGraph, added: CallGraph) -> CallGraph {
   var whole = CallGraph {
     platforms: (build.platforms + added.platforms).sorted(),
     functions: functions_of_both(build.functions, added.functions),

@@ -9,7 +9,8 @@ test "parts in any order make the build that one upload would, with the same cha
     parts = model.random_parts(edit rng, whole)
     var graph = uploads.read(parts[0]), as_one = copy parts[0]
     for sent in parts[1..] {
-      graph = merged(graph, uploads.read(sent))
+      :grown(grown) = add_part(graph, uploads.read(sent)) else panic("a part was refused")
+      graph = grown
       as_one = model.with_part(as_one, sent)
 
       // A PUT compares the saved bytes, so the order of everything has to match too.
@@ -18,4 +19,28 @@ test "parts in any order make the build that one upload would, with the same cha
 
     expect model.open_chains(as_one, []) == model.open_chains(whole, [])
   }
+}
+
+test "a part is added, taken for a retry or refused just as the model says" {
+  var seen = Set<model.PartAnswer>()
+  for seed in 0..2000 {
+    var rng = random.new(u64(seed))
+    whole = model.random_revision(edit rng, model.random_upload(edit rng))
+    build = model.random_part(edit rng, whole, copy whole.platforms.first_items(1 + rng.below(4)))
+    sent = model.random_attempt(edit rng, whole)
+    answer: model.PartAnswer = match add_part(uploads.read(build), uploads.read(sent)) {
+      :grown(_) => :added
+      :retry => :retry
+      :has_platform => :has_platform
+      :slow_differs(name) => {
+        expect name == sent.functions[0].name
+        :slow_differs
+      }
+    }
+
+    expect answer == model.answer_to_part(build, sent)
+    seen.add(answer)
+  }
+
+  expect seen.size == model.PartAnswer.all.size
 }

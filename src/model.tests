@@ -230,6 +230,39 @@ pub fn with_part(build: Upload, sent: Upload) -> Upload {
   whole
 }
 
+// The entries and calls that an upload has on a platform. An entry has no caller.
+fn calls_on(upload: Upload, platform: Name) -> Set<(Text?, Text, Text)> {
+  var found = Set<(Text?, Text, Text)>()
+  for entry in upload.entries {
+    if is_on(entry.platforms, platform) { found.add((none, entry.function, entry.thread.name)) }
+  }
+
+  for call in upload.calls {
+    if is_on(call.platforms, platform) { found.add((call.from, call.to, call.via.name)) }
+  }
+
+  found
+}
+
+pub type PartAnswer = added | retry | has_platform | slow_differs
+
+// For a build that exists, and is far from any limit.
+pub fn answer_to_part(build: Upload, sent: Upload) -> PartAnswer {
+  for function in sent.functions {
+    if build.functions.any(known => known.name == function.name and known.slow != function.slow) {
+      return :slow_differs
+    }
+  }
+
+  if sent.platforms.all(platform => not build.platforms.has(platform)) { return :added }
+
+  is_retry = sent.functions.all(function => build.functions.any(known => known.name == function.name))
+    and sent.platforms.all(platform => {
+      build.platforms.has(platform) and calls_on(build, platform) == calls_on(sent, platform)
+    })
+  if is_retry { :retry } else { :has_platform }
+}
+
 // ## Random builds
 
 // Small and dense, so that it has loops, ties and calls that are listed twice.
@@ -349,4 +382,21 @@ pub fn random_parts(edit rng: random.Rng, whole: Upload) -> List<Upload> {
   var platforms = copy whole.platforms
   rng.shuffle(edit platforms)
   platforms.chunks(1 + rng.below(2)).map(chosen => random_part(edit rng, whole, copy chosen))
+}
+
+// A part of `whole` for one or two platforms, often with one slip.
+pub fn random_attempt(edit rng: random.Rng, whole: Upload) -> Upload {
+  var sent = random_parts(edit rng, whole)[0]
+  match rng.below(12) {
+    0 => _ = sent.calls.pop()
+    1 => sent.calls.push(UploadedCall { from: sent.functions[0].name, to: sent.entries[0].function })
+    2 => sent.entries[0].thread = :background
+    3 => sent.functions.push(UploadedFunction { name: "Unused" })
+    4 => sent.functions[0].slow = if rng.below(2) == 0 { none } else { :disk }
+    5 => sent.platforms.push("bsd")
+    6 => if edit sent.calls.last() is some(call) { call.platforms = [sent.platforms[0]] }
+    else => {}
+  }
+
+  sent
 }
