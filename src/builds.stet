@@ -17,10 +17,8 @@ import ./uploads
 // largest graph to the database, or reading it back, takes more CPU time than the default allows.
 pub const graph_limits = http.Options { cpu: 5s, memory: 2 << 30, time_limit: 2m }
 
-pub const max_upload_bytes = 128 << 20
-
 pub fn add_routes(edit router: http.Router<Text>) {
-  router.with(http.Options { ..graph_limits, max_body: max_upload_bytes }, large => {
+  router.with(http.Options { ..graph_limits, max_body: uploads.max_bytes }, large => {
     large.write("PUT /apps/:app/builds/:build", upload)
   })
 

@@ -13,6 +13,7 @@ import ./builds
 import ./call_graph { CallGraph, SlowWork }
 import ./chains { Baseline, Chain, Excused, Step }
 import ./names { Name, Reason }
+import ./uploads
 
 pub fn add_routes(edit router: http.Router<Text>) {
   // A chain can be sent just as a report shows it, with its threads and locations, so it may be as
@@ -20,7 +21,7 @@ pub fn add_routes(edit router: http.Router<Text>) {
   router.with(
     http.Options {
       ..builds.graph_limits,
-      max_body: builds.max_upload_bytes,
+      max_body: uploads.max_bytes,
       ignores_unknown_names: true,
     },
     large => { large.write("POST /apps/:app/excuses", add_excuse) },

@@ -5,7 +5,15 @@ import ./names { Symbol }
 import ./uploads
 
 // What comes of sending a part to a build. Only `grown` changes it.
-pub type Outcome = grown(CallGraph) | retry | has_platform | slow_differs(Symbol)
+pub type Outcome = grown(CallGraph) | retry | has_platform | slow_differs(Symbol) | over(Limit)
+
+// A whole build has the limits of one upload.
+pub table Limit | most: Int                | unit: Str {
+  platforms     | call_graph.max_platforms | "platforms"
+  functions     | call_graph.max_functions | "functions"
+  calls         | call_graph.max_calls     | "calls and entries"
+  bytes         | uploads.max_bytes        | "bytes"
+}
 
 pub fn add_part(build: CallGraph, sent: CallGraph) -> Outcome {
   for name, function in sent.functions {
@@ -18,7 +26,23 @@ pub fn add_part(build: CallGraph, sent: CallGraph) -> Outcome {
     return if is_retry(build, sent) { :retry } else { :has_platform }
   }
 
-  :grown(merged(build, sent))
+  if build.platforms.size + sent.platforms.size > Limit.platforms.most { return :over(:platforms) }
+  functions = functions_of_both(build.functions, sent.functions)
+  if functions.size > Limit.functions.most { return :over(:functions) }
+
+  var whole = CallGraph {
+    platforms: (build.platforms + sent.platforms).sorted(),
+    functions,
+    calls: Map(),
+  }
+
+  copy_calls(edit whole, build)
+  copy_calls(edit whole, sent)
+  if whole.calls.size > Limit.calls.most { return :over(:calls) }
+  if written_size(whole) > Limit.bytes.most { return :over(:bytes) }
+
+  whole.calls = uploads.in_order(replace(edit whole.calls, Map()))
+  :grown(whole)
 }
 
 // The build has all of the part's functions and platforms, with just its entries and calls there.
@@ -33,20 +57,6 @@ fn is_retry(build: CallGraph, sent: CallGraph) -> Bool {
   alone.calls.all((call, _) => build.calls.has(call)) and build.calls.all((call, platforms) => {
     platforms.intersection(own) == (alone.calls.get(call) else PlatformSet {})
   })
-}
-
-// The two have no platform in common, and agree on which functions are slow.
-fn merged(build: CallGraph, added: CallGraph) -> CallGraph {
-  var whole = CallGraph {
-    platforms: (build.platforms + added.platforms).sorted(),
-    functions: functions_of_both(build.functions, added.functions),
-    calls: Map(),
-  }
-
-  copy_calls(edit whole, build)
-  copy_calls(edit whole, added)
-  whole.calls = uploads.in_order(replace(edit whole.calls, Map()))
-  whole
 }
 
 // A function keeps the first location that it's given.
@@ -93,4 +103,29 @@ fn renumber(platforms: PlatformSet, new_ids: [PlatformId]) -> PlatformSet {
   }
 
   renumbered
+}
+
+// The bytes that a graph takes as one upload, with no spaces, escapes or default values. The
+// platforms of its entries and calls aren't counted, since no part has to list those.
+fn written_size(graph: CallGraph) -> Int {
+  var size = `{"platforms":[],"functions":[],"entries":[],"calls":[]}`.size
+  for name in graph.platforms { size += `"",`.size + name.size }
+  for name, function in graph.functions {
+    size += `{"name":""},`.size + name.size
+    if function.slow is some(slow) { size += `,"slow":""`.size + slow.name.size }
+    if function.location is some(location) { size += `,"location":""`.size + location.size }
+  }
+
+  for call, _ in graph.calls {
+    size += graph.functions.key_at(call.callee).size
+    if call.caller is some(caller) {
+      size += `{"from":"","to":""},`.size + graph.functions.key_at(caller).size
+      if call.via != :direct { size += `,"via":""`.size + call.via.name.size }
+    } else {
+      size += `{"function":"","thread":""},`.size + call.via.name.size
+    }
+  }
+
+  // A list's last item has no comma, and only the list of calls can be empty.
+  size - if graph.calls.any((call, _) => call.caller is not none) { 4 } else { 3 }
 }

@@ -1,6 +1,10 @@
 import bytes
+import json
 import random
 import ./model
+import ./names { Name }
+import ./samples
+import ./uploads { Upload }
 
 test "parts in any order make the build that one upload would, with the same chains" {
   for seed in 0..500 {
@@ -32,6 +36,7 @@ test "a part is added, taken for a retry or refused just as the model says" {
       :grown(_) => :added
       :retry => :retry
       :has_platform => :has_platform
+      :over(_) => panic("a small build is within the limits")
       :slow_differs(name) => {
         expect name == sent.functions[0].name
         :slow_differs
@@ -43,4 +48,29 @@ test "a part is added, taken for a retry or refused just as the model says" {
   }
 
   expect seen.size == model.PartAnswer.all.size
+}
+
+fn graph_on(platforms: List<Name>, lines: [Str]) -> CallGraph {
+  uploads.read(Upload { ..samples.upload_of(lines), platforms })
+}
+
+// test/large_parts.py has the other limits.
+test "a part may bring a build to 16 platforms, and no more" {
+  build = graph_on(List.filled_by(15, n => Name("p{n}")), ["interface:click"])
+  expect add_part(build, graph_on(["linux"], ["interface:click"])) is :grown(_)
+  expect add_part(build, graph_on(["linux", "macos"], ["interface:click"])) is :over(:platforms)
+  expect add_part(build, graph_on(["p0", "linux", "macos"], ["interface:click"])) is :has_platform
+}
+
+test "a build's size is that of its shortest upload, if no entry or call lists its platforms" {
+  for seed in 0..200 {
+    var rng = random.new(u64(seed))
+    var upload = model.random_upload(edit rng)
+    graph = uploads.read(upload)
+    for edit entry in upload.entries { entry.platforms = none }
+    for edit call in upload.calls { call.platforms = none }
+    upload.entries = Set.of(upload.entries).keys()
+    upload.calls = Set.of(upload.calls).keys()
+    expect written_size(graph) == json.encode(upload).replace(`,"via":"direct"`, "").size
+  }
 }

@@ -256,10 +256,13 @@ pub fn answer_to_part(build: Upload, sent: Upload) -> PartAnswer {
 
   if sent.platforms.all(platform => not build.platforms.has(platform)) { return :added }
 
-  is_retry = sent.functions.all(function => build.functions.any(known => known.name == function.name))
+  is_retry = sent.functions.all(
+    function => build.functions.any(known => known.name == function.name)
+  )
     and sent.platforms.all(platform => {
       build.platforms.has(platform) and calls_on(build, platform) == calls_on(sent, platform)
     })
+
   if is_retry { :retry } else { :has_platform }
 }
 
@@ -362,8 +365,8 @@ pub fn random_part(edit rng: random.Rng, whole: Upload, platforms: List<Name>) -
   sent.entries.retain(entry => entry.platforms is not some([]))
   sent.calls.retain(call => call.platforms is not some([]))
 
-  used = sent.entries.map(entry => entry.function)
-    + sent.calls.flat_map(call => [call.from, call.to])
+  used =
+    sent.entries.map(entry => entry.function) + sent.calls.flat_map(call => [call.from, call.to])
   sent.functions.retain(function => used.has(function.name) or rng.below(2) == 0)
   for edit function in sent.functions {
     function.location = if rng.below(2) == 0 { none } else { "{function.name}.c:{rng.below(100)}" }
@@ -389,7 +392,10 @@ pub fn random_attempt(edit rng: random.Rng, whole: Upload) -> Upload {
   var sent = random_parts(edit rng, whole)[0]
   match rng.below(12) {
     0 => _ = sent.calls.pop()
-    1 => sent.calls.push(UploadedCall { from: sent.functions[0].name, to: sent.entries[0].function })
+    1 => sent.calls.push(UploadedCall {
+      from: sent.functions[0].name,
+      to: sent.entries[0].function,
+    })
     2 => sent.entries[0].thread = :background
     3 => sent.functions.push(UploadedFunction { name: "Unused" })
     4 => sent.functions[0].slow = if rng.below(2) == 0 { none } else { :disk }

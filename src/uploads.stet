@@ -6,6 +6,8 @@ import ./call_graph { Call, CallGraph, Function, FunctionId, PlatformId, Platfor
 import ./names { Name, Symbol }
 import ./threads { Handoff }
 
+pub const max_bytes = 128 << 20
+
 pub data Upload is Json {
   platforms: List<Name>,
   functions: List<UploadedFunction>,
