@@ -88,7 +88,7 @@ pub type Builds {}
 
 Builds is tables.Shared {
   name = "build"
-  fixed = ["app_id", "name", "graph"]
+  fixed = ["app_id", "name", "uploaded_by", "uploaded_at"]
 }
 
 pub fn builds(app_id: Int) -> sql.Rows<Builds> {

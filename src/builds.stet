@@ -1,4 +1,6 @@
-// Builds upload their call graphs. One that's been uploaded never changes.
+// Builds upload their call graphs, whole or in parts. A build only changes by gaining platforms.
+part build_parts
+
 import bytes
 import error
 import json { Json }
@@ -10,7 +12,8 @@ import server/verbs { Verbs }
 import ./access { Builder }
 import ./apps
 import ./call_graph { CallGraph }
-import ./names { Name }
+import ./merges
+import ./names { Name, Symbol }
 import ./uploads
 
 // For a route that works on a whole graph. The long work is in `compute`, but just sending the
@@ -20,6 +23,7 @@ pub const graph_limits = http.Options { cpu: 5s, memory: 2 << 30, time_limit: 2m
 pub fn add_routes(edit router: http.Router<Text>) {
   router.with(http.Options { ..graph_limits, max_body: uploads.max_bytes }, large => {
     large.write("PUT /apps/:app/builds/:build", upload)
+    large.write("POST /apps/:app/builds/:build/parts", add_part)
   })
 
   router.query("GET /apps/:app/builds", list_builds)
@@ -42,8 +46,7 @@ const build_columns: Sql =
 // A graph is only ever read whole, so it's saved as one value and not as a row for each call.
 data EncodedGraph { platforms: List<Text>, function_count: Int, call_count: Int, content: List<u8> }
 
-fn encode(body: [u8]) -> EncodedGraph {
-  graph = uploads.parse(body)
+fn encode(graph: CallGraph) -> EncodedGraph {
   EncodedGraph {
     platforms: graph.platforms.map(name => Text(name)),
     function_count: graph.functions.size,
@@ -60,23 +63,29 @@ fn upload(
   build: Name,
   body: http.Body,
 ) -> http.Response {
-  graph = request.compute(() => Frozen.of(encode(body.bytes)))
+  graph = request.compute(() => Frozen.of(encode(uploads.parse(body.bytes))))
   db.transaction(tx => {
     app_id = apps.find(edit tx, app)
-    builds = access.builds_for_builder(builder, app_id)
-    added = tx.execute_one<Build>("""
-      insert into {builds} (app_id, name, platforms, function_count, call_count, uploaded_by, graph)
-      values ({app_id}, {build}, {graph.platforms}::text[], {graph.function_count},
-        {graph.call_count}, {builder.name}, {graph.content})
-      on conflict (app_id, name) do nothing returning {build_columns}
-      """)
+    added = insert(edit tx, builder, app_id, build, graph)
     if added is some(new) { return http.json(201, json.encode(new)) }
 
+    builds = access.builds(app_id)
     same = tx.one<Build>(
       "select {build_columns} from {builds} where name = {build} and graph = {graph.content}"
     ) else fail error.conflict("That build was uploaded with other calls.", code: "name_taken")
     http.json(200, json.encode(same))
   })
+}
+
+// Returns none if there's already a build of that name.
+fn insert(edit tx: Tx, builder: Builder, app_id: Int, build: Name, graph: EncodedGraph) -> Build? {
+  builds = access.builds_for_builder(builder, app_id)
+  tx.execute_one<Build>("""
+    insert into {builds} (app_id, name, platforms, function_count, call_count, uploaded_by, graph)
+    values ({app_id}, {build}, {graph.platforms}::text[], {graph.function_count},
+      {graph.call_count}, {builder.name}, {graph.content})
+    on conflict (app_id, name) do nothing returning {build_columns}
+    """)
 }
 
 // The newest come first.
@@ -111,7 +120,7 @@ pub fn find(edit tx: Tx, app_id: Int, build: Str) -> Int {
 pub type SavedGraph { content: List<u8> }
 
 pub fn SavedGraph.graph(self) -> CallGraph {
-  bytes.try_decode<CallGraph>(@content) else panic("a saved graph was encoded by `upload`")
+  bytes.try_decode<CallGraph>(@content) else panic("a saved graph was made by `encode`")
 }
 
 // Fails with 404 if there's no such build.

@@ -11,8 +11,9 @@ import server/test_db
 import ./findings
 import ./mirror { Mirror, Team }
 import ./model
+import ./names { Name }
 import ./samples
-import ./uploads
+import ./uploads { Upload, UploadedFunction }
 
 with scenarios
 
@@ -714,6 +715,189 @@ test "a move isn't saved for a build that's replaced while it's being checked" {
   })
 }
 
+// ## Parts
+
+const linux_calls: List<Text> = ["interface:click", "click save", "save write"]
+
+const windows_calls: List<Text> = [
+  "interface:click",
+  "click save",
+  "click background_wait:sync",
+  "sync fetch",
+]
+
+fn part_of(lines: [Text], platforms: List<Name>) -> Upload {
+  Upload { ..upload_of(lines), platforms }
+}
+
+fn part_l(platforms: List<Name> = ["linux"]) -> Upload { part_of(linux_calls, platforms) }
+
+fn part_w() -> Upload { part_of(windows_calls, ["windows"]) }
+
+fn with_function(take upload: Upload, function: UploadedFunction) -> Upload {
+  upload.functions.retain(listed => listed.name != function.name)
+  upload.functions.push(function)
+  upload
+}
+
+fn Team.send_part(self, build: Str, sent: Upload) -> Reply {
+  @ci.post("/apps/paint/builds/{build}/parts", json.encode(sent))
+}
+
+// A build's platforms, and its counts of functions and calls.
+fn summary(build: Reply) -> Text {
+  "{build.json_at("platforms")} {build.int_at("function_count")} {build.int_at("call_count")}"
+}
+
+// The status of a PUT of L and W, written as one upload.
+fn Team.put_both(self, build: Str) -> Int {
+  whole = upload_of([
+    "interface:click",
+    "click save",
+    "save write @linux",
+    "click background_wait:sync @windows",
+    "sync fetch @windows",
+  ])
+  @ci.put("/apps/paint/builds/{build}", json.encode(whole)).status()
+}
+
+// Runs a scene in which build 7 has been sent as L and then W.
+fn with_two_parts(scene: fn(Team)) {
+  with_team(team => {
+    for sent in [part_l(), part_w()] { expect team.send_part("7", sent).status() == 201 }
+    scene(team)
+  })
+}
+
+test "a part starts a build, and another builder's part adds its platform" {
+  with_team(team => {
+    first = team.send_part("7", part_l())
+    expect first.status() == 201 and summary(first) == `["linux"] 3 2`
+
+    scenarios.wait(1m)
+    second = Team { ..team, ci: add_account("other", :builder) }.send_part("7", part_w())
+    expect second.status() == 201 and summary(second) == `["linux","windows"] 5 4`
+    for field in ["id", "uploaded_by", "uploaded_at"] {
+      expect second.json_at(field) == first.json_at(field)
+    }
+
+    expect team.dev.get("/apps/paint/builds").json_at("items") == "[{second.body}]"
+    expect team.arrivals("7")
+      == ["windows: click[?] sync[?] fetch[?]", "linux: click[?] save[?] write[?]"]
+    expect team.put_both("7") == 200
+    expect team.ci.put("/apps/paint/builds/7", json.encode(part_l())).status() == 409
+
+    expect team.ci.post("/apps/mail/builds/7/parts", json.encode(part_l())).status() == 404
+    expect add_app("mail").status() == 201
+    expect summary(team.ci.post("/apps/mail/builds/7/parts", json.encode(part_l(["macos"]))))
+      == `["macos"] 3 2`
+    expect team.put_both("7") == 200
+  })
+}
+
+test "a part may follow a PUT, or arrive at the same moment as another" {
+  with_two_parts(team => {
+    team.send("8", part_w())
+    expect team.send_part("8", part_l()).status() == 201
+
+    parts = [part_l(), part_w()]
+    statuses =
+      simulate(only: [], () => tasks.map_index(2, i => team.send_part("9", parts[i]).status()))
+    expect statuses == [201, 201]
+    for build in ["8", "9"] { expect team.report(build).body == team.report("7").body }
+  })
+}
+
+test "a part for a platform that the build has is a retry or is refused, and changes nothing" {
+  with_two_parts(team => {
+    before = team.dev.get("/apps/paint/builds").json_at("items.0")
+    located = with_function(part_w(), UploadedFunction { name: "save", location: "doc.c:1" })
+    for sent in [part_w(), located] {
+      again = team.send_part("7", sent)
+      expect again.status() == 200 and again.body == before
+    }
+
+    for sent in [
+      part_of(windows_calls.filter(line => line != "sync fetch"), ["windows"]),
+      part_l(["linux", "macos"]),
+      part_l(["linux", "windows"]),
+      with_function(part_l(), UploadedFunction { name: "unused" }),
+    ] {
+      refusal = team.send_part("7", sent)
+      expect refusal.status() == 409 and refusal.text_at("code") == "has_platform"
+    }
+
+    expect team.dev.get("/apps/paint/builds").json_at("items.0") == before
+    expect team.put_both("7") == 200
+  })
+}
+
+test "a part is refused if it disagrees on what's slow, is invalid or isn't a builder's" {
+  with_two_parts(team => {
+    for sent in [part_l(["macos"]), part_l()] {
+      for function in [
+        UploadedFunction { name: "write", slow: :network },
+        UploadedFunction { name: "write" },
+        UploadedFunction { name: "save", slow: :disk },
+      ] {
+        refusal = team.send_part("7", with_function(sent, function))
+        expect refusal.status() == 409 and refusal.text_at("code") == "slow_differs"
+        expect refusal.text_at("error").contains(function.name)
+      }
+    }
+
+    var unlisted = part_l(["macos"])
+    unlisted.functions.retain(function => function.name != "save")
+    expect team.send_part("7", unlisted).status() == 400
+    for client in [team.lead, team.dev, admin()] {
+      expect client.post("/apps/paint/builds/7/parts", json.encode(part_l(["macos"]))).status()
+        == 403
+    }
+
+    expect team.put_both("7") == 200
+  })
+}
+
+test "slow_differs names its function, whatever that's called" {
+  name: Text = each(`operator""_kb<'a', \>`, "é 保存 🖌\n\t", "x".repeat(4096))
+  with_team(team => {
+    team.send("7", with_function(part_l(), UploadedFunction { name }))
+    refusal = team.send_part("7", with_function(part_w(), UploadedFunction { name, slow: :disk }))
+    expect refusal.text_at("error").contains(name)
+  })
+}
+
+test "an excuse doesn't reach a later part's platform, and a function keeps its first location" {
+  with_two_parts(team => {
+    expect team.lead.post("/apps/paint/excuses", excuse_body(short_chain, ["linux"], "7")).status()
+      == 201
+    macos =
+      with_function(part_l(["macos"]), UploadedFunction { name: "save", location: "doc.c:40" })
+    expect team.send_part("7", macos).status() == 201
+    expect team.verdict("7").json_at("platforms")
+      == `[{"platform":"linux","causes":0},{"platform":"macos","causes":1},{"platform":"windows","causes":1}]`
+
+    bsd = with_function(part_l(["bsd"]), UploadedFunction { name: "save", location: "doc.c:99" })
+    expect team.send_part("7", bsd).status() == 201
+    expect team.arrivals("7")
+      == ["windows: click[?] sync[?] fetch[?]", "bsd,macos: click[?] save[?] write[?]"]
+    expect team.report("7").text_at("causes.1.chains.0.steps.1.location") == "doc.c:40"
+  })
+}
+
+test "sixteen parts at once are all kept, and a seventeenth is refused" {
+  with_team(team => {
+    statuses = tasks.map_index(16, i => team.send_part("10", part_l(["p{i}"])).status())
+    expect statuses == List.filled(16, 201)
+    expect team.send_part("10", part_l(["p16"])).status() == 400
+
+    listed = team.dev.get("/apps/paint/builds")
+    expect listed.int_at("items.0.platforms.size") == 16
+    expect listed.int_at("items.0.function_count") == 3 and listed.int_at("items.0.call_count") == 2
+    expect team.report("10").int_at("causes.0.chains.0.platforms.size") == 16
+  })
+}
+
 // ## Against the model
 
 // The two apps have much the same chains, so an excuse that strayed into the other would show.
@@ -787,6 +971,7 @@ fn set_up_team(name: Str) -> Customer {
   expect add_app(name).status() == 201
   build = "/apps/{name}/builds/1"
   expect team.ci.put(build, paint_with([click_saves, save_writes])).status() == 201
+  expect team.ci.post("/apps/{name}/builds/2/parts", json.encode(part_l())).status() == 201
   expect team.lead.post("/apps/{name}/excuses", excuse_body(short_chain, ["linux"])).status() == 201
   expect team.ci.put("/apps/{name}/builds/0", paint_with([])).status() == 201
   expect team.lead.put("/apps/{name}/baseline", baseline_body("0")).status() == 200
@@ -808,7 +993,7 @@ fn set_up_team(name: Str) -> Customer {
     never_changes: [
       ([team.ci, team.dev], "select * from excuse"),
       ([team.ci, team.dev], "select * from baseline"),
-      ([team.lead, team.dev], "select id from build"),
+      ([team.lead, team.dev], "select id, md5(graph) from build"),
     ],
   }
 }

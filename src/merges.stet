@@ -8,7 +8,7 @@ import ./uploads
 pub type Outcome = grown(CallGraph) | retry | has_platform | slow_differs(Symbol) | over(Limit)
 
 // A whole build has the limits of one upload.
-pub table Limit | most: Int                | unit: Str {
+pub table Limit | most: Int                | unit: Literal {
   platforms     | call_graph.max_platforms | "platforms"
   functions     | call_graph.max_functions | "functions"
   calls         | call_graph.max_calls     | "calls and entries"

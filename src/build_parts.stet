@@ -1,0 +1,79 @@
+// Each platform's job can send its own part of a build.
+part of builds
+
+fn add_part(
+  builder: Builder,
+  request: http.Request,
+  app: Name,
+  build: Name,
+  body: http.Body,
+) -> http.Response {
+  sent = request.compute(() => Frozen.of(uploads.parse(body.bytes)))
+  loop {
+    if try_part(builder, request, app, build, sent) is some(reply) { return reply }
+  }
+}
+
+// Merging takes too long to do in a transaction. So this returns none, and saves nothing, if the
+// build was started, changed or deleted meanwhile.
+fn try_part(
+  builder: Builder,
+  request: http.Request,
+  app: Name,
+  build: Name,
+  sent: CallGraph,
+) -> http.Response? {
+  (app_id, found) = db.snapshot(tx => {
+    app_id = apps.find(edit tx, app)
+    row = tx.one<Build>("select {build_columns} from {access.builds(app_id)} where name = {build}")
+    (app_id, row.map(known => (known, load(edit tx, app_id, build))))
+  })
+
+  (before, saved) = found else {
+    first = request.compute(() => Frozen.of(encode(sent)))
+    started = try db.transaction(tx => insert(edit tx, builder, app_id, build, first))
+    return http.json(201, json.encode(started))
+  }
+
+  outcome = request.compute(() => Frozen.of(merges.add_part(saved.graph(), sent)))
+  match outcome {
+    :grown(whole) => {
+      graph = request.compute(() => Frozen.of(encode(whole)))
+      grown = try db.transaction(tx => replace_graph(edit tx, builder, app_id, before, graph))
+      http.json(201, json.encode(grown))
+    }
+    :retry => http.json(200, json.encode(before))
+    :slow_differs(function) => slow_differs(function)
+    :has_platform => fail error.conflict(
+      "The build already has one of those platforms, and this part isn't what it has there.",
+      code: "has_platform",
+    )
+    :over(limit) => fail error.bad_request(
+      "With that part, the build would have more than {limit.most} {limit.unit}.",
+      code: "invalid_build",
+    )
+  }
+}
+
+// Returns none unless the build is still as it was. Each part that's added changes its platforms.
+fn replace_graph(
+  edit tx: Tx,
+  builder: Builder,
+  app_id: Int,
+  before: Build,
+  graph: EncodedGraph,
+) -> Build? {
+  tx.execute_one<Build>("""
+    update {access.builds_for_builder(builder, app_id)} set
+      platforms = {graph.platforms}::text[], function_count = {graph.function_count},
+      call_count = {graph.call_count}, graph = {graph.content}
+    where id = {before.id} and platforms = {before.platforms}::text[]
+    returning {build_columns}
+    """)
+}
+
+// This has the form of any other refusal, but an Error's message can't hold a caller's text.
+fn slow_differs(function: Symbol) -> http.Response {
+  message = "The part and the build disagree on `slow` for the function {function}"
+  http.json(409, json.object().put("error", message).put("code", "slow_differs").finish())
+}
