@@ -15,7 +15,7 @@ fn add_part(
 }
 
 // Merging takes too long to do in a transaction. So this returns none, and saves nothing, if the
-// build was started, changed or deleted meanwhile.
+// build was started, changed, deleted or made the baseline meanwhile.
 fn try_part(
   builder: Builder,
   request: http.Request,
@@ -23,10 +23,14 @@ fn try_part(
   build: Name,
   sent: CallGraph,
 ) -> http.Response? {
-  (app_id, found) = db.snapshot(tx => {
+  (app_id, found, was_baseline) = db.snapshot(tx => {
     app_id = apps.find(edit tx, app)
     row = tx.one<Build>("select {build_columns} from {access.builds(app_id)} where name = {build}")
-    (app_id, row.map(known => (known, load(edit tx, app_id, build))))
+    (
+      app_id,
+      row.map(known => (known, load(edit tx, app_id, build))),
+      is_baseline(edit tx, app_id, build),
+    )
   })
 
   (before, saved) = found else {
@@ -38,8 +42,13 @@ fn try_part(
   outcome = request.compute(() => Frozen.of(merges.add_part(saved.graph(), sent)))
   match outcome {
     :grown(whole) => {
+      if was_baseline { request.compute(() => check_has_no_route(sent)) }
       graph = request.compute(() => Frozen.of(encode(whole)))
-      grown = try db.transaction(tx => replace_graph(edit tx, builder, app_id, before, graph))
+      grown = try db.transaction(tx => {
+        if is_baseline(edit tx, app_id, build) and not was_baseline { return none }
+        replace_graph(edit tx, builder, app_id, before, graph)
+      })
+
       http.json(201, json.encode(grown))
     }
     :retry => http.json(200, json.encode(before))
@@ -51,6 +60,17 @@ fn try_part(
     :over(limit) => fail error.bad_request(
       "With that part, the build would have more than {limit.most} {limit.unit}.",
       code: "invalid_build",
+    )
+  }
+}
+
+// Only a lead can change what the baseline covers, and it would cover any route that's added to its
+// build.
+fn check_has_no_route(sent: CallGraph) {
+  if not findings.verdict(sent, Excused()).is_clean {
+    fail error.conflict(
+      "That build is the app's baseline, so a part can't add chains to it.",
+      code: "is_baseline",
     )
   }
 }

@@ -12,6 +12,8 @@ import server/verbs { Verbs }
 import ./access { Builder }
 import ./apps
 import ./call_graph { CallGraph }
+import ./chains { Excused }
+import ./findings
 import ./merges
 import ./names { Name, Symbol }
 import ./uploads
@@ -102,11 +104,15 @@ fn list_builds(
 
 fn remove(builder: Builder, edit tx: Tx, app: Name, build: Name) {
   app_id = apps.find(edit tx, app)
-  if tx.one<Text>("select build from {access.baseline(app_id)}") == build {
+  if is_baseline(edit tx, app_id, build) {
     fail error.conflict("That build is the app's baseline.", code: "is_baseline")
   }
 
   tx.must_change("delete from {access.builds_for_builder(builder, app_id)} where name = {build}")
+}
+
+fn is_baseline(edit tx: Tx, app_id: Int, build: Name) -> Bool {
+  tx.one<Text>("select build from {access.baseline(app_id)}") == build
 }
 
 // Returns the build's id, or fails with 404. A name can be used again once it's free, but not an

@@ -898,6 +898,42 @@ test "sixteen parts at once are all kept, and a seventeenth is refused" {
   })
 }
 
+// Such a part would have the baseline cover routes that no lead has accepted.
+test "a part can't add a route to the baseline's build" {
+  with_two_parts(team => {
+    expect team.set_baseline("7").status() == 200
+    team.send("8", part_l(["macos"]))
+    expect team.lead.post("/apps/paint/excuses", excuse_body(short_chain, ["macos"], "8")).status()
+      == 201
+    refusal = team.send_part("7", part_l(["macos"]))
+    expect refusal.status() == 409 and refusal.text_at("code") == "is_baseline"
+    expect team.send_part("7", part_w()).status() == 200 and team.put_both("7") == 200
+
+    harmless = part_of(["interface:click", "click background:save", "save write"], ["bsd"])
+    expect team.send_part("7", harmless).status() == 201
+    expect team.send_part("8", part_l(["bsd"])).status() == 201
+    expect team.arrivals("8") == ["bsd: click[] save[bsd] write[]"]
+
+    expect team.lead.delete(baseline_path).status() == 204
+    expect team.send_part("7", part_l(["macos"])).status() == 201
+  })
+}
+
+test "a part isn't saved for a build that becomes the baseline while it's being merged" {
+  with_team(team => {
+    team.send("7", part_l())
+    team.send("8", part_w())
+    answers = simulate(only: [], () => tasks.map_index(2, i => {
+      if i == 0 { return team.send_part("7", part_w()).status() == 201 }
+      expect team.set_baseline("7").status() == 200
+      team.is_clean("8")
+    }))
+
+    // What's covered hasn't changed since the lead was answered.
+    expect answers[0] == answers[1] and team.is_clean("8") == answers[1]
+  })
+}
+
 // ## Against the model
 
 // The two apps have much the same chains, so an excuse that strayed into the other would show.
