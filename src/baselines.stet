@@ -8,7 +8,7 @@ import server/row
 import server/verbs { Verbs }
 import ./access { Lead }
 import ./apps
-import ./builds { SavedGraph }
+import ./builds { Revision, SavedGraph }
 import ./chains { Baseline }
 import ./excuses
 import ./findings
@@ -41,8 +41,8 @@ fn set_baseline(lead: Lead, request: http.Request, app: Name, new: NewBaseline) 
   }
 }
 
-// The ids of all that decides whether a build is clean. None of those rows ever changes.
-data Grounds { build: Int, baseline: Int, excuses: Set<Int> }
+// All that decides whether a build is clean. An excuse never changes, so its id is enough.
+data Grounds { build: Revision, baseline: Revision, excuses: Set<Int> }
 
 // Returns none if there's nothing to check. Fails with 404 if there's no such build.
 fn NewBaseline.grounds(self, edit tx: Tx, app_id: Int) -> Grounds? {

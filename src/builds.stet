@@ -115,10 +115,13 @@ fn is_baseline(edit tx: Tx, app_id: Int, build: Name) -> Bool {
   tx.one<Text>("select build from {access.baseline(app_id)}") == build
 }
 
-// Returns the build's id, or fails with 404. A name can be used again once it's free, but not an
-// id.
-pub fn find(edit tx: Tx, app_id: Int, build: Str) -> Int {
-  tx.one<Int>("select id from {access.builds(app_id)} where name = {build}")
+// Two builds with the same revision have the same graph. A name can be used again once it's free,
+// but not an id, and each part that's added brings a platform.
+pub data Revision is Row { id: Int, platforms: List<Text> }
+
+// Fails with 404 if there's no such build.
+pub fn find(edit tx: Tx, app_id: Int, build: Str) -> Revision {
+  tx.one<Revision>("select id, platforms from {access.builds(app_id)} where name = {build}")
     else fail error.not_found("There's no such build.")
 }
 

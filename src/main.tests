@@ -934,6 +934,18 @@ test "a part isn't saved for a build that becomes the baseline while it's being 
   })
 }
 
+test "a move isn't saved for a build that gains a part while it's being checked" {
+  with_team(team => {
+    for build in ["6", "7"] { team.send(build, part_l()) }
+    expect team.set_baseline("6").status() == 200
+    statuses = simulate(only: [], () => tasks.map_index(2, i => {
+      if i == 0 { team.set_baseline("7").status() } else { team.send_part("7", part_w()).status() }
+    }))
+
+    expect statuses is [200, 409] | [409, 201]
+  })
+}
+
 // ## Against the model
 
 // The two apps have much the same chains, so an excuse that strayed into the other would show.
