@@ -898,6 +898,54 @@ test "sixteen parts at once are all kept, and a seventeenth is refused" {
   })
 }
 
+test "of two parts at once that can't both be added, just one is" {
+  (has_build, rival) = (each(false, true), each(:has_platform, model.PartAnswer.slow_differs))
+  with_team(team => {
+    if has_build { team.send("7", part_of(["interface:click"], ["bsd"])) }
+    parts = [
+      part_l(),
+      if rival == :has_platform {
+        part_of(windows_calls, ["linux"])
+      } else {
+        with_function(part_w(), UploadedFunction { name: "write" })
+      },
+    ]
+    replies = simulate(only: [], () => tasks.map_index(2, i => team.send_part("7", parts[i])))
+    winner = Int(replies[1].status() == 201)
+    expect replies[1 - winner].text_at("code") == rival.name
+    expect team.dev.get("/apps/paint/builds").json_at("items") == "[{replies[winner].body}]"
+    expect team.send_part("7", parts[winner]).status() == 200
+  })
+}
+
+test "a part doesn't bring back a build that's replaced while it's being merged" {
+  with_team(team => {
+    team.send("7", part_l())
+    replacement = part_of(["interface:click"], ["linux"])
+    statuses = simulate(only: [], () => tasks.map_index(2, i => {
+      if i == 0 { return team.send_part("7", part_w()).status() }
+      expect team.ci.delete("/apps/paint/builds/7").status() == 204
+      team.ci.put("/apps/paint/builds/7", json.encode(replacement)).status()
+    }))
+
+    expect statuses[0] == 201 and not team.report("7").contains("write")
+  })
+}
+
+test "no accepted part is lost, and a retry adds none twice, whatever fails" {
+  set_time_limit(120s)
+  with_team(team => {
+    parts = [part_l(), part_w()]
+    replies = simulate(() => tasks.map_index(2, i => team.send_part("7", parts[i])))
+    for at, reply in replies {
+      status = team.send_part("7", parts[at]).status()
+      expect status == 200 or (status == 201 and reply.end is not :status(201))
+    }
+
+    expect team.put_both("7") == 200
+  })
+}
+
 // Such a part would have the baseline cover routes that no lead has accepted.
 test "a part can't add a route to the baseline's build" {
   with_two_parts(team => {

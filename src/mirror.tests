@@ -27,6 +27,11 @@ fn Mirror.path_of(self, build: Str) -> Text { "/apps/{@app}/builds/{build}" }
 
 pub fn Mirror.act(edit self, edit rng: random.Rng) {
   build = build_names[rng.below(build_names.size)]
+  if rng.below(4) == 0 {
+    whole = if rng.below(3) == 0 { model.random_revision(edit rng, @base) } else { @base }
+    @send_part(build, model.random_attempt(edit rng, whole))
+  }
+
   upload = @builds.get(build) else return @upload(build, model.random_revision(edit rng, @base))
   match rng.below(14) {
     10..=12 => @set_baseline(build, rng.below(3) == 0)
@@ -54,6 +59,28 @@ fn some_of(edit rng: random.Rng, platforms: [Name]) -> List<Name> {
 fn Mirror.upload(edit self, build: Str, upload: Upload) {
   expect @team.ci.put(@path_of(build), json.encode(upload)).status() == 201
   @builds[build] = upload
+}
+
+fn Mirror.send_part(edit self, build: Str, sent: Upload) {
+  reply = @team.ci.post("{@path_of(build)}/parts", json.encode(sent))
+  if @builds.get(build) is some(before) {
+    answer = model.answer_to_part(before, sent)
+    if answer == :retry {
+      expect reply.status() == 200
+    } else if answer != :added {
+      expect reply.status() == 409 and reply.text_at("code") == answer.name
+    } else if @baseline == build and not model.open_chains(sent, []).is_empty() {
+      expect reply.status() == 409 and reply.text_at("code") == "is_baseline"
+    } else {
+      expect reply.status() == 201
+      @builds[build] = model.with_part(before, sent)
+    }
+  } else {
+    expect reply.status() == 201
+    @builds[build] = sent
+  }
+
+  expect @team.ci.put(@path_of(build), json.encode(@builds[build])).status() == 200
 }
 
 fn Mirror.delete(edit self, build: Str) {
