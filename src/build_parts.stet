@@ -9,9 +9,14 @@ fn add_part(
   body: http.Body,
 ) -> http.Response {
   sent = request.compute(() => Frozen.of(uploads.parse(body.bytes)))
-  loop {
-    if try_part(builder, request, app, build, sent) is some(reply) { return reply }
-  }
+
+  // A build's parts take turns, or each one that's saved would waste all the others' merges. This
+  // only saves work, since another copy of the server may be adding one too.
+  slots.run_when_free("parts of {app}/{build}", () => 1, forever, () => {
+    loop {
+      if try_part(builder, request, app, build, sent) is some(reply) { return reply }
+    }
+  }) else fail error.unavailable("the build's other parts took too long")
 }
 
 // Merging takes too long to do in a transaction. So this returns none, and saves nothing, if the

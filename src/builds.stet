@@ -8,6 +8,7 @@ import sql { Row }
 import server/db { Page, Tx }
 import server/http { SignedIn }
 import server/owned
+import server/slots
 import server/verbs { Verbs }
 import ./access { Builder }
 import ./apps

@@ -1,16 +1,16 @@
 """What the scripts here share. `run` starts the built program, and `call` prints how long a request takes."""
-import json, os, random, subprocess, time, urllib.error, urllib.request
+import contextlib, json, os, random, subprocess, time, urllib.error, urllib.request
 
-URL, ADMIN = os.environ["URL"], "the-admin-token-for-this-script"
+URL, PORT, ADMIN = os.environ["URL"], int(os.environ["PORT"]), "the-admin-token-for-this-script"
 MAX_FUNCTIONS, MAX_CALLS = 500_000, 2_000_000
 
 
-def call(token, method, path, body=None, expect=200, quiet=False):
+def call(token, method, path, body=None, expect=200, quiet=False, url=URL):
     data = None if body is None else json.dumps(body, separators=(",", ":")).encode()
     headers = {"authorization": f"Bearer {token}", "content-type": "application/json"}
     began = time.monotonic()
     try:
-        reply = urllib.request.urlopen(urllib.request.Request(URL + path, data, headers, method=method))
+        reply = urllib.request.urlopen(urllib.request.Request(url + path, data, headers, method=method))
     except urllib.error.HTTPError as refusal:
         reply = refusal
     text = reply.read()
@@ -20,10 +20,10 @@ def call(token, method, path, body=None, expect=200, quiet=False):
     return json.loads(text) if text else None
 
 
-def wait_for_server():
+def wait_for_server(url):
     for _ in range(300):
         try:
-            return urllib.request.urlopen(URL + "/healthz").close()
+            return urllib.request.urlopen(url + "/healthz").close()
         except OSError:
             time.sleep(0.1)
     raise SystemExit("the server didn't start")
@@ -59,14 +59,22 @@ def largest_build(seed=1):
     return build_of(platforms, names, set(names[::100]), names[1:1001], calls)
 
 
-def run(scene):
-    """Calls scene(ci, lead) with those two accounts' tokens, on a server that has the app "paint"."""
-    server = subprocess.Popen([os.environ["PROGRAM"]], env={**os.environ, "ADMIN_TOKEN": ADMIN})
+@contextlib.contextmanager
+def serving(port):
+    """Runs a copy of the server, and gives its address."""
+    url = f"{URL.rpartition(':')[0]}:{port}"
+    server = subprocess.Popen([os.environ["PROGRAM"]], env={**os.environ, "ADMIN_TOKEN": ADMIN, "PORT": str(port)})
     try:
-        wait_for_server()
-        ci, lead = add_account("builder"), add_account("lead")
-        call(ADMIN, "POST", "/apps", {"name": "paint"}, 201, quiet=True)
-        scene(ci, lead)
+        wait_for_server(url)
+        yield url
     finally:
         server.terminate()
         server.wait()
+
+
+def run(scene):
+    """Calls scene(ci, lead) with those two accounts' tokens, on a server that has the app "paint"."""
+    with serving(PORT):
+        ci, lead = add_account("builder"), add_account("lead")
+        call(ADMIN, "POST", "/apps", {"name": "paint"}, 201, quiet=True)
+        scene(ci, lead)
