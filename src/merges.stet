@@ -1,8 +1,12 @@
 // Adds a part to a build. Each numbers its functions and platforms in its own way, so they're
 // matched by name.
 import ./call_graph { Call, CallGraph, Function, FunctionId, PlatformId, PlatformSet }
-import ./names { Symbol }
+import ./chains { Chain, Step }
+import ./names { Name, Symbol }
+import ./threads { Handoff }
 import ./uploads
+
+part proofs/merges
 
 // What comes of sending a part to a build. Only `grown` changes it.
 pub type Outcome = grown(CallGraph) | retry | has_platform | slow_differs(Symbol) | over(Limit)
@@ -15,7 +19,92 @@ pub table Limit | most: Int                | unit: Literal {
   bytes         | uploads.max_bytes        | "bytes"
 }
 
+// A call or an entry on one platform, in terms that are the same in every graph.
+data NamedCall { caller: Symbol?, callee: Symbol, via: Handoff, platform: Name }
+
+spec fn NamedCall.ids_in(self, graph: CallGraph) -> Call? {
+  callee = try graph.function_named(@callee)
+  name = @caller else return Call { caller: none, callee, via: @via }
+  Call { caller: try graph.function_named(name), callee, via: @via }
+}
+
+spec fn lists(graph: CallGraph, call: NamedCall) -> Bool {
+  call.ids_in(graph) is some(ids)
+    and graph.platform_named(call.platform) is some(platform)
+    and graph.has_call(ids, platform)
+}
+
+spec fn disagree_on(name: Symbol, build: CallGraph, sent: CallGraph) -> Bool {
+  build.functions.get(name) is some(known)
+    and sent.functions.get(name) is some(function)
+    and known.slow != function.slow
+}
+
+// A function keeps the first location that it's given.
+spec fn has_functions_of_both(
+  both: Map<Symbol, Function>,
+  earlier: Map<Symbol, Function>,
+  later: Map<Symbol, Function>,
+) -> Bool {
+  every name: Symbol {
+    both.get(name)
+      == if earlier.get(name) is some(known) {
+        some(Function { slow: known.slow, location: known.location else later.get(name)?.location })
+      } else {
+        later.get(name)
+      }
+  }
+}
+
+// The build has all of the part's functions and platforms, with just its entries and calls there.
+spec fn repeats(sent: CallGraph, build: CallGraph) -> Bool {
+  (every name, _ in sent.functions { build.functions.has(name) })
+    and (every name in sent.platforms { build.platforms.has(name) })
+    and every call: NamedCall {
+      if sent.platforms.has(call.platform) { lists(build, call) == lists(sent, call) }
+    }
+}
+
 pub fn add_part(build: CallGraph, sent: CallGraph) -> Outcome {
+  // The whole has just what the two have. Nothing is dropped, added or moved to another platform.
+  claim if result is :grown(whole) {
+    is_permutation(whole.platforms, build.platforms + sent.platforms)
+      and has_functions_of_both(whole.functions, build.functions, sent.functions)
+      and every call: NamedCall {
+        lists(whole, call) == (lists(build, call) or lists(sent, call))
+      }
+  }
+
+  // So each platform has just the routes that it had in the one that brought it.
+  claim every chain: Chain, platform: Name {
+    if result is :grown(whole) {
+      chain.is_route_on(platform, whole)
+        == (chain.is_route_on(platform, build) or chain.is_route_on(platform, sent))
+    }
+  } by {
+    if result is :grown(whole) {
+      routes_by_name(chain, platform, whole)
+      routes_by_name(chain, platform, build)
+      routes_by_name(chain, platform, sent)
+    }
+  }
+
+  // A disagreement on what's slow is always found, and comes before any other answer.
+  claim if result is :slow_differs(name) {
+    disagree_on(name, build, sent)
+  } else {
+    every name: Symbol { not disagree_on(name, build, sent) }
+  }
+
+  // A part is added or over a limit just if its platforms are all new.
+  claim if result is not :slow_differs(_) {
+    (result is :grown(_) | :over(_))
+      == every name in sent.platforms { not build.platforms.has(name) }
+  }
+
+  // Nothing is lost by taking a part for a retry.
+  claim if result is :retry { repeats(sent, build) }
+
   for name, function in sent.functions {
     if build.functions.get(name) is some(known) and known.slow != function.slow {
       return :slow_differs(name)
@@ -45,8 +134,9 @@ pub fn add_part(build: CallGraph, sent: CallGraph) -> Outcome {
   :grown(whole)
 }
 
-// The build has all of the part's functions and platforms, with just its entries and calls there.
 fn is_retry(build: CallGraph, sent: CallGraph) -> Bool {
+  claim if result { repeats(sent, build) }
+
   if not sent.functions.all((name, _) => build.functions.has(name)) { return false }
 
   var own = PlatformSet {}
@@ -59,47 +149,73 @@ fn is_retry(build: CallGraph, sent: CallGraph) -> Bool {
   })
 }
 
-// A function keeps the first location that it's given.
 fn functions_of_both(
   earlier: Map<Symbol, Function>,
   later: Map<Symbol, Function>,
 ) -> Map<Symbol, Function> {
+  claim has_functions_of_both(result, earlier, later)
+
   var functions = copy earlier
   for name, function in later {
     edit kept = functions.get_or_insert(name, function)
     if kept.location is none { kept.location = function.location }
   }
 
-  var listed = functions.into_list()
-  listed.sort_by(((name, _)) => name[..])
-  Map.of_pairs(listed)
+  by_name(functions)
 }
 
-// `graph` has all of the source's functions and platforms.
+fn by_name(take unordered: Map<Symbol, Function>) -> Map<Symbol, Function> {
+  claim every name: Symbol { result.get(name) == (old unordered).get(name) }
+
+  var functions = unordered.into_list()
+  functions.sort_by(((name, _)) => name[..])
+  Map.of_pairs(functions)
+}
+
 fn copy_calls(edit graph: CallGraph, source: CallGraph) {
+  proved require every name in source.platforms { graph.platforms.has(name) }
+  claim identical(graph, CallGraph { ..old graph, calls: graph.calls })
+  claim every call: NamedCall {
+    lists(graph, call) == (lists(old graph, call) or lists(source, call))
+  }
+
   function_ids = source.functions.map((name, _) => {
     graph.function_named(name) else panic("the graph has each of the source's functions")
   })
 
-  platform_ids = source.platforms.map(name => {
-    graph.platform_named(name) else panic("the graph has each of the source's platforms")
-  })
-
+  source_platforms = graph.platforms.map(name => source.platform_named(name))
   for call, platforms in source.calls {
+    invariant identical(graph, CallGraph { ..old graph, calls: graph.calls })
+    invariant every named: NamedCall {
+      lists(graph, named)
+        == (lists(old graph, named)
+          or (lists(source, named) and named.ids_in(source) is some(ids) and not _rest.has(ids)))
+    }
+
     renumbered = Call {
       caller: call.caller.map(caller => function_ids[caller]),
       callee: function_ids[call.callee],
       via: call.via,
     }
 
-    uploads.add_call(edit graph, renumbered, renumber(platforms, platform_ids))
+    prove every named: NamedCall {
+      (named.ids_in(graph) == renumbered) == (named.ids_in(source) == call)
+    }
+
+    uploads.add_call(edit graph, renumbered, renumber(platforms, source_platforms))
   }
 }
 
-fn renumber(platforms: PlatformSet, new_ids: [PlatformId]) -> PlatformSet {
+// `old_ids` has the id that each platform had before, if any.
+fn renumber(platforms: PlatformSet, old_ids: [PlatformId?]) -> PlatformSet {
+  claim every platform: PlatformId {
+    result.has(platform)
+      == (platform < old_ids.size and old_ids[platform] is some(id) and platforms.has(id))
+  }
+
   var renumbered = PlatformSet {}
-  for at, id in new_ids {
-    if platforms.has(PlatformId(at)) { renumbered.add(id) }
+  for at, old_id in old_ids {
+    if old_id is some(id) and platforms.has(id) { renumbered.add(PlatformId(at)) }
   }
 
   renumbered
