@@ -53,6 +53,7 @@ api $CI /apps/paint/builds/101/verdict    # "is_clean":true
 | `POST` or `DELETE /accounts/:account/token` | admin | Replaces or revokes an account's token |
 | `POST /apps` | admin | Adds an app |
 | `PUT /apps/:app/builds/:build` | builder | Uploads a build. Sending it again is 200, and changing it is 409 |
+| `POST /apps/:app/builds/:build/parts` | builder | Starts a build, or adds some platforms to it |
 | `DELETE /apps/:app/builds/:build` | builder | Deletes a build, unless it's the baseline (409 `is_baseline`) |
 | `GET /apps/:app/builds/:build/report` | all | The shortest chains that aren't excused or covered by the baseline, by cause |
 | `GET /apps/:app/builds/:build/verdict` | all | `is_clean`, each platform's count of causes, and the ids of excuses that match nothing in the build |
@@ -77,6 +78,23 @@ system starts, on the `interface` thread or a `background` one. A call or an ent
 | `background_wait` | on another thread, and the caller waits | is held if the caller holds it |
 | `interface` | on the interface thread | is held |
 
+**A part** is an upload for some of a build's platforms, so that each platform's job can send its
+own, in any order or at once. Its calls and entries without `platforms` exist on all of the part's.
+Functions are matched by name, and each keeps the first `location` that it's given.
+
+| Answer | When |
+|-|-|
+| 201 | The part started the build, or was added to it. The answer describes the whole build |
+| 409 `slow_differs` | The part and the build disagree on a function's `slow`. The message names it |
+| 200 | It's a retry: the build has all of its functions and platforms, with just its entries and calls there |
+| 409 `has_platform` | It isn't a retry, and the build has one of its platforms |
+| 400 | It isn't a valid upload on its own, or the whole build would pass a limit under Sizes |
+| 409 `is_baseline` | The build is the baseline, and the part has a chain that can freeze the window. Only a lead can add to what the baseline covers |
+
+A `PUT` is compared with the whole build. A report or a verdict is about the parts that have arrived,
+so ask once they all have, or check that the verdict lists each of your platforms. Wait for them all
+before making a build the baseline, too.
+
 **A report** has up to `limit` causes (20, at most 100), each with up to `chains` chains (3, at most
 100) and `has_more_chains`. Narrow it with `platform`, `entry` or `function`. Each step shows its
 `thread`: `interface`, `background`, or `awaited` for one that the interface thread is waiting for.
@@ -97,6 +115,11 @@ counts as excused in all of the app's builds, so only new arrivals fail.
 128 MiB. A report on one that large took 8 to 18 s, by the machine, and under 1 GB. It took 47 s when
 nearly all of the build lay in one recursion behind a dispatcher. An app may have 20,000 excuses, with
 32 MiB of steps, and each is sent in at most 128 MiB.
+
+A build that's sent in parts has the same limits, with what its parts share counted once. Its 128 MiB
+are counted as if it were one compact upload in which no call or entry lists its `platforms`. The
+largest part took 4 to 6 s, or 14 s to be refused by the baseline's build. A build's parts take turns,
+and the wait counts toward their 2 minutes. Sixteen of the largest at once took 58 s, and 6.4 GB in all.
 
 Against a baseline as large, the largest build took 15 to 45 s for a report, a verdict or a move, and
 under 1 GB. Covered routes are never listed, so their number doesn't matter: with 2^60 of them behind
@@ -122,6 +145,12 @@ that platform if nobody has excused it there, and the baseline doesn't cover it 
 Proved, for every build, set of excuses and baseline:
 - **Uploads.** If one is accepted, its graph has just the functions, platforms, entries and calls
   that it lists, with each entry and call on just its own platforms.
+- **Parts.** Once one is added, the build has just the platforms, functions, entries and calls that it
+  or the part had, and each function keeps its first location. So each platform has just the routes
+  of the part that brought it, in whatever order they came. A part gets `slow_differs` exactly when it
+  disagrees with the build on a function's `slow`. It's only added if its platforms are all new, and
+  only taken for a retry if the build has all of its functions and platforms, with just its entries
+  and calls there.
 - **A report makes nothing up.** Each chain ends in its cause's slow function, and meets the
   report's filters. Of the platforms asked about, it names just those where it's an open route, and
   there's at least one. A cause has at least one chain, and names no platform without an open route.
@@ -145,13 +174,17 @@ and under a baseline by its search for reachable nodes. Those are checked each t
 a wrong one would be such a panic.
 
 Only tested, against a plain model that tries every route. One such test takes random uploads,
-excuses, withdrawals and baselines in two apps through the server and its database:
+parts, excuses, withdrawals and baselines in two apps through the server and its database:
 - Reading JSON, accepting a valid upload, saving and loading, and keeping apps apart.
 - That the handlers give the proved functions the right build, excuses and baseline, and send their
   answers. That includes `baseline=ignore`, and which moves of the baseline are refused.
+- That every retry of a part is known for one, that a part within the limits is added, that a `PUT`
+  of the same whole gets 200, and which parts the baseline's build refuses.
 - Each step's `thread`, `location` and `new_on`, the order of causes and of ties, and that
   `has_more_chains` is false when there are no more.
 
 Only tested, by examples: refusing a bad upload or filter, signing in, which role each route needs,
-retries, writes at the same time, quotas, and the time that the largest builds, excuses and baselines
-take. slow/baselines.py has the sizes that take too long for `stet test --scripts`.
+retries, writes at the same time, quotas, the limits on a build's parts, and the time that the largest
+builds, parts, excuses and baselines take. That no part is lost is tested with parts that race each
+other, a deletion and a baseline, under faults, and on two copies of the server. slow/ has the sizes
+that take too long for `stet test --scripts`.
