@@ -137,41 +137,41 @@ toward an excuse's 128 MiB, so leave it out of a chain of over 10,000 steps that
 
 ## What's proved, and what's tested
 
-A *route* here is a chain that can freeze the window and has no loop, as NOTES.md defines it. It
-starts at an entry, all of its calls exist on one platform, some step puts the work on the interface
-thread, no later step hands it off without waiting, and it ends in a slow function. It's *open* on
-that platform if nobody has excused it there, and the baseline doesn't cover it there.
+A *route* is a chain that can freeze the window on one platform. It starts at a listed entry, all of
+its calls exist on that platform, and it ends in a slow function with the window held. It never comes
+back to a function, unless the window is held on just one of the two visits. So a new way round a
+recursion isn't a new route. A route is *open* on a platform if no excuse or baseline covers it there.
 
 Proved, for every build, set of excuses and baseline:
-- **Uploads.** If one is accepted, its graph has just the functions, platforms, entries and calls
-  that it lists, with each entry and call on just its own platforms.
-- **Parts.** Once one is added, the build has just the platforms, functions, entries and calls that it
-  or the part had, and each function keeps its first location. So each platform has just the routes
-  of the part that brought it, in whatever order they came. A part gets `slow_differs` exactly when it
-  disagrees with the build on a function's `slow`. It's only added if its platforms are all new, and
-  only taken for a retry if the build has all of its functions and platforms, with just its entries
-  and calls there.
-- **A report makes nothing up.** Each chain ends in its cause's slow function, and meets the
-  report's filters. Of the platforms asked about, it names just those where it's an open route, and
-  there's at least one. A cause has at least one chain, and names no platform without an open route.
-- **A report hides nothing,** whatever else is excused, and with any filters. Each open route that
-  was asked about is shown, or its cause is due on a later page, or its cause names the platform,
-  is full of chains that are no longer, and has `has_more_chains`. Only a full page has a `next`.
-- **A cause's chains** come shortest first, and none comes twice.
-- **A verdict** is clean exactly when no route is open on any platform, and its counts are exact.
-- **Excuses.** A new one's chain passes its check exactly when it's a route on each of its platforms
-  in the named build. A saved one covers that chain on those platforms, and nothing else. It's
-  listed as unused exactly when its chain is a route on none of them.
-- **A baseline** covers a chain on a platform exactly when it's a route on the platform of that name
-  in the baseline's build. So by the above, it hides no other route, and none that it covers is shown
-  or counted.
-- **Roles.** A signed-in caller is admitted as a lead or a builder exactly when that's their role.
+- **An upload** that's accepted gives a build with just the functions, platforms, entries and calls
+  that it lists. Each entry and call is on just its own platforms.
+- **Adding a part** drops nothing and makes nothing up. Each platform has just the routes of the part
+  that brought it, in whatever order the parts came. Each function keeps its first location.
+- **A part's answer** is `slow_differs` exactly when it disagrees with the build on a function's
+  `slow`. It's only added if its platforms are all new. It's only taken for a retry if the build has
+  all of its functions and platforms, with just its entries and calls there.
+- **A report makes nothing up.** Each chain meets the filters and ends in its cause's slow function.
+  It's an open route on at least one platform that you asked about, and names just those where it is.
+  Each cause has a chain, and names only platforms where it has an open route.
+- **A report hides no cause.** Each open route that meets the filters has its cause listed, with that
+  platform, on this page or a later one. Only a full page has a `next`.
+- **A cause shows its shortest chains,** shortest first, and none twice. It only leaves one out if it
+  has as many as you asked for, and it then says `has_more_chains`.
+- **A verdict** is clean exactly when no route is open on any platform that the build has so far. It
+  says nothing of a part that's yet to come, or was refused. Its counts are exact.
+- **An excuse** passes the check of its chain exactly when that's a route in the named build, on each
+  of the excuse's platforms. It covers that chain on those platforms, and nothing else. It's listed as
+  unused exactly when its chain is a route on none of them.
+- **A baseline** covers a chain on a platform exactly when its own build has that route there. So it
+  hides no other route, and none that it covers is shown or counted.
+- **The checks for a lead and a builder** each pass just the callers who are signed in with that role.
+  Finding a token's role, and making the right check for each request, are only tested.
 
-The proofs start once an upload's JSON or the saved rows have been read, and stop before a reply is
-written as JSON. They don't say that a request finishes: one that panics, or runs out of time or
-memory, fails with no report or verdict. The search skips dead ends by a library's dominator tree,
-and under a baseline by its search for reachable nodes. Those are checked each time they're made, and
-a wrong one would be such a panic.
+The proofs have two limits:
+- They start once the JSON or the saved rows have been read, and stop before anything is saved or sent.
+- They don't promise an answer. A request that runs out of time or memory fails with no report or
+  verdict, and under a baseline that can happen even to a small build (see REVIEWS.md). The search's
+  shortcuts are checked each time they're worked out, and a wrong one would fail the request too.
 
 Only tested, against a plain model that tries every route. One such test takes random uploads,
 parts, excuses, withdrawals and baselines in two apps through the server and its database:
@@ -183,7 +183,7 @@ parts, excuses, withdrawals and baselines in two apps through the server and its
 - Each step's `thread`, `location` and `new_on`, the order of causes and of ties, and that
   `has_more_chains` is false when there are no more.
 
-Only tested, by examples: refusing a bad upload or filter, signing in, which role each route needs,
+Only tested, by examples: refusing a bad upload or filter, signing in, which role each request needs,
 retries, writes at the same time, quotas, the limits on a build's parts, and the time that the largest
 builds, parts, excuses and baselines take. That no part is lost is tested with parts that race each
 other, a deletion and a baseline, under faults, and on two copies of the server. slow/ has the sizes
