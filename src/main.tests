@@ -398,7 +398,9 @@ test "a retry adds nothing twice, even if a reply is lost" {
 
 // ## Verdicts
 
-fn Team.verdict(self, build: Str) -> Reply { @ci.get("/apps/paint/builds/{build}/verdict") }
+fn Team.verdict(self, build: Str, query: Str = "") -> Reply {
+  @ci.get("/apps/paint/builds/{build}/verdict?{query}")
+}
 
 test "a build is clean only once every chain is excused on every platform" {
   with_team(team => {
@@ -991,6 +993,52 @@ test "a move isn't saved for a build that gains a part while it's being checked"
     }))
 
     expect statuses is [200, 409] | [409, 201]
+  })
+}
+
+// ## The platforms that a verdict needs
+
+test "a build whose part was refused gets no verdict that needs that platform" {
+  with_team(team => {
+    harmless = with_function(part_l(), UploadedFunction { name: "write" })
+    expect team.send_part("7", harmless).status() == 201
+    expect team.send_part("7", part_l(["windows"])).text_at("code") == "slow_differs"
+    expect team.is_clean("7")
+
+    for rest in ["", "&baseline=ignore"] {
+      expect team.verdict("7", "needs=linux{rest}").body == team.verdict("7").body
+      refusal = team.verdict("7", "needs=linux,windows,macos{rest}")
+      expect refusal.status() == 409 and refusal.text_at("code") == "missing_platform"
+      expect ["linux", "windows", "macos"].map(name => refusal.text_at("error").contains(name))
+        == [false, true, true]
+    }
+
+    for query in [
+      "needs=", "needs", "needs=linux,", "needs=,linux", "needs=linux,+windows", "needs=a/b",
+      "needs=%ff", "needs=windows&needs=linux", "needs=linux&needs=linux", "need=windows",
+      "platform=windows", "platform=", "Needs=windows", "needs=linux&windows", "=windows",
+      "needs=linux;needs=windows", "baseline=ignore&baseline=ignore",
+    ] {
+      expect team.verdict("7", query).status() == 400
+    }
+  })
+}
+
+test "once the platforms that it needs have arrived, a verdict is about the whole build" {
+  with_team(team => {
+    expect team.send_part("7", part_of(["interface:main"], ["linux"])).status() == 201
+    expect team.verdict("7", "needs=linux,windows").status() == 409
+
+    expect team.send_part("7", part_of(["interface:main", "main write"], ["windows"])).status()
+      == 201
+    for needs in ["linux,windows", "linux", "windows,linux,linux", "linux%2Cwindows"] {
+      verdict = team.verdict("7", "needs={needs}")
+      expect verdict.status() == 200 and verdict.json_at("is_clean") == "false"
+      expect verdict.json_at("platforms")
+        == `[{"platform":"linux","causes":0},{"platform":"windows","causes":1}]`
+    }
+
+    expect team.verdict("8", "needs=linux").status() == 404
   })
 }
 
