@@ -173,7 +173,31 @@ pub fn Mirror.expect_agreement(self, edit rng: random.Rng) {
       baseline: some(baseline),
     }
 
+    @expect_needs_met(edit rng, build, query, verdict.body)
     @expect_report(edit rng, build, baseline, open)
+  }
+}
+
+const every_platform: List<Name> = ["android", "bsd", "linux", "macos", "windows"]
+
+// Whatever became of its parts, a build only gets its verdict if it has each platform that's named.
+// A query that says anything else is refused.
+fn Mirror.expect_needs_met(self, edit rng: random.Rng, build: Str, query: Str, verdict: Str) {
+  needs = some_of(edit rng, every_platform)
+  slip = if rng.below(4) == 0 { ["need", "needs", "platform", "limit"][rng.below(4)] } else { none }
+  var pairs: List<Text> = [query, "needs={needs.join(",")}"]
+  if slip is some(name) { pairs.push("{name}={needs[0]}") }
+  rng.shuffle(edit pairs)
+
+  reply = @team.ci.get("{@path_of(build)}/verdict?{pairs.join("&")}")
+  missing = needs.filter(name => not @builds[build].platforms.has(name))
+  if slip is not none {
+    expect reply.status() == 400
+  } else if missing.is_empty() {
+    expect reply.status() == 200 and reply.body == verdict
+  } else {
+    expect reply.status() == 409 and reply.text_at("code") == "missing_platform"
+    expect every_platform.all(name => reply.text_at("error").contains(name) == missing.has(name))
   }
 }
 
