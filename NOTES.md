@@ -1,17 +1,5 @@
 # Notes
 
-## Open questions about the spec
-- **May a part add routes to the baseline's build?** The ticket on parts says that a part is added to
-  any build, but a builder could then widen what the baseline covers, against rule 11. So such a part
-  gets 409 `is_baseline`. A retry still gets 200, and a part that has no route is still added. The
-  other way would be to take the part, and have a baseline cover only the platforms that it was set with.
-- **What counts toward the 128 MiB of a build that's sent in parts?** For now, its size as one upload
-  that has each function, entry and call once, with no spaces, escapes or default values. A call's or an
-  entry's `platforms` isn't counted, since no part has to list them. So a build may be accepted in parts
-  that's too long to `PUT`.
-- **Should a build say which platforms it's waiting for?** For now it doesn't. Its verdict is about the
-  platforms that have arrived, so it can be clean until another part comes.
-
 ## Rules that must always hold
 In 4, 5, 7 and 8, a route that the app's baseline covers on a platform counts as excused there.
 
@@ -34,6 +22,7 @@ In 4, 5, 7 and 8, a route that the app's baseline covers on a platform counts as
 12. A build that's sent in parts has the same chains as if it were sent whole, in whatever order the
     parts arrive.
 13. No accepted part is lost, even when several arrive at once, and a refused one changes nothing.
+14. A build is never called clean while it lacks a platform that I said it needs.
 
 ## Other rules
 - A "shared cause" is the slow function that chains end in. A report has one group for each, with its
@@ -61,6 +50,13 @@ In 4, 5, 7 and 8, a route that the app's baseline covers on a platform counts as
   or platform that's listed twice, an empty list of platforms, or a platform with no entry.
 - A part is checked in this order: as an upload (400), `slow_differs`, a retry or `has_platform`, the
   whole build's limits (400), and `is_baseline`.
+- The baseline's build refuses a part that has a route, since a builder could otherwise widen what the
+  baseline covers. A retry still gets 200, and a part that has no route is still added.
+- The 128 MiB of a build that's sent in parts leave out its calls' and entries' `platforms`, and any
+  spaces, escapes or default values. So a build may be accepted in parts that's too long to `PUT`.
+- A build doesn't say which platforms it's waiting for: whoever asks for the verdict does. Without
+  `needs`, a build can be clean until another part comes.
+- A verdict is checked in this order: its query (400), the app and the build (404), and `needs` (409).
 - Locations make no difference to whether a part is a retry, and a retry doesn't add one.
 - Any builder may add a part to any build. A part for a build that's been deleted starts a new one.
 - A report's filter that names nothing in the build is refused, and doesn't give an empty report.

@@ -42,7 +42,7 @@ api $ANN /apps/paint/excuses --json '{
   "steps": [{"function": "on_click", "via": "interface"},
             {"function": "save", "via": "background_wait"}, {"function": "write", "via": "direct"}]}'
 
-api $CI /apps/paint/builds/101/verdict    # "is_clean":true
+api $CI '/apps/paint/builds/101/verdict?needs=linux,windows'    # "is_clean":true
 ```
 
 ## The API
@@ -91,9 +91,13 @@ Functions are matched by name, and each keeps the first `location` that it's giv
 | 400 | It isn't a valid upload on its own, or the whole build would pass a limit under Sizes |
 | 409 `is_baseline` | The build is the baseline, and the part has a chain that can freeze the window. Only a lead can add to what the baseline covers |
 
-A `PUT` is compared with the whole build. A report or a verdict is about the parts that have arrived,
-so ask once they all have, or check that the verdict lists each of your platforms. Wait for them all
-before making a build the baseline, too.
+A `PUT` is compared with the whole build. A report or a verdict is about the parts that have arrived.
+Wait for them all before making a build the baseline.
+
+**A verdict** should be told which platforms you expect, as in `verdict?needs=linux,windows`. If the
+build lacks any, the answer is 409 `missing_platform`, which names them. Otherwise it's about the whole
+build. An empty or invalid name gets 400, as does a query that has any name but `needs` and `baseline`,
+or has one twice.
 
 **A report** has up to `limit` causes (20, at most 100), each with up to `chains` chains (3, at most
 100) and `has_more_chains`. Narrow it with `platform`, `entry` or `function`. Each step shows its
@@ -157,8 +161,9 @@ Proved, for every build, set of excuses and baseline:
   platform, on this page or a later one. Only a full page has a `next`.
 - **A cause shows its shortest chains,** shortest first, and none twice. It only leaves one out if it
   has as many as you asked for, and it then says `has_more_chains`.
-- **A verdict** is clean exactly when no route is open on any platform that the build has so far. It
-  says nothing of a part that's yet to come, or was refused. Its counts are exact.
+- **A verdict** is clean exactly when no route is open on any platform that the build has so far. Its
+  counts are exact. It's given exactly when the build has every platform in `needs`, and otherwise just
+  the missing ones are named. Reading `needs` from the query is only tested.
 - **An excuse** passes the check of its chain exactly when that's a route in the named build, on each
   of the excuse's platforms. It covers that chain on those platforms, and nothing else. It's listed as
   unused exactly when its chain is a route on none of them.

@@ -57,7 +57,10 @@ fn try_part(
       http.json(201, json.encode(grown))
     }
     :retry => http.json(200, json.encode(before))
-    :slow_differs(function) => slow_differs(function)
+    :slow_differs(function) => conflict(
+      "The part and the build disagree on `slow` for the function {function}",
+      "slow_differs",
+    )
     :has_platform => fail error.conflict(
       "The build already has one of those platforms, and this part isn't what it has there.",
       code: "has_platform",
@@ -95,10 +98,4 @@ fn replace_graph(
     where id = {before.id} and platforms = {before.platforms}::text[]
     returning {build_columns}
     """)
-}
-
-// This has the form of any other refusal, but an Error's message can't hold a caller's text.
-fn slow_differs(function: Symbol) -> http.Response {
-  message = "The part and the build disagree on `slow` for the function {function}"
-  http.json(409, json.object().put("error", message).put("code", "slow_differs").finish())
 }

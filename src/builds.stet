@@ -91,6 +91,11 @@ fn insert(edit tx: Tx, builder: Builder, app_id: Int, build: Name, graph: Encode
     """)
 }
 
+// This has the form of any other refusal, but an Error's message can't hold a caller's text.
+pub fn conflict(message: Str, code: Str) -> http.Response {
+  http.json(409, json.object().put("error", message).put("code", code).finish())
+}
+
 // The newest come first.
 fn list_builds(
   _: SignedIn<Text>,

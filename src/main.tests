@@ -1124,7 +1124,7 @@ fn set_up_team(name: Str) -> Customer {
     "/apps/{name}/builds",
     "/apps/{name}/excuses",
     "{build}/report?entry=click",
-    "{build}/verdict",
+    "{build}/verdict?needs=linux",
   ] {
     expect team.dev.get(path).status() == 200 and anonymous().get(path).status() == 401
   }

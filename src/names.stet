@@ -14,6 +14,9 @@ fn is_name(text: Str) -> Bool {
 expect is_name("v1.2-rc_3") and is_name("a".repeat(100))
 expect not is_name(each("", "..", "a/b", "a b", "é", "a".repeat(101)))
 
+pub type Names = Text
+  where it.split(',').all(name => is_name(name)), "must be valid names, with commas between"
+
 // A function's name, or its place in the source. C++ templates make for long names.
 pub type Symbol = Text
   where 1 <= it.size <= 4096 and not it.has(0), "must be 1 to 4096 bytes, with no NUL"

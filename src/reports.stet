@@ -2,6 +2,7 @@
 // baseline.
 import error
 import json { Json }
+import url
 import server/db
 import server/http { SignedIn }
 import server/verbs { Verbs }
@@ -11,7 +12,7 @@ import ./builds { SavedGraph }
 import ./call_graph { CallGraph, FunctionId, PlatformId }
 import ./excuses { SavedExcuses }
 import ./findings { CauseCount, ChainCount, PlatformVerdict, Wanted }
-import ./names { Name, Symbol }
+import ./names { Name, Names, Symbol }
 
 pub fn add_routes(edit router: http.Router<Text>) {
   router.with(builds.graph_limits, large => {
@@ -123,23 +124,65 @@ data ShownVerdict {
 
 ShownVerdict is Json { writes_null = true }
 
+data VerdictQuery { needs: Names? = none }
+VerdictQuery is http.Query { null_is_none = false }
+
 fn show_verdict(
   _: SignedIn<Text>,
   request: http.Request,
   app: Name,
   build: Name,
+  query: VerdictQuery,
   asked: BaselineQuery,
-) -> ShownVerdict {
+) -> http.Response {
+  check_verdict_query(request)
+  needs = if query.needs is some(listed) { listed.split(',').map(name => Name(name)) } else { [] }
   (saved_graph, saved_excuses, saved_baseline) = load(app, build, asked)
-  request.compute(() => {
-    graph = saved_graph.graph()
-    excused = saved_excuses.excused(saved_baseline.map(saved => saved.baseline()))
-    verdict = findings.verdict(graph, excused)
-    ShownVerdict {
-      is_clean: verdict.is_clean,
-      platforms: verdict.platforms,
-      unused_excuses: saved_excuses.unused_in(graph),
-      baseline: excused.baseline?.name,
+  match request.compute(() => judge(saved_graph.graph(), needs, saved_excuses, saved_baseline)) {
+    :verdict(shown) => http.json(200, json.encode(shown))
+    :lacks(missing) => builds.conflict(
+      "The build doesn't have these platforms: {missing.join(", ")}",
+      "missing_platform",
+    )
+  }
+}
+
+// The server refuses a name that's read and comes twice, but ignores one that isn't read. Then a
+// misspelled `needs` would pass a build.
+fn check_verdict_query(request: http.Request) {
+  (_, query) = request.target().cut('?')
+  if url.parse_query(query else "").any(param => param.name[..] is not "needs" | "baseline") {
+    fail error.bad_request("A verdict's query can only have needs and baseline.")
+  }
+}
+
+type Judgment = verdict(ShownVerdict) | lacks(List<Name>)
+
+fn judge(
+  graph: CallGraph,
+  needs: [Name],
+  saved_excuses: SavedExcuses,
+  saved_baseline: SavedBaseline?,
+) -> Judgment {
+  // A build gets a verdict just if it has every platform that's needed.
+  claim (result is :verdict(_)) == every name in needs { graph.platforms.has(name) }
+
+  // Otherwise, just those that it lacks are named.
+  claim every name: Name {
+    if result is :lacks(missing) {
+      missing.has(name) == (needs.has(name) and not graph.platforms.has(name))
     }
+  }
+
+  missing = Set.of(needs.filter(name => not graph.platforms.has(name))).keys()
+  if not missing.is_empty() { return :lacks(missing) }
+
+  excused = saved_excuses.excused(saved_baseline.map(saved => saved.baseline()))
+  verdict = findings.verdict(graph, excused)
+  :verdict(ShownVerdict {
+    is_clean: verdict.is_clean,
+    platforms: verdict.platforms,
+    unused_excuses: saved_excuses.unused_in(graph),
+    baseline: excused.baseline?.name,
   })
 }
