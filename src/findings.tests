@@ -140,12 +140,12 @@ fn event_loop() -> List<Text> {
 }
 
 // The report on a build that adds some calls to its baseline. The verdict has to agree with it.
-fn arrivals_in(baseline: List<Text>, added: List<Text>) -> Report {
+fn arrivals_in(baseline: List<Text>, added: List<Text>, chains: ChainCount = 3) -> Report {
   var excused = Excused()
   excused.baseline = Baseline { name: "1", graph: graph_of(baseline.map(line => line[..])) }
   lines = baseline + added
   build = graph_of(lines.map(line => line[..]))
-  found = report(build, excused, Wanted { ..everything, chains: 3 })
+  found = report(build, excused, Wanted { ..everything, chains })
   expect verdict(build, excused).platforms.all(platform => platform.causes == found.causes.size)
   found
 }
@@ -207,6 +207,22 @@ test "hundreds of dispatchers in one recursion may each gain a handler" {
   }
 
   expect arrivals_in(baseline, added).causes.is_empty()
+}
+
+test "a small build's new routes are found in time, though its dialogs run the dispatcher again" {
+  count = each(30, 90)
+  var baseline: List<Text> = ["interface:main", "main dispatch"], added = List<Text>()
+  for n in 0..count {
+    baseline.extend(["main cmd{n}", "dispatch on{n}"])
+    baseline.extend(["cmd{n} write", "cmd{n} on{n}", "cmd{n} dispatch"])
+    added.push("on{n} cmd{n}")
+  }
+
+  [cause] = arrivals_in(baseline, added, chains: 100).causes else panic("only `write` is slow")
+  expect cause.function == "write" and cause.has_more_chains
+  expect cause.chains.map(chain => chain.steps.size)
+    == List.filled(count, 5) + List.filled(100 - count, 6)
+  expect cause.chains.all(chain => chain.steps[chain.steps.size - 3].function.starts_with("on"))
 }
 
 // ## Against the model
