@@ -251,3 +251,44 @@ test "a recursion's new hop is seen to be no way to its own gate" {
   bounds = graph.bounds_of(Set.of([hop(1, 2)]), graph.distances)
   expect not graph.may_have_new_way(graph.branch_to(1, none), bounds)
 }
+
+// ## Graphs that have few paths
+
+// A few shared nodes, and many copies of one small tangle, as an app has many like commands. Node 1
+// is its entry, and 2 is its goal.
+fn repeated_tangle(seed: Int, copies: Int) -> Sample {
+  var rng = random.new(u64(seed)), hops = Set.of([hop(0, 1), hop(1, 3)]), new = Set<Hop>()
+  (common, own) = (4 + rng.below(2), 2 + rng.below(2))
+  for _ in 0..6 + rng.below(4) {
+    (from, to) = ([1, 3, common - 1][rng.below(3)], 2 + rng.below(common - 2))
+    (one, other, kind, is_new) = (rng.below(own), rng.below(own), rng.below(3), rng.below(5) == 0)
+    for first in common..common + 3 * copies by 3 {
+      added = [hop(from, first + one), hop(first + one, to), hop(first + one, first + other)][kind]
+      hops.add(added)
+      if is_new { new.add(added) }
+    }
+  }
+
+  Sample { graph: Graph.new(common + 3 * copies, hops.keys()), hops: hops.keys(), new }
+}
+
+// These are too large for the model, so the plain search lists their paths.
+test "the new paths of any graph with at most 1,000 hops and 10,000 paths are found in time" {
+  var tried = 0
+  for seed in 0..1500 {
+    sample = repeated_tangle(seed, 30)
+    if not sample.graph.reaches(2) or sample.new.is_empty() { continue }
+    every_one = sample.graph.search(2, 10_001, _ => false)
+    if every_one.size > 10_000 { continue }
+
+    var memo = Memo()
+    arrivals = Arrivals(sample.graph, sample.new, [2], edit memo)
+    found = sample.graph.shortest_paths(2, 101, arrivals, edit memo, _ => false)
+    wanted = every_one.filter(path => path.any(step => sample.new.has(step)))
+    expect Set.of(found).size == found.size and Set.of(wanted).has_all(Set.of(found))
+    expect found.map(path => path.size) == wanted.map(path => path.size).first_items(101)
+    tried += 1
+  }
+
+  expect tried > 300
+}
