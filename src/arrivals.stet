@@ -37,7 +37,15 @@ pub fn Arrivals.new(graph: Graph, take new: Set<Hop>, goals: [Node], edit memo: 
 
   loop {
     arrivals.spread(graph)
-    if not arrivals.search_doubtful(graph, edit memo) { return arrivals }
+    has_lowered = arrivals.search_doubtful(graph, edit memo)
+
+    // A listing takes the place of any more searches, so the loosest bounds will do.
+    if memo.listing is not none {
+      arrivals.bounds.least = graph.distances
+      return arrivals
+    }
+
+    if not has_lowered { return arrivals }
   }
 }
 
@@ -105,16 +113,20 @@ fn Arrivals.search_doubtful(edit self, graph: Graph, edit memo: Memo) -> Bool {
   proved require @trails.are_in(graph, @bounds.new)
   claim @trails.are_in(graph, @bounds.new) and identical(@bounds.new, old @bounds.new)
   proved require memo.suits(graph)
-  claim memo.suits(graph) and (result or graph.is_final(@bounds))
+  claim memo.suits(graph) and (result or memo.listing is not none or graph.is_final(@bounds))
 
   doubtful = graph.doubtful(@bounds).keys()
+  memo.other_work += graph.incoming.size + graph.hop_count
   var has_lowered = false
   for count, node in doubtful {
     invariant has_lowered or identical(@bounds, old @bounds)
     invariant has_lowered
       or every done in doubtful[..count] { graph.has_no_shorter(done, old @bounds) }
 
-    way = graph.shorter_way(node, @bounds, edit memo) else continue
+    shorter = graph.shorter_way(node, @bounds, edit memo)
+    if memo.listing is not none { return has_lowered }
+
+    way = shorter else continue
     var trail: Trail = 0
     for hop in way {
       trail = @trails.extend(graph, @bounds.new, trail, hop.to, hop.via)
@@ -162,13 +174,14 @@ fn keeps_to(hop: Hop, from: [Int], to: [Int]) -> Bool { to[hop.to] <= from[hop.f
 // A way with a new hop that gets to a node in fewer hops than its bound, and keeps to the others'.
 fn Graph.shorter_way(self, node: Node, bounds: Bounds, edit memo: Memo) -> List<Hop>? {
   proved require memo.suits(self)
-  claim memo.suits(self) and if result is none { @has_no_shorter(node, bounds) }
+  claim memo.suits(self)
+    and if result is none and memo.listing is none { @has_no_shorter(node, bounds) }
 
   branch = @branch_to(node, memo.gates)
   var size = 0, spent = 0
   loop {
     lead = try @new_way(branch, bounds, size, edit spent, edit memo)
-    if lead.least >= bounds.least[node] { return none }
+    if lead.least >= bounds.least[node] or memo.listing is not none { return none }
     if not lead.way.is_empty() { return take lead.way }
     size = lead.least
   }

@@ -11,6 +11,18 @@ pub fn node_of(function: FunctionId, thread: Thread) -> Node {
   1 + 2 * function + if thread.holds_window() { 1 } else { 0 }
 }
 
+// The nodes at which a slow function holds the window.
+pub fn goals_in(build: CallGraph) -> List<Node> {
+  var goals = List<Node>()
+  for at in 0..build.functions.size {
+    if build.functions.value_at(at).slow is not none {
+      goals.push(node_of(FunctionId(at), :interface))
+    }
+  }
+
+  goals
+}
+
 fn function_at(node: Node) -> FunctionId { FunctionId((node - 1) / 2) }
 
 // The hop that a call makes, if its caller is running on `thread`.

@@ -4,7 +4,8 @@
 // It's easy to find the shortest walk with a new hop, but that may come to a node twice: once
 // before the hop and once after, as when a new handler's dialog runs the dispatcher again. A path
 // can only come to it on one side, so each side is barred in turn, and the search is made again.
-// Tangled recursion can call for very many of those searches. No method avoids that on every graph.
+// Tangled recursion can call for very many of those searches. No method avoids that on every graph,
+// but they stop once the memo has a listing of the paths.
 part of paths
 
 // A graph's new hops. The searches here take it that no path with one gets to a node in fewer than
@@ -48,7 +49,7 @@ fn Stop.is_due(self, least: Int, memo: Memo) -> Bool {
 }
 
 // Returns none if no path of the branch has a new hop. The lead has a way if such a path has
-// at most `size` hops, and otherwise its `least` is more than that.
+// at most `size` hops, and otherwise its `least` is more than that, unless there's now a listing.
 //
 // `spent` counts the hops that were looked at for this branch. Each search goes on for longer than
 // all those before it, so a branch is only put off a few times.
@@ -68,6 +69,7 @@ fn Graph.new_way(
 
   if spent > bounds.onward.targets.size / 16 {
     memo.detour_hops += bounds.onward.targets.size / 4  // That many would take as long.
+    memo.other_work += @incoming.size
     if not @may_have_new_way(branch, bounds) { return none }
   }
 
@@ -105,6 +107,9 @@ fn Graph.new_way_without(
       allows_for(result, path)
     }
   }
+
+  @list_if_due(edit memo)
+  if memo.listing is not none { return Lead { least: 0 } }
 
   @find_gates_if_due(edit memo)
   walk = try @shortest_walk(barred, branch, bounds, stop, edit memo)

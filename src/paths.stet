@@ -5,12 +5,13 @@
 // to reach the start without a loop, so recursion can't lead the search into dead ends, and the
 // work depends on how many paths are wanted or skipped, and not on how many there are. Knowing that
 // can take a search of its own. Once those have cost enough, the graph's gates are worked out, and
-// they rule out most dead ends at a glance.
+// they rule out most dead ends at a glance. If the work still mounts up, and the graph has few
+// paths, they're all listed instead.
 import graph as graphs
 import ./gates { Gates }
 import ./threads { Handoff }
 
-part arrivals, new_ways, trails, proofs/arrivals, proofs/paths
+part arrivals, listings, new_ways, trails, proofs/arrivals, proofs/listings, proofs/paths
 
 pub type Node = u32
 pub const start: Node = 0
@@ -23,6 +24,8 @@ pub type Path = List<Hop>
 
 pub type Graph {
   incoming: List<List<Hop>>,
+  targets: List<List<Node>>,  // Where each node's hops lead.
+  hop_count: Size,
   distances: List<Int>,  // The fewest hops from the start, or `unreached`.
   parents: List<Node>,   // The node before each, on one of its shortest paths.
 }
@@ -36,6 +39,7 @@ pub type Graph {
   claim every node, hops in @incoming {
     every hop in hops { hop.to == node }
   }
+  claim are_targets(@targets, @incoming)
   // Each node that's reached can be traced back to the start, by a path that fits in a list.
   claim every node in 1..@distances.size {
     @distances[node] == unreached
@@ -88,7 +92,7 @@ pub fn Graph.new(node_count: Size, hops: [Hop]) -> Graph {
   }
 
   (distances, parents) = spread_from_start(targets)
-  Graph { incoming, distances, parents }
+  Graph { incoming, targets, hop_count: hops.size, distances, parents }
 }
 
 // A breadth-first search. Returns each node's distance and parent.
@@ -149,15 +153,35 @@ pub fn Graph.reaches(self, node: Node) -> Bool {
 // What one search of a graph leaves for the next.
 pub type Memo {
   gates: Gates? = none,
-  detour_hops: Int = 0,  // How many hops `detour` and `new_way` have looked at.
+  detour_hops: Int = 0,       // How many hops `detour` and `new_way` have looked at.
+  other_work: Int = 0,        // How many hops or nodes have just been copied or scanned.
+  goals: List<Node>? = none,  // They're kept until listing their paths has been tried.
+  listing: Listing? = none,
 }
 
-pub spec fn Memo.suits(self, graph: Graph) -> Bool { graph.has_gates(@gates) }
+pub spec fn Memo.suits(self, graph: Graph) -> Bool {
+  graph.has_gates(@gates) and if @listing is some(listing) { graph.is_listed_in(listing) }
+}
 
-pub fn Memo.new() -> Memo {
+// It's for searches that end in one of `goals`.
+pub fn Memo.new(take goals: List<Node>) -> Memo {
   claim every graph: Graph { result.suits(graph) }
 
-  Memo {}
+  Memo { goals }
+}
+
+fn Memo.work(self) -> Int { 16 * @detour_hops + @other_work }
+
+// Most searches are over before they've done this much, which takes a few hundredths of a second
+// in a small graph.
+fn Graph.has_cost_enough(self, memo: Memo) -> Bool {
+  memo.work() > 4_000_000 + 4 * (@incoming.size + @hop_count)
+}
+
+fn Graph.list_if_due(self, edit memo: Memo) {
+  claim if (old memo).suits(self) { memo.suits(self) }
+
+  if @has_cost_enough(memo) and memo.goals.take() is some(goals) { memo.listing = @listing(goals) }
 }
 
 // Finding the gates takes twice as long as building the graph, and most searches can do without.
@@ -249,7 +273,11 @@ pub fn Graph.shortest_paths(
       }
     }
 
+    @list_if_due(edit memo)
+    if memo.listing is some(listing) { return first_wanted(listing[goal], limit, only, is_skipped) }
+
     branch = branches.pop(comes_first) else break
+    memo.other_work += branch.tail.hops.size + branch.options.size
     if only is some(arrivals) and branch.way.is_empty() {
       branches.push(@with_lead(branch, arrivals, edit memo) else continue, comes_first)
       continue

@@ -9,7 +9,7 @@ fn path_through(nodes: [Int]) -> Path {
 
 // A search that no other came before.
 fn Graph.search(self, goal: Node, limit: Size, is_skipped: fn(Path) -> Bool) -> List<Path> {
-  var memo = Memo()
+  var memo = Memo {}
   @shortest_paths(goal, limit, none, edit memo, is_skipped)
 }
 
@@ -117,7 +117,7 @@ test "a large recursion that adds no path isn't searched again for each goal" {
     for goal in first_goal..node_count { hops.push(hop(gate, goal)) }
 
     (graph, to_gate) = (Graph.new(node_count, hops), every_path(before.keys(), [], Node(gate)))
-    var memo = Memo()
+    var memo = Memo {}
     for goal in first_goal..node_count {
       expect Set.of(graph.shortest_paths(Node(goal), 100, none, edit memo, _ => false))
         == Set.of(to_gate.map(path => [hop(gate, goal)] + path))
@@ -125,13 +125,18 @@ test "a large recursion that adds no path isn't searched again for each goal" {
   }
 }
 
-test "a few of 2^60 paths of one length are found without the rest" {
+// There are 2^60 paths to node 180.
+fn diamonds() -> List<Hop> {
   var hops = List<Hop>()
   for at in 0..180 by 3 {
     hops.extend([hop(at, at + 1), hop(at, at + 2), hop(at + 1, at + 3), hop(at + 2, at + 3)])
   }
 
-  expect Graph.new(181, hops).search(180, 5, _ => false).map(path => path.size) == [120; 5]
+  hops
+}
+
+test "a few of 2^60 paths of one length are found without the rest" {
+  expect Graph.new(181, diamonds()).search(180, 5, _ => false).map(path => path.size) == [120; 5]
 }
 
 test "a very long path is found" {
@@ -254,6 +259,26 @@ test "a recursion's new hop is seen to be no way to its own gate" {
 
 // ## Graphs that have few paths
 
+test "a listing has each goal's paths, shortest first, as found by trying every path" {
+  for seed in 0..3000 {
+    var rng = random.new(u64(seed))
+    sample = random_sample(edit rng)
+    goals = List.filled_by(sample.graph.distances.size - 1, at => Node(at + 1))
+    listing = sample.graph.listing(goals) else panic("a small graph is listed")
+    for goal in goals {
+      wanted = every_path(sample.hops, [], goal)
+      expect Set.of(listing[goal]) == Set.of(wanted)
+      expect listing[goal].map(path => path.size) == wanted.map(path => path.size).sorted()
+    }
+  }
+}
+
+test "the longest path of a small graph is listed, and 2^60 paths aren't" {
+  nodes = List.filled_by(few_hops + 2, n => n)
+  expect Graph.new(nodes.size, path_through(nodes)).listing([Node(few_hops + 1)]) is not none
+  expect Graph.new(181, diamonds()).listing([180]) is none
+}
+
 // A few shared nodes, and many copies of one small tangle, as an app has many like commands. Node 1
 // is its entry, and 2 is its goal.
 fn repeated_tangle(seed: Int, copies: Int) -> Sample {
@@ -281,7 +306,7 @@ test "the new paths of any graph with at most 1,000 hops and 10,000 paths are fo
     every_one = sample.graph.search(2, 10_001, _ => false)
     if every_one.size > 10_000 { continue }
 
-    var memo = Memo()
+    var memo = Memo([2])
     arrivals = Arrivals(sample.graph, sample.new, [2], edit memo)
     found = sample.graph.shortest_paths(2, 101, arrivals, edit memo, _ => false)
     wanted = every_one.filter(path => path.any(step => sample.new.has(step)))

@@ -21,6 +21,14 @@ spec fn is_traced(targets: [List<Node>], distances: [Int], parents: [Node]) -> B
     }
 }
 
+spec fn are_targets(targets: [List<Node>], incoming: [List<Hop>]) -> Bool {
+  opaque
+
+  targets.size == incoming.size and every hops in incoming {
+    every hop in hops { hop.from < targets.size and targets[hop.from].has(hop.to) }
+  }
+}
+
 // Goes back from a node, each time to one that's nearer the start.
 spec fn Graph.way_back(self, node: Node) -> [Hop] {
   decreases if node < @distances.size { @distances[node] } else { 0 }
