@@ -61,8 +61,36 @@ def many_callers(ci, lead):
     app.set_baseline("2")
 
 
+def two_ways_in(ci, lead):
+    """main calls the dispatcher itself, and by way of the loop that each handler's dialog runs again."""
+    platforms, handlers = ["linux", "macos", "windows"], [f"on{n}" for n in range(200_000)]
+    app = App(ci, lead, "two-ways", platforms, {f"slow{n}" for n in range(100)})
+    loop = [("main", "run_loop"), ("run_loop", "dispatch"), ("run_loop", "on_timer"), ("dialog", "run_loop")]
+    loop += [("dispatch", name) for name in handlers] + [(name, "dialog") for name in handlers + ["on_timer"]]
+    slow_calls = [(name, f"slow{n % 100}") for n, name in enumerate(handlers[:5000])]
+
+    def expect_chains(sizes):
+        causes = app.ask("1/report?limit=100&chains=100")["causes"]
+        assert [(sizes_in(cause), cause["has_more_chains"]) for cause in causes] == [(sizes, False)] * 100
+        assert all(chain["platforms"] == platforms for cause in causes for chain in cause["chains"])
+
+    app.upload("1", loop + [("main", "dispatch")] + slow_calls)
+    expect_chains([4] * 50 + [5] * 50)
+
+    app.upload("one-way", loop + slow_calls)
+    app.set_baseline("one-way")
+    expect_chains([4] * 50)
+    call(lead, "DELETE", app.path + "/baseline", expect=204, quiet=True)
+
+    app.excuse([[*way, "dispatch", *pair] for pair in slow_calls[:3000] for way in [["main"], ["main", "run_loop"]]])
+    app.upload("2", loop + [("main", "dispatch")] + slow_calls[:3000])
+    verdict = app.ask("2/verdict")
+    assert verdict["is_clean"] and verdict["unused_excuses"] == []
+
+
 def every_shape(ci, lead):
     many_callers(ci, lead)
+    two_ways_in(ci, lead)
 
 
 run(every_shape)
