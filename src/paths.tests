@@ -317,3 +317,71 @@ test "the new paths of any graph with at most 1,000 hops and 10,000 paths are fo
 
   expect tried > 300
 }
+
+// ## Crowded graphs
+
+// A small random graph with loops, whose hops are drawn out. Each passes through one of a crowd of
+// nodes of its own, as a dispatcher does through its handlers, or else through a short line of
+// them. The goal is reached by the first hop, which has a crowd.
+data Crowded { small: Sample, lengths: Map<Hop, Int>, crowds: Set<Hop>, large: Sample, goal: Node }
+
+fn crowded_sample(edit rng: random.Rng, handlers: Int, crowd_size: Int) -> Crowded {
+  var distinct = Set.of([hop(5, 6)])
+  for node in 1..6 { distinct.add(hop(max(node - 1 - rng.below(2), 0), node)) }
+  for _ in 0..2 + rng.below(4) { distinct.add(hop(rng.below(6), 1 + rng.below(5))) }
+
+  var lengths = Map<Hop, Int>(), crowds = Set<Hop>(), node_count = 7
+  var hops = List<Hop>(), new = Set<Hop>(), small_new = Set<Hop>()
+  for at, small in distinct.keys() {
+    if at == 0 or (small.from > small.to and rng.below(3) > 0) or rng.below(8) == 0 {
+      crowds.add(small)
+    }
+
+    lengths[small] = if crowds.has(small) { 2 } else { 1 + rng.below(4) }
+    if rng.below(4) == 0 { small_new.add(small) }
+    for _ in 0..if at == 0 { handlers } else if crowds.has(small) { crowd_size } else { 1 } {
+      between = List.filled_by(lengths[small] - 1, n => node_count + n)
+      way = path_through([Int(small.from)] + between + [Int(small.to)])
+      if small_new.has(small) { new.add(way[0]) }
+      hops.extend(way)
+      node_count += between.size
+    }
+  }
+
+  Crowded {
+    small: Sample { hops: distinct.keys(), new: small_new, graph: Graph.new(7, distinct.keys()) },
+    lengths,
+    crowds,
+    large: Sample { graph: Graph.new(node_count, hops), hops, new },
+    goal: 6,
+  }
+}
+
+// The paths that only go through the goal's own crowd are all skipped, as if they were excused.
+test "thousands of paths are skipped in time, however crowds of nodes lead to them" {
+  for seed in 0..40 {
+    var rng = random.new(u64(seed)), memo = Memo {}
+    Crowded { small, lengths, crowds, large, goal } = crowded_sample(edit rng, 2000, 20_000)
+    arrivals = if seed % 2 == 0 {
+      none
+    } else {
+      Arrivals(large.graph, large.new, [goal], edit memo)
+    }
+
+    is_in_crowd = List.filled_by(large.graph.incoming.size, node => {
+      node > 6 + 2000 and large.graph.incoming[node].any(last => {
+        large.graph.targets[node].any(next => crowds.has(Hop { ..last, to: next }))
+      })
+    })
+
+    found = large.graph.shortest_paths(goal, 3, arrivals, edit memo, path => {
+      not path.any(step => is_in_crowd[step.to])
+    })
+
+    ways = if arrivals is none { every_path(small.hops, [], goal) } else { small.new_paths(goal) }
+    open = ways.filter(way => way[1..].any(step => crowds.has(step)))
+    shortest = open.map(way => way.sum(step => lengths[step])).min()
+    expect found.map(path => path.size)
+      == if shortest is some(size) { [size, size, size] } else { List<Int>() }
+  }
+}
