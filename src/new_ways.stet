@@ -10,7 +10,7 @@ part of paths
 
 // A graph's new hops. The searches here take it that no path with one gets to a node in fewer than
 // its `least` hops. `onward` has the targets of each node's hops.
-data Bounds { new: Set<Hop>, least: List<Int>, onward: graphs.Graph }
+data Bounds { new: Frozen<Set<Hop>>, least: List<Int>, onward: graphs.Graph }
 
 fn Graph.bounds_of(self, take new: Set<Hop>, take least: List<Int>) -> Bounds {
   claim identical(result.new, old new)
@@ -19,7 +19,7 @@ fn Graph.bounds_of(self, take new: Set<Hop>, take least: List<Int>) -> Bounds {
     for hop in hops { edges.add(hop.from) }
   })
 
-  Bounds { new, least, onward: backward.reversed() }
+  Bounds { new: Frozen.of(new), least, onward: backward.reversed() }
 }
 
 fn Tail.lacks(self, new: Set<Hop>) -> Bool { not @hops.any(hop => new.has(hop)) }

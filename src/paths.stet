@@ -6,12 +6,13 @@
 // work depends on how many paths are wanted or skipped, and not on how many there are. Knowing that
 // can take a search of its own. Once those have cost enough, the graph's gates are worked out, and
 // they rule out most dead ends at a glance. If the work still mounts up, and the graph has few
-// paths, they're all listed instead.
+// paths, they're all listed instead. If it has many, surveys let the branches share their work.
 import graph as graphs
 import ./gates { Gates }
 import ./threads { Handoff }
 
-part arrivals, listings, new_ways, trails, proofs/arrivals, proofs/listings, proofs/paths
+part arrivals, listings, new_ways, surveys, trails
+part proofs/arrivals, proofs/listings, proofs/paths, proofs/surveys
 
 pub type Node = u32
 pub const start: Node = 0
@@ -157,10 +158,22 @@ pub type Memo {
   other_work: Int = 0,        // How many hops or nodes have just been copied or scanned.
   goals: List<Node>? = none,  // They're kept until listing their paths has been tried.
   listing: Listing? = none,
+  new: Frozen<Set<Hop>> = Frozen.of(Set()),  // The new hops that the surveys go by.
+  surveys: List<Survey> = [],
+  surveyed_at: Int = 0,             // The work that had been done when the last was made.
+  next_barred: List<Node>? = none,  // What the next will bar.
+  crowd_size: Int = 16,             // A node with so many hops has them ranked.
 }
 
 pub spec fn Memo.suits(self, graph: Graph) -> Bool {
-  graph.has_gates(@gates) and if @listing is some(listing) { graph.is_listed_in(listing) }
+  graph.has_gates(@gates)
+    and (if @listing is some(listing) { graph.is_listed_in(listing) })
+    and every survey in @surveys { survey.suits(graph, @new) }
+}
+
+// The memo has the same new hops as any arrivals.
+pub spec fn Memo.goes_with(self, arrivals: read Arrivals?) -> Bool {
+  if arrivals is some(known) { identical(@new.value, known.new_hops()) }
 }
 
 // It's for searches that end in one of `goals`.
@@ -233,6 +246,7 @@ pub fn Graph.shortest_paths(
   is_skipped: fn(Path) -> Bool,
 ) -> List<Path> {
   proved require memo.suits(self) and if only is some(arrivals) { arrivals.suit(self) }
+  proved require memo.goes_with(only)
   claim memo.suits(self)
 
   // Any other path is only left out for lack of room, and then none that's returned is longer.
@@ -277,24 +291,65 @@ pub fn Graph.shortest_paths(
     if memo.listing is some(listing) { return first_wanted(listing[goal], limit, only, is_skipped) }
 
     branch = branches.pop(comes_first) else break
-    memo.other_work += branch.tail.hops.size + branch.options.size
-    if only is some(arrivals) and branch.way.is_empty() {
-      branches.push(@with_lead(branch, arrivals, edit memo) else continue, comes_first)
-      continue
-    }
-
-    @find_gates_if_due(edit memo)
-    match @next_move(branch, memo.gates, edit memo.detour_hops) {
-      :give_up => {}
-      :put_off(least) => branches.push(Branch { ..branch, least }, comes_first)
-      :follow(option) => {
-        path = @follow(branch, option, memo.gates, edit branches) else continue
-        if not is_skipped(path) { found.push_unique(path) }
-      }
-    }
+    path = @advance(branch, only, edit memo, edit branches) else continue
+    if not is_skipped(path) { found.push_unique(path) }
   }
 
   found
+}
+
+// Takes the next step with a branch, and puts back what's left of it. Returns any path that's done.
+fn Graph.advance(
+  self,
+  take branch: Branch,
+  only: read Arrivals?,
+  edit memo: Memo,
+  edit branches: Heap<Branch>,
+) -> Path? {
+  proved require memo.suits(self) and if only is some(arrivals) { arrivals.suit(self) }
+  proved require memo.goes_with(only) and @is_sound(branch)
+  claim memo.suits(self)
+  claim if is_heap((old branches).items(), comes_first) { is_heap(branches.items(), comes_first) }
+  claim if result is some(path) {
+    @is_path(path, (old branch).tail.goal) and path.size <= (old branch).least
+  }
+
+  claim every path: Path {
+    if (@covers(old branch, path) and is_wanted(path, only))
+        or @any_covers((old branches).items(), path) {
+      result == path or @any_covers(branches.items(), path)
+    }
+  }
+
+  claim @are_sound_since(branches.items(), (old branches).items(), (old branch).tail.goal)
+
+  memo.other_work += branch.tail.hops.size + branch.options.size
+  least = branch.least
+  led = if branch.way.is_empty() and @has_cost_enough(memo) {
+    lacks_new = only is not none and branch.tail.lacks(memo.new)
+    try @surveyed(branch, lacks_new, edit memo)
+  } else {
+    branch
+  }
+
+  if led.least != least {
+    branches.push(led, comes_first)
+    return none
+  }
+
+  if only is some(arrivals) and led.way.is_empty() {
+    branches.push(try @with_lead(led, arrivals, edit memo), comes_first)
+    return none
+  }
+
+  @find_gates_if_due(edit memo)
+  match @next_move(led, memo.gates, edit memo.detour_hops) {
+    :give_up => {}
+    :put_off(longer) => branches.push(Branch { ..led, least: longer }, comes_first)
+    :follow(option) => return @follow(led, option, memo.gates, edit branches)
+  }
+
+  none
 }
 
 // The branch that stands for every path to a goal.

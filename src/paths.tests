@@ -13,6 +13,17 @@ fn Graph.search(self, goal: Node, limit: Size, is_skipped: fn(Path) -> Bool) -> 
   @shortest_paths(goal, limit, none, edit memo, is_skipped)
 }
 
+// The first goes without gates unless it needs them, and the second finds them at once. The others
+// go by surveys from the start, which rank the hops of every node or of some.
+fn memo_of_kind(kind: Int) -> Memo {
+  match kind % 4 {
+    0 => Memo {}
+    1 => Memo { detour_hops: 1000 }
+    2 => Memo { other_work: 1 << 40, crowd_size: 1 }
+    else => Memo { other_work: 1 << 40, detour_hops: 1000, crowd_size: 2 }
+  }
+}
+
 // The slow model: it tries every way on from `so_far`, which is in forward order.
 fn every_path(hops: [Hop], so_far: [Hop], goal: Node) -> List<Path> {
   at = so_far.last()?.to else start
@@ -44,10 +55,9 @@ test "agrees with trying every path, on small graphs with loops" {
     graph = Graph.new(node_count, hops)
     expect graph.reaches(goal) == not every_one.is_empty()
 
-    // The first goes without gates unless it needs them, and the second finds them at once.
-    for detour_hops in [0, 1_000_000] {
+    for kind in 0..4 {
       for limit in [1, 3, 100_000] {
-        var memo = Memo { detour_hops }
+        var memo = memo_of_kind(kind)
         found = graph.shortest_paths(goal, limit, none, edit memo, path => skipped.has(path))
         expect Set.of(found).size == found.size and found.all(path => wanted.has(path))
         expect found.map(path => path.size)
@@ -237,8 +247,8 @@ test "each goal's arrival is its shortest path with a new hop, as found by tryin
 
 // These are too large for the model, so the plain search is given each old path to skip.
 test "passing over the paths that have no new hop is the same as skipping them" {
-  for seed in 0..2000 {
-    var rng = random.new(u64(seed)), memo = Memo { detour_hops: [0, 1_000_000][seed % 2] }
+  for seed in 0..4000 {
+    var rng = random.new(u64(seed)), memo = memo_of_kind(seed)
     sample = random_sample(edit rng, 18)
     goal = Node(sample.graph.distances.size - 1)
     arrivals = Arrivals(sample.graph, sample.new, [goal].filter(_ => seed % 3 > 0), edit memo)
@@ -319,6 +329,23 @@ test "the new paths of any graph with at most 1,000 hops and 10,000 paths are fo
 }
 
 // ## Crowded graphs
+
+test "a survey's lengths are those of the shortest paths that keep off its nodes" {
+  for seed in 0..2000 {
+    var rng = random.new(u64(seed))
+    sample = random_sample(edit rng)
+    nodes = List.filled_by(sample.graph.distances.size - 1, at => Node(at + 1))
+    barred = nodes.filter(_ => rng.below(5) == 0)
+    lengths = sample.graph.lengths_without(barred, sample.new)
+    for node in nodes {
+      ways = every_path(sample.hops.filter(step => not barred.has(step.to)), [], node)
+      expect lengths.plain[node] == (ways.map(way => way.size).min() else unreached)
+      expect ways.all(
+        way => lengths.with_new[node] <= way.size or not way.any(step => sample.new.has(step))
+      )
+    }
+  }
+}
 
 // A small random graph with loops, whose hops are drawn out. Each passes through one of a crowd of
 // nodes of its own, as a dispatcher does through its handlers, or else through a short line of

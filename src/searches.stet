@@ -77,7 +77,7 @@ fn search_on(
   var finds = List<Find>(), memo = Memo(hops.goals_in(build))
   arrivals = arrivals_on(build, graph, edit memo, excused, platform, wanted.entry)
   for at in 0..build.functions.size {
-    invariant memo.suits(graph)
+    invariant memo.suits(graph) and memo.goes_with(arrivals)
     invariant every find in finds { find.is_sound(build, excused, wanted) and find.function < at }
     invariant every find in finds {
       wanted.has_route_on(build.platforms[platform], find.function, build, excused)
@@ -135,6 +135,7 @@ fn arrivals_on(
 ) -> Arrivals? {
   require platform < build.platforms.size
   proved require hops.is_graph_on(graph, build, platform, entry) and memo.suits(graph)
+  claim memo.goes_with(result)
   claim memo.suits(graph) and tell_coverage(result, build, graph, excused, platform, entry)
 
   baseline = excused.baseline else return none
@@ -183,9 +184,9 @@ fn open_paths(
 ) -> List<Path> {
   require platform < build.platforms.size
   proved require hops.is_graph_on(graph, build, platform, entry) and build.is_slow(function)
-  proved require memo.suits(graph)
-    and tell_coverage(arrivals, build, graph, excused, platform, entry)
-  claim memo.suits(graph)
+  proved require memo.suits(graph) and memo.goes_with(arrivals)
+  proved require tell_coverage(arrivals, build, graph, excused, platform, entry)
+  claim memo.suits(graph) and memo.goes_with(arrivals)
 
   // Whatever else is excused, a route is only left out if there's no room, and none shown is
   // longer.

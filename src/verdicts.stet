@@ -93,7 +93,8 @@ fn has_open_route(
   proved require hops.is_graph_on(graph, build, platform, none) and build.is_slow(function)
   proved require excused.all_end_in(has_excuses) and memo.suits(graph)
   proved require tell_coverage(arrivals, build, graph, excused, platform, none)
-  claim memo.suits(graph)
+  proved require memo.goes_with(arrivals)
+  claim memo.suits(graph) and memo.goes_with(arrivals)
   claim result == any chain: Chain { is_open(chain, function, build, excused, platform) }
 
   goal = hops.node_of(function, :interface)

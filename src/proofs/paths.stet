@@ -100,6 +100,13 @@ spec fn Graph.is_sound(self, branch: Branch) -> Bool {
   }
 }
 
+// Each branch that's been added since `before` is sound, and is for this goal.
+spec fn Graph.are_sound_since(self, branches: [Branch], before: [Branch], goal: Node) -> Bool {
+  every added in branches {
+    before.has(added) or (@is_sound(added) and added.tail.goal == goal)
+  }
+}
+
 spec fn has_seen(seen: Set<Node>, path: [Hop], at: Int) -> Bool {
   0 <= at < path.size and seen.has(path[at].from)
 }

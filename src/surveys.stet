@@ -1,0 +1,204 @@
+// Lets the tails that get in their own way share what's been found out about it.
+//
+// Thousands of tails may pass through the same few nodes, such as a dispatcher and its loop, and
+// each would search the same recursion for a way round them. A survey has every node's distance
+// from the start by ways that keep off some nodes, so it serves any tail that has them all. When a
+// survey's shortest way crosses a tail, and searching has cost as much as a survey would, another
+// is made that bars the crossing too.
+part of paths
+
+data Survey {
+  barred: List<Node>,
+  lengths: Lengths,
+  // For a node that has many hops, those that the start leads to, with the nearest first.
+  rankings: Map<Spot, List<Hop>> = Map(),
+}
+
+// By node: the fewest hops of any walk from the start, and of one that has a new hop.
+data Lengths { plain: List<Int>, with_new: List<Int> }
+
+// It takes at least this many more hops to get back to the start, after going back along this one.
+fn Lengths.left_after(self, hop: Hop, lacks_new: Bool, new: Set<Hop>) -> Int {
+  if lacks_new and not new.has(hop) { @with_new[hop.from] } else { @plain[hop.from] }
+}
+
+fn Graph.survey(self, take barred: List<Node>, new: Set<Hop>, crowd_size: Int) -> Survey {
+  claim result.suits(self, new) and result.barred == old barred
+
+  lengths = @lengths_without(barred, new)
+  var rankings = Map<Spot, List<Hop>>()
+  for node, hops in @incoming {
+    if hops.size < crowd_size { continue }
+    for lacks_new in [false, true] {
+      rankings[Spot { node: Node(node), lacks_new }] = lengths.ranking(hops, lacks_new, new)
+    }
+  }
+
+  Survey { barred, lengths, rankings }
+}
+
+fn Lengths.ranking(self, hops: [Hop], lacks_new: Bool, new: Set<Hop>) -> List<Hop> {
+  var ranking = hops.filter(hop => @left_after(hop, lacks_new, new) < unreached)
+  ranking.sort_by_int(hop => @left_after(hop, lacks_new, new))
+  ranking
+}
+
+// Like the gates, these are checked against every hop, and it's that check which is proved.
+fn Graph.lengths_without(self, barred: [Node], new: Set<Hop>) -> Lengths {
+  claim result.hold_for(self, barred, new)
+
+  plain = @spread_from([(0, start)], barred)
+  firsts = new.filter_map(hop => {
+    if plain[hop.from] < unreached { (plain[hop.from] + 1, hop.to) } else { none }
+  })
+
+  with_new = @spread_from(firsts, barred)
+  is_settled = plain[start] == 0
+    and @incoming.all(hops => hops.all(hop => {
+      (keeps_to(hop, plain, plain) and keeps_to(hop, with_new, with_new)) or barred.has(hop.to)
+    }))
+    and new.all(hop => keeps_to(hop, plain, with_new) or barred.has(hop.to))
+  if not is_settled { panic("a breadth-first search leaves no shorter way") }
+
+  Lengths { plain, with_new }
+}
+
+// A breadth-first search from some nodes, each of which has a distance to begin with.
+fn Graph.spread_from(self, take sources: List<(Int, Node)>, barred: [Node]) -> List<Int> {
+  claim result.size == @incoming.size
+
+  var distances = List.filled(@incoming.size, unreached), layer = List<Node>(), distance = 0
+  for node in barred { distances[node] = 0 }  // So they aren't entered.
+  sources.sort_by_int(source => -source.0)
+  while not (layer.is_empty() and sources.is_empty()) {
+    while sources.last() is some((begins_at, node)) and begins_at == distance {
+      layer.push(node)
+      _ = sources.pop()
+    }
+
+    for node in replace(edit layer, []) {
+      if distances[node] < unreached { continue }
+      distances[node] = distance
+      layer.extend(@targets[node])
+    }
+
+    distance += 1
+  }
+
+  for node in barred { distances[node] = unreached }
+  distances
+}
+
+// ## Keeping them
+
+const most_surveys = 64
+const most_survey_bytes = 256 << 20
+
+fn Survey.byte_count(self) -> Int {
+  var count = 16 * @lengths.plain.size
+  for _, hops in @rankings { count += 100 + 12 * hops.size }
+  count
+}
+
+// The oldest are dropped to make room.
+fn Graph.add_survey(self, take barred: List<Node>, edit memo: Memo) {
+  proved require memo.suits(self)
+  claim memo.suits(self) and memo.surveys.last() is some(added) and added.barred == old barred
+
+  survey = @survey(barred, memo.new, memo.crowd_size)
+  room = min(most_surveys, most_survey_bytes / survey.byte_count())
+  memo.surveys.remove_range(0, max(memo.surveys.size - max(room - 1, 1), 0))
+  memo.surveys.push(survey)
+  memo.surveyed_at = memo.work()
+}
+
+// The position of the survey that bars the most of a tail's nodes, and no others.
+fn Graph.survey_for(self, tail: Tail, edit memo: Memo) -> Size {
+  proved require memo.suits(self)
+  claim memo.suits(self) and result < memo.surveys.size and memo.surveys[result].serves(tail)
+
+  if memo.work() - memo.surveyed_at > 32 * (@incoming.size + @hop_count)
+      and memo.next_barred.take() is some(barred) {
+    @add_survey(barred, edit memo)
+  }
+
+  var best: Size? = none
+  for at, survey in memo.surveys {
+    invariant if best is some(found) { found < at and memo.surveys[found].serves(tail) }
+
+    if best is some(other) and survey.barred.size < memo.surveys[other].barred.size { continue }
+    if survey.barred.all(node => tail.visits(node)) { best = at }
+  }
+
+  best else {
+    @add_survey([], edit memo)
+    return memo.surveys.size - 1
+  }
+}
+
+// ## Using them
+
+// Returns the branch put off, or with a way on, or as it was if its survey's way is no path.
+// Returns none if it has no path. With `lacks_new`, that's of those which have a new hop beyond its
+// tail.
+fn Graph.surveyed(self, take branch: Branch, lacks_new: Bool, edit memo: Memo) -> Branch? {
+  proved require memo.suits(self)
+  claim memo.suits(self)
+  claim if result is some(led) {
+    led.tail == (old branch).tail and led.options == (old branch).options
+  }
+
+  claim every path: Path {
+    if @covers(old branch, path) and is_sought(path, (old branch).tail, lacks_new, memo.new) {
+      result is some(led) and @covers(led, path)
+    }
+  }
+
+  at = @survey_for(branch.tail, edit memo)
+  survey = memo.surveys[at]
+  prove every path: Path {
+    if @covers(branch, path) and is_sought(path, branch.tail, lacks_new, memo.new) {
+      size = branch.tail.hops.size
+      survey.lengths.left_by(path[size], lacks_new, memo.new) < path.size - size
+    }
+  } by {
+    is_allowed_for(self, survey, memo.new, branch.tail, lacks_new, path)
+  }
+
+  nearest = try branch.options.min_by(hop => survey.lengths.left_after(hop, lacks_new, memo.new))
+  left = survey.lengths.left_after(nearest, lacks_new, memo.new)
+  if left >= unreached { return none }
+
+  least = branch.tail.hops.size + 1 + left
+  if least > branch.least { return Branch { ..branch, least } }
+
+  way = @way_by(nearest, lacks_new, survey, memo.new)
+  visited = Set.of(branch.tail.hops.map(hop => hop.from) + [branch.tail.goal])
+  if way.first_where(hop => visited.has(hop.from)) is some(crossing) {
+    memo.next_barred = survey.barred + [crossing.from]
+    return branch
+  }
+
+  if first_repeated(way) is none { Branch { ..branch, way } } else { branch }
+}
+
+// The survey's shortest walk that ends with this hop, beginning at the start.
+fn Graph.way_by(self, last: Hop, lacks_new: Bool, survey: Survey, new: Set<Hop>) -> List<Hop> {
+  var way: List<Hop> = [last]
+  var spot = Spot { node: last.from, lacks_new: lacks_new and not new.has(last) }
+  while spot != walk_end {
+    hops = if survey.rankings.get(spot) is some(ranking) {
+      ranking[..1]
+    } else {
+      @incoming[spot.node]
+    }
+
+    hop = hops.min_by(each => survey.lengths.left_after(each, spot.lacks_new, new))
+      else panic("a node that's reached has a hop")
+    way.push(hop)
+    spot = Spot { node: hop.from, lacks_new: spot.lacks_new and not new.has(hop) }
+  }
+
+  way.reverse()
+  way
+}
