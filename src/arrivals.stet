@@ -207,9 +207,7 @@ pub fn Arrivals.include(self, node: Node, graph: ProofOnly<Graph>) -> Bool {
 fn Graph.with_lead(self, take branch: Branch, arrivals: Arrivals, edit memo: Memo) -> Branch? {
   proved require memo.suits(self) and arrivals.suit(self)
   claim memo.suits(self)
-  claim if result is some(led) {
-    led.tail == (old branch).tail and led.options == (old branch).options
-  }
+  claim if result is some(led) { led.is_like(old branch) }
 
   claim every path: Path {
     if @covers(old branch, path) and has_new_hop(path, arrivals.new_hops()) {

@@ -11,7 +11,7 @@ import graph as graphs
 import ./gates { Gates }
 import ./threads { Handoff }
 
-part arrivals, listings, new_ways, surveys, trails
+part arrivals, crowds, listings, new_ways, surveys, trails
 part proofs/arrivals, proofs/listings, proofs/paths, proofs/surveys
 
 pub type Node = u32
@@ -185,10 +185,11 @@ pub fn Memo.new(take goals: List<Node>) -> Memo {
 
 fn Memo.work(self) -> Int { 16 * @detour_hops + @other_work }
 
-// Most searches are over before they've done this much, which takes a few hundredths of a second
-// in a small graph.
+// Most searches are over before they've done this much, which takes a few hundredths of a second.
+const cheap_work = 4_000_000
+
 fn Graph.has_cost_enough(self, memo: Memo) -> Bool {
-  memo.work() > 4_000_000 + 4 * (@incoming.size + @hop_count)
+  memo.work() > cheap_work + 4 * (@incoming.size + @hop_count)
 }
 
 fn Graph.list_if_due(self, edit memo: Memo) {
@@ -225,14 +226,18 @@ data Branch {
   tail: Tail,
   options: List<Hop>,
   least: Int,
+  is_crowd: Bool = false,  // If so, its paths go on with any hop but `options`.
   // If it's known how the shortest goes on, that's here, with the next hop last.
   way: List<Hop> = [],
   spent: Int = 0,  // The work that's gone into looking for that.
 }
 
 // Of equal branches the deepest comes first, so that one path is finished before another is begun.
+// A crowd waits for the hops that it has listed already.
 fn comes_first(a: Branch, b: Branch) -> Bool {
-  a.least < b.least or (a.least == b.least and a.tail.hops.size > b.tail.hops.size)
+  if a.least != b.least { return a.least < b.least }
+  if a.tail.hops.size != b.tail.hops.size { return a.tail.hops.size > b.tail.hops.size }
+  b.is_crowd and not a.is_crowd
 }
 
 // Returns the `limit` shortest paths to `goal` that aren't skipped, or all if there are fewer.
@@ -267,7 +272,8 @@ pub fn Graph.shortest_paths(
   }
 
   var found = List<Path>(), branches = Heap<Branch>()
-  branches.push(@branch_to(goal, memo.gates), comes_first)
+  var has_crowds = @has_cost_enough(memo)
+  branches.push(@first_branch(goal, memo), comes_first)
   while found.size < limit {
     invariant memo.suits(self)
     invariant found.size <= limit and found.all(path => not is_skipped(path))
@@ -289,6 +295,14 @@ pub fn Graph.shortest_paths(
 
     @list_if_due(edit memo)
     if memo.listing is some(listing) { return first_wanted(listing[goal], limit, only, is_skipped) }
+
+    // The branches so far may each have a long list of options, so it's quicker to begin again.
+    if not has_crowds and @has_cost_enough(memo) {
+      has_crowds = true
+      found.clear()
+      branches.clear()
+      branches.push(@first_branch(goal, memo), comes_first)
+    }
 
     branch = branches.pop(comes_first) else break
     path = @advance(branch, only, edit memo, edit branches) else continue
@@ -315,7 +329,7 @@ fn Graph.advance(
   }
 
   claim every path: Path {
-    if (@covers(old branch, path) and is_wanted(path, only))
+    if (@stands_for(old branch, path) and is_wanted(path, only))
         or @any_covers((old branches).items(), path) {
       result == path or @any_covers(branches.items(), path)
     }
@@ -324,6 +338,11 @@ fn Graph.advance(
   claim @are_sound_since(branches.items(), (old branches).items(), (old branch).tail.goal)
 
   memo.other_work += branch.tail.hops.size + branch.options.size
+  if branch.is_crowd {
+    @split(branch, only is not none and branch.tail.lacks(memo.new), edit memo, edit branches)
+    return none
+  }
+
   least = branch.least
   led = if branch.way.is_empty() and @has_cost_enough(memo) {
     lacks_new = only is not none and branch.tail.lacks(memo.new)
@@ -346,10 +365,20 @@ fn Graph.advance(
   match @next_move(led, memo.gates, edit memo.detour_hops) {
     :give_up => {}
     :put_off(longer) => branches.push(Branch { ..led, least: longer }, comes_first)
-    :follow(option) => return @follow(led, option, memo.gates, edit branches)
+    :follow(option) => return @follow(led, option, memo, edit branches)
   }
 
   none
+}
+
+fn Graph.first_branch(self, goal: Node, memo: Memo) -> Branch {
+  proved require memo.suits(self)
+  claim result.tail.goal == goal and @is_sound(result)
+  claim every path: Path {
+    if @is_path(path, goal) { @stands_for(result, path) }
+  }
+
+  @branch_or_crowd(Tail { goal, hops: [], nearest: @distances[goal] }, goal, 0, memo)
 }
 
 // The branch that stands for every path to a goal.
@@ -374,7 +403,7 @@ fn Graph.branch_from(self, take tail: Tail, tip: Node, least: Int, gates: Gates?
     }
   }
 
-  claim result.tail == old tail
+  claim result.tail == old tail and not result.is_crowd
   claim if @is_tail(old tail) and tip == (old tail).tip() { @is_sound(result) }
 
   prove every path: Path {
@@ -405,10 +434,10 @@ fn Graph.follow(
   self,
   take branch: Branch,
   option: Size,
-  gates: Gates?,
+  memo: Memo,
   edit branches: Heap<Branch>,
 ) -> Path? {
-  proved require @has_gates(gates)
+  proved require memo.suits(self)
   claim if is_heap((old branches).items(), comes_first) { is_heap(branches.items(), comes_first) }
   claim if result is some(path) { path.size == (old branch).tail.hops.size + 1 }
   claim every path: Path {
@@ -433,7 +462,7 @@ fn Graph.follow(
   tail.hops.push(hop)
   if hop.from == start { return take tail.hops }
   tail.nearest = min(tail.nearest, @distances[hop.from])
-  var onward = @branch_from(tail, hop.from, branch.least, gates)
+  var onward = @branch_or_crowd(tail, hop.from, branch.least, memo)
   _ = way.pop()
   onward.way = way
   branches.push(onward, comes_first)

@@ -261,6 +261,28 @@ test "passing over the paths that have no new hop is the same as skipping them" 
   }
 }
 
+test "a search may turn to a listing or to surveys at any moment" {
+  for seed in 0..4000 {
+    var rng = random.new(u64(seed))
+    sample = random_sample(edit rng)
+    goals = List.filled_by(sample.graph.distances.size - 1, at => Node(at + 1))
+    var memo = Memo { other_work: cheap_work + 150 - rng.below(600), crowd_size: 1 + rng.below(2) }
+    if seed % 2 == 0 { memo.goals = goals }
+
+    arrivals = Arrivals(sample.graph, sample.new, goals, edit memo)
+    for goal in goals {
+      (limit, only) = (1 + rng.below(20), if rng.below(3) == 0 { none } else { some(arrivals) })
+      ways = if only is none { every_path(sample.hops, [], goal) } else { sample.new_paths(goal) }
+      skipped = Set.of(ways.filter(_ => rng.below(3) == 0))
+      wanted = ways.filter(path => not skipped.has(path))
+      found = sample.graph.shortest_paths(goal, limit, only, edit memo, path => skipped.has(path))
+      expect Set.of(found).size == found.size and found.all(path => wanted.has(path))
+      expect found.map(path => path.size)
+        == wanted.map(path => path.size).sorted().first_items(limit)
+    }
+  }
+}
+
 test "a recursion's new hop is seen to be no way to its own gate" {
   graph = Graph.new(4, [hop(0, 1), hop(1, 2), hop(2, 3), hop(3, 1)])
   bounds = graph.bounds_of(Set.of([hop(1, 2)]), graph.distances)

@@ -28,8 +28,12 @@ fn Graph.survey(self, take barred: List<Node>, new: Set<Hop>, crowd_size: Int) -
   lengths = @lengths_without(barred, new)
   var rankings = Map<Spot, List<Hop>>()
   for node, hops in @incoming {
+    invariant lengths.rank_all(rankings, self, new)
+
     if hops.size < crowd_size { continue }
     for lacks_new in [false, true] {
+      invariant lengths.rank_all(rankings, self, new)
+
       rankings[Spot { node: Node(node), lacks_new }] = lengths.ranking(hops, lacks_new, new)
     }
   }
@@ -38,6 +42,8 @@ fn Graph.survey(self, take barred: List<Node>, new: Set<Hop>, crowd_size: Int) -
 }
 
 fn Lengths.ranking(self, hops: [Hop], lacks_new: Bool, new: Set<Hop>) -> List<Hop> {
+  claim @rank(result, hops, lacks_new, new)
+
   var ranking = hops.filter(hop => @left_after(hop, lacks_new, new) < unreached)
   ranking.sort_by_int(hop => @left_after(hop, lacks_new, new))
   ranking
@@ -144,9 +150,7 @@ fn Graph.survey_for(self, tail: Tail, edit memo: Memo) -> Size {
 fn Graph.surveyed(self, take branch: Branch, lacks_new: Bool, edit memo: Memo) -> Branch? {
   proved require memo.suits(self)
   claim memo.suits(self)
-  claim if result is some(led) {
-    led.tail == (old branch).tail and led.options == (old branch).options
-  }
+  claim if result is some(led) { led.is_like(old branch) }
 
   claim every path: Path {
     if @covers(old branch, path) and is_sought(path, (old branch).tail, lacks_new, memo.new) {

@@ -60,15 +60,27 @@ spec fn Graph.goes_on_from(self, tail: Tail, path: [Hop]) -> Bool {
     and every at in 0..tail.hops.size { path[at] == tail.hops[at] }
 }
 
-// `path` is one of those that `branch` stands for.
+// `path` is one of those that `branch` stands for, if that isn't a crowd.
 spec fn Graph.covers(self, branch: Branch, path: [Hop]) -> Bool {
   @goes_on_from(branch.tail, path)
     and branch.options.has(path[branch.tail.hops.size])
     and branch.least <= path.size
 }
 
+// The same for any branch.
+spec fn Graph.stands_for(self, branch: Branch, path: [Hop]) -> Bool {
+  @goes_on_from(branch.tail, path)
+    and branch.options.has(path[branch.tail.hops.size]) != branch.is_crowd
+    and branch.least <= path.size
+}
+
 spec fn Graph.any_covers(self, branches: [Branch], path: [Hop]) -> Bool {
-  any branch in branches { @covers(branch, path) }
+  any branch in branches { @stands_for(branch, path) }
+}
+
+// The two differ just in what's known of their paths.
+spec fn Branch.is_like(self, other: Branch) -> Bool {
+  @tail == other.tail and @options == other.options and @is_crowd == other.is_crowd
 }
 
 // The node that a tail has got back to.

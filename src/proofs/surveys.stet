@@ -27,10 +27,37 @@ spec fn Lengths.left_by(self, hop: Hop, lacks_new: Bool, new: Set<Hop>) -> Int {
   }
 }
 
+// The ranking has those of the hops that the start leads to, with the nearest first.
+spec fn Lengths.rank(self, ranking: [Hop], hops: [Hop], lacks_new: Bool, new: Set<Hop>) -> Bool {
+  opaque
+
+  (every hop in ranking { hops.has(hop) })
+    and (every hop in hops {
+      ranking.has(hop) or @left_by(hop, lacks_new, new) >= unreached
+    })
+    and every at in 0..ranking.size {
+      every before in 0..at {
+        @left_by(ranking[before], lacks_new, new) <= @left_by(ranking[at], lacks_new, new)
+      }
+    }
+}
+
+spec fn Lengths.rank_all(
+  self,
+  rankings: Map<Spot, List<Hop>>,
+  graph: Graph,
+  new: Set<Hop>,
+) -> Bool {
+  every spot, ranking in rankings {
+    spot.node < graph.incoming.size
+      and @rank(ranking, graph.incoming[spot.node], spot.lacks_new, new)
+  }
+}
+
 spec fn Survey.suits(self, graph: Graph, new: Set<Hop>) -> Bool {
   opaque
 
-  @lengths.hold_for(graph, @barred, new)
+  @lengths.hold_for(graph, @barred, new) and @lengths.rank_all(@rankings, graph, new)
 }
 
 spec fn Survey.serves(self, tail: Tail) -> Bool {
