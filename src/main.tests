@@ -11,7 +11,7 @@ import server/test_db
 import ./findings
 import ./mirror { Mirror, Team }
 import ./model
-import ./names { Name }
+import ./names { Name, Symbol }
 import ./samples
 import ./uploads { Upload, UploadedFunction }
 
@@ -884,6 +884,45 @@ test "an excuse doesn't reach a later part's platform, and a function keeps its 
     expect team.arrivals("7")
       == ["windows: click[?] sync[?] fetch[?]", "bsd,macos: click[?] save[?] write[?]"]
     expect team.report("7").text_at("causes.1.chains.0.steps.1.location") == "doc.c:40"
+  })
+}
+
+fn saving_at(location: Symbol?, platforms: List<Name>) -> Upload {
+  with_function(part_l(platforms), UploadedFunction { name: "save", location })
+}
+
+fn Team.location_of_save(self, build: Str, query: Str = "") -> Text {
+  @report(build, query).text_at("causes.0.chains.0.steps.1.location")
+}
+
+test "a step shows the location that was given for its chain's own platforms" {
+  with_team(team => {
+    windows = saving_at("file_win.c:80", ["windows"])
+    linux = saving_at("file_posix.c:10", ["linux"])
+    for sent in [windows, linux, saving_at(none, ["macos"])] {
+      expect team.send_part("7", sent).status() == 201
+    }
+
+    expect team.send_part("7", saving_at("other.c:1", ["linux"])).status() == 200
+    for (location, status) in [("file_win.c:80", 200), ("file_posix.c:10", 409)] {
+      whole = saving_at(Symbol(location), ["linux", "macos", "windows"])
+      expect team.ci.put("/apps/paint/builds/7", json.encode(whole)).status() == status
+    }
+
+    expect team.arrivals("7") == ["linux,macos,windows: click[?] save[?] write[?]"]
+    expect team.location_of_save("7") == "file_posix.c:10"
+    expect team.location_of_save("7", "platform=windows") == "file_win.c:80"
+    expect team.location_of_save("7", "platform=linux") == "file_posix.c:10"
+    expect team.location_of_save("7", "platform=macos") == "file_win.c:80"
+
+    expect team.lead.post("/apps/paint/excuses", excuse_body(short_chain, ["linux"], "7")).status()
+      == 201
+    expect team.arrivals("7") == ["macos,windows: click[?] save[?] write[?]"]
+    expect team.location_of_save("7") == "file_win.c:80"
+
+    for sent in [linux, windows] { expect team.send_part("8", sent).status() == 201 }
+    expect team.arrivals("8") == ["windows: click[?] save[?] write[?]"]
+    expect team.location_of_save("8") == "file_win.c:80"
   })
 }
 
