@@ -268,7 +268,7 @@ test "the pages of a report have the shortest of the model's chains that aren't 
     }
 
     causes = every_page(uploads.read(world.upload), world.excused, wanted)
-    expect_shortest_of(world.upload, world.open, causes, wanted.chains)
+    expect_shortest_of([world.upload], world.open, causes, wanted.chains)
   }
 }
 
@@ -287,7 +287,7 @@ test "a report for one platform, entry or function has just the model's chains f
       (Wanted { ..all, entry: 1 }, from_b),
       (Wanted { ..all, function: 1 }, to_b),
     ] {
-      expect_shortest_of(world.upload, open, every_page(build, world.excused, wanted), 100)
+      expect_shortest_of([world.upload], open, every_page(build, world.excused, wanted), 100)
     }
   }
 }
@@ -349,6 +349,6 @@ test "under a baseline, reports and verdicts have just the model's chains that i
       open.retain((chain, _) => chain.steps[0].function == "b")
     }
 
-    expect_shortest_of(upload, open, every_page(build, excused, wanted), wanted.chains, was)
+    expect_shortest_of([upload], open, every_page(build, excused, wanted), wanted.chains, was)
   }
 }

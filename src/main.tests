@@ -1105,6 +1105,20 @@ test "from uploads and excuses to reports and verdicts, the server agrees with t
   })
 }
 
+test "a build that's sent in parts agrees with the model after each, and once it has excuses" (
+  seed: u64,
+) {
+  with_team(team => {
+    var rng = random.new(seed)
+    var mirror = Mirror { team, app: "paint", base: model.random_upload(edit rng) }
+    mirror.send_in_parts(edit rng)
+    for _ in 0..4 {
+      mirror.act(edit rng)
+      mirror.expect_agreement(edit rng)
+    }
+  })
+}
+
 // ## Quotas
 
 // `fill` adds excuses to "paint", until just one more fits.

@@ -17,6 +17,7 @@ pub data Mirror {
   app: Text,
   base: Upload,
   builds: Map<Text, Upload> = Map(),
+  parts: Map<Text, List<Upload>> = Map(),  // What each build was made from.
   excuses: List<Excuse> = [],
   baseline: Text? = none,
 }
@@ -51,6 +52,14 @@ pub fn Mirror.act(edit self, edit rng: random.Rng) {
   }
 }
 
+// Sends all of a new build in parts, each of which has its own locations.
+pub fn Mirror.send_in_parts(edit self, edit rng: random.Rng) {
+  for sent in model.random_parts(edit rng, model.random_revision(edit rng, @base)) {
+    @send_part(build_names[0], sent)
+    @expect_agreement(edit rng)
+  }
+}
+
 // One or two, in any order, and perhaps the same one twice.
 fn some_of(edit rng: random.Rng, platforms: [Name]) -> List<Name> {
   List.filled_by(1 + rng.below(2), _ => platforms[rng.below(platforms.size)])
@@ -59,6 +68,7 @@ fn some_of(edit rng: random.Rng, platforms: [Name]) -> List<Name> {
 fn Mirror.upload(edit self, build: Str, upload: Upload) {
   expect @team.ci.put(@path_of(build), json.encode(upload)).status() == 201
   @builds[build] = upload
+  @parts[build] = [upload]
 }
 
 fn Mirror.send_part(edit self, build: Str, sent: Upload) {
@@ -74,10 +84,12 @@ fn Mirror.send_part(edit self, build: Str, sent: Upload) {
     } else {
       expect reply.status() == 201
       @builds[build] = model.with_part(before, sent)
+      @parts[build].push(sent)
     }
   } else {
     expect reply.status() == 201
     @builds[build] = sent
+    @parts[build] = [sent]
   }
 
   expect @team.ci.put(@path_of(build), json.encode(@builds[build])).status() == 200
@@ -230,7 +242,7 @@ fn Mirror.expect_report(
   }
 
   model.expect_shortest_of(
-    upload,
+    @parts[build],
     open,
     @every_page(build, query, baseline),
     chains,

@@ -97,8 +97,18 @@ fn is_new(baseline: Upload, chain: Chain, at: Int, platform: Name) -> Bool {
     or (at == chain.steps.size - 1 and not was_slow)
 }
 
+fn location_in(upload: Upload, function: Symbol) -> Symbol? {
+  upload.functions.first_where(listed => listed.name == function)?.location
+}
+
+// `parts` are what was accepted of a build, in the order that it came.
+fn location_on(parts: [Upload], function: Symbol, platforms: [Name]) -> Symbol? {
+  own = platforms.sorted().flat_map(platform => parts.filter(sent => sent.platforms.has(platform)))
+  (own + parts).filter_map(sent => location_in(sent, function)).first()
+}
+
 fn shown_steps(
-  upload: Upload,
+  parts: [Upload],
   baseline: Upload?,
   chain: Chain,
   platforms: List<Name>,
@@ -108,7 +118,7 @@ fn shown_steps(
     function: steps[at].function,
     via: steps[at].via,
     thread: thread_at_end(steps[..at + 1]),
-    location: upload.functions.first_where(listed => listed.name == steps[at].function)?.location,
+    location: location_on(parts, steps[at].function, platforms),
     new_on: baseline.map(was => platforms.filter(platform => is_new(was, chain, at, platform))),
   })
 }
@@ -122,7 +132,7 @@ pub fn ends_in(chain: Chain) -> Symbol { chain.steps[chain.steps.size - 1].funct
 
 // `causes` are those of all of a report's pages, with up to `limit` chains each.
 pub fn expect_shortest_of(
-  upload: Upload,
+  parts: [Upload],
   open: OpenChains,
   causes: [Cause],
   limit: Int,
@@ -140,7 +150,7 @@ pub fn expect_shortest_of(
       steps = shown.steps.map(step => Step { function: step.function, via: step.via })
       chain = Chain { steps, slow: cause.slow }
       expect own.get(chain) == shown.platforms
-      expect shown.steps == shown_steps(upload, baseline, chain, shown.platforms)
+      expect shown.steps == shown_steps(parts, baseline, chain, shown.platforms)
     }
   }
 }
