@@ -34,6 +34,19 @@ def nothing_shared(ci):
         call(ci, "POST", "/apps/paint/builds/wordy/parts", build_of([platform], names, set(), names[:1], []), status)
 
 
+def all_located(ci):
+    """Each build is nearly 128 MiB, in the longest names or in the most functions, each with a location."""
+    for build, count, size in [("long-located", 32_000, 4096), ("most-located", 500_000, 230)]:
+        names = [f"f{n}".ljust(size, "x") for n in range(count)]
+        for platform, prefix, status in [("linux", "", 201), ("macos", "", 201), ("bsd", "", 201), ("windows", "w", 400)]:
+            own = [prefix + name[len(prefix):] for name in names]
+            part = build_of([platform], own, set(own[:1]), own[:1], [])
+            for function in part["functions"]:
+                function["location"] = "a.c:1"
+            call(ci, "POST", f"/apps/paint/builds/{build}/parts", part, status)
+        call(ci, "GET", f"/apps/paint/builds/{build}/report")
+
+
 def to_the_baseline(ci, lead):
     path, part = "/apps/paint/builds/accepted/parts", largest_part()
     call(ci, "POST", path, {**part, "platforms": part["platforms"][:1]}, 201)
@@ -44,6 +57,7 @@ def to_the_baseline(ci, lead):
 def every_limit(ci, lead):
     sixteen_at_once(ci)
     nothing_shared(ci)
+    all_located(ci)
     to_the_baseline(ci, lead)
 
 

@@ -33,25 +33,30 @@ fn try_part(
     row = tx.one<Build>("select {build_columns} from {access.builds(app_id)} where name = {build}")
     (
       app_id,
-      row.map(known => (known, load(edit tx, app_id, build))),
+      row.map(
+        known => (known, load(edit tx, app_id, build), load_locations(edit tx, app_id, build))
+      ),
       is_baseline(edit tx, app_id, build),
     )
   })
 
-  (before, saved) = found else {
+  (before, saved, saved_locations) = found else {
     first = request.compute(() => Frozen.of(encode(sent)))
     started = try db.transaction(tx => insert(edit tx, builder, app_id, build, first))
     return http.json(201, json.encode(started))
   }
 
-  outcome = request.compute(() => Frozen.of(merges.add_part(saved.graph(), sent)))
+  outcome = request.compute(
+    () => Frozen.of(merges.add_part(saved.graph(), saved_locations.locations(), sent))
+  )
   match outcome {
-    :grown(whole) => {
+    :grown(whole, locations) => {
       if was_baseline { request.compute(() => check_has_no_route(sent)) }
       graph = request.compute(() => Frozen.of(encode(whole)))
+      places = request.compute(() => Frozen.of(bytes.encode(locations)))
       grown = try db.transaction(tx => {
         if is_baseline(edit tx, app_id, build) and not was_baseline { return none }
-        replace_graph(edit tx, builder, app_id, before, graph)
+        replace_graph(edit tx, builder, app_id, before, graph, places)
       })
 
       http.json(201, json.encode(grown))
@@ -90,11 +95,12 @@ fn replace_graph(
   app_id: Int,
   before: Build,
   graph: EncodedGraph,
+  locations: List<u8>,
 ) -> Build? {
   tx.execute_one<Build>("""
     update {access.builds_for_builder(builder, app_id)} set
       platforms = {graph.platforms}::text[], function_count = {graph.function_count},
-      call_count = {graph.call_count}, graph = {graph.content}
+      call_count = {graph.call_count}, graph = {graph.content}, locations = {locations}
     where id = {before.id} and platforms = {before.platforms}::text[]
     returning {build_columns}
     """)

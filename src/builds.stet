@@ -15,6 +15,7 @@ import ./apps
 import ./call_graph { CallGraph }
 import ./chains { Excused }
 import ./findings
+import ./locations { Locations }
 import ./merges
 import ./names { Name, Symbol }
 import ./uploads
@@ -143,4 +144,20 @@ pub fn load(edit tx: Tx, app_id: Int, build: Str) -> SavedGraph {
   content = tx.one<List<u8>>("select graph from {access.builds(app_id)} where name = {build}")
     else fail error.not_found("There's no such build.")
   SavedGraph { content }
+}
+
+// Only a build that has gained a part has any.
+pub type SavedLocations { content: List<u8>? }
+
+pub fn SavedLocations.locations(self) -> Locations {
+  bytes.try_decode<Locations>(@content else return Locations())
+    else panic("saved locations were encoded by `try_part`")
+}
+
+pub fn load_locations(edit tx: Tx, app_id: Int, build: Str) -> SavedLocations {
+  SavedLocations {
+    content: tx.one<List<u8>>(
+      "select locations from {access.builds(app_id)} where name = {build} and locations is not null"
+    ),
+  }
 }

@@ -35,11 +35,16 @@ pub fn PlatformSet.intersection(self, other: PlatformSet) -> PlatformSet {
   PlatformSet { bits: @bits & other.bits }
 }
 
+pub spec fn PlatformSet.is_below(self, count: Int) -> Bool {
+  every platform in 0..max_platforms { platform < count or not @has(platform) }
+}
+
 // What a slow function waits on.
 pub type SlowWork = disk | network
 pub SlowWork is Json
 pub SlowWork is Row
 
+// `location` is the first that it was given. A build's Locations have any others.
 pub data Function { slow: SlowWork?, location: Symbol? }
 
 // An entry is a call that has no caller.

@@ -63,5 +63,6 @@ pub Migrations is db.Schema {
           foreign key (app_id, build) references build (app_id, name))
         """,
     ),
+    db.step("add_build_locations", "alter table build add column locations bytea"),
   ]
 }

@@ -3,6 +3,7 @@ import json { Json }
 import ./call_graph { CallGraph, FunctionId, PlatformId, SlowWork }
 import ./chains { Baseline, Chain, Excused, Step }
 import ./hops
+import ./locations { Locations }
 import ./names { Name, Symbol }
 import ./paths { Arrivals, Graph, Hop, Memo, Node, Path }
 import ./threads { Handoff, Thread }
@@ -75,6 +76,13 @@ spec fn ShownChain.is_real(self, build: CallGraph) -> Bool {
           and chains.exists_on(@plain_steps(), build, platform)
       }
     }
+}
+
+// Each step shows the location that the chain's platforms call for.
+spec fn ShownChain.is_located(self, build: CallGraph, locations: Locations) -> Bool {
+  every step in @steps {
+    locations.call_for(step.location, build, step.function, @platforms)
+  }
 }
 
 // The chain is an open route that the caller asked about, whether it's due on this page or later.
@@ -167,7 +175,7 @@ spec fn Cause.is_in_order(self) -> Bool {
 
 // ## Making a report
 
-pub fn report(build: CallGraph, excused: Excused, wanted: Wanted) -> Report {
+pub fn report(build: CallGraph, locations: Locations, excused: Excused, wanted: Wanted) -> Report {
   // Each chain exists on the platforms that it names, and holds the window.
   claim every cause in result.causes {
     every chain in cause.chains { chain.is_real(build) }
@@ -184,6 +192,11 @@ pub fn report(build: CallGraph, excused: Excused, wanted: Wanted) -> Report {
           and cause.accounts_for(chain, build.platforms[platform], wanted.chains)
       }
     }
+  }
+
+  // No step shows another platform's location, if one of its chain's own was given one.
+  claim every cause in result.causes {
+    every chain in cause.chains { chain.is_located(build, locations) }
   }
 
   // The shortest come first.
@@ -205,7 +218,8 @@ pub fn report(build: CallGraph, excused: Excused, wanted: Wanted) -> Report {
 
   found = search(build, excused, wanted)
   (shown, next) = first_page(found, wanted.causes)
-  causes = shown.map(function => cause_of(build, excused, wanted, function, found[function]))
+  causes =
+    shown.map(function => cause_of(build, locations, excused, wanted, function, found[function]))
   prove every chain: Chain, function: FunctionId, platform: PlatformId {
     if wanted.asks_for(chain, function, build, excused, platform)
         and not (next is some(last) and function > last) {
@@ -251,6 +265,7 @@ fn first_page(found: Map<FunctionId, Found>, room: CauseCount) -> (List<Function
 
 fn cause_of(
   build: CallGraph,
+  locations: Locations,
   excused: Excused,
   wanted: Wanted,
   function: FunctionId,
@@ -258,7 +273,7 @@ fn cause_of(
 ) -> Cause {
   proved require found.is_sound(function, build, excused, wanted)
   claim build.function_named(result.function) == function and result.platforms == found.platforms
-  claim every chain in result.chains { chain.is_real(build) }
+  claim every chain in result.chains { chain.is_real(build) and chain.is_located(build, locations) }
   claim result.is_true(build, excused, wanted) and result.is_in_order()
   claim every chain: Chain, platform: PlatformId {
     if wanted.asks_for(chain, function, build, excused, platform)
@@ -283,8 +298,8 @@ fn cause_of(
     sorts_too_many(found.paths, shortest_first, size, wanted.chains)
   }
 
-  listed =
-    shortest_first.first_items(wanted.chains).map(path => show(build, excused, wanted, goal, path))
+  listed = shortest_first.first_items(wanted.chains)
+    .map(path => show(build, locations, excused, wanted, goal, path))
   prove every at, shown in listed {
     hops.path_along(build, shown.plain_steps()) == shortest_first[at]
       and shown.steps.size == shortest_first[at].size
@@ -302,6 +317,7 @@ fn cause_of(
 // A chain that was found on one platform may be open on others too, so each is asked afresh.
 fn show(
   build: CallGraph,
+  locations: Locations,
   excused: Excused,
   wanted: Wanted,
   function: ProofOnly<FunctionId>,
@@ -309,7 +325,7 @@ fn show(
 ) -> ShownChain {
   proved require is_wanted_path(path, function, build, excused, wanted)
   claim hops.path_along(build, result.plain_steps()) == path
-  claim result.is_real(build)
+  claim result.is_real(build) and result.is_located(build, locations)
   claim result.is_true(function, build, excused, wanted)
 
   chain = hops.chain_along(build, path)
@@ -332,7 +348,10 @@ fn show(
   }
 
   names = platforms.map(platform => build.platforms[platform])
-  shown = ShownChain { steps: show_steps(build, excused.baseline, chain, names), platforms: names }
+  shown = ShownChain {
+    steps: show_steps(build, locations, excused.baseline, chain, names),
+    platforms: names,
+  }
 
   // The claims are about the steps as they're shown, and the facts above are about the chain's.
   prove shown.plain_steps() == chain.steps and shown.platforms.size > 0
@@ -341,6 +360,7 @@ fn show(
 
 fn show_steps(
   build: CallGraph,
+  locations: Locations,
   baseline: Baseline?,
   chain: Chain,
   platforms: List<Name>,
@@ -350,6 +370,10 @@ fn show_steps(
     result[at].function == step.function and result[at].via == step.via
   }
 
+  claim every step in result {
+    locations.call_for(step.location, build, step.function, platforms)
+  }
+
   along = threads.threads_along(chain.handoffs())
   List.filled_by(chain.steps.size, at => {
     step = chain.steps[at]
@@ -357,7 +381,7 @@ fn show_steps(
       function: step.function,
       via: step.via,
       thread: along[at],
-      location: build.functions[step.function].location,
+      location: locations.shown(build, step.function, platforms),
       new_on: if baseline is some(accepted) { accepted.new_on(chain, at, platforms) } else { none },
     }
   })

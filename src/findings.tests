@@ -24,7 +24,7 @@ fn found_in(lines: [Str], excused_on_both: [Str] = []) -> List<Text> {
     for platform in ["linux", "windows"] { excused.add(chain_of(text), platform) }
   }
 
-  lines_of(report(graph_of(lines), excused, everything))
+  lines_of(report(graph_of(lines), Locations(), excused, everything))
 }
 
 test "a chain isn't pieced together from two platforms' calls" {
@@ -108,14 +108,14 @@ test "thousands of excuses are checked in time, in an app whose dialogs run the 
 
   build = graph_of(lines.map(line => line[..]))
   expect verdict(build, excused).is_clean
-  expect report(build, excused, everything).causes.is_empty()
+  expect report(build, Locations(), excused, everything).causes.is_empty()
 }
 
 test "a deep chain is found in time, though there's a short way to the same function" {
   var lines: List<Text> = ["interface:f0", "f0 write", "f5000 write"]
   for n in 0..5000 { lines.push("f{n} f{n + 1}") }
 
-  found = report(graph_of(lines.map(line => line[..])), Excused(), everything)
+  found = report(graph_of(lines.map(line => line[..])), Locations(), Excused(), everything)
   expect found.causes[0].chains.map(chain => chain.steps.size) == [2, 5002]
 }
 
@@ -145,7 +145,7 @@ fn arrivals_in(baseline: List<Text>, added: List<Text>, chains: ChainCount = 3) 
   excused.baseline = Baseline { name: "1", graph: graph_of(baseline.map(line => line[..])) }
   lines = baseline + added
   build = graph_of(lines.map(line => line[..]))
-  found = report(build, excused, Wanted { ..everything, chains })
+  found = report(build, Locations(), excused, Wanted { ..everything, chains })
   expect verdict(build, excused).platforms.all(platform => platform.causes == found.causes.size)
   found
 }
@@ -249,7 +249,7 @@ fn random_world(edit rng: random.Rng) -> World {
 fn every_page(build: CallGraph, excused: Excused, first: Wanted) -> List<Cause> {
   var causes = List<Cause>(), wanted = copy first
   loop {
-    page = report(build, excused, wanted)
+    page = report(build, Locations(), excused, wanted)
     expect page.causes.size <= wanted.causes
       and (wanted.after is none or not page.causes.is_empty())
     causes.extend(page.causes)
@@ -303,8 +303,8 @@ test "ties between chains don't depend on the order of the upload" {
     rng.shuffle(edit shuffled.calls)
 
     wanted = Wanted { platforms: [0, 1, 2], causes: 100, chains: 2 }
-    expect report(uploads.read(shuffled), world.excused, wanted)
-      == report(uploads.read(world.upload), world.excused, wanted)
+    expect report(uploads.read(shuffled), Locations(), world.excused, wanted)
+      == report(uploads.read(world.upload), Locations(), world.excused, wanted)
   }
 }
 

@@ -1,4 +1,5 @@
 // These tests run the real server beside an empty database, on a simulated network and clock.
+import bytes
 import json
 import keys { FakeKeys }
 import random
@@ -869,7 +870,7 @@ test "slow_differs names its function, whatever that's called" {
   })
 }
 
-test "an excuse doesn't reach a later part's platform, and a function keeps its first location" {
+test "an excuse doesn't reach a later part's platform, and a step shows its first platform's location" {
   with_two_parts(team => {
     expect team.lead.post("/apps/paint/excuses", excuse_body(short_chain, ["linux"], "7")).status()
       == 201
@@ -883,7 +884,9 @@ test "an excuse doesn't reach a later part's platform, and a function keeps its 
     expect team.send_part("7", bsd).status() == 201
     expect team.arrivals("7")
       == ["windows: click[?] sync[?] fetch[?]", "bsd,macos: click[?] save[?] write[?]"]
-    expect team.report("7").text_at("causes.1.chains.0.steps.1.location") == "doc.c:40"
+    expect team.report("7").text_at("causes.1.chains.0.steps.1.location") == "doc.c:99"
+    expect team.report("7", "platform=macos").text_at("causes.0.chains.0.steps.1.location")
+      == "doc.c:40"
   })
 }
 
@@ -923,6 +926,32 @@ test "a step shows the location that was given for its chain's own platforms" {
     for sent in [linux, windows] { expect team.send_part("8", sent).status() == 201 }
     expect team.arrivals("8") == ["windows: click[?] save[?] write[?]"]
     expect team.location_of_save("8") == "file_win.c:80"
+  })
+}
+
+// It was sent as windows's part and then linux's, before locations had platforms.
+test "a stored build's locations count as given for all the platforms that it had" {
+  graph = bytes.encode(uploads.read(saving_at("file_win.c:80", ["linux", "windows"])))
+  inserts: List<Sql> = [
+    "insert into app (name) values ('paint')",
+    "insert into account (name, role) values ('old', 'builder')",
+    """
+      insert into build (app_id, name, platforms, function_count, call_count, uploaded_by, graph)
+      select id, '7', array['linux', 'windows'], 3, 2, 'old', {graph} from app
+      """,
+  ]
+  test_db.run(main, database.Migrations.steps[..5], inserts: inserts, () => {
+    team = add_team()
+    expect team.location_of_save("7") == "file_win.c:80"
+    expect team.send_part("7", saving_at("file_posix.c:10", ["linux"])).status() == 200
+    for sent in [saving_at("file_mac.c:5", ["macos"]), saving_at(none, ["bsd"])] {
+      expect team.send_part("7", sent).status() == 201
+    }
+
+    expect team.location_of_save("7") == "file_win.c:80"
+    expect team.lead.post("/apps/paint/excuses", excuse_body(short_chain, ["linux"], "7")).status()
+      == 201
+    expect team.location_of_save("7") == "file_mac.c:5"
   })
 }
 

@@ -2,6 +2,7 @@
 // matched by name.
 import ./call_graph { Call, CallGraph, Function, FunctionId, PlatformId, PlatformSet }
 import ./chains { Chain, Step }
+import ./locations { Locations }
 import ./names { Name, Symbol }
 import ./threads { Handoff }
 import ./uploads
@@ -9,7 +10,12 @@ import ./uploads
 part proofs/merges
 
 // What comes of sending a part to a build. Only `grown` changes it.
-pub type Outcome = grown(CallGraph) | retry | has_platform | slow_differs(Symbol) | over(Limit)
+pub type Outcome =
+  | grown(CallGraph, Locations)
+  | retry
+  | has_platform
+  | slow_differs(Symbol)
+  | over(Limit)
 
 // A whole build has the limits of one upload.
 pub table Limit | most: Int                | unit: Literal {
@@ -65,9 +71,9 @@ spec fn repeats(sent: CallGraph, build: CallGraph) -> Bool {
     }
 }
 
-pub fn add_part(build: CallGraph, sent: CallGraph) -> Outcome {
+pub fn add_part(build: CallGraph, take locations: Locations, sent: CallGraph) -> Outcome {
   // The whole has just what the two have. Nothing is dropped, added or moved to another platform.
-  claim if result is :grown(whole) {
+  claim if result is :grown(whole, _) {
     is_permutation(whole.platforms, build.platforms + sent.platforms)
       and has_functions_of_both(whole.functions, build.functions, sent.functions)
       and every call: NamedCall {
@@ -77,15 +83,26 @@ pub fn add_part(build: CallGraph, sent: CallGraph) -> Outcome {
 
   // So each platform has just the routes that it had in the one that brought it.
   claim every chain: Chain, platform: Name {
-    if result is :grown(whole) {
+    if result is :grown(whole, _) {
       chain.is_route_on(platform, whole)
         == (chain.is_route_on(platform, build) or chain.is_route_on(platform, sent))
     }
   } by {
-    if result is :grown(whole) {
+    if result is :grown(whole, _) {
       routes_by_name(chain, platform, whole)
       routes_by_name(chain, platform, build)
       routes_by_name(chain, platform, sent)
+    }
+  }
+
+  // The part's locations are given for just its own platforms, and the build's keep theirs.
+  claim every function: Symbol, platform: Name {
+    if result is :grown(whole, all) {
+      if build.platforms.has(platform) {
+        all.given(whole, function, platform) == (old locations).given(build, function, platform)
+      } else if sent.platforms.has(platform) and not (old locations).lists(platform) {
+        all.given(whole, function, platform) == sent.functions.get(function)?.location
+      }
     }
   }
 
@@ -98,7 +115,7 @@ pub fn add_part(build: CallGraph, sent: CallGraph) -> Outcome {
 
   // A part is added or over a limit just if its platforms are all new.
   claim if result is not :slow_differs(_) {
-    (result is :grown(_) | :over(_))
+    (result is :grown(_, _) | :over(_))
       == every name in sent.platforms { not build.platforms.has(name) }
   }
 
@@ -128,10 +145,13 @@ pub fn add_part(build: CallGraph, sent: CallGraph) -> Outcome {
   copy_calls(edit whole, build)
   copy_calls(edit whole, sent)
   if whole.calls.size > Limit.calls.most { return :over(:calls) }
-  if written_size(whole) > Limit.bytes.most { return :over(:bytes) }
+
+  locations.add(build)
+  locations.add(sent)
+  if written_size(whole, locations) > Limit.bytes.most { return :over(:bytes) }
 
   whole.calls = uploads.in_order(replace(edit whole.calls, Map()))
-  :grown(whole)
+  :grown(whole, locations)
 }
 
 fn is_retry(build: CallGraph, sent: CallGraph) -> Bool {
@@ -222,15 +242,17 @@ fn renumber(platforms: PlatformSet, old_ids: [PlatformId?]) -> PlatformSet {
 }
 
 // The bytes that a graph takes as one upload, with no spaces, escapes or default values. The
-// platforms of its entries and calls aren't counted, since no part has to list those.
-fn written_size(graph: CallGraph) -> Int {
+// platforms of its entries and calls aren't counted, since no part has to list those. Each
+// of a function's different locations is.
+fn written_size(graph: CallGraph, locations: Locations) -> Int {
   var size = `{"platforms":[],"functions":[],"entries":[],"calls":[]}`.size
   for name in graph.platforms { size += `"",`.size + name.size }
   for name, function in graph.functions {
     size += `{"name":""},`.size + name.size
     if function.slow is some(slow) { size += `,"slow":""`.size + slow.name.size }
-    if function.location is some(location) { size += `,"location":""`.size + location.size }
   }
+
+  size += locations.sum(location => `,"location":""`.size + location.size)
 
   for call, _ in graph.calls {
     size += graph.functions.key_at(call.callee).size

@@ -13,7 +13,8 @@ test "parts in any order make the build that one upload would, with the same cha
     parts = model.random_parts(edit rng, whole)
     var graph = uploads.read(parts[0]), as_one = copy parts[0]
     for sent in parts[1..] {
-      :grown(grown) = add_part(graph, uploads.read(sent)) else panic("a part was refused")
+      :grown(grown, _) =
+        add_part(graph, Locations(), uploads.read(sent)) else panic("a part was refused")
       graph = grown
       as_one = model.with_part(as_one, sent)
 
@@ -32,8 +33,12 @@ test "a part is added, taken for a retry or refused just as the model says" {
     whole = model.random_revision(edit rng, model.random_upload(edit rng))
     build = model.random_part(edit rng, whole, copy whole.platforms.first_items(1 + rng.below(4)))
     sent = model.random_attempt(edit rng, whole)
-    answer: model.PartAnswer = match add_part(uploads.read(build), uploads.read(sent)) {
-      :grown(_) => :added
+    answer: model.PartAnswer = match add_part(
+      uploads.read(build),
+      Locations(),
+      uploads.read(sent),
+    ) {
+      :grown(_, _) => :added
       :retry => :retry
       :has_platform => :has_platform
       :over(_) => panic("a small build is within the limits")
@@ -57,9 +62,11 @@ fn graph_on(platforms: List<Name>, lines: [Str]) -> CallGraph {
 // test/large_parts.py has the other limits.
 test "a part may bring a build to 16 platforms, and no more" {
   build = graph_on(List.filled_by(15, n => Name("p{n}")), ["interface:click"])
-  expect add_part(build, graph_on(["linux"], ["interface:click"])) is :grown(_)
-  expect add_part(build, graph_on(["linux", "macos"], ["interface:click"])) is :over(:platforms)
-  expect add_part(build, graph_on(["p0", "linux", "macos"], ["interface:click"])) is :has_platform
+  expect add_part(build, Locations(), graph_on(["linux"], ["interface:click"])) is :grown(_, _)
+  expect add_part(build, Locations(), graph_on(["linux", "macos"], ["interface:click"]))
+    is :over(:platforms)
+  expect add_part(build, Locations(), graph_on(["p0", "linux", "macos"], ["interface:click"]))
+    is :has_platform
 }
 
 test "a build's size is that of its shortest upload, if no entry or call lists its platforms" {
@@ -71,6 +78,22 @@ test "a build's size is that of its shortest upload, if no entry or call lists i
     for edit call in upload.calls { call.platforms = none }
     upload.entries = Set.of(upload.entries).keys()
     upload.calls = Set.of(upload.calls).keys()
-    expect written_size(graph) == json.encode(upload).replace(`,"via":"direct"`, "").size
+    var locations = Locations()
+    locations.add(graph)
+    expect written_size(graph, locations) == json.encode(upload).replace(`,"via":"direct"`, "").size
   }
+}
+
+test "each of a function's different locations counts once toward a build's size" {
+  var build = graph_on(["p"], ["interface:click"]), locations = Locations(), sizes = List<Int>()
+  for at, location in ["a.c:1", "a.c:1", "b.c:22", "a.c:1", "b.c:22"] {
+    var sent = graph_on([Name("p{at}")], ["interface:click"])
+    sent.functions["click"].location = Symbol(location)
+    :grown(whole, all) = add_part(build, locations, sent) else panic("a part was refused")
+    sizes.push(written_size(whole, all) - written_size(whole, Locations()))
+    (build, locations) = (whole, all)
+  }
+
+  (one, both) = (`,"location":"a.c:1"`.size, `,"location":"a.c:1","location":"b.c:22"`.size)
+  expect sizes == [one, one, both, both, both]
 }

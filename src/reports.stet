@@ -3,7 +3,7 @@
 import error
 import json { Json }
 import url
-import server/db
+import server/db { Tx }
 import server/http { SignedIn }
 import server/verbs { Verbs }
 import ./apps
@@ -28,18 +28,16 @@ BaselineQuery is http.Query { null_is_none = false }
 type BaselineUse = ignore
 
 fn load(
-  app: Name,
+  edit tx: Tx,
+  app_id: Int,
   build: Name,
   asked: BaselineQuery,
 ) -> (SavedGraph, SavedExcuses, SavedBaseline?) {
-  db.snapshot(tx => {
-    app_id = apps.find(edit tx, app)
-    (
-      builds.load(edit tx, app_id, build),
-      excuses.load(edit tx, app_id),
-      if asked.baseline == :ignore { none } else { baselines.load(edit tx, app_id) },
-    )
-  })
+  (
+    builds.load(edit tx, app_id, build),
+    excuses.load(edit tx, app_id),
+    if asked.baseline == :ignore { none } else { baselines.load(edit tx, app_id) },
+  )
 }
 
 data ReportQuery is http.Query {
@@ -59,11 +57,17 @@ fn show_report(
   query: ReportQuery,
   asked: BaselineQuery,
 ) -> http.Response {
-  (saved_graph, saved_excuses, saved_baseline) = load(app, build, asked)
+  ((saved_graph, saved_excuses, saved_baseline), saved_locations) = db.snapshot(tx => {
+    app_id = apps.find(edit tx, app)
+    (load(edit tx, app_id, build, asked), builds.load_locations(edit tx, app_id, build))
+  })
+
   http.json(200, request.compute(() => {
     graph = saved_graph.graph()
     excused = saved_excuses.excused(saved_baseline.map(saved => saved.baseline()))
-    json.encode(findings.report(graph, excused, query.wanted_of(graph)))
+    json.encode(
+      findings.report(graph, saved_locations.locations(), excused, query.wanted_of(graph))
+    )
   }))
 }
 
@@ -137,7 +141,8 @@ fn show_verdict(
 ) -> http.Response {
   check_verdict_query(request)
   needs = if query.needs is some(listed) { listed.split(',').map(name => Name(name)) } else { [] }
-  (saved_graph, saved_excuses, saved_baseline) = load(app, build, asked)
+  (saved_graph, saved_excuses, saved_baseline) =
+    db.snapshot(tx => load(edit tx, apps.find(edit tx, app), build, asked))
   match request.compute(() => judge(saved_graph.graph(), needs, saved_excuses, saved_baseline)) {
     :verdict(shown) => http.json(200, json.encode(shown))
     :lacks(missing) => builds.conflict(

@@ -42,9 +42,29 @@ def most_bytes(ci):
     call(ci, "PUT", path, upload_of(["linux", "macos"], names), 200)
 
 
+def most_locations(ci):
+    """Linux's and windows's locations fill the build, and macos's are the same as linux's."""
+    path, names = "/apps/paint/builds/located", [f"f{n}" for n in range(16_200)]
+
+    def upload_of(platforms, letter):
+        upload = build_of(platforms, names, set(names[:1]), names[:1], [])
+        for function in upload["functions"]:
+            function["location"] = letter * 4096
+        return upload
+
+    for platform, letter in [("windows", "w"), ("linux", "x"), ("macos", "x")]:
+        call(ci, "POST", path + "/parts", upload_of([platform], letter), 201)
+    expect_over(ci, path, upload_of(["bsd"], "b"), "bytes")
+    call(ci, "PUT", path, upload_of(["linux", "macos", "windows"], "w"), 200)
+    for platform, letter in [("windows", "w"), ("macos", "x")]:
+        [cause] = call(ci, "GET", path + f"/report?platform={platform}")["causes"]
+        assert cause["chains"][0]["steps"][0]["location"] == letter * 4096
+
+
 def every_limit(ci, lead):
     most_functions_and_calls(ci)
     most_bytes(ci)
+    most_locations(ci)
 
 
 run(every_limit)
