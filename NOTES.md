@@ -23,6 +23,9 @@ In 4, 5, 7 and 8, a route that the app's baseline covers on a platform counts as
     parts arrive.
 13. No accepted part is lost, even when several arrive at once, and a refused one changes nothing.
 14. A build is never called clean while it lacks a platform that I said it needs.
+15. A step never shows another platform's location when one of its chain's own platforms was given one.
+16. A faster answer is still exact: no open route is hidden, and the chains that I'm shown are still the
+    shortest.
 
 ## Other rules
 - A "shared cause" is the slow function that chains end in. A report has one group for each, with its
@@ -44,7 +47,8 @@ In 4, 5, 7 and 8, a route that the app's baseline covers on a platform counts as
   changes, it's a new chain, which the old excuse doesn't cover. A change of `location` doesn't count.
 - Two calls between the same functions with the same `via` are one call, on the platforms of both.
 - A chain's length is its number of steps. Causes are in order of name, and ties between chains
-  don't depend on the order of the upload. They may fall another way with other filters or pages.
+  don't depend on the order of the upload. They may fall another way with other filters, pages, excuses
+  or baselines, or once a search has taken long enough to turn to a faster method.
 - A chain carries on through a slow function, so any slow function that it calls is a cause too.
 - An upload is refused whole if it has an unknown field, an unlisted function or platform, a function
   or platform that's listed twice, an empty list of platforms, or a platform with no entry.
@@ -58,6 +62,8 @@ In 4, 5, 7 and 8, a route that the app's baseline covers on a platform counts as
   `needs`, a build can be clean until another part comes.
 - A verdict is checked in this order: its query (400), the app and the build (404), and `needs` (409).
 - Locations make no difference to whether a part is a retry, and a retry doesn't add one.
+- In a build that was stored before locations had platforms, each counts as given for all the platforms
+  that the build had then, and not for a later part's.
 - Any builder may add a part to any build. A part for a build that's been deleted starts a new one.
 - A report's filter that names nothing in the build is refused, and doesn't give an empty report.
 - A report's `next` is a position in that build, and means nothing in another. If a part is added
