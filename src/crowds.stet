@@ -92,7 +92,6 @@ fn Graph.nearest_of(
     }
   } by {
     is_allowed_for(self, survey, new, tail, lacks_new, path)
-    keeps_clear(self, tail, path, tail.hops.size)
   }
 
   // Those that were listed have to be passed over, so the more there are, the more it takes at
@@ -100,7 +99,6 @@ fn Graph.nearest_of(
   listed = Set.of(crowd.options)
   var options = List<Hop>()
   for at, hop in ranking {
-    invariant every taken in options { ranking.has(taken) and not tail.visits(taken.from) }
     invariant every done in ranking[..at] {
       listed.has(done) or options.has(done) or tail.visits(done.from)
     }

@@ -34,8 +34,6 @@ fn Graph.listing(self, goals: [Node]) -> Listing? {
   }
 
   for goal in goals {
-    invariant @is_closed(lister.marks)
-    invariant every node: Node { lister.marks.get(node) != :taken }
     invariant @is_listed_in(listing)
 
     if goal == start { panic("a goal is a function's node") }
@@ -80,7 +78,6 @@ fn Graph.list_from(
   for count, hop in @incoming[tip] {
     invariant tail == old tail and @is_closed(lister.marks) and has_taken(lister.marks, tail, none)
     invariant @adds_paths(paths, old paths, tail.goal)
-    invariant has_found or frees_none(lister.marks, old lister.marks)
     invariant has_found
       or every done in @incoming[tip][..count] { lister.marks[done.from] != :free }
     invariant every path: Path {
@@ -124,13 +121,14 @@ fn Graph.release(self, node: Node, edit marks: List<Mark>) {
   marks[node] = :free
   while not freed.is_empty() {
     invariant has_released(marks, old marks, node)
+
+    // A free node only leads to a dead one while it's waiting its turn here.
     invariant every hop: Hop {
       if @has(hop) and leaks(hop, marks) { freed.has(hop.from) }
     }
 
     next = freed.pop() else break
     for count, target in @targets[next] {
-      invariant has_released(marks, old marks, node)
       invariant every hop: Hop {
         if @has(hop) and leaks(hop, marks) {
           freed.has(hop.from) or (hop.from == next and @targets[next][count..].has(hop.to))

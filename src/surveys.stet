@@ -32,8 +32,6 @@ fn Graph.survey(self, take barred: List<Node>, new: Set<Hop>, crowd_size: Int) -
 
     if hops.size < crowd_size { continue }
     for lacks_new in [false, true] {
-      invariant lengths.rank_all(rankings, self, new)
-
       rankings[Spot { node: Node(node), lacks_new }] = lengths.ranking(hops, lacks_new, new)
     }
   }
@@ -130,8 +128,6 @@ fn Graph.survey_for(self, tail: Tail, edit memo: Memo) -> Size {
 
   var best: Size? = none
   for at, survey in memo.surveys {
-    invariant if best is some(found) { found < at and memo.surveys[found].serves(tail) }
-
     if best is some(other) and survey.barred.size < memo.surveys[other].barred.size { continue }
     if survey.barred.all(node => tail.visits(node)) { best = at }
   }

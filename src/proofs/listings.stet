@@ -67,9 +67,5 @@ proof fn goes_by_free_nodes(graph: Graph, marks: [Mark], tail: Tail, path: Path,
   claim marks.get(path[at].from) == :free
   decreases path.size - at
 
-  keeps_clear(graph, tail, path, at)
-  if at + 1 < path.size {
-    goes_by_free_nodes(graph, marks, tail, path, at + 1)
-    prove not leaks(path[at + 1], marks)
-  }
+  if at + 1 < path.size { goes_by_free_nodes(graph, marks, tail, path, at + 1) }
 }
