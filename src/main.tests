@@ -168,6 +168,23 @@ test "only a builder uploads or deletes a build, and only in the app that it nam
   })
 }
 
+const saving_calls: List<Text> = ["interface:main", "main save", "save write"]
+
+fn saving_on(platforms: List<Name>) -> Upload { part_of(saving_calls, platforms) }
+
+test "builds are listed a page at a time, with the newest first" {
+  with_team(team => {
+    for build in ["b", "c", "a"] { team.send(build, saving_on(["linux"])) }
+    first = team.dev.get("/apps/paint/builds?limit=2")
+    expect first.int_at("items.size") == 2
+    expect first.text_at("items.0.name") == "a" and first.text_at("items.1.name") == "c"
+
+    second = team.dev.get("/apps/paint/builds?limit=2&after={first.text_at("next")}")
+    expect second.int_at("items.size") == 1 and second.text_at("items.0.name") == "b"
+    expect not second.contains("next")
+  })
+}
+
 // ## Reports
 
 fn Team.upload(self, build: Str, calls: [Str]) {
@@ -220,6 +237,50 @@ test "a report can be paged and narrowed, but not by a name that the build lacks
       "platform=macos", "entry=save", "function=save", "function=x", "chains=0", "limit=101",
     ] {
       expect team.report("1", query).status() == 400
+    }
+  })
+}
+
+// On linux, each of four handlers calls all of the slow functions s00 to s20.
+fn many_causes() -> Upload {
+  slow = List.filled_by(21, n => "s{n.zero_pad(2)}")
+  var lines: List<Text> = ["interface:main"]
+  for handler in 0..4 {
+    lines.push("main h{handler}")
+    for name in slow { lines.push("h{handler} {name}") }
+  }
+
+  var upload = part_of(lines, ["linux"])
+  for name in slow {
+    upload = with_function(upload, UploadedFunction { name, slow: :disk })
+  }
+
+  upload
+}
+
+test "unless it's told otherwise, a page has 20 causes with three chains each" {
+  with_team(team => {
+    team.send("1", many_causes())
+    first = json.decode<findings.Report>(team.report("1").body)
+    expect first.causes.map(cause => Text(cause.function))
+      == List.filled_by(20, n => "s{n.zero_pad(2)}")
+    expect first.causes.all(cause => cause.chains.size == 3 and cause.has_more_chains)
+
+    second = team.report("1", "after={team.report("1").int_at("next")}")
+    expect second.int_at("causes.size") == 1 and second.text_at("causes.0.function") == "s20"
+    expect not second.contains("next")
+
+    beyond = team.report("1", "after=1000")
+    expect beyond.status() == 200 and beyond.body == `{"causes":[],"baseline":null}`
+  })
+}
+
+test "a report ignores an empty filter, and a name that it doesn't read" {
+  with_team(team => {
+    team.send("1", many_causes())
+    for query in ["platform=&entry=&function=", "needs=windows"] {
+      report = team.report("1", query)
+      expect report.status() == 200 and report.body == team.report("1").body
     }
   })
 }
@@ -394,6 +455,22 @@ test "a retry adds nothing twice, even if a reply is lost" {
     expect team.dev.get("/apps/paint/builds").int_at("items.size") == 1
     expect team.dev.get("/apps/paint/excuses").int_at("items.size") == 1
     expect team.report("1").int_at("causes.size") == 0
+  })
+}
+
+test "an excuse lists each of its platforms once, and is unused in a build that has none of them" {
+  with_team(team => {
+    chain = "interface:main save write"
+    team.send("1", saving_on(["linux", "windows"]))
+    id = team.excuse(chain, ["windows", "linux", "windows"]).int_at("id")
+    expect team.dev.get("/apps/paint/excuses").json_at("items.0.platforms") == `["linux","windows"]`
+
+    refusal = team.excuse(chain, ["linux"])
+    expect refusal.status() == 409 and refusal.text_at("code") == "already_excused"
+    expect refusal.text_at("error").contains("Excuse {id} ")
+
+    team.send("2", saving_on(["macos"]))
+    expect not team.is_clean("2") and team.verdict("2").json_at("unused_excuses") == "[{id}]"
   })
 }
 
@@ -715,6 +792,16 @@ test "a move isn't saved for a build that's replaced while it's being checked" {
     }))
 
     expect statuses is [200, 409] | [404, 204] | [409, 204]
+  })
+}
+
+test "a lead whose token is revoked can't remove the baseline, which stands" {
+  with_team(team => {
+    team.send("1", saving_on(["linux"]))
+    expect team.set_baseline("1").status() == 200
+    expect admin().delete("/accounts/lead/token").status() == 204
+    expect team.lead.delete(baseline_path).status() == 401
+    expect team.dev.get(baseline_path).text_at("set_by") == "lead" and team.is_clean("1")
   })
 }
 
@@ -1064,6 +1151,47 @@ test "a move isn't saved for a build that gains a part while it's being checked"
   })
 }
 
+test "a part that has several faults is refused for the one that's checked first" {
+  with_team(team => {
+    sixteen = List.filled_by(16, n => Name("p{n}"))
+    slow_save = UploadedFunction { name: "save", slow: :disk }
+    team.send("1", saving_on(sixteen))
+    expect team.set_baseline("1").status() == 200
+
+    differing = team.send_part("1", with_function(saving_on(["linux"]), slow_save))
+    expect differing.status() == 409 and differing.text_at("code") == "slow_differs"
+
+    overlapping = team.send_part("1", saving_on(["linux", "p0"]))
+    expect overlapping.status() == 409 and overlapping.text_at("code") == "has_platform"
+
+    one_too_many = team.send_part("1", saving_on(["linux"]))
+    expect one_too_many.status() == 400 and one_too_many.text_at("code") == "invalid_build"
+    expect not one_too_many.contains(`"field"`)
+
+    invalid = team.send_part("1", with_function(saving_on(sixteen + [Name("linux")]), slow_save))
+    expect invalid.status() == 400 and invalid.text_at("code") == "invalid_build"
+    expect invalid.text_at("field") == "platforms"
+  })
+}
+
+test "a deleted build's locations don't pass to the next build of that name" {
+  with_team(team => {
+    first = team.send_part("1", saving_at("old.c:1", ["linux"]))
+    expect first.status() == 201
+    expect team.send_part("1", saving_at("win.c:2", ["windows"])).status() == 201
+    expect team.ci.delete("/apps/paint/builds/1").status() == 204
+
+    again = team.send_part("1", saving_at(none, ["windows"]))
+    expect again.status() == 201 and again.int_at("id") != first.int_at("id")
+    expect again.json_at("platforms") == `["windows"]`
+    expect team.report("1").json_at("causes.0.chains.0.steps.1")
+      == `{"function":"save","via":"direct","thread":"interface"}`
+
+    expect team.send_part("1", saving_at("new.c:3", ["linux"])).status() == 201
+    expect team.location_of_save("1", "platform=windows") == "new.c:3"
+  })
+}
+
 // ## The platforms that a verdict needs
 
 test "a build whose part was refused gets no verdict that needs that platform" {
@@ -1107,6 +1235,15 @@ test "once the platforms that it needs have arrived, a verdict is about the whol
     }
 
     expect team.verdict("8", "needs=linux").status() == 404
+  })
+}
+
+test "a verdict names each missing platform once, and checks its query before its build" {
+  with_team(team => {
+    team.send("1", many_causes())
+    refusal = team.verdict("1", "needs=windows,bsd,windows,linux")
+    expect refusal.status() == 409 and refusal.text_at("error").ends_with(": windows, bsd")
+    for query in ["needs=", "need=linux"] { expect team.verdict("2", query).status() == 400 }
   })
 }
 
