@@ -119,7 +119,7 @@ fn Arrivals.search_doubtful(edit self, graph: Graph, edit memo: Memo) -> Bool {
   claim memo.suits(graph) and (result or memo.listing is not none or graph.is_final(@bounds))
 
   doubtful = graph.doubtful(@bounds).keys()
-  memo.other_work += graph.incoming.size + graph.hop_count
+  memo.effort.count_scan()
   var has_lowered = false
   for count, node in doubtful {
     invariant has_lowered or identical(@bounds, old @bounds)

@@ -18,7 +18,7 @@ fn Graph.branch_or_crowd(self, take tail: Tail, tip: Node, least: Int, memo: Mem
   claim result.tail == old tail
   claim if @is_tail(old tail) and tip == (old tail).tip() { @is_sound(result) }
 
-  if @incoming[tip].size < memo.crowd_size or not @has_cost_enough(memo) {
+  if not memo.effort.calls_for_crowd(@incoming[tip].size) {
     return @branch_from(tail, tip, least, memo.gates)
   }
 
@@ -41,8 +41,9 @@ fn Graph.split(self, crowd: Branch, lacks_new: Bool, edit memo: Memo, edit branc
 
   tail = crowd.tail
   at = @survey_for(tail, edit memo)
-  (options, left) = @nearest_of(crowd, memo.surveys[at], lacks_new, memo.new, memo.crowd_size)
-  memo.other_work += 16 * (crowd.options.size + options.size)
+  count = memo.effort.schedule.crowd_size
+  (options, left) = @nearest_of(crowd, memo.surveys[at], lacks_new, memo.new, count)
+  memo.effort.count_lookups(crowd.options.size + options.size)
   least = max(crowd.least, tail.hops.size + 1 + left)
   rest = Branch { tail, options: crowd.options + options, least, is_crowd: true }
   way = if crowd.way.last() is some(next) and options.has(next) { crowd.way } else { [] }

@@ -41,18 +41,17 @@ fn Graph.hops_left(self, spot: Spot, bounds: Bounds) -> Int {
 // the rest of the shortest, beginning at the start.
 data Lead { least: Int, way: List<Hop> = [] }
 
-// A search may stop once it has ruled out `size`, and the memo has counted `hop_count` hops.
-data Stop { size: Int, hop_count: Int }
+// A search may stop once it has ruled out `size`, and the effort's count is past `searched_hops`.
+data Stop { size: Int, searched_hops: Int }
 
-fn Stop.is_due(self, least: Int, memo: Memo) -> Bool {
-  least > @size and memo.detour_hops > @hop_count
+fn Stop.is_due(self, least: Int, effort: Effort) -> Bool {
+  least > @size and effort.searched_hops > @searched_hops
 }
 
 // Returns none if no path of the branch has a new hop. The lead has a way if such a path has
 // at most `size` hops, and otherwise its `least` is more than that, unless there's now a listing.
 //
-// `spent` counts the hops that were looked at for this branch. Each search goes on for longer than
-// all those before it, so a branch is only put off a few times.
+// `spent` counts the hops that have been searched for this branch.
 fn Graph.new_way(
   self,
   branch: Branch,
@@ -67,9 +66,8 @@ fn Graph.new_way(
     if @seeks(branch, bounds, path) { allows_for(result, path) }
   }
 
-  if spent > bounds.onward.targets.size / 16 {
-    memo.detour_hops += bounds.onward.targets.size / 4  // That many would take as long.
-    memo.other_work += @incoming.size
+  if memo.effort.calls_for_flood(spent) {
+    memo.effort.count_flood()
     if not @may_have_new_way(branch, bounds) { return none }
   }
 
@@ -85,10 +83,10 @@ fn Graph.new_way(
     if @seeks(branch, bounds, path) { avoids(path, barred, branch.tail, bounds.new) }
   }
 
-  before = memo.detour_hops
-  stop = Stop { size, hop_count: before + 3 * spent + 100 }
+  before = memo.effort.searched_hops
+  stop = Stop { size, searched_hops: memo.effort.end_of_next_try(spent) }
   lead = @new_way_without(barred, branch, bounds, stop, edit memo)
-  spent += memo.detour_hops - before
+  spent += memo.effort.searched_hops - before
   lead
 }
 
@@ -114,7 +112,7 @@ fn Graph.new_way_without(
   @find_gates_if_due(edit memo)
   walk = try @shortest_walk(barred, branch, bounds, stop, edit memo)
   node = first_repeated(walk.way) else return walk
-  if stop.is_due(walk.least, memo) { return Lead { least: walk.least } }
+  if stop.is_due(walk.least, memo.effort) { return Lead { least: walk.least } }
 
   var best: Lead? = none
   for count, lacks_new in [false, true] {
@@ -234,7 +232,7 @@ fn Graph.shortest_walk(
   var walks = Walks {}, least = 0
   tail = branch.tail
   lacks_new = tail.lacks(bounds.new)
-  memo.detour_hops += branch.options.size
+  memo.effort.count_search(branch.options.size)
   @go_back(
     edit walks,
     branch.options,
@@ -269,8 +267,8 @@ fn Graph.shortest_walk(
     if walks.visits[next.spot].size < next.size { continue }
 
     hops = @incoming[next.spot.node]
-    memo.detour_hops += hops.size
-    if stop.is_due(least, memo) { return Lead { least } }
+    memo.effort.count_search(hops.size)
+    if stop.is_due(least, memo.effort) { return Lead { least } }
     spec popped = walks
     @go_back(
       edit walks,

@@ -4,10 +4,10 @@
 // from it, always taking the branch that can end soonest. A branch is only followed once it's known
 // to reach the start without a loop, so recursion can't lead the search into dead ends, and the
 // work depends on how many paths are wanted or skipped, and not on how many there are. Knowing that
-// can take a search of its own. Once those have cost enough, the graph's gates are worked out, and
-// they rule out most dead ends at a glance. If the work still mounts up, and the graph has few
-// paths, they're all listed instead. If it has many, surveys let the branches share their work.
+// can take a search of its own. effort.stet counts what those cost, and says when to turn to a
+// method that shares the work.
 import graph as graphs
+import ./effort { Effort }
 import ./gates { Gates }
 import ./threads { Handoff }
 
@@ -153,16 +153,13 @@ pub fn Graph.reaches(self, node: Node) -> Bool {
 
 // What one search of a graph leaves for the next.
 pub type Memo {
+  effort: Effort,
+  goals: List<Node>?,  // They're kept until listing their paths has been tried.
   gates: Gates? = none,
-  detour_hops: Int = 0,       // How many hops `detour` and `new_way` have looked at.
-  other_work: Int = 0,        // How many hops or nodes have just been copied or scanned.
-  goals: List<Node>? = none,  // They're kept until listing their paths has been tried.
   listing: Listing? = none,
   new: Frozen<Set<Hop>> = Frozen.of(Set()),  // The new hops that the surveys go by.
   surveys: List<Survey> = [],
-  surveyed_at: Int = 0,             // The work that had been done when the last was made.
-  next_barred: List<Node>? = none,  // What the next will bar.
-  crowd_size: Int = 16,             // A node with so many hops has them ranked.
+  next_barred: List<Node>? = none,  // What the next survey will bar.
 }
 
 pub spec fn Memo.suits(self, graph: Graph) -> Bool {
@@ -177,32 +174,25 @@ pub spec fn Memo.goes_with(self, arrivals: read Arrivals?) -> Bool {
 }
 
 // It's for searches that end in one of `goals`.
-pub fn Memo.new(take goals: List<Node>) -> Memo {
-  claim every graph: Graph { result.suits(graph) }
+pub fn Memo.new(graph: Graph, take goals: List<Node>) -> Memo {
+  claim every other: Graph { result.suits(other) }
 
-  Memo { goals }
-}
-
-fn Memo.work(self) -> Int { 16 * @detour_hops + @other_work }
-
-// Most searches are over before they've done this much, which takes a few hundredths of a second.
-const cheap_work = 4_000_000
-
-fn Graph.has_cost_enough(self, memo: Memo) -> Bool {
-  memo.work() > cheap_work + 4 * (@incoming.size + @hop_count)
+  Memo { effort: Effort(graph.incoming.size, graph.hop_count), goals }
 }
 
 fn Graph.list_if_due(self, edit memo: Memo) {
   claim if (old memo).suits(self) { memo.suits(self) }
 
-  if @has_cost_enough(memo) and memo.goals.take() is some(goals) { memo.listing = @listing(goals) }
+  if memo.effort.calls_for_listing() and memo.goals.take() is some(goals) {
+    memo.listing = @listing(goals)
+  }
 }
 
 // Finding the gates takes twice as long as building the graph, and most searches can do without.
 fn Graph.find_gates_if_due(self, edit memo: Memo) {
   claim if (old memo).suits(self) { memo.suits(self) }
 
-  if memo.gates is none and memo.detour_hops > 8 * @incoming.size { memo.gates = Gates(@incoming) }
+  if memo.gates is none and memo.effort.calls_for_gates() { memo.gates = Gates(@incoming) }
 }
 
 // The part of a path that's been chosen so far.
@@ -272,7 +262,7 @@ pub fn Graph.shortest_paths(
   }
 
   var found = List<Path>(), branches = Heap<Branch>()
-  var has_crowds = @has_cost_enough(memo)
+  var has_surveys = memo.effort.calls_for_surveys()
   branches.push(@first_branch(goal, memo), comes_first)
   while found.size < limit {
     invariant memo.suits(self)
@@ -296,9 +286,10 @@ pub fn Graph.shortest_paths(
     @list_if_due(edit memo)
     if memo.listing is some(listing) { return first_wanted(listing[goal], limit, only, is_skipped) }
 
-    // The branches so far may each have a long list of options, so it's quicker to begin again.
-    if not has_crowds and @has_cost_enough(memo) {
-      has_crowds = true
+    // The branches so far may each have a long list of options, so it's quicker to begin again
+    // with crowds.
+    if not has_surveys and memo.effort.calls_for_surveys() {
+      has_surveys = true
       found.clear()
       branches.clear()
       branches.push(@first_branch(goal, memo), comes_first)
@@ -337,14 +328,14 @@ fn Graph.advance(
 
   claim @are_sound_since(branches.items(), (old branches).items(), (old branch).tail.goal)
 
-  memo.other_work += branch.tail.hops.size + branch.options.size
+  memo.effort.count_copies(branch.tail.hops.size + branch.options.size)
   if branch.is_crowd {
     @split(branch, only is not none and branch.tail.lacks(memo.new), edit memo, edit branches)
     return none
   }
 
   least = branch.least
-  led = if branch.way.is_empty() and @has_cost_enough(memo) {
+  led = if branch.way.is_empty() and memo.effort.calls_for_surveys() {
     lacks_new = only is not none and branch.tail.lacks(memo.new)
     try @surveyed(branch, lacks_new, edit memo)
   } else {
@@ -362,7 +353,7 @@ fn Graph.advance(
   }
 
   @find_gates_if_due(edit memo)
-  match @next_move(led, memo.gates, edit memo.detour_hops) {
+  match @next_move(led, memo.gates, edit memo.effort) {
     :give_up => {}
     :put_off(longer) => branches.push(Branch { ..led, least: longer }, comes_first)
     :follow(option) => return @follow(led, option, memo, edit branches)
@@ -472,7 +463,7 @@ fn Graph.follow(
 // A branch is followed if it has a path of just `least` hops, and put off if they're all longer.
 type Move = follow(Size) | put_off(Int) | give_up
 
-fn Graph.next_move(self, branch: Branch, gates: Gates?, edit detour_hops: Int) -> Move {
+fn Graph.next_move(self, branch: Branch, gates: Gates?, edit effort: Effort) -> Move {
   proved require @has_gates(gates)
   claim if result is :follow(_) { branch.tail.hops.size < branch.least }
   claim every path: Path {
@@ -499,7 +490,7 @@ fn Graph.next_move(self, branch: Branch, gates: Gates?, edit detour_hops: Int) -
   if least > branch.least { return :put_off(least) }
   if @has_clear_way(node, branch.tail) { return :follow(nearest) }
 
-  (option, distance) = @detour(branch, gates, edit detour_hops) else return :give_up
+  (option, distance) = @detour(branch, gates, edit effort) else return :give_up
   if size_so_far + distance > branch.least {
     :put_off(size_so_far + distance)
   } else {
@@ -526,7 +517,7 @@ fn Graph.is_on(self, way: [Node], node: Node) -> Bool {
 
 // Searches back from all of a branch's options at once, without crossing its tail. Returns the
 // option that gets to the start first, and how many more hops that takes.
-fn Graph.detour(self, branch: Branch, gates: Gates?, edit hop_count: Int) -> (Size, Int)? {
+fn Graph.detour(self, branch: Branch, gates: Gates?, edit effort: Effort) -> (Size, Int)? {
   proved require @has_gates(gates)
   claim if result is some((_, distance)) { distance >= 0 }
   claim every path: Path {
@@ -561,7 +552,7 @@ fn Graph.detour(self, branch: Branch, gates: Gates?, edit hop_count: Int) -> (Si
     spec depth = branch.tail.hops.size + distance
     spec seen_before = seen
     layer.retain(reached => not branch.tail.cuts_off(reached.node, gates))
-    hop_count += layer.sum(reached => @incoming[reached.node].size)
+    effort.count_search(layer.sum(reached => @incoming[reached.node].size))
     layer = @next_layer(layer, edit seen)
     prove every node in seen_before {
       branch.tail.blocks(node, gates) or @has_looked_beyond(seen, node)

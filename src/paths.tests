@@ -1,4 +1,5 @@
 import random
+import ./effort { Schedule }
 
 fn hop(from: Int, to: Int) -> Hop { Hop { from: Node(from), to: Node(to), via: :direct } }
 
@@ -7,21 +8,41 @@ fn path_through(nodes: [Int]) -> Path {
   List.filled_by(nodes.size - 1, at => hop(nodes[at], nodes[at + 1])).reversed()
 }
 
+// The soonest and the latest that a schedule can have a method begin.
+const at_once = -1
+const not_at_all = Int.max_value()
+
+// A memo whose searches never turn to a listing, which would leave the other methods untried.
+fn Graph.unlisted_memo(self) -> Memo {
+  var memo = Memo(self, [])
+  memo.effort.schedule.listing_after = not_at_all
+  memo
+}
+
 // A search that no other came before.
 fn Graph.search(self, goal: Node, limit: Size, is_skipped: fn(Path) -> Bool) -> List<Path> {
-  var memo = Memo {}
+  var memo = @unlisted_memo()
   @shortest_paths(goal, limit, none, edit memo, is_skipped)
 }
 
-// The first goes without gates unless it needs them, and the second finds them at once. The others
-// go by surveys from the start, which rank the hops of every node or of some.
-fn memo_of_kind(kind: Int) -> Memo {
-  match kind % 4 {
-    0 => Memo {}
-    1 => Memo { detour_hops: 1000 }
-    2 => Memo { other_work: 1 << 40, crowd_size: 1 }
-    else => Memo { other_work: 1 << 40, detour_hops: 1000, crowd_size: 2 }
+// What a search uses from its first step. The rest begin when they usually would. With a crowd
+// size, it goes by surveys, which rank the hops of every node or of some.
+table Method        | has_gates: Bool | crowd_size: Int? {
+  plain             | false           | none
+  gates             | true            | none
+  surveys           | false           | 1
+  gates_and_surveys | true            | 2
+}
+
+fn Graph.memo_for(self, method: Method) -> Memo {
+  var memo = @unlisted_memo()
+  edit schedule = memo.effort.schedule
+  if method.has_gates { schedule.gates_after = at_once }
+  if method.crowd_size is some(crowd_size) {
+    schedule = Schedule { ..schedule, surveys_after: at_once, crowd_size }
   }
+
+  memo
 }
 
 // The slow model: it tries every way on from `so_far`, which is in forward order.
@@ -55,9 +76,9 @@ test "agrees with trying every path, on small graphs with loops" {
     graph = Graph.new(node_count, hops)
     expect graph.reaches(goal) == not every_one.is_empty()
 
-    for kind in 0..4 {
+    for method in Method.all {
       for limit in [1, 3, 100_000] {
-        var memo = memo_of_kind(kind)
+        var memo = graph.memo_for(method)
         found = graph.shortest_paths(goal, limit, none, edit memo, path => skipped.has(path))
         expect Set.of(found).size == found.size and found.all(path => wanted.has(path))
         expect found.map(path => path.size)
@@ -127,7 +148,7 @@ test "a large recursion that adds no path isn't searched again for each goal" {
     for goal in first_goal..node_count { hops.push(hop(gate, goal)) }
 
     (graph, to_gate) = (Graph.new(node_count, hops), every_path(before.keys(), [], Node(gate)))
-    var memo = Memo {}
+    var memo = graph.unlisted_memo()
     for goal in first_goal..node_count {
       expect Set.of(graph.shortest_paths(Node(goal), 100, none, edit memo, _ => false))
         == Set.of(to_gate.map(path => [hop(gate, goal)] + path))
@@ -203,8 +224,9 @@ fn Sample.new_paths(self, goal: Node) -> List<Path> {
 
 test "the shortest way by a new hop is found, or ruled out, as by trying every path" {
   for seed in 0..4000 {
-    var rng = random.new(u64(seed)), memo = Memo { detour_hops: [0, 1_000_000][seed % 2] }
+    var rng = random.new(u64(seed))
     sample = random_sample(edit rng)
+    var memo = sample.graph.memo_for(if seed % 2 == 0 { :plain } else { :gates })
     bounds = sample.graph.bounds_of(sample.new, sample.graph.distances)
     for goal in 1..sample.graph.distances.size {
       wanted = sample.new_paths(Node(goal))
@@ -227,8 +249,9 @@ test "the shortest way by a new hop is found, or ruled out, as by trying every p
 
 test "each goal's arrival is its shortest path with a new hop, as found by trying every path" {
   for seed in 0..6000 {
-    var rng = random.new(u64(seed)), memo = Memo { detour_hops: [0, 1_000_000][seed % 2] }
+    var rng = random.new(u64(seed))
     sample = random_sample(edit rng)
+    var memo = sample.graph.memo_for(if seed % 2 == 0 { :plain } else { :gates })
     goals = List
       .filled_by(sample.graph.distances.size - 1, at => Node(at + 1))
       .filter(_ => rng.below(3) > 0)
@@ -248,8 +271,9 @@ test "each goal's arrival is its shortest path with a new hop, as found by tryin
 // These are too large for the model, so the plain search is given each old path to skip.
 test "passing over the paths that have no new hop is the same as skipping them" {
   for seed in 0..4000 {
-    var rng = random.new(u64(seed)), memo = memo_of_kind(seed)
+    var rng = random.new(u64(seed))
     sample = random_sample(edit rng, 18)
+    var memo = sample.graph.memo_for(Method.all[seed % Method.all.size])
     goal = Node(sample.graph.distances.size - 1)
     arrivals = Arrivals(sample.graph, sample.new, [goal].filter(_ => seed % 3 > 0), edit memo)
     wanted = sample.graph.search(goal, 100_000, path => not path.any(step => sample.new.has(step)))
@@ -266,8 +290,14 @@ test "a search may turn to a listing or to surveys at any moment" {
     var rng = random.new(u64(seed))
     sample = random_sample(edit rng)
     goals = List.filled_by(sample.graph.distances.size - 1, at => Node(at + 1))
-    var memo = Memo { other_work: cheap_work + 150 - rng.below(600), crowd_size: 1 + rng.below(2) }
-    if seed % 2 == 0 { memo.goals = goals }
+    var memo = Memo(sample.graph, goals)
+    moment = rng.below(750) - 150  // One in five has come already.
+    memo.effort.schedule = Schedule {
+      ..memo.effort.schedule,
+      listing_after: if seed % 2 == 0 { moment } else { not_at_all },
+      surveys_after: moment,
+      crowd_size: 1 + rng.below(2),
+    }
 
     arrivals = Arrivals(sample.graph, sample.new, goals, edit memo)
     for goal in goals {
@@ -338,7 +368,7 @@ test "the new paths of any graph with at most 1,000 hops and 10,000 paths are fo
     every_one = sample.graph.search(2, 10_001, _ => false)
     if every_one.size > 10_000 { continue }
 
-    var memo = Memo([2])
+    var memo = Memo(sample.graph, [2])
     arrivals = Arrivals(sample.graph, sample.new, [2], edit memo)
     found = sample.graph.shortest_paths(2, 101, arrivals, edit memo, _ => false)
     wanted = every_one.filter(path => path.any(step => sample.new.has(step)))
@@ -409,8 +439,9 @@ fn crowded_sample(edit rng: random.Rng, handlers: Int, crowd_size: Int) -> Crowd
 // The paths that only go through the goal's own crowd are all skipped, as if they were excused.
 test "thousands of paths are skipped in time, however crowds of nodes lead to them" {
   for seed in 0..40 {
-    var rng = random.new(u64(seed)), memo = Memo {}
+    var rng = random.new(u64(seed))
     Crowded { small, lengths, crowds, large, goal } = crowded_sample(edit rng, 2000, 20_000)
+    var memo = large.graph.unlisted_memo()
     arrivals = if seed % 2 == 0 {
       none
     } else {

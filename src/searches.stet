@@ -74,7 +74,7 @@ fn search_on(
   }
 
   graph = hops.graph_on(build, platform, wanted.entry)
-  var finds = List<Find>(), memo = Memo(hops.goals_in(build))
+  var finds = List<Find>(), memo = Memo(graph, hops.goals_in(build))
   arrivals = arrivals_on(build, graph, edit memo, excused, platform, wanted.entry)
   for at in 0..build.functions.size {
     invariant memo.suits(graph) and memo.goes_with(arrivals)

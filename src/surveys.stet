@@ -98,9 +98,14 @@ fn Graph.spread_from(self, take sources: List<(Int, Node)>, barred: [Node]) -> L
 const most_surveys = 64
 const most_survey_bytes = 256 << 20
 
+// About how much room each part of a survey takes.
+const bytes_per_node = 16
+const bytes_per_ranking = 100
+const bytes_per_hop = 12
+
 fn Survey.byte_count(self) -> Int {
-  var count = 16 * @lengths.plain.size
-  for _, hops in @rankings { count += 100 + 12 * hops.size }
+  var count = bytes_per_node * @lengths.plain.size
+  for _, hops in @rankings { count += bytes_per_ranking + bytes_per_hop * hops.size }
   count
 }
 
@@ -109,11 +114,11 @@ fn Graph.add_survey(self, take barred: List<Node>, edit memo: Memo) {
   proved require memo.suits(self)
   claim memo.suits(self) and memo.surveys.last() is some(added) and added.barred == old barred
 
-  survey = @survey(barred, memo.new, memo.crowd_size)
+  survey = @survey(barred, memo.new, memo.effort.schedule.crowd_size)
   room = min(most_surveys, most_survey_bytes / survey.byte_count())
   memo.surveys.remove_range(0, max(memo.surveys.size - max(room - 1, 1), 0))
   memo.surveys.push(survey)
-  memo.surveyed_at = memo.work()
+  memo.effort.note_survey()
 }
 
 // The position of the survey that bars the most of a tail's nodes, and no others.
@@ -121,8 +126,7 @@ fn Graph.survey_for(self, tail: Tail, edit memo: Memo) -> Size {
   proved require memo.suits(self)
   claim memo.suits(self) and result < memo.surveys.size and memo.surveys[result].serves(tail)
 
-  if memo.work() - memo.surveyed_at > 32 * (@incoming.size + @hop_count)
-      and memo.next_barred.take() is some(barred) {
+  if memo.effort.calls_for_another_survey() and memo.next_barred.take() is some(barred) {
     @add_survey(barred, edit memo)
   }
 

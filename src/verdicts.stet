@@ -55,7 +55,7 @@ fn count_causes(build: CallGraph, excused: Excused, platform: PlatformId) -> Siz
 
   graph = hops.graph_on(build, platform, none)
   has_excuses = excused.slow_functions()
-  var count = 0, memo = Memo(hops.goals_in(build))
+  var count = 0, memo = Memo(graph, hops.goals_in(build))
   arrivals = arrivals_on(build, graph, edit memo, excused, platform, none)
   for at in 0..build.functions.size {
     // So far, just the causes among the earlier functions have been counted.
