@@ -19,11 +19,8 @@ pub type Arrivals {
 pub fn Arrivals.new(graph: Graph, take new: Set<Hop>, goals: [Node], edit memo: Memo) -> Arrivals {
   proved require memo.suits(graph)
   claim memo.suits(graph) and result.suit(graph) and identical(result.new_hops(), old new)
-  claim memo.goes_with(result)
 
   bounds = graph.bounds_of(new, List.filled(graph.incoming.size, unreached))
-  memo.new = bounds.new
-  memo.surveys.clear()
   var arrivals = Arrivals {
     // allow(slow-guard): it's checked once, and costs less than the search.
     is_wanted: bounds.onward.reversed().reached(goals.map(goal => Int(goal))),

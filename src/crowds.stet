@@ -26,12 +26,18 @@ fn Graph.branch_or_crowd(self, take tail: Tail, tip: Node, least: Int, memo: Mem
 }
 
 // Replaces a crowd by a branch that has its nearest hops, and a crowd that has any others.
-fn Graph.split(self, crowd: Branch, lacks_new: Bool, edit memo: Memo, edit branches: Heap<Branch>) {
-  proved require memo.suits(self) and @is_sound(crowd) and crowd.is_crowd
-  claim memo.suits(self)
+fn Graph.split(
+  self,
+  crowd: Branch,
+  only_new: Bool,
+  edit searcher: Searcher,
+  edit branches: Heap<Branch>,
+) {
+  proved require searcher.suits(self) and @is_sound(crowd) and crowd.is_crowd
+  claim searcher.suits(self) and identical(searcher.arrivals, old searcher.arrivals)
   claim if is_heap((old branches).items(), comes_first) { is_heap(branches.items(), comes_first) }
   claim every path: Path {
-    if (@stands_for(crowd, path) and is_sought(path, crowd.tail, lacks_new, memo.new))
+    if (@stands_for(crowd, path) and is_wanted(path, only_new, searcher.arrivals))
         or @any_covers((old branches).items(), path) {
       @any_covers(branches.items(), path)
     }
@@ -40,16 +46,18 @@ fn Graph.split(self, crowd: Branch, lacks_new: Bool, edit memo: Memo, edit branc
   claim @are_sound_since(branches.items(), (old branches).items(), crowd.tail.goal)
 
   tail = crowd.tail
-  at = @survey_for(tail, edit memo)
-  count = memo.effort.schedule.crowd_size
-  (options, left) = @nearest_of(crowd, memo.surveys[at], lacks_new, memo.new, count)
-  memo.effort.count_lookups(crowd.options.size + options.size)
+  new = new_hops_of(searcher.arrivals)
+  lacks_new = tail.needs_new(only_new, searcher.arrivals)
+  at = searcher.surveys.best_for(tail, self, new, edit searcher.memo.effort)
+  count = searcher.memo.effort.schedule.crowd_size
+  (options, left) = @nearest_of(crowd, searcher.surveys.kept[at], lacks_new, new, count)
+  searcher.memo.effort.count_lookups(crowd.options.size + options.size)
   least = max(crowd.least, tail.hops.size + 1 + left)
   rest = Branch { tail, options: crowd.options + options, least, is_crowd: true }
   way = if crowd.way.last() is some(next) and options.has(next) { crowd.way } else { [] }
   nearest = Branch { tail, options, least: crowd.least, way }
   prove every path: Path {
-    if @stands_for(crowd, path) and is_sought(path, tail, lacks_new, memo.new) {
+    if @stands_for(crowd, path) and is_sought(path, tail, lacks_new, new) {
       @stands_for(nearest, path) or (left < unreached and @stands_for(rest, path))
     }
   }

@@ -5,7 +5,7 @@ import ./chains { Baseline, Chain, Excused, Step }
 import ./hops
 import ./locations { Locations }
 import ./names { Name, Symbol }
-import ./paths { Arrivals, Graph, Hop, Memo, Node, Path }
+import ./paths { Arrivals, Graph, Hop, Memo, Node, Path, Searcher }
 import ./threads { Handoff, Thread }
 
 part searches, verdicts, proofs/findings

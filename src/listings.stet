@@ -147,14 +147,15 @@ fn Graph.release(self, node: Node, edit marks: List<Mark>) {
 fn first_wanted(
   paths: [Path],
   limit: Size,
-  only: read Arrivals?,
+  only_new: Bool,
+  arrivals: Arrivals?,
   is_skipped: fn(Path) -> Bool,
 ) -> List<Path> {
   proved require are_shortest_first(paths)
   claim result.size <= limit and result.all_distinct(path => path)
   claim every path in result { paths.has(path) and not is_skipped(path) }
   claim every path in paths {
-    if is_wanted(path, only) and not is_skipped(path) and not result.has(path) {
+    if is_wanted(path, only_new, arrivals) and not is_skipped(path) and not result.has(path) {
       result.size == limit and result.all(returned => returned.size <= path.size)
     }
   }
@@ -164,11 +165,14 @@ fn first_wanted(
     invariant found.size <= limit and found.all_distinct(kept => kept)
     invariant every kept in found { paths[..at].has(kept) and not is_skipped(kept) }
     invariant every done in paths[..at] {
-      if is_wanted(done, only) and not is_skipped(done) { found.has(done) }
+      if is_wanted(done, only_new, arrivals) and not is_skipped(done) { found.has(done) }
     }
 
     if found.size == limit { break }
-    if only is some(arrivals) and not path.any(hop => arrivals.bounds.new.has(hop)) { continue }
+    if only_new and arrivals is some(known) and not path.any(hop => known.bounds.new.has(hop)) {
+      continue
+    }
+
     if not is_skipped(path) { found.push_unique(path) }
   }
 

@@ -10,7 +10,7 @@ part of paths
 
 // A graph's new hops. The searches here take it that no path with one gets to a node in fewer than
 // its `least` hops. `onward` has the targets of each node's hops.
-data Bounds { new: Frozen<Set<Hop>>, least: List<Int>, onward: graphs.Graph }
+data Bounds { new: Set<Hop>, least: List<Int>, onward: graphs.Graph }
 
 fn Graph.bounds_of(self, take new: Set<Hop>, take least: List<Int>) -> Bounds {
   claim identical(result.new, old new)
@@ -19,10 +19,15 @@ fn Graph.bounds_of(self, take new: Set<Hop>, take least: List<Int>) -> Bounds {
     for hop in hops { edges.add(hop.from) }
   })
 
-  Bounds { new: Frozen.of(new), least, onward: backward.reversed() }
+  Bounds { new, least, onward: backward.reversed() }
 }
 
 fn Tail.lacks(self, new: Set<Hop>) -> Bool { not @hops.any(hop => new.has(hop)) }
+
+// Whether a wanted path has to have a new hop beyond this tail.
+fn Tail.needs_new(self, only_new: Bool, arrivals: Arrivals?) -> Bool {
+  only_new and arrivals is some(known) and @lacks(known.bounds.new)
+}
 
 // Where a walk has got back to, and whether it has yet to take a new hop.
 data Spot { node: Node, lacks_new: Bool }

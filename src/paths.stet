@@ -11,7 +11,7 @@ import ./effort { Effort }
 import ./gates { Gates }
 import ./threads { Handoff }
 
-part arrivals, crowds, listings, new_ways, surveys, trails
+part arrivals, crowds, listings, memos, new_ways, surveys, trails
 part proofs/arrivals, proofs/listings, proofs/paths, proofs/surveys
 
 pub type Node = u32
@@ -151,50 +151,6 @@ pub fn Graph.reaches(self, node: Node) -> Bool {
   @distances[node] < unreached
 }
 
-// What one search of a graph leaves for the next.
-pub type Memo {
-  effort: Effort,
-  goals: List<Node>?,  // They're kept until listing their paths has been tried.
-  gates: Gates? = none,
-  listing: Listing? = none,
-  new: Frozen<Set<Hop>> = Frozen.of(Set()),  // The new hops that the surveys go by.
-  surveys: List<Survey> = [],
-  next_barred: List<Node>? = none,  // What the next survey will bar.
-}
-
-pub spec fn Memo.suits(self, graph: Graph) -> Bool {
-  graph.has_gates(@gates)
-    and (if @listing is some(listing) { graph.is_listed_in(listing) })
-    and every survey in @surveys { survey.suits(graph, @new) }
-}
-
-// The memo has the same new hops as any arrivals.
-pub spec fn Memo.goes_with(self, arrivals: read Arrivals?) -> Bool {
-  if arrivals is some(known) { identical(@new.value, known.new_hops()) }
-}
-
-// It's for searches that end in one of `goals`.
-pub fn Memo.new(graph: Graph, take goals: List<Node>) -> Memo {
-  claim every other: Graph { result.suits(other) }
-
-  Memo { effort: Effort(graph.incoming.size, graph.hop_count), goals }
-}
-
-fn Graph.list_if_due(self, edit memo: Memo) {
-  claim if (old memo).suits(self) { memo.suits(self) }
-
-  if memo.effort.calls_for_listing() and memo.goals.take() is some(goals) {
-    memo.listing = @listing(goals)
-  }
-}
-
-// Finding the gates takes twice as long as building the graph, and most searches can do without.
-fn Graph.find_gates_if_due(self, edit memo: Memo) {
-  claim if (old memo).suits(self) { memo.suits(self) }
-
-  if memo.gates is none and memo.effort.calls_for_gates() { memo.gates = Gates(@incoming) }
-}
-
 // The part of a path that's been chosen so far.
 data Tail {
   goal: Node,
@@ -231,23 +187,22 @@ fn comes_first(a: Branch, b: Branch) -> Bool {
 }
 
 // Returns the `limit` shortest paths to `goal` that aren't skipped, or all if there are fewer.
-// With `only`, paths that lack a new hop are passed over, without being listed.
+// With `only_new`, paths that lack a new hop are passed over, without being listed.
 pub fn Graph.shortest_paths(
   self,
   goal: Node,
   limit: Size,
-  only: read Arrivals?,
-  edit memo: Memo,
+  only_new: Bool,
+  edit searcher: Searcher,
   is_skipped: fn(Path) -> Bool,
 ) -> List<Path> {
-  proved require memo.suits(self) and if only is some(arrivals) { arrivals.suit(self) }
-  proved require memo.goes_with(only)
-  claim memo.suits(self)
+  proved require searcher.suits(self)
+  claim searcher.suits(self) and identical(searcher.arrivals, old searcher.arrivals)
 
   // Any other path is only left out for lack of room, and then none that's returned is longer.
   claim every path: Path {
     if @is_path(path, goal)
-        and is_wanted(path, only)
+        and is_wanted(path, only_new, searcher.arrivals)
         and not is_skipped(path)
         and not result.has(path) {
       result.size == limit and result.all(returned => returned.size <= path.size)
@@ -262,10 +217,10 @@ pub fn Graph.shortest_paths(
   }
 
   var found = List<Path>(), branches = Heap<Branch>()
-  var has_surveys = memo.effort.calls_for_surveys()
-  branches.push(@first_branch(goal, memo), comes_first)
+  var has_surveys = searcher.memo.effort.calls_for_surveys()
+  branches.push(@first_branch(goal, searcher.memo), comes_first)
   while found.size < limit {
-    invariant memo.suits(self)
+    invariant searcher.suits(self) and identical(searcher.arrivals, old searcher.arrivals)
     invariant found.size <= limit and found.all(path => not is_skipped(path))
     invariant every path in found { @is_path(path, goal) }
     invariant every at in 0..found.size {
@@ -276,27 +231,29 @@ pub fn Graph.shortest_paths(
     invariant every branch in branches.items() { @is_sound(branch) and branch.tail.goal == goal }
     invariant every path: Path {
       if @is_path(path, goal)
-          and is_wanted(path, only)
+          and is_wanted(path, only_new, searcher.arrivals)
           and not is_skipped(path)
           and not found.has(path) {
         @any_covers(branches.items(), path) and found.all(returned => returned.size <= path.size)
       }
     }
 
-    @list_if_due(edit memo)
-    if memo.listing is some(listing) { return first_wanted(listing[goal], limit, only, is_skipped) }
+    @list_if_due(edit searcher.memo)
+    if searcher.memo.listing is some(listing) {
+      return first_wanted(listing[goal], limit, only_new, searcher.arrivals, is_skipped)
+    }
 
     // The branches so far may each have a long list of options, so it's quicker to begin again
     // with crowds.
-    if not has_surveys and memo.effort.calls_for_surveys() {
+    if not has_surveys and searcher.memo.effort.calls_for_surveys() {
       has_surveys = true
       found.clear()
       branches.clear()
-      branches.push(@first_branch(goal, memo), comes_first)
+      branches.push(@first_branch(goal, searcher.memo), comes_first)
     }
 
     branch = branches.pop(comes_first) else break
-    path = @advance(branch, only, edit memo, edit branches) else continue
+    path = @advance(branch, only_new, edit searcher, edit branches) else continue
     if not is_skipped(path) { found.push_unique(path) }
   }
 
@@ -307,20 +264,20 @@ pub fn Graph.shortest_paths(
 fn Graph.advance(
   self,
   take branch: Branch,
-  only: read Arrivals?,
-  edit memo: Memo,
+  only_new: Bool,
+  edit searcher: Searcher,
   edit branches: Heap<Branch>,
 ) -> Path? {
-  proved require memo.suits(self) and if only is some(arrivals) { arrivals.suit(self) }
-  proved require memo.goes_with(only) and @is_sound(branch)
-  claim memo.suits(self)
+  proved require searcher.suits(self)
+  proved require @is_sound(branch)
+  claim searcher.suits(self) and identical(searcher.arrivals, old searcher.arrivals)
   claim if is_heap((old branches).items(), comes_first) { is_heap(branches.items(), comes_first) }
   claim if result is some(path) {
     @is_path(path, (old branch).tail.goal) and path.size <= (old branch).least
   }
 
   claim every path: Path {
-    if (@stands_for(old branch, path) and is_wanted(path, only))
+    if (@stands_for(old branch, path) and is_wanted(path, only_new, searcher.arrivals))
         or @any_covers((old branches).items(), path) {
       result == path or @any_covers(branches.items(), path)
     }
@@ -328,16 +285,15 @@ fn Graph.advance(
 
   claim @are_sound_since(branches.items(), (old branches).items(), (old branch).tail.goal)
 
-  memo.effort.count_copies(branch.tail.hops.size + branch.options.size)
+  searcher.memo.effort.count_copies(branch.tail.hops.size + branch.options.size)
   if branch.is_crowd {
-    @split(branch, only is not none and branch.tail.lacks(memo.new), edit memo, edit branches)
+    @split(branch, only_new, edit searcher, edit branches)
     return none
   }
 
   least = branch.least
-  led = if branch.way.is_empty() and memo.effort.calls_for_surveys() {
-    lacks_new = only is not none and branch.tail.lacks(memo.new)
-    try @surveyed(branch, lacks_new, edit memo)
+  led = if branch.way.is_empty() and searcher.memo.effort.calls_for_surveys() {
+    try @surveyed(branch, only_new, edit searcher)
   } else {
     branch
   }
@@ -347,16 +303,16 @@ fn Graph.advance(
     return none
   }
 
-  if only is some(arrivals) and led.way.is_empty() {
-    branches.push(try @with_lead(led, arrivals, edit memo), comes_first)
+  if only_new and searcher.arrivals is some(arrivals) and led.way.is_empty() {
+    branches.push(try @with_lead(led, arrivals, edit searcher.memo), comes_first)
     return none
   }
 
-  @find_gates_if_due(edit memo)
-  match @next_move(led, memo.gates, edit memo.effort) {
+  @find_gates_if_due(edit searcher.memo)
+  match @next_move(led, searcher.memo.gates, edit searcher.memo.effort) {
     :give_up => {}
     :put_off(longer) => branches.push(Branch { ..led, least: longer }, comes_first)
-    :follow(option) => return @follow(led, option, memo, edit branches)
+    :follow(option) => return @follow(led, option, searcher.memo, edit branches)
   }
 
   none

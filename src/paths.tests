@@ -21,8 +21,8 @@ fn Graph.unlisted_memo(self) -> Memo {
 
 // A search that no other came before.
 fn Graph.search(self, goal: Node, limit: Size, is_skipped: fn(Path) -> Bool) -> List<Path> {
-  var memo = @unlisted_memo()
-  @shortest_paths(goal, limit, none, edit memo, is_skipped)
+  var searcher = Searcher(@unlisted_memo())
+  @shortest_paths(goal, limit, only_new: false, edit searcher, is_skipped)
 }
 
 // What a search uses from its first step. The rest begin when they usually would. With a crowd
@@ -78,8 +78,14 @@ test "agrees with trying every path, on small graphs with loops" {
 
     for method in Method.all {
       for limit in [1, 3, 100_000] {
-        var memo = graph.memo_for(method)
-        found = graph.shortest_paths(goal, limit, none, edit memo, path => skipped.has(path))
+        var searcher = Searcher(graph.memo_for(method))
+        found = graph.shortest_paths(
+          goal,
+          limit,
+          only_new: false,
+          edit searcher,
+          path => skipped.has(path),
+        )
         expect Set.of(found).size == found.size and found.all(path => wanted.has(path))
         expect found.map(path => path.size)
           == wanted.map(path => path.size).sorted().first_items(limit)
@@ -148,10 +154,11 @@ test "a large recursion that adds no path isn't searched again for each goal" {
     for goal in first_goal..node_count { hops.push(hop(gate, goal)) }
 
     (graph, to_gate) = (Graph.new(node_count, hops), every_path(before.keys(), [], Node(gate)))
-    var memo = graph.unlisted_memo()
+    var searcher = Searcher(graph.unlisted_memo())
     for goal in first_goal..node_count {
-      expect Set.of(graph.shortest_paths(Node(goal), 100, none, edit memo, _ => false))
-        == Set.of(to_gate.map(path => [hop(gate, goal)] + path))
+      expect Set.of(
+        graph.shortest_paths(Node(goal), 100, only_new: false, edit searcher, _ => false)
+      ) == Set.of(to_gate.map(path => [hop(gate, goal)] + path))
     }
   }
 }
@@ -273,12 +280,13 @@ test "passing over the paths that have no new hop is the same as skipping them" 
   for seed in 0..4000 {
     var rng = random.new(u64(seed))
     sample = random_sample(edit rng, 18)
-    var memo = sample.graph.memo_for(Method.all[seed % Method.all.size])
+    memo = sample.graph.memo_for(Method.all[seed % Method.all.size])
     goal = Node(sample.graph.distances.size - 1)
-    arrivals = Arrivals(sample.graph, sample.new, [goal].filter(_ => seed % 3 > 0), edit memo)
+    goals = [goal].filter(_ => seed % 3 > 0)
+    var searcher = Searcher.with_arrivals(sample.graph, sample.new, goals, memo)
     wanted = sample.graph.search(goal, 100_000, path => not path.any(step => sample.new.has(step)))
     for limit in [1, 3, 100_000] {
-      found = sample.graph.shortest_paths(goal, limit, arrivals, edit memo, _ => false)
+      found = sample.graph.shortest_paths(goal, limit, only_new: true, edit searcher, _ => false)
       expect Set.of(found).size == found.size and Set.of(wanted).has_all(Set.of(found))
       expect found.map(path => path.size) == wanted.map(path => path.size).first_items(limit)
     }
@@ -299,13 +307,14 @@ test "a search may turn to a listing or to surveys at any moment" {
       crowd_size: 1 + rng.below(2),
     }
 
-    arrivals = Arrivals(sample.graph, sample.new, goals, edit memo)
+    var searcher = Searcher.with_arrivals(sample.graph, sample.new, goals, memo)
     for goal in goals {
-      (limit, only) = (1 + rng.below(20), if rng.below(3) == 0 { none } else { some(arrivals) })
-      ways = if only is none { every_path(sample.hops, [], goal) } else { sample.new_paths(goal) }
+      (limit, only_new) = (1 + rng.below(20), rng.below(3) > 0)
+      ways = if only_new { sample.new_paths(goal) } else { every_path(sample.hops, [], goal) }
       skipped = Set.of(ways.filter(_ => rng.below(3) == 0))
       wanted = ways.filter(path => not skipped.has(path))
-      found = sample.graph.shortest_paths(goal, limit, only, edit memo, path => skipped.has(path))
+      found =
+        sample.graph.shortest_paths(goal, limit, only_new, edit searcher, path => skipped.has(path))
       expect Set.of(found).size == found.size and found.all(path => wanted.has(path))
       expect found.map(path => path.size)
         == wanted.map(path => path.size).sorted().first_items(limit)
@@ -368,9 +377,8 @@ test "the new paths of any graph with at most 1,000 hops and 10,000 paths are fo
     every_one = sample.graph.search(2, 10_001, _ => false)
     if every_one.size > 10_000 { continue }
 
-    var memo = Memo(sample.graph, [2])
-    arrivals = Arrivals(sample.graph, sample.new, [2], edit memo)
-    found = sample.graph.shortest_paths(2, 101, arrivals, edit memo, _ => false)
+    var searcher = Searcher.with_arrivals(sample.graph, sample.new, [2], Memo(sample.graph, [2]))
+    found = sample.graph.shortest_paths(2, 101, only_new: true, edit searcher, _ => false)
     wanted = every_one.filter(path => path.any(step => sample.new.has(step)))
     expect Set.of(found).size == found.size and Set.of(wanted).has_all(Set.of(found))
     expect found.map(path => path.size) == wanted.map(path => path.size).first_items(101)
@@ -441,11 +449,11 @@ test "thousands of paths are skipped in time, however crowds of nodes lead to th
   for seed in 0..40 {
     var rng = random.new(u64(seed))
     Crowded { small, lengths, crowds, large, goal } = crowded_sample(edit rng, 2000, 20_000)
-    var memo = large.graph.unlisted_memo()
-    arrivals = if seed % 2 == 0 {
-      none
+    (only_new, memo) = (seed % 2 == 1, large.graph.unlisted_memo())
+    var searcher = if only_new {
+      Searcher.with_arrivals(large.graph, large.new, [goal], memo)
     } else {
-      Arrivals(large.graph, large.new, [goal], edit memo)
+      Searcher(memo)
     }
 
     is_in_crowd = List.filled_by(large.graph.incoming.size, node => {
@@ -454,11 +462,11 @@ test "thousands of paths are skipped in time, however crowds of nodes lead to th
       })
     })
 
-    found = large.graph.shortest_paths(goal, 3, arrivals, edit memo, path => {
+    found = large.graph.shortest_paths(goal, 3, only_new, edit searcher, path => {
       not path.any(step => is_in_crowd[step.to])
     })
 
-    ways = if arrivals is none { every_path(small.hops, [], goal) } else { small.new_paths(goal) }
+    ways = if only_new { small.new_paths(goal) } else { every_path(small.hops, [], goal) }
     open = ways.filter(way => way[1..].any(step => crowds.has(step)))
     shortest = open.map(way => way.sum(step => lengths[step])).min()
     expect found.map(path => path.size)

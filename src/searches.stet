@@ -74,10 +74,11 @@ fn search_on(
   }
 
   graph = hops.graph_on(build, platform, wanted.entry)
-  var finds = List<Find>(), memo = Memo(graph, hops.goals_in(build))
-  arrivals = arrivals_on(build, graph, edit memo, excused, platform, wanted.entry)
+  var finds = List<Find>()
+  var searcher = searcher_on(build, graph, excused, platform, wanted.entry)
   for at in 0..build.functions.size {
-    invariant memo.suits(graph) and memo.goes_with(arrivals)
+    invariant searcher.suits(graph)
+    invariant tell_coverage(searcher.arrivals, build, graph, excused, platform, wanted.entry)
     invariant every find in finds { find.is_sound(build, excused, wanted) and find.function < at }
     invariant every find in finds {
       wanted.has_route_on(build.platforms[platform], find.function, build, excused)
@@ -101,8 +102,7 @@ fn search_on(
     open = open_paths(
       build,
       graph,
-      arrivals,
-      edit memo,
+      edit searcher,
       excused,
       platform,
       proof_only(wanted.entry),
@@ -124,22 +124,22 @@ fn Wanted.includes(self, function: FunctionId) -> Bool {
   (@function is none or @function == function) and not (@after is some(after) and function <= after)
 }
 
-// Which calls are new since the baseline. It's none if no baseline has the platform.
-fn arrivals_on(
+// If the baseline has the platform, the searcher knows which calls are new since then.
+fn searcher_on(
   build: CallGraph,
   graph: Graph,
-  edit memo: Memo,
   excused: Excused,
   platform: PlatformId,
   entry: FunctionId?,
-) -> Arrivals? {
+) -> Searcher {
   require platform < build.platforms.size
-  proved require hops.is_graph_on(graph, build, platform, entry) and memo.suits(graph)
-  claim memo.goes_with(result)
-  claim memo.suits(graph) and tell_coverage(result, build, graph, excused, platform, entry)
+  proved require hops.is_graph_on(graph, build, platform, entry)
+  claim result.suits(graph)
+    and tell_coverage(result.arrivals, build, graph, excused, platform, entry)
 
-  baseline = excused.baseline else return none
-  was_on = try baseline.graph.platform_named(build.platforms[platform])
+  memo = Memo(graph, hops.goals_in(build))
+  baseline = excused.baseline else return Searcher(memo)
+  was_on = baseline.graph.platform_named(build.platforms[platform]) else return Searcher(memo)
   var goals = List<Node>()
   for at in 0..build.functions.size {
     function = FunctionId(at)
@@ -159,7 +159,7 @@ fn arrivals_on(
     )
   }
 
-  Arrivals(graph, new, goals, edit memo)
+  Searcher.with_arrivals(graph, new, goals, memo)
 }
 
 // The baseline has this slow function, as the same kind of work. So it covers the routes there that
@@ -174,8 +174,7 @@ fn was_as_slow(build: CallGraph, excused: Excused, function: FunctionId) -> Bool
 fn open_paths(
   build: CallGraph,
   graph: Graph,
-  arrivals: Arrivals?,
-  edit memo: Memo,
+  edit searcher: Searcher,
   excused: Excused,
   platform: PlatformId,
   entry: ProofOnly<FunctionId?>,
@@ -184,9 +183,9 @@ fn open_paths(
 ) -> List<Path> {
   require platform < build.platforms.size
   proved require hops.is_graph_on(graph, build, platform, entry) and build.is_slow(function)
-  proved require memo.suits(graph) and memo.goes_with(arrivals)
-  proved require tell_coverage(arrivals, build, graph, excused, platform, entry)
-  claim memo.suits(graph) and memo.goes_with(arrivals)
+  proved require searcher.suits(graph)
+  proved require tell_coverage(searcher.arrivals, build, graph, excused, platform, entry)
+  claim searcher.suits(graph) and identical(searcher.arrivals, old searcher.arrivals)
 
   // Whatever else is excused, a route is only left out if there's no room, and none shown is
   // longer.
@@ -216,8 +215,8 @@ fn open_paths(
   graph.shortest_paths(
     hops.node_of(function, :interface),
     limit,
-    if arrivals is some(known) and was_as_slow(build, excused, function) { known } else { none },
-    edit memo,
+    only_new: was_as_slow(build, excused, function),
+    edit searcher,
     path => excused.has(hops.chain_along(build, path), build.platforms[platform]),
   )
 }

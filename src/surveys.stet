@@ -95,6 +95,11 @@ fn Graph.spread_from(self, take sources: List<(Int, Node)>, barred: [Node]) -> L
 
 // ## Keeping them
 
+data Surveys {
+  kept: List<Survey> = [],          // The oldest come first.
+  next_barred: List<Node>? = none,  // What the next will bar.
+}
+
 const most_surveys = 64
 const most_survey_bytes = 256 << 20
 
@@ -110,76 +115,89 @@ fn Survey.byte_count(self) -> Int {
 }
 
 // The oldest are dropped to make room.
-fn Graph.add_survey(self, take barred: List<Node>, edit memo: Memo) {
-  proved require memo.suits(self)
-  claim memo.suits(self) and memo.surveys.last() is some(added) and added.barred == old barred
+fn Surveys.add(
+  edit self,
+  take barred: List<Node>,
+  graph: Graph,
+  new: Set<Hop>,
+  edit effort: Effort,
+) {
+  proved require @suit(graph, new)
+  claim @suit(graph, new) and @kept.last() is some(added) and added.barred == old barred
 
-  survey = @survey(barred, memo.new, memo.effort.schedule.crowd_size)
+  survey = graph.survey(barred, new, effort.schedule.crowd_size)
   room = min(most_surveys, most_survey_bytes / survey.byte_count())
-  memo.surveys.remove_range(0, max(memo.surveys.size - max(room - 1, 1), 0))
-  memo.surveys.push(survey)
-  memo.effort.note_survey()
+  @kept.remove_range(0, max(@kept.size - max(room - 1, 1), 0))
+  @kept.push(survey)
+  effort.note_survey()
 }
 
 // The position of the survey that bars the most of a tail's nodes, and no others.
-fn Graph.survey_for(self, tail: Tail, edit memo: Memo) -> Size {
-  proved require memo.suits(self)
-  claim memo.suits(self) and result < memo.surveys.size and memo.surveys[result].serves(tail)
+fn Surveys.best_for(
+  edit self,
+  tail: Tail,
+  graph: Graph,
+  new: Set<Hop>,
+  edit effort: Effort,
+) -> Size {
+  proved require @suit(graph, new)
+  claim @suit(graph, new) and result < @kept.size and @kept[result].serves(tail)
 
-  if memo.effort.calls_for_another_survey() and memo.next_barred.take() is some(barred) {
-    @add_survey(barred, edit memo)
+  if effort.calls_for_another_survey() and @next_barred.take() is some(barred) {
+    @add(barred, graph, new, edit effort)
   }
 
   var best: Size? = none
-  for at, survey in memo.surveys {
-    if best is some(other) and survey.barred.size < memo.surveys[other].barred.size { continue }
+  for at, survey in @kept {
+    if best is some(other) and survey.barred.size < @kept[other].barred.size { continue }
     if survey.barred.all(node => tail.visits(node)) { best = at }
   }
 
   best else {
-    @add_survey([], edit memo)
-    return memo.surveys.size - 1
+    @add([], graph, new, edit effort)
+    return @kept.size - 1
   }
 }
 
 // ## Using them
 
 // Returns the branch put off, or with a way on, or as it was if its survey's way is no path.
-// Returns none if it has no path. With `lacks_new`, that's of those which have a new hop beyond its
-// tail.
-fn Graph.surveyed(self, take branch: Branch, lacks_new: Bool, edit memo: Memo) -> Branch? {
-  proved require memo.suits(self)
-  claim memo.suits(self)
+// Returns none if it has no wanted path.
+fn Graph.surveyed(self, take branch: Branch, only_new: Bool, edit searcher: Searcher) -> Branch? {
+  proved require searcher.suits(self)
+  claim searcher.suits(self) and identical(searcher.arrivals, old searcher.arrivals)
   claim if result is some(led) { led.is_like(old branch) }
 
   claim every path: Path {
-    if @covers(old branch, path) and is_sought(path, (old branch).tail, lacks_new, memo.new) {
+    if @covers(old branch, path) and is_wanted(path, only_new, searcher.arrivals) {
       result is some(led) and @covers(led, path)
     }
   }
 
-  at = @survey_for(branch.tail, edit memo)
-  survey = memo.surveys[at]
+  new = new_hops_of(searcher.arrivals)
+  lacks_new = branch.tail.needs_new(only_new, searcher.arrivals)
+  at = searcher.surveys.best_for(branch.tail, self, new, edit searcher.memo.effort)
+  survey = searcher.surveys.kept[at]
   prove every path: Path {
-    if @covers(branch, path) and is_sought(path, branch.tail, lacks_new, memo.new) {
+    if @covers(branch, path) and is_sought(path, branch.tail, lacks_new, new) {
       size = branch.tail.hops.size
-      survey.lengths.left_by(path[size], lacks_new, memo.new) < path.size - size
+      survey.lengths.left_by(path[size], lacks_new, new) < path.size - size
     }
   } by {
-    is_allowed_for(self, survey, memo.new, branch.tail, lacks_new, path)
+    is_allowed_for(self, survey, new, branch.tail, lacks_new, path)
   }
 
-  nearest = try branch.options.min_by(hop => survey.lengths.left_after(hop, lacks_new, memo.new))
-  left = survey.lengths.left_after(nearest, lacks_new, memo.new)
+  nearest = try branch.options.min_by(hop => survey.lengths.left_after(hop, lacks_new, new))
+  left = survey.lengths.left_after(nearest, lacks_new, new)
   if left >= unreached { return none }
 
   least = branch.tail.hops.size + 1 + left
   if least > branch.least { return Branch { ..branch, least } }
 
-  way = @way_by(nearest, lacks_new, survey, memo.new)
+  way = @way_by(nearest, lacks_new, survey, new)
   visited = Set.of(branch.tail.hops.map(hop => hop.from) + [branch.tail.goal])
   if way.first_where(hop => visited.has(hop.from)) is some(crossing) {
-    memo.next_barred = survey.barred + [crossing.from]
+    searcher.surveys.next_barred = survey.barred + [crossing.from]
     return branch
   }
 

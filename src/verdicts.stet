@@ -55,23 +55,13 @@ fn count_causes(build: CallGraph, excused: Excused, platform: PlatformId) -> Siz
 
   graph = hops.graph_on(build, platform, none)
   has_excuses = excused.slow_functions()
-  var count = 0, memo = Memo(graph, hops.goals_in(build))
-  arrivals = arrivals_on(build, graph, edit memo, excused, platform, none)
+  var count = 0, searcher = searcher_on(build, graph, excused, platform, none)
   for at in 0..build.functions.size {
     // So far, just the causes among the earlier functions have been counted.
     invariant count == range_list(0, at).count(done => is_cause(done, build, excused, platform))
 
     if build.functions.value_at(at).slow is none { continue }
-    if has_open_route(
-      build,
-      graph,
-      arrivals,
-      edit memo,
-      excused,
-      has_excuses,
-      platform,
-      FunctionId(at),
-    ) {
+    if has_open_route(build, graph, edit searcher, excused, has_excuses, platform, FunctionId(at)) {
       count += 1
     }
   }
@@ -82,8 +72,7 @@ fn count_causes(build: CallGraph, excused: Excused, platform: PlatformId) -> Siz
 fn has_open_route(
   build: CallGraph,
   graph: Graph,
-  arrivals: Arrivals?,
-  edit memo: Memo,
+  edit searcher: Searcher,
   excused: Excused,
   has_excuses: Set<Symbol>,
   platform: PlatformId,
@@ -91,15 +80,14 @@ fn has_open_route(
 ) -> Bool {
   require platform < build.platforms.size
   proved require hops.is_graph_on(graph, build, platform, none) and build.is_slow(function)
-  proved require excused.all_end_in(has_excuses) and memo.suits(graph)
-  proved require tell_coverage(arrivals, build, graph, excused, platform, none)
-  proved require memo.goes_with(arrivals)
-  claim memo.suits(graph) and memo.goes_with(arrivals)
+  proved require excused.all_end_in(has_excuses) and searcher.suits(graph)
+  proved require tell_coverage(searcher.arrivals, build, graph, excused, platform, none)
+  claim searcher.suits(graph) and identical(searcher.arrivals, old searcher.arrivals)
   claim result == any chain: Chain { is_open(chain, function, build, excused, platform) }
 
   goal = hops.node_of(function, :interface)
   is_listed = has_excuses.has(build.functions.key_at(function))
-  if not is_listed and arrivals is some(known) and known.include(goal, proof_only(graph)) {
+  if not is_listed and searcher.arrivals is some(known) and known.include(goal, proof_only(graph)) {
     prove every path: Path {
       if graph.is_path(path, goal) and paths.has_new_hop(path, known.new_hops()) {
         any chain: Chain { is_open(chain, function, build, excused, platform) }
@@ -112,18 +100,8 @@ fn has_open_route(
     return true
   }
 
-  if is_listed or (arrivals is not none and was_as_slow(build, excused, function)) {
-    open = open_paths(
-      build,
-      graph,
-      arrivals,
-      edit memo,
-      excused,
-      platform,
-      proof_only(none),
-      function,
-      1,
-    )
+  if is_listed or (searcher.arrivals is not none and was_as_slow(build, excused, function)) {
+    open = open_paths(build, graph, edit searcher, excused, platform, proof_only(none), function, 1)
     prove if open.size > 0 { open.has(open[0]) }
     return not open.is_empty()
   }

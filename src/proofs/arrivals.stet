@@ -330,7 +330,7 @@ pub spec fn Arrivals.suit(self, graph: Graph) -> Bool {
 
 pub spec fn Arrivals.new_hops(self) -> Set<Hop> { @bounds.new }
 
-// Any path is wanted if `only` is none.
-pub spec fn is_wanted(path: [Hop], only: read Arrivals?) -> Bool {
-  if only is some(arrivals) { has_new_hop(path, arrivals.new_hops()) }
+// Any path is wanted, unless there are arrivals and only new ones were asked for.
+pub spec fn is_wanted(path: [Hop], only_new: Bool, arrivals: Arrivals?) -> Bool {
+  if only_new and arrivals is some(known) { has_new_hop(path, known.new_hops()) }
 }

@@ -60,6 +60,10 @@ spec fn Survey.suits(self, graph: Graph, new: Set<Hop>) -> Bool {
   @lengths.hold_for(graph, @barred, new) and @lengths.rank_all(@rankings, graph, new)
 }
 
+spec fn Surveys.suit(self, graph: Graph, new: Set<Hop>) -> Bool {
+  every survey in @kept { survey.suits(graph, new) }
+}
+
 spec fn Survey.serves(self, tail: Tail) -> Bool {
   every node in @barred { tail.visits(node) }
 }
