@@ -15,10 +15,12 @@ pub type Arrivals {
 
 // It begins by supposing that there are no such paths, and lowers a node's bound whenever it finds
 // one. It's done when it can't find any more. A node that leads to none of `goals` just gets a
-// bound.
+// bound. If a listing cuts that short, the paths that it has found are real, but its bounds mustn't
+// be used.
 pub fn Arrivals.new(graph: Graph, take new: Set<Hop>, goals: [Node], edit memo: Memo) -> Arrivals {
   proved require memo.suits(graph)
   claim memo.suits(graph) and result.suit(graph) and identical(result.new_hops(), old new)
+  claim result.are_finished(graph) or memo.listing is not none
 
   bounds = graph.bounds_of(new, List.filled(graph.incoming.size, unreached))
   var arrivals = Arrivals {
@@ -37,14 +39,7 @@ pub fn Arrivals.new(graph: Graph, take new: Set<Hop>, goals: [Node], edit memo: 
 
   loop {
     arrivals.spread(graph)
-    has_lowered = arrivals.search_doubtful(graph, edit memo)
-
-    // A listing takes the place of any more searches, so the loosest bounds will do.
-    if memo.listing is not none {
-      arrivals.bounds.least = graph.distances
-      return arrivals
-    }
-
+    has_lowered = arrivals.search_doubtful(graph, edit memo) catch Listed { return arrivals }
     if not has_lowered { return arrivals }
   }
 }
@@ -113,7 +108,8 @@ fn Arrivals.search_doubtful(edit self, graph: Graph, edit memo: Memo) -> Bool {
   proved require @trails.are_in(graph, @bounds.new)
   claim @trails.are_in(graph, @bounds.new) and identical(@bounds.new, old @bounds.new)
   proved require memo.suits(graph)
-  claim memo.suits(graph) and (result or memo.listing is not none or graph.is_final(@bounds))
+  claim memo.suits(graph)
+  claim if fails { memo.listing is not none } else { result or graph.is_final(@bounds) }
 
   doubtful = graph.doubtful(@bounds).keys()
   memo.effort.count_scan()
@@ -123,10 +119,7 @@ fn Arrivals.search_doubtful(edit self, graph: Graph, edit memo: Memo) -> Bool {
     invariant has_lowered
       or every done in doubtful[..count] { graph.has_no_shorter(done, old @bounds) }
 
-    shorter = graph.shorter_way(node, @bounds, edit memo)
-    if memo.listing is not none { return has_lowered }
-
-    way = shorter else continue
+    way = graph.shorter_way(node, @bounds, edit memo) else continue
     var trail: Trail = 0
     for hop in way {
       trail = @trails.extend(graph, @bounds.new, trail, hop.to, hop.via)
@@ -172,16 +165,21 @@ fn Graph.doubtful(self, bounds: Bounds) -> Set<Node> {
 fn keeps_to(hop: Hop, from: [Int], to: [Int]) -> Bool { to[hop.to] <= from[hop.from] + 1 }
 
 // A way with a new hop that gets to a node in fewer hops than its bound, and keeps to the others'.
+// Returns none if there's no such way.
 fn Graph.shorter_way(self, node: Node, bounds: Bounds, edit memo: Memo) -> List<Hop>? {
   proved require memo.suits(self)
   claim memo.suits(self)
-    and if result is none and memo.listing is none { @has_no_shorter(node, bounds) }
+  claim if fails {
+    memo.listing is not none
+  } else {
+    result is not none or @has_no_shorter(node, bounds)
+  }
 
   branch = @branch_to(node, memo.gates)
   var size = 0, spent = 0
   loop {
     lead = try @new_way(branch, bounds, size, edit spent, edit memo)
-    if lead.least >= bounds.least[node] or memo.listing is not none { return none }
+    if lead.least >= bounds.least[node] { return none }
     if not lead.way.is_empty() { return take lead.way }
     size = lead.least
   }
@@ -202,12 +200,12 @@ pub fn Arrivals.include(self, node: Node, graph: ProofOnly<Graph>) -> Bool {
 // Returns the branch with a way on to a path that has a new hop, or else put off until there might
 // be such a way. Returns none if there can't be.
 fn Graph.with_lead(self, take branch: Branch, arrivals: Arrivals, edit memo: Memo) -> Branch? {
-  proved require memo.suits(self) and arrivals.suit(self)
-  claim memo.suits(self)
-  claim if result is some(led) { led.is_like(old branch) }
+  proved require memo.suits(self) and arrivals.are_finished(self)
+  claim memo.suits(self) and if fails { memo.listing is not none }
+  claim if succeeds and result is some(led) { led.is_like(old branch) }
 
   claim every path: Path {
-    if @covers(old branch, path) and has_new_hop(path, arrivals.new_hops()) {
+    if succeeds and @covers(old branch, path) and has_new_hop(path, arrivals.new_hops()) {
       result is some(led) and @covers(led, path)
     }
   }

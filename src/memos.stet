@@ -20,12 +20,20 @@ pub fn Memo.new(graph: Graph, take goals: List<Node>) -> Memo {
   Memo { effort: Effort(graph.incoming.size, graph.hop_count), goals }
 }
 
-fn Graph.list_if_due(self, edit memo: Memo) {
-  claim if (old memo).suits(self) { memo.suits(self) }
+// Ends a search, however deep it has got, because the memo's listing now has all that it could
+// find.
+data Listed {}
 
-  if memo.effort.calls_for_listing() and memo.goals.take() is some(goals) {
+fn Graph.stop_if_listed(self, edit memo: Memo) {
+  claim if (old memo).suits(self) { memo.suits(self) }
+  claim fails == (memo.listing is not none)
+  claim if succeeds { (old memo).listing is none }
+
+  if memo.listing is none and memo.effort.calls_for_listing() and memo.goals.take() is some(goals) {
     memo.listing = @listing(goals)
   }
+
+  if memo.listing is not none { fail Listed {} }
 }
 
 // Finding the gates takes twice as long as building the graph, and most searches can do without.
@@ -45,7 +53,9 @@ pub type Searcher {
 
 pub spec fn Searcher.suits(self, graph: Graph) -> Bool {
   @memo.suits(graph)
-    and (if @arrivals is some(known) { known.suit(graph) })
+    and (if @arrivals is some(known) {
+      known.suit(graph) and (known.are_finished(graph) or @memo.listing is not none)
+    })
     and @surveys.suit(graph, new_hops_of(@arrivals))
 }
 

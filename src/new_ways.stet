@@ -54,7 +54,7 @@ fn Stop.is_due(self, least: Int, effort: Effort) -> Bool {
 }
 
 // Returns none if no path of the branch has a new hop. The lead has a way if such a path has
-// at most `size` hops, and otherwise its `least` is more than that, unless there's now a listing.
+// at most `size` hops, and otherwise its `least` is more than that.
 //
 // `spent` counts the hops that have been searched for this branch.
 fn Graph.new_way(
@@ -66,9 +66,9 @@ fn Graph.new_way(
   edit memo: Memo,
 ) -> Lead? {
   proved require memo.suits(self)
-  claim memo.suits(self)
+  claim memo.suits(self) and if fails { memo.listing is not none }
   claim every path: Path {
-    if @seeks(branch, bounds, path) { allows_for(result, path) }
+    if succeeds and @seeks(branch, bounds, path) { allows_for(result, path) }
   }
 
   if memo.effort.calls_for_flood(spent) {
@@ -104,16 +104,14 @@ fn Graph.new_way_without(
   edit memo: Memo,
 ) -> Lead? {
   proved require memo.suits(self)
-  claim memo.suits(self)
+  claim memo.suits(self) and if fails { memo.listing is not none }
   claim every path: Path {
-    if @seeks(branch, bounds, path) and avoids(path, barred, branch.tail, bounds.new) {
+    if succeeds and @seeks(branch, bounds, path) and avoids(path, barred, branch.tail, bounds.new) {
       allows_for(result, path)
     }
   }
 
-  @list_if_due(edit memo)
-  if memo.listing is not none { return Lead { least: 0 } }
-
+  @stop_if_listed(edit memo)
   @find_gates_if_due(edit memo)
   walk = try @shortest_walk(barred, branch, bounds, stop, edit memo)
   node = first_repeated(walk.way) else return walk

@@ -216,6 +216,39 @@ pub fn Graph.shortest_paths(
     every before in 0..at { result[before] != result[at] }
   }
 
+  @grow_paths(goal, limit, only_new, edit searcher, is_skipped) catch Listed {
+    listing = searcher.memo.listing else panic("a search only stops for a listing")
+    first_wanted(listing[goal], limit, only_new, searcher.arrivals, is_skipped)
+  }
+}
+
+// Does the job of `shortest_paths` by following branches, unless a listing stops it.
+fn Graph.grow_paths(
+  self,
+  goal: Node,
+  limit: Size,
+  only_new: Bool,
+  edit searcher: Searcher,
+  is_skipped: fn(Path) -> Bool,
+) -> List<Path> {
+  proved require searcher.suits(self)
+  claim searcher.suits(self) and identical(searcher.arrivals, old searcher.arrivals)
+  claim every path: Path {
+    if succeeds
+        and @is_path(path, goal)
+        and is_wanted(path, only_new, searcher.arrivals)
+        and not is_skipped(path)
+        and not result.has(path) {
+      result.size == limit and result.all(returned => returned.size <= path.size)
+    }
+  }
+
+  claim if succeeds {
+    result.size <= limit
+      and result.all_distinct(path => path)
+      and every path in result { @is_path(path, goal) and not is_skipped(path) }
+  }
+
   var found = List<Path>(), branches = Heap<Branch>()
   var has_surveys = searcher.memo.effort.calls_for_surveys()
   branches.push(@first_branch(goal, searcher.memo), comes_first)
@@ -238,10 +271,7 @@ pub fn Graph.shortest_paths(
       }
     }
 
-    @list_if_due(edit searcher.memo)
-    if searcher.memo.listing is some(listing) {
-      return first_wanted(listing[goal], limit, only_new, searcher.arrivals, is_skipped)
-    }
+    @stop_if_listed(edit searcher.memo)
 
     // The branches so far may each have a long list of options, so it's quicker to begin again
     // with crowds.
@@ -269,16 +299,17 @@ fn Graph.advance(
   edit branches: Heap<Branch>,
 ) -> Path? {
   proved require searcher.suits(self)
-  proved require @is_sound(branch)
+  proved require searcher.memo.listing is none and @is_sound(branch)
   claim searcher.suits(self) and identical(searcher.arrivals, old searcher.arrivals)
   claim if is_heap((old branches).items(), comes_first) { is_heap(branches.items(), comes_first) }
-  claim if result is some(path) {
+  claim if succeeds and result is some(path) {
     @is_path(path, (old branch).tail.goal) and path.size <= (old branch).least
   }
 
   claim every path: Path {
-    if (@stands_for(old branch, path) and is_wanted(path, only_new, searcher.arrivals))
-        or @any_covers((old branches).items(), path) {
+    if succeeds
+        and ((@stands_for(old branch, path) and is_wanted(path, only_new, searcher.arrivals))
+          or @any_covers((old branches).items(), path)) {
       result == path or @any_covers(branches.items(), path)
     }
   }

@@ -325,7 +325,14 @@ proof fn keeps_to_bounds(graph: Graph, bounds: Bounds, path: Path, goal: Node) {
 pub spec fn Arrivals.suit(self, graph: Graph) -> Bool {
   opaque
 
-  graph.is_final(@bounds) and @trails.are_in(graph, @bounds.new)
+  @trails.are_in(graph, @bounds.new)
+}
+
+// No path beats their bounds. Until then, some may be too high.
+pub spec fn Arrivals.are_finished(self, graph: Graph) -> Bool {
+  opaque
+
+  graph.is_final(@bounds)
 }
 
 pub spec fn Arrivals.new_hops(self) -> Set<Hop> { @bounds.new }
