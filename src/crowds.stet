@@ -4,8 +4,19 @@
 // crowd, that takes room for just the callers that have been tried.
 part of paths
 
-// A crowd, if there are surveys to rank the tip's hops, and it has many.
-fn Graph.branch_or_crowd(self, take tail: Tail, tip: Node, least: Int, memo: Memo) -> Branch {
+// Stands for all the paths that begin with `tail` and go on with any hop that isn't `listed`. Its
+// `least` and `way` are as a branch's.
+data Crowd { tail: Tail, listed: List<Hop>, least: Int, way: List<Hop> = [] }
+
+// Stands for the paths that go on from a tail, which has got back to `tip`.
+fn Graph.branch_or_crowd(
+  self,
+  take tail: Tail,
+  tip: Node,
+  least: Int,
+  take way: List<Hop>,
+  memo: Memo,
+) -> Pending {
   proved require memo.suits(self)
   claim every path: Path {
     if @goes_on_from(old tail, path)
@@ -15,68 +26,73 @@ fn Graph.branch_or_crowd(self, take tail: Tail, tip: Node, least: Int, memo: Mem
     }
   }
 
-  claim result.tail == old tail
-  claim if @is_tail(old tail) and tip == (old tail).tip() { @is_sound(result) }
+  claim result.tail() == old tail
+  claim if @is_tail(old tail) and tip == (old tail).tip() { @is_sound_for(result, (old tail).goal) }
 
-  if not memo.effort.calls_for_crowd(@incoming[tip].size) {
-    return @branch_from(tail, tip, least, memo.gates)
+  if memo.effort.calls_for_crowd(@incoming[tip].size) {
+    return :crowd(Crowd { tail, listed: [], least, way })
   }
 
-  Branch { tail, options: [], least, is_crowd: true }
+  var branch = @branch_from(tail, tip, least, memo.gates)
+  branch.way = way
+  :branch(branch)
 }
 
 // Replaces a crowd by a branch that has its nearest hops, and a crowd that has any others.
 fn Graph.split(
   self,
-  crowd: Branch,
+  crowd: Crowd,
   only_new: Bool,
   edit searcher: Searcher,
-  edit branches: Heap<Branch>,
+  edit queue: Heap<Pending>,
 ) {
-  proved require searcher.suits(self) and @is_sound(crowd) and crowd.is_crowd
+  proved require searcher.suits(self) and @can_extend(crowd.tail, crowd.listed)
   claim searcher.suits(self) and identical(searcher.arrivals, old searcher.arrivals)
-  claim if is_heap((old branches).items(), comes_first) { is_heap(branches.items(), comes_first) }
+  claim if is_heap((old queue).items(), comes_first) { is_heap(queue.items(), comes_first) }
   claim every path: Path {
-    if (@stands_for(crowd, path) and is_wanted(path, only_new, searcher.arrivals))
-        or @any_covers((old branches).items(), path) {
-      @any_covers(branches.items(), path)
+    if (@crowd_covers(crowd, path) and is_wanted(path, only_new, searcher.arrivals))
+        or @any_stands_for((old queue).items(), path) {
+      @any_stands_for(queue.items(), path)
     }
   }
 
-  claim @are_sound_since(branches.items(), (old branches).items(), crowd.tail.goal)
+  claim @are_sound_since(queue.items(), (old queue).items(), crowd.tail.goal)
 
   tail = crowd.tail
+  searcher.memo.effort.count_copies(tail.hops.size + crowd.listed.size)
+
   new = new_hops_of(searcher.arrivals)
   lacks_new = tail.needs_new(only_new, searcher.arrivals)
   at = searcher.surveys.best_for(tail, self, new, edit searcher.memo.effort)
   count = searcher.memo.effort.schedule.crowd_size
   (options, left) = @nearest_of(crowd, searcher.surveys.kept[at], lacks_new, new, count)
-  searcher.memo.effort.count_lookups(crowd.options.size + options.size)
+  searcher.memo.effort.count_lookups(crowd.listed.size + options.size)
   least = max(crowd.least, tail.hops.size + 1 + left)
-  rest = Branch { tail, options: crowd.options + options, least, is_crowd: true }
+  rest = Crowd { tail, listed: crowd.listed + options, least }
   way = if crowd.way.last() is some(next) and options.has(next) { crowd.way } else { [] }
   nearest = Branch { tail, options, least: crowd.least, way }
   prove every path: Path {
-    if @stands_for(crowd, path) and is_sought(path, tail, lacks_new, new) {
-      @stands_for(nearest, path) or (left < unreached and @stands_for(rest, path))
+    if @crowd_covers(crowd, path) and is_sought(path, tail, lacks_new, new) {
+      @covers(nearest, path) or (left < unreached and @crowd_covers(rest, path))
     }
   }
 
-  if left < unreached { branches.push(rest, comes_first) }
-  branches.push(nearest, comes_first)
+  if left < unreached { queue.push(:crowd(rest), comes_first) }
+  queue.push(:branch(nearest), comes_first)
 }
 
 // Returns `count` or more of the hops that a crowd has yet to list, if it has so many, and the
 // fewest hops that are left after any other.
 fn Graph.nearest_of(
   self,
-  crowd: Branch,
+  crowd: Crowd,
   survey: Survey,
   lacks_new: Bool,
   new: Set<Hop>,
   count: Int,
 ) -> (List<Hop>, Int) {
-  proved require survey.suits(self, new) and survey.serves(crowd.tail) and @is_sound(crowd)
+  proved require survey.suits(self, new) and survey.serves(crowd.tail)
+  proved require @can_extend(crowd.tail, crowd.listed)
   claim every hop in result.0 {
     @has(hop) and hop.to == crowd.tail.tip() and not crowd.tail.visits(hop.from)
   }
@@ -84,7 +100,7 @@ fn Graph.nearest_of(
   claim every path: Path {
     if @goes_on_from(crowd.tail, path) and is_sought(path, crowd.tail, lacks_new, new) {
       hop = path[crowd.tail.hops.size]
-      crowd.options.has(hop) or result.0.has(hop) or result.1 < path.size - crowd.tail.hops.size
+      crowd.listed.has(hop) or result.0.has(hop) or result.1 < path.size - crowd.tail.hops.size
     }
   }
 
@@ -105,7 +121,7 @@ fn Graph.nearest_of(
 
   // Those that were listed have to be passed over, so the more there are, the more it takes at
   // once.
-  listed = Set.of(crowd.options)
+  listed = Set.of(crowd.listed)
   var options = List<Hop>()
   for at, hop in ranking {
     invariant every done in ranking[..at] {

@@ -172,18 +172,34 @@ data Branch {
   tail: Tail,
   options: List<Hop>,
   least: Int,
-  is_crowd: Bool = false,  // If so, its paths go on with any hop but `options`.
   // If it's known how the shortest goes on, that's here, with the next hop last.
   way: List<Hop> = [],
   spent: Int = 0,  // The work that's gone into looking for that.
 }
 
+// What a search has yet to go on with.
+type Pending = branch(Branch) | crowd(Crowd)
+
+fn Pending.tail(self) -> read Tail {
+  match self {
+    :branch(branch) => branch.tail
+    :crowd(crowd) => crowd.tail
+  }
+}
+
+fn Pending.least(self) -> Int {
+  match self {
+    :branch(branch) => branch.least
+    :crowd(crowd) => crowd.least
+  }
+}
+
 // Of equal branches the deepest comes first, so that one path is finished before another is begun.
 // A crowd waits for the hops that it has listed already.
-fn comes_first(a: Branch, b: Branch) -> Bool {
-  if a.least != b.least { return a.least < b.least }
-  if a.tail.hops.size != b.tail.hops.size { return a.tail.hops.size > b.tail.hops.size }
-  b.is_crowd and not a.is_crowd
+fn comes_first(a: Pending, b: Pending) -> Bool {
+  if a.least() != b.least() { return a.least() < b.least() }
+  if a.tail().hops.size != b.tail().hops.size { return a.tail().hops.size > b.tail().hops.size }
+  a is :branch(_) and b is :crowd(_)
 }
 
 // Returns the `limit` shortest paths to `goal` that aren't skipped, or all if there are fewer.
@@ -249,9 +265,9 @@ fn Graph.grow_paths(
       and every path in result { @is_path(path, goal) and not is_skipped(path) }
   }
 
-  var found = List<Path>(), branches = Heap<Branch>()
+  var found = List<Path>(), queue = Heap<Pending>()
   var has_surveys = searcher.memo.effort.calls_for_surveys()
-  branches.push(@first_branch(goal, searcher.memo), comes_first)
+  queue.push(@first_branch(goal, searcher.memo), comes_first)
   while found.size < limit {
     invariant searcher.suits(self) and identical(searcher.arrivals, old searcher.arrivals)
     invariant found.size <= limit and found.all(path => not is_skipped(path))
@@ -260,14 +276,14 @@ fn Graph.grow_paths(
       every before in 0..at { found[before] != found[at] }
     }
 
-    invariant is_heap(branches.items(), comes_first)
-    invariant every branch in branches.items() { @is_sound(branch) and branch.tail.goal == goal }
+    invariant is_heap(queue.items(), comes_first)
+    invariant every pending in queue.items() { @is_sound_for(pending, goal) }
     invariant every path: Path {
       if @is_path(path, goal)
           and is_wanted(path, only_new, searcher.arrivals)
           and not is_skipped(path)
           and not found.has(path) {
-        @any_covers(branches.items(), path) and found.all(returned => returned.size <= path.size)
+        @any_stands_for(queue.items(), path) and found.all(returned => returned.size <= path.size)
       }
     }
 
@@ -278,50 +294,53 @@ fn Graph.grow_paths(
     if not has_surveys and searcher.memo.effort.calls_for_surveys() {
       has_surveys = true
       found.clear()
-      branches.clear()
-      branches.push(@first_branch(goal, searcher.memo), comes_first)
+      queue.clear()
+      queue.push(@first_branch(goal, searcher.memo), comes_first)
     }
 
-    branch = branches.pop(comes_first) else break
-    path = @advance(branch, only_new, edit searcher, edit branches) else continue
+    next = queue.pop(comes_first) else break
+    path = @advance(next, only_new, edit searcher, edit queue) else continue
     if not is_skipped(path) { found.push_unique(path) }
   }
 
   found
 }
 
-// Takes the next step with a branch, and puts back what's left of it. Returns any path that's done.
+// Takes one step with what's next, and puts back what's left of it. Returns any path that's done.
 fn Graph.advance(
   self,
-  take branch: Branch,
+  take next: Pending,
   only_new: Bool,
   edit searcher: Searcher,
-  edit branches: Heap<Branch>,
+  edit queue: Heap<Pending>,
 ) -> Path? {
   proved require searcher.suits(self)
-  proved require searcher.memo.listing is none and @is_sound(branch)
+  proved require searcher.memo.listing is none and @is_sound_for(next, next.tail().goal)
   claim searcher.suits(self) and identical(searcher.arrivals, old searcher.arrivals)
-  claim if is_heap((old branches).items(), comes_first) { is_heap(branches.items(), comes_first) }
+  claim if is_heap((old queue).items(), comes_first) { is_heap(queue.items(), comes_first) }
   claim if succeeds and result is some(path) {
-    @is_path(path, (old branch).tail.goal) and path.size <= (old branch).least
+    @is_path(path, (old next).tail().goal) and path.size <= (old next).least()
   }
 
   claim every path: Path {
     if succeeds
-        and ((@stands_for(old branch, path) and is_wanted(path, only_new, searcher.arrivals))
-          or @any_covers((old branches).items(), path)) {
-      result == path or @any_covers(branches.items(), path)
+        and ((@stands_for(old next, path) and is_wanted(path, only_new, searcher.arrivals))
+          or @any_stands_for((old queue).items(), path)) {
+      result == path or @any_stands_for(queue.items(), path)
     }
   }
 
-  claim @are_sound_since(branches.items(), (old branches).items(), (old branch).tail.goal)
+  claim @are_sound_since(queue.items(), (old queue).items(), (old next).tail().goal)
 
-  searcher.memo.effort.count_copies(branch.tail.hops.size + branch.options.size)
-  if branch.is_crowd {
-    @split(branch, only_new, edit searcher, edit branches)
-    return none
+  branch = match take next {
+    :branch(branch) => branch
+    :crowd(crowd) => {
+      @split(crowd, only_new, edit searcher, edit queue)
+      return none
+    }
   }
 
+  searcher.memo.effort.count_copies(branch.tail.hops.size + branch.options.size)
   least = branch.least
   led = if branch.way.is_empty() and searcher.memo.effort.calls_for_surveys() {
     try @surveyed(branch, only_new, edit searcher)
@@ -330,33 +349,33 @@ fn Graph.advance(
   }
 
   if led.least != least {
-    branches.push(led, comes_first)
+    queue.push(:branch(led), comes_first)
     return none
   }
 
   if only_new and searcher.arrivals is some(arrivals) and led.way.is_empty() {
-    branches.push(try @with_lead(led, arrivals, edit searcher.memo), comes_first)
+    queue.push(:branch(try @with_lead(led, arrivals, edit searcher.memo)), comes_first)
     return none
   }
 
   @find_gates_if_due(edit searcher.memo)
   match @next_move(led, searcher.memo.gates, edit searcher.memo.effort) {
     :give_up => {}
-    :put_off(longer) => branches.push(Branch { ..led, least: longer }, comes_first)
-    :follow(option) => return @follow(led, option, searcher.memo, edit branches)
+    :put_off(longer) => queue.push(:branch(Branch { ..led, least: longer }), comes_first)
+    :follow(option) => return @follow(led, option, searcher.memo, edit queue)
   }
 
   none
 }
 
-fn Graph.first_branch(self, goal: Node, memo: Memo) -> Branch {
+fn Graph.first_branch(self, goal: Node, memo: Memo) -> Pending {
   proved require memo.suits(self)
-  claim result.tail.goal == goal and @is_sound(result)
+  claim @is_sound_for(result, goal)
   claim every path: Path {
     if @is_path(path, goal) { @stands_for(result, path) }
   }
 
-  @branch_or_crowd(Tail { goal, hops: [], nearest: @distances[goal] }, goal, 0, memo)
+  @branch_or_crowd(Tail { goal, hops: [], nearest: @distances[goal] }, goal, 0, [], memo)
 }
 
 // The branch that stands for every path to a goal.
@@ -381,7 +400,7 @@ fn Graph.branch_from(self, take tail: Tail, tip: Node, least: Int, gates: Gates?
     }
   }
 
-  claim result.tail == old tail and not result.is_crowd
+  claim result.tail == old tail
   claim if @is_tail(old tail) and tip == (old tail).tip() { @is_sound(result) }
 
   prove every path: Path {
@@ -413,37 +432,36 @@ fn Graph.follow(
   take branch: Branch,
   option: Size,
   memo: Memo,
-  edit branches: Heap<Branch>,
+  edit queue: Heap<Pending>,
 ) -> Path? {
   proved require memo.suits(self)
-  claim if is_heap((old branches).items(), comes_first) { is_heap(branches.items(), comes_first) }
+  claim if is_heap((old queue).items(), comes_first) { is_heap(queue.items(), comes_first) }
   claim if result is some(path) { path.size == (old branch).tail.hops.size + 1 }
   claim every path: Path {
-    if @covers(old branch, path) or @any_covers((old branches).items(), path) {
-      result == path or @any_covers(branches.items(), path)
+    if @covers(old branch, path) or @any_stands_for((old queue).items(), path) {
+      result == path or @any_stands_for(queue.items(), path)
     }
   }
 
   claim if @is_sound(old branch) and result is some(path) { @is_path(path, (old branch).tail.goal) }
-  claim every added in branches.items() {
-    if @is_sound(old branch) and not (old branches).items().has(added) {
-      @is_sound(added) and added.tail.goal == (old branch).tail.goal
-    }
+  claim if @is_sound(old branch) {
+    @are_sound_since(queue.items(), (old queue).items(), (old branch).tail.goal)
   }
 
   var tail = take branch.tail, others = take branch.options, way = take branch.way
   hop = others.swap_remove(option)
   if not others.is_empty() {
-    branches.push(Branch { tail: copy tail, options: others, least: branch.least }, comes_first)
+    queue.push(
+      :branch(Branch { tail: copy tail, options: others, least: branch.least }),
+      comes_first,
+    )
   }
 
   tail.hops.push(hop)
   if hop.from == start { return take tail.hops }
   tail.nearest = min(tail.nearest, @distances[hop.from])
-  var onward = @branch_or_crowd(tail, hop.from, branch.least, memo)
   _ = way.pop()
-  onward.way = way
-  branches.push(onward, comes_first)
+  queue.push(@branch_or_crowd(tail, hop.from, branch.least, way, memo), comes_first)
   none
 }
 

@@ -60,27 +60,34 @@ spec fn Graph.goes_on_from(self, tail: Tail, path: [Hop]) -> Bool {
     and every at in 0..tail.hops.size { path[at] == tail.hops[at] }
 }
 
-// `path` is one of those that `branch` stands for, if that isn't a crowd.
+// `path` is one of those that `branch` stands for.
 spec fn Graph.covers(self, branch: Branch, path: [Hop]) -> Bool {
   @goes_on_from(branch.tail, path)
     and branch.options.has(path[branch.tail.hops.size])
     and branch.least <= path.size
 }
 
-// The same for any branch.
-spec fn Graph.stands_for(self, branch: Branch, path: [Hop]) -> Bool {
-  @goes_on_from(branch.tail, path)
-    and branch.options.has(path[branch.tail.hops.size]) != branch.is_crowd
-    and branch.least <= path.size
+// The same for a crowd.
+spec fn Graph.crowd_covers(self, crowd: Crowd, path: [Hop]) -> Bool {
+  @goes_on_from(crowd.tail, path)
+    and not crowd.listed.has(path[crowd.tail.hops.size])
+    and crowd.least <= path.size
 }
 
-spec fn Graph.any_covers(self, branches: [Branch], path: [Hop]) -> Bool {
-  any branch in branches { @stands_for(branch, path) }
+spec fn Graph.stands_for(self, pending: Pending, path: [Hop]) -> Bool {
+  match pending {
+    :branch(branch) => @covers(branch, path)
+    :crowd(crowd) => @crowd_covers(crowd, path)
+  }
+}
+
+spec fn Graph.any_stands_for(self, queue: [Pending], path: [Hop]) -> Bool {
+  any pending in queue { @stands_for(pending, path) }
 }
 
 // The two differ just in what's known of their paths.
 spec fn Branch.is_like(self, other: Branch) -> Bool {
-  @tail == other.tail and @options == other.options and @is_crowd == other.is_crowd
+  @tail == other.tail and @options == other.options
 }
 
 // The node that a tail has got back to.
@@ -103,20 +110,27 @@ spec fn Graph.is_tail(self, tail: Tail) -> Bool {
     }
 }
 
-// Each of the branch's options would make a longer tail.
-spec fn Graph.is_sound(self, branch: Branch) -> Bool {
+// Each of these hops would make a longer tail.
+spec fn Graph.can_extend(self, tail: Tail, hops: [Hop]) -> Bool {
   opaque
 
-  @is_tail(branch.tail) and every hop in branch.options {
-    @has(hop) and hop.to == branch.tail.tip() and not branch.tail.visits(hop.from)
+  @is_tail(tail) and every hop in hops {
+    @has(hop) and hop.to == tail.tip() and not tail.visits(hop.from)
   }
 }
 
-// Each branch that's been added since `before` is sound, and is for this goal.
-spec fn Graph.are_sound_since(self, branches: [Branch], before: [Branch], goal: Node) -> Bool {
-  every added in branches {
-    before.has(added) or (@is_sound(added) and added.tail.goal == goal)
+spec fn Graph.is_sound(self, branch: Branch) -> Bool { @can_extend(branch.tail, branch.options) }
+
+spec fn Graph.is_sound_for(self, pending: Pending, goal: Node) -> Bool {
+  match pending {
+    :branch(branch) => @is_sound(branch) and branch.tail.goal == goal
+    :crowd(crowd) => @can_extend(crowd.tail, crowd.listed) and crowd.tail.goal == goal
   }
+}
+
+// All that's been added to the queue since `before` is sound, and is for this goal.
+spec fn Graph.are_sound_since(self, queue: [Pending], before: [Pending], goal: Node) -> Bool {
+  every added in queue { before.has(added) or @is_sound_for(added, goal) }
 }
 
 spec fn has_seen(seen: Set<Node>, path: [Hop], at: Int) -> Bool {
