@@ -197,16 +197,20 @@ pub fn Arrivals.include(self, node: Node, graph: ProofOnly<Graph>) -> Bool {
     and @trails.links[trail].has_new
 }
 
-// Returns the branch with a way on to a path that has a new hop, or else put off until there might
-// be such a way. Returns none if there can't be.
-fn Graph.with_lead(self, take branch: Branch, arrivals: Arrivals, edit memo: Memo) -> Branch? {
+// Finds a way on to a path that has a new hop, or else that such a path is longer than the branch's
+// `least`. Returns none if there can't be one.
+fn Graph.lead_from_arrivals(
+  self,
+  branch: Branch,
+  arrivals: Arrivals,
+  edit spent: Int,
+  edit memo: Memo,
+) -> Lead? {
   proved require memo.suits(self) and arrivals.are_finished(self)
   claim memo.suits(self) and if fails { memo.listing is not none }
-  claim if succeeds and result is some(led) { led.is_like(old branch) }
-
   claim every path: Path {
-    if succeeds and @covers(old branch, path) and has_new_hop(path, arrivals.new_hops()) {
-      result is some(led) and @covers(led, path)
+    if succeeds and @covers(branch, path) and has_new_hop(path, arrivals.new_hops()) {
+      allows_for(result, path)
     }
   }
 
@@ -216,26 +220,21 @@ fn Graph.with_lead(self, take branch: Branch, arrivals: Arrivals, edit memo: Mem
     if @covers(branch, path) and has_new_hop(path, bounds.new) {
       size = branch.tail.hops.size
       @seeks(branch, bounds, path)
-        and @left_from(bounds.spot_before(path[size], lacks_new), bounds) < path.size - size
+        and @left_from(spot_before(path[size], lacks_new, bounds.new), bounds) < path.size - size
     }
   } by {
     keeps_to_bounds(self, bounds, path, branch.tail.goal)
     keeps_clear(self, branch.tail, path, branch.tail.hops.size)
   }
 
-  nearest = try branch.options.min_by(hop => @hops_left(bounds.spot_before(hop, lacks_new), bounds))
-  left = @hops_left(bounds.spot_before(nearest, lacks_new), bounds)
-  if left >= unreached { return none }
-
-  least = branch.tail.hops.size + 1 + left
-  if least > branch.least { return Branch { ..branch, least } }
+  (nearest, least) =
+    try branch.nearest_by(hop => @hops_left(spot_before(hop, lacks_new, bounds.new), bounds))
+  if least > branch.least { return Lead { least } }
   if @clear_way_by(nearest, lacks_new, branch.tail, arrivals) is some(way) {
-    return Branch { ..branch, way }
+    return Lead { least, way }
   }
 
-  var spent = branch.spent
-  lead = try @new_way(branch, bounds, branch.least, edit spent, edit memo)
-  Branch { ..branch, least: max(branch.least, lead.least), way: take lead.way, spent }
+  @new_way(branch, bounds, branch.least, edit spent, edit memo)
 }
 
 // The way by this hop that's been worked out already, unless it crosses the tail. It does only if
@@ -247,11 +246,11 @@ fn Graph.clear_way_by(
   tail: Tail,
   arrivals: Arrivals,
 ) -> List<Hop>? {
-  if not arrivals.bounds.spot_before(hop, lacks_new).lacks_new {
+  if not spot_before(hop, lacks_new, arrivals.bounds.new).lacks_new {
     return if @has_clear_way(hop.from, tail) { [hop] } else { none }
   }
 
   way = arrivals.trails.way(try arrivals.new_trails[hop.from])
-  visited = Set.of(tail.hops.map(taken => taken.from) + [tail.goal])
+  visited = tail.nodes()
   if way.any(next => visited.has(next.to)) { none } else { way + [hop] }
 }

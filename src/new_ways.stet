@@ -33,18 +33,14 @@ fn Tail.needs_new(self, only_new: Bool, arrivals: Arrivals?) -> Bool {
 data Spot { node: Node, lacks_new: Bool }
 
 // Where a walk that still `lacks_new`, or doesn't, gets to by going back along a hop.
-fn Bounds.spot_before(self, hop: Hop, lacks_new: Bool) -> Spot {
-  Spot { node: hop.from, lacks_new: lacks_new and not @new.has(hop) }
+fn spot_before(hop: Hop, lacks_new: Bool, new: Set<Hop>) -> Spot {
+  Spot { node: hop.from, lacks_new: lacks_new and not new.has(hop) }
 }
 
 // It takes at least this many hops to get back from a spot to the start.
 fn Graph.hops_left(self, spot: Spot, bounds: Bounds) -> Int {
   if spot.lacks_new { bounds.least[spot.node] } else { @distances[spot.node] }
 }
-
-// None of the paths that were looked for has fewer than `least` hops. If `way` isn't empty, it has
-// the rest of the shortest, beginning at the start.
-data Lead { least: Int, way: List<Hop> = [] }
 
 // A search may stop once it has ruled out `size`, and the effort's count is past `searched_hops`.
 data Stop { size: Int, searched_hops: Int }
@@ -53,7 +49,7 @@ fn Stop.is_due(self, least: Int, effort: Effort) -> Bool {
   least > @size and effort.searched_hops > @searched_hops
 }
 
-// Returns none if no path of the branch has a new hop. The lead has a way if such a path has
+// Returns none if no path of the branch has a new hop. The lead has a whole way if such a path has
 // at most `size` hops, and otherwise its `least` is more than that.
 //
 // `spent` counts the hops that have been searched for this branch.
@@ -177,14 +173,21 @@ fn Graph.may_have_new_way(self, branch: Branch, bounds: Bounds) -> Bool {
   prove every path: Path {
     if @seeks(branch, bounds, path) {
       hop = path[branch.tail.hops.size]
-      is_marked(if bounds.spot_before(hop, lacks_new).lacks_new { after } else { before }, hop.from)
+      is_marked(
+        if spot_before(hop, lacks_new, bounds.new).lacks_new { after } else { before },
+        hop.from,
+      )
     }
   } by {
     floods_path(self, before, after, branch.tail, bounds.new, path, branch.tail.hops.size)
   }
 
   branch.options.any(hop => {
-    if bounds.spot_before(hop, lacks_new).lacks_new { after[hop.from] } else { before[hop.from] }
+    if spot_before(hop, lacks_new, bounds.new).lacks_new {
+      after[hop.from]
+    } else {
+      before[hop.from]
+    }
   })
 }
 
@@ -312,7 +315,7 @@ fn Graph.go_back(
     invariant @has_only_added(walks, old walks, bounds)
     invariant @has_gone_back(walks, hops[..count], lacks_new, size, barred, tail, bounds, gates)
 
-    spot = bounds.spot_before(hop, lacks_new)
+    spot = spot_before(hop, lacks_new, bounds.new)
     left = @hops_left(spot, bounds)
     if left >= unreached or barred.has(spot) { continue }
     if walks.visits.get(spot) is some(known) and known.size <= size + 1 { continue }

@@ -160,6 +160,14 @@ data Tail {
 
 fn Tail.visits(self, node: Node) -> Bool { node == @goal or @hops.any(hop => hop.from == node) }
 
+fn Tail.nodes(self) -> Set<Node> {
+  claim every node: Node { result.has(node) == @visits(node) }
+
+  var nodes = Set.of(@hops.map(hop => hop.from))
+  nodes.add(@goal)
+  nodes
+}
+
 // Whether a node is known to have no way to the start that keeps off this tail.
 fn Tail.cuts_off(self, node: Node, gates: Gates?) -> Bool {
   known = gates else return false
@@ -174,7 +182,19 @@ data Branch {
   least: Int,
   // If it's known how the shortest goes on, that's here, with the next hop last.
   way: List<Hop> = [],
-  spent: Int = 0,  // The work that's gone into looking for that.
+  spent: Int = 0,  // How many hops `new_way` has searched, to look for that.
+}
+
+// What's been found out about a branch. None of the paths that were looked for has fewer than
+// `least` hops. If `way` isn't empty, it's how the shortest goes on, with the next hop last.
+data Lead { least: Int, way: List<Hop> = [] }
+
+// Takes the fewest hops that can be left after each option. Returns the option that's nearest the
+// start, and the fewest hops that a path can then have in all, or none if no option leads there.
+fn Branch.nearest_by(self, hops_left: fn(Hop) -> Int) -> (Hop, Int)? {
+  nearest = try @options.min_by(hops_left)
+  left = hops_left(nearest)
+  if left < unreached { (nearest, @tail.hops.size + 1 + left) } else { none }
 }
 
 // What a search has yet to go on with.
@@ -332,8 +352,8 @@ fn Graph.advance(
 
   claim @are_sound_since(queue.items(), (old queue).items(), (old next).tail().goal)
 
-  branch = match take next {
-    :branch(branch) => branch
+  var branch = match take next {
+    :branch(taken) => taken
     :crowd(crowd) => {
       @split(crowd, only_new, edit searcher, edit queue)
       return none
@@ -341,28 +361,29 @@ fn Graph.advance(
   }
 
   searcher.memo.effort.count_copies(branch.tail.hops.size + branch.options.size)
-  least = branch.least
-  led = if branch.way.is_empty() and searcher.memo.effort.calls_for_surveys() {
-    try @surveyed(branch, only_new, edit searcher)
-  } else {
-    branch
+  if branch.way.is_empty() and searcher.memo.effort.calls_for_surveys() {
+    lead = try @lead_from_survey(branch, only_new, edit searcher)
+    if lead.least > branch.least {
+      queue.push(:branch(Branch { ..branch, least: lead.least }), comes_first)
+      return none
+    }
+
+    branch.way = take lead.way
   }
 
-  if led.least != least {
-    queue.push(:branch(led), comes_first)
-    return none
-  }
-
-  if only_new and searcher.arrivals is some(arrivals) and led.way.is_empty() {
-    queue.push(:branch(try @with_lead(led, arrivals, edit searcher.memo)), comes_first)
+  if branch.way.is_empty() and only_new and searcher.arrivals is some(arrivals) {
+    var spent = branch.spent
+    lead = try @lead_from_arrivals(branch, arrivals, edit spent, edit searcher.memo)
+    least = max(branch.least, lead.least)
+    queue.push(:branch(Branch { ..branch, least, way: take lead.way, spent }), comes_first)
     return none
   }
 
   @find_gates_if_due(edit searcher.memo)
-  match @next_move(led, searcher.memo.gates, edit searcher.memo.effort) {
+  match @next_move(branch, searcher.memo.gates, edit searcher.memo.effort) {
     :give_up => {}
-    :put_off(longer) => queue.push(:branch(Branch { ..led, least: longer }), comes_first)
-    :follow(option) => return @follow(led, option, searcher.memo, edit queue)
+    :put_off(longer) => queue.push(:branch(Branch { ..branch, least: longer }), comes_first)
+    :follow(option) => return @follow(branch, option, searcher.memo, edit queue)
   }
 
   none
@@ -531,8 +552,7 @@ fn Graph.detour(self, branch: Branch, gates: Gates?, edit effort: Effort) -> (Si
     }
   }
 
-  var seen = Set.of(branch.tail.hops.map(hop => hop.from)), layer = List<Reached>()
-  seen.add(branch.tail.goal)
+  var seen = branch.tail.nodes(), layer = List<Reached>()
   for option, hop in branch.options {
     invariant every node in seen {
       branch.tail.visits(node) or layer.any(each => each.node == node)

@@ -19,7 +19,7 @@ data Lengths { plain: List<Int>, with_new: List<Int> }
 
 // It takes at least this many more hops to get back to the start, after going back along this one.
 fn Lengths.left_after(self, hop: Hop, lacks_new: Bool, new: Set<Hop>) -> Int {
-  if lacks_new and not new.has(hop) { @with_new[hop.from] } else { @plain[hop.from] }
+  if spot_before(hop, lacks_new, new).lacks_new { @with_new[hop.from] } else { @plain[hop.from] }
 }
 
 fn Graph.survey(self, take barred: List<Node>, new: Set<Hop>, crowd_size: Int) -> Survey {
@@ -161,16 +161,14 @@ fn Surveys.best_for(
 
 // ## Using them
 
-// Returns the branch put off, or with a way on, or as it was if its survey's way is no path.
-// Returns none if it has no wanted path.
-fn Graph.surveyed(self, take branch: Branch, only_new: Bool, edit searcher: Searcher) -> Branch? {
+// Says what a survey knows of a branch, or returns none if it has no wanted path. The lead only has
+// a way if the survey's is as short as the branch's `least`, and makes no loop.
+fn Graph.lead_from_survey(self, branch: Branch, only_new: Bool, edit searcher: Searcher) -> Lead? {
   proved require searcher.suits(self)
   claim searcher.suits(self) and identical(searcher.arrivals, old searcher.arrivals)
-  claim if result is some(led) { led.is_like(old branch) }
-
   claim every path: Path {
-    if @covers(old branch, path) and is_wanted(path, only_new, searcher.arrivals) {
-      result is some(led) and @covers(led, path)
+    if @covers(branch, path) and is_wanted(path, only_new, searcher.arrivals) {
+      allows_for(result, path)
     }
   }
 
@@ -187,27 +185,23 @@ fn Graph.surveyed(self, take branch: Branch, only_new: Bool, edit searcher: Sear
     is_allowed_for(self, survey, new, branch.tail, lacks_new, path)
   }
 
-  nearest = try branch.options.min_by(hop => survey.lengths.left_after(hop, lacks_new, new))
-  left = survey.lengths.left_after(nearest, lacks_new, new)
-  if left >= unreached { return none }
-
-  least = branch.tail.hops.size + 1 + left
-  if least > branch.least { return Branch { ..branch, least } }
+  (nearest, least) = try branch.nearest_by(hop => survey.lengths.left_after(hop, lacks_new, new))
+  if least > branch.least { return Lead { least } }
 
   way = @way_by(nearest, lacks_new, survey, new)
-  visited = Set.of(branch.tail.hops.map(hop => hop.from) + [branch.tail.goal])
+  visited = branch.tail.nodes()
   if way.first_where(hop => visited.has(hop.from)) is some(crossing) {
     searcher.surveys.next_barred = survey.barred + [crossing.from]
-    return branch
+    return Lead { least }
   }
 
-  if first_repeated(way) is none { Branch { ..branch, way } } else { branch }
+  if first_repeated(way) is none { Lead { least, way } } else { Lead { least } }
 }
 
 // The survey's shortest walk that ends with this hop, beginning at the start.
 fn Graph.way_by(self, last: Hop, lacks_new: Bool, survey: Survey, new: Set<Hop>) -> List<Hop> {
   var way: List<Hop> = [last]
-  var spot = Spot { node: last.from, lacks_new: lacks_new and not new.has(last) }
+  var spot = spot_before(last, lacks_new, new)
   while spot != walk_end {
     hops = if survey.rankings.get(spot) is some(ranking) {
       ranking[..1]
@@ -218,7 +212,7 @@ fn Graph.way_by(self, last: Hop, lacks_new: Bool, survey: Survey, new: Set<Hop>)
     hop = hops.min_by(each => survey.lengths.left_after(each, spot.lacks_new, new))
       else panic("a node that's reached has a hop")
     way.push(hop)
-    spot = Spot { node: hop.from, lacks_new: spot.lacks_new and not new.has(hop) }
+    spot = spot_before(hop, spot.lacks_new, new)
   }
 
   way.reverse()

@@ -113,7 +113,7 @@ spec fn Graph.has_gone_back(
   gates: Gates?,
 ) -> Bool {
   every hop in hops {
-    spot = bounds.spot_before(hop, lacks_new)
+    spot = spot_before(hop, lacks_new, bounds.new)
     @rules_out(spot, barred, tail, bounds, gates) or walks.have_reached(spot, size + 1)
   }
 }
@@ -238,7 +238,7 @@ proof fn has_some_due(
   is_not_ruled_out(graph, barred, branch, bounds, gates, path, at)
   if at + 1 < path.size {
     is_not_ruled_out(graph, barred, branch, bounds, gates, path, at + 1)
-    prove bounds.spot_before(path[at + 1], spot_at(path, at, bounds.new).lacks_new)
+    prove spot_before(path[at + 1], spot_at(path, at, bounds.new).lacks_new, bounds.new)
       == spot_at(path, at + 1, bounds.new)
     if walks.have_reached(spot_at(path, at + 1, bounds.new), at + 2) {
       has_some_due(graph, walks, barred, branch, bounds, gates, path, at + 1)

@@ -85,11 +85,6 @@ spec fn Graph.any_stands_for(self, queue: [Pending], path: [Hop]) -> Bool {
   any pending in queue { @stands_for(pending, path) }
 }
 
-// The two differ just in what's known of their paths.
-spec fn Branch.is_like(self, other: Branch) -> Bool {
-  @tail == other.tail and @options == other.options
-}
-
 // The node that a tail has got back to.
 spec fn Tail.tip(self) -> Node {
   if @hops.size == 0 { @goal } else { @hops[@hops.size - 1].from }
