@@ -12,6 +12,7 @@ import ./builds { Revision, SavedGraph }
 import ./chains { Baseline }
 import ./excuses
 import ./findings
+import ./inputs
 import ./names { Name, Reason }
 
 pub fn add_routes(edit router: http.Router<Text>) {
@@ -63,22 +64,12 @@ fn Grounds.follow_from(self, checked: Grounds?) -> Bool {
 
 // Returns the grounds on which the build is clean, if it has to be, or fails with 409.
 fn check_move(request: http.Request, app: Name, new: NewBaseline) -> Grounds? {
-  (grounds, saved_graph, saved_excuses, saved_baseline) = try db.snapshot(tx => {
+  (grounds, saved) = try db.snapshot(tx => {
     app_id = apps.find(edit tx, app)
-    some(
-      (
-        try new.grounds(edit tx, app_id),
-        builds.load(edit tx, app_id, new.build),
-        excuses.load(edit tx, app_id),
-        try load(edit tx, app_id),
-      )
-    )
+    some((try new.grounds(edit tx, app_id), inputs.load(edit tx, app_id, new.build)))
   })
 
-  is_clean = request.compute(() => {
-    findings.verdict(saved_graph.graph(), saved_excuses.excused(saved_baseline.baseline())).is_clean
-  })
-
+  is_clean = request.compute(() => findings.verdict(saved.graph(), saved.excused()).is_clean)
   if not is_clean {
     fail error.conflict(
       "That build has chains that the baseline doesn't cover. Fix or excuse them, or say accept_new.",

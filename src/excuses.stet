@@ -230,7 +230,5 @@ fn SavedExcuse.is_used_in(self, graph: CallGraph) -> Bool {
   claim result == any name in @platforms { @chain().is_route_on(name, graph) }
 
   chain = @chain()
-  not chain.has_loop() and @platforms.any(name => {
-    graph.platform_named(name) is some(platform) and chain.can_freeze(graph, platform)
-  })
+  @platforms.any(name => chain.is_found_on(name, graph))
 }

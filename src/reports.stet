@@ -3,15 +3,14 @@
 import error
 import json { Json }
 import url
-import server/db { Tx }
+import server/db
 import server/http { SignedIn }
 import server/verbs { Verbs }
 import ./apps
-import ./baselines { SavedBaseline }
-import ./builds { SavedGraph }
+import ./builds
 import ./call_graph { CallGraph, FunctionId, PlatformId }
-import ./excuses { SavedExcuses }
 import ./findings { CauseCount, ChainCount, PlatformVerdict, Wanted }
+import ./inputs { SavedInputs }
 import ./names { Name, Names, Symbol }
 
 pub fn add_routes(edit router: http.Router<Text>) {
@@ -27,18 +26,7 @@ BaselineQuery is http.Query { null_is_none = false }
 
 type BaselineUse = ignore
 
-fn load(
-  edit tx: Tx,
-  app_id: Int,
-  build: Name,
-  asked: BaselineQuery,
-) -> (SavedGraph, SavedExcuses, SavedBaseline?) {
-  (
-    builds.load(edit tx, app_id, build),
-    excuses.load(edit tx, app_id),
-    if asked.baseline == :ignore { none } else { baselines.load(edit tx, app_id) },
-  )
-}
+fn BaselineQuery.ignores_baseline(self) -> Bool { @baseline == :ignore }
 
 data ReportQuery is http.Query {
   platform: Name? = none,
@@ -57,14 +45,16 @@ fn show_report(
   query: ReportQuery,
   asked: BaselineQuery,
 ) -> http.Response {
-  ((saved_graph, saved_excuses, saved_baseline), saved_locations) = db.snapshot(tx => {
+  (saved, saved_locations) = db.snapshot(tx => {
     app_id = apps.find(edit tx, app)
-    (load(edit tx, app_id, build, asked), builds.load_locations(edit tx, app_id, build))
+    (
+      inputs.load(edit tx, app_id, build, asked.ignores_baseline()),
+      builds.load_locations(edit tx, app_id, build),
+    )
   })
 
   http.json(200, request.compute(() => {
-    graph = saved_graph.graph()
-    excused = saved_excuses.excused(saved_baseline.map(saved => saved.baseline()))
+    (graph, excused) = (saved.graph(), saved.excused())
     json.encode(
       findings.report(graph, saved_locations.locations(), excused, query.wanted_of(graph))
     )
@@ -141,9 +131,10 @@ fn show_verdict(
 ) -> http.Response {
   check_verdict_query(request)
   needs = if query.needs is some(listed) { listed.split(',').map(name => Name(name)) } else { [] }
-  (saved_graph, saved_excuses, saved_baseline) =
-    db.snapshot(tx => load(edit tx, apps.find(edit tx, app), build, asked))
-  match request.compute(() => judge(saved_graph.graph(), needs, saved_excuses, saved_baseline)) {
+  saved = db.snapshot(
+    tx => inputs.load(edit tx, apps.find(edit tx, app), build, asked.ignores_baseline())
+  )
+  match request.compute(() => judge(saved.graph(), needs, saved)) {
     :verdict(shown) => http.json(200, json.encode(shown))
     :lacks(missing) => builds.conflict(
       "The build doesn't have these platforms: {missing.join(", ")}",
@@ -163,12 +154,7 @@ fn check_verdict_query(request: http.Request) {
 
 type Judgment = verdict(ShownVerdict) | lacks(List<Name>)
 
-fn judge(
-  graph: CallGraph,
-  needs: [Name],
-  saved_excuses: SavedExcuses,
-  saved_baseline: SavedBaseline?,
-) -> Judgment {
+fn judge(graph: CallGraph, needs: [Name], saved: SavedInputs) -> Judgment {
   // A build gets a verdict just if it has every platform that's needed.
   claim (result is :verdict(_)) == every name in needs { graph.platforms.has(name) }
 
@@ -182,12 +168,12 @@ fn judge(
   missing = Set.of(needs.filter(name => not graph.platforms.has(name))).keys()
   if not missing.is_empty() { return :lacks(missing) }
 
-  excused = saved_excuses.excused(saved_baseline.map(saved => saved.baseline()))
+  excused = saved.excused()
   verdict = findings.verdict(graph, excused)
   :verdict(ShownVerdict {
     is_clean: verdict.is_clean,
     platforms: verdict.platforms,
-    unused_excuses: saved_excuses.unused_in(graph),
+    unused_excuses: saved.excuses_unused_in(graph),
     baseline: excused.baseline?.name,
   })
 }
