@@ -28,64 +28,71 @@ fn try_part(
   build: Name,
   sent: CallGraph,
 ) -> http.Response? {
-  (app_id, found, was_baseline) = db.snapshot(tx => {
-    app_id = apps.find(edit tx, app)
-    row = tx.one<Build>("select {build_columns} from {access.builds(app_id)} where name = {build}")
-    (
-      app_id,
-      row.map(
-        known => (known, load(edit tx, app_id, build), load_locations(edit tx, app_id, build))
-      ),
-      is_baseline(edit tx, app_id, build),
-    )
+  target = db.snapshot(tx => load_target(edit tx, apps.find(edit tx, app), build))
+  stored = target.stored else return start_build(builder, request, target, sent)
+  outcome = request.compute(() => {
+    Frozen.of(merges.add_part(stored.graph.graph(), stored.locations.locations(), sent))
   })
 
-  (before, saved, saved_locations) = found else {
-    first = request.compute(() => Frozen.of(encode(sent)))
-    started = try db.transaction(tx => insert(edit tx, builder, app_id, build, first))
-    return http.json(201, json.encode(started))
-  }
-
-  outcome = request.compute(
-    () => Frozen.of(merges.add_part(saved.graph(), saved_locations.locations(), sent))
-  )
   match outcome {
     :grown(whole, locations) => {
-      if was_baseline { request.compute(() => check_has_no_route(sent)) }
-      graph = request.compute(() => Frozen.of(encode(whole)))
-      places = request.compute(() => Frozen.of(bytes.encode(locations)))
-      grown = try db.transaction(tx => {
-        if is_baseline(edit tx, app_id, build) and not was_baseline { return none }
-        replace_graph(edit tx, builder, app_id, before, graph, places)
-      })
-
-      http.json(201, json.encode(grown))
+      if target.is_baseline { request.compute(() => check_has_no_route(sent)) }
+      grow(builder, request, target, stored.row, whole, locations)
     }
-    :retry => http.json(200, json.encode(before))
-    :slow_differs(function) => conflict(
-      "The part and the build disagree on `slow` for the function {function}",
-      "slow_differs",
-    )
-    :has_platform => fail error.conflict(
-      "The build already has one of those platforms, and this part isn't what it has there.",
-      code: "has_platform",
-    )
-    :over(limit) => fail error.bad_request(
-      "With that part, the build would have more than {limit.most} {limit.unit}.",
-      code: "invalid_build",
-    )
+    :retry => http.json(200, json.encode(stored.row))
+    :slow_differs(function) => slow_differs(function)
+    :has_platform => fail has_platform()
+    :over(limit) => fail over(limit)
   }
 }
 
-// Only a lead can change what the baseline covers, and it would cover any route that's added to its
-// build.
-fn check_has_no_route(sent: CallGraph) {
-  if not findings.verdict(sent, Excused()).is_clean {
-    fail error.conflict(
-      "That build is the app's baseline, so a part can't add chains to it.",
-      code: "is_baseline",
-    )
-  }
+// The build that a part is for, as it was before the merge. `stored` is none if there was none yet.
+data Target { app_id: Int, name: Name, is_baseline: Bool, stored: StoredBuild? }
+
+data StoredBuild { row: Build, graph: SavedGraph, locations: SavedLocations }
+
+fn load_target(edit tx: Tx, app_id: Int, name: Name) -> Target {
+  found = tx.one<Build>("select {build_columns} from {access.builds(app_id)} where name = {name}")
+  stored = found.map(row => StoredBuild {
+    row,
+    graph: load(edit tx, app_id, name),
+    locations: load_locations(edit tx, app_id, name),
+  })
+
+  Target { app_id, name, is_baseline: is_baseline(edit tx, app_id, name), stored }
+}
+
+// ## Saving
+
+// Returns none if the build has been started meanwhile.
+fn start_build(
+  builder: Builder,
+  request: http.Request,
+  target: Target,
+  sent: CallGraph,
+) -> http.Response? {
+  graph = request.compute(() => Frozen.of(encode(sent)))
+  started = try db.transaction(tx => insert(edit tx, builder, target.app_id, target.name, graph))
+  http.json(201, json.encode(started))
+}
+
+// Returns none if the build is no longer `before`, or has been made the baseline meanwhile.
+fn grow(
+  builder: Builder,
+  request: http.Request,
+  target: Target,
+  before: Build,
+  whole: CallGraph,
+  locations: Locations,
+) -> http.Response? {
+  graph = request.compute(() => Frozen.of(encode(whole)))
+  places = request.compute(() => Frozen.of(bytes.encode(locations)))
+  grown = try db.transaction(tx => {
+    if is_baseline(edit tx, target.app_id, target.name) and not target.is_baseline { return none }
+    replace_graph(edit tx, builder, target.app_id, before, graph, places)
+  })
+
+  http.json(201, json.encode(grown))
 }
 
 // Returns none unless the build is still as it was. Each part that's added changes its platforms.
@@ -104,4 +111,38 @@ fn replace_graph(
     where id = {before.id} and platforms = {before.platforms}::text[]
     returning {build_columns}
     """)
+}
+
+// ## Refusing
+
+// Only a lead can change what the baseline covers, and it would cover any route that's added to its
+// build.
+fn check_has_no_route(sent: CallGraph) {
+  if not findings.verdict(sent, Excused()).is_clean {
+    fail error.conflict(
+      "That build is the app's baseline, so a part can't add chains to it.",
+      code: "is_baseline",
+    )
+  }
+}
+
+fn slow_differs(function: Symbol) -> http.Response {
+  refusals.conflict(
+    "The part and the build disagree on `slow` for the function {function}",
+    "slow_differs",
+  )
+}
+
+fn has_platform() -> error.Error {
+  error.conflict(
+    "The build already has one of those platforms, and this part isn't what it has there.",
+    code: "has_platform",
+  )
+}
+
+fn over(limit: merges.Limit) -> error.Error {
+  error.bad_request(
+    "With that part, the build would have more than {limit.most} {limit.unit}.",
+    code: "invalid_build",
+  )
 }

@@ -18,6 +18,7 @@ import ./findings
 import ./locations { Locations }
 import ./merges
 import ./names { Name, Symbol }
+import ./refusals
 import ./uploads
 
 // For a route that works on a whole graph. The long work is in `compute`, but just sending the
@@ -92,11 +93,6 @@ fn insert(edit tx: Tx, builder: Builder, app_id: Int, build: Name, graph: Encode
     """)
 }
 
-// This has the form of any other refusal, but an Error's message can't hold a caller's text.
-pub fn conflict(message: Str, code: Str) -> http.Response {
-  http.json(409, json.object().put("error", message).put("code", code).finish())
-}
-
 // The newest come first.
 fn list_builds(
   _: SignedIn<Text>,
@@ -151,7 +147,7 @@ pub type SavedLocations { content: List<u8>? }
 
 pub fn SavedLocations.locations(self) -> Locations {
   bytes.try_decode<Locations>(@content else return Locations())
-    else panic("saved locations were encoded by `try_part`")
+    else panic("saved locations were encoded by `grow`")
 }
 
 pub fn load_locations(edit tx: Tx, app_id: Int, build: Str) -> SavedLocations {

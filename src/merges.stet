@@ -146,6 +146,8 @@ pub fn add_part(build: CallGraph, take locations: Locations, sent: CallGraph) ->
   copy_calls(edit whole, sent)
   if whole.calls.size > Limit.calls.most { return :over(:calls) }
 
+  // Until a build gains its first part, its locations are only in its graph. `written_size` counts
+  // just those in `locations`, so it would come out short if the build's weren't added too.
   locations.add(build)
   locations.add(sent)
   if written_size(whole, locations) > Limit.bytes.most { return :over(:bytes) }

@@ -12,6 +12,7 @@ import ./call_graph { CallGraph, FunctionId, PlatformId }
 import ./findings { CauseCount, ChainCount, PlatformVerdict, Wanted }
 import ./inputs { SavedInputs }
 import ./names { Name, Names, Symbol }
+import ./refusals
 
 pub fn add_routes(edit router: http.Router<Text>) {
   router.with(builds.graph_limits, large => {
@@ -136,7 +137,7 @@ fn show_verdict(
   )
   match request.compute(() => judge(saved.graph(), needs, saved)) {
     :verdict(shown) => http.json(200, json.encode(shown))
-    :lacks(missing) => builds.conflict(
+    :lacks(missing) => refusals.conflict(
       "The build doesn't have these platforms: {missing.join(", ")}",
       "missing_platform",
     )
