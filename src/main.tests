@@ -9,7 +9,7 @@ import server/access_test { Customer }
 import server/db { Schema }
 import server/scenarios { Reply, TestClient, anonymous, as_user, kill, start }
 import server/test_db
-import ./findings
+import ./findings { Report, ShownStep }
 import ./mirror { Mirror, Team }
 import ./model
 import ./names { Name, Symbol }
@@ -81,11 +81,11 @@ test "a token stops working when it's replaced or revoked" {
 
 // ## Builds
 
-fn add_team() -> Team {
+fn add_team(prefix: Str = "") -> Team {
   Team {
-    ci: add_account("ci", :builder),
-    dev: add_account("dev", :developer),
-    lead: add_account("lead", :lead),
+    ci: add_account("{prefix}ci", :builder),
+    dev: add_account("{prefix}dev", :developer),
+    lead: add_account("{prefix}lead", :lead),
   }
 }
 
@@ -97,40 +97,81 @@ fn with_team(scene: fn(Team)) {
   })
 }
 
-// Returns an upload that has these calls, and a click that starts on the interface thread.
-fn paint_with(calls: [Str]) -> Text {
-  head = `
-    "platforms": ["windows", "linux"],
-    "functions": [
-      {"name": "click"}, {"name": "save"}, {"name": "autosave"},
-      {"name": "write", "slow": "disk", "location": "io.c:7"}, {"name": "fetch", "slow": "network"}],
-    "entries": [{"function": "click", "thread": "interface"}]
-    `
-  "\{{head}, \"calls\": [{calls.join(", ")}]}"
+// Runs a scene on a database that the first `step_count` migrations made. It has the app "paint",
+// an account "old", and whatever `fill` adds.
+fn with_old_data(fill: Sql, step_count: Size = database.Migrations.steps.size, scene: fn(Team)) {
+  inserts: List<Sql> = [
+    "insert into app (name) values ('paint')",
+    "insert into account (name, role) values ('old', 'lead')",
+    fill,
+  ]
+  steps = database.Migrations.steps[..step_count]
+  test_db.run(main, steps, inserts: inserts, () => scene(add_team()))
 }
 
-const click_saves: Str = `{"from": "click", "to": "save"}`
-const save_writes: Str = `{"from": "save", "to": "write"}`
+// A build whose entries and calls are written as in samples.tests.
+fn build_of(lines: [Text], platforms: List<Name> = ["linux", "windows"]) -> Upload {
+  Upload { ..samples.upload_of(lines.map(line => line[..])), platforms }
+}
+
+fn with_function(take upload: Upload, function: UploadedFunction) -> Upload {
+  upload.functions.retain(listed => listed.name != function.name)
+  upload.functions.push(function)
+  upload
+}
+
+// The saving build has the one route `saving_chain`, and any that `more` adds.
+fn saving(more: [Text] = [], platforms: List<Name> = ["linux", "windows"]) -> Upload {
+  lines: List<Text> = ["interface:main", "main save", "save write"]
+  build_of(lines + more, platforms)
+}
+
+fn saving_on(platforms: List<Name>) -> Upload { saving(platforms: platforms) }
+
+const saving_chain: Str = "interface:main save write"
+
+fn idle() -> Upload { build_of(["interface:main"]) }
+
+fn Team.put(self, build: Str, upload: Upload, app: Str = "paint") -> Reply {
+  @ci.put("/apps/{app}/builds/{build}", json.encode(upload))
+}
+
+fn Team.upload(self, build: Str, upload: Upload, app: Str = "paint") {
+  expect @put(build, upload, app).status() == 201
+}
+
+// The saving build with two functions that nothing calls, as a person would write it.
+const handwritten: Str = `
+  {"platforms": ["windows", "linux"],
+  "functions": [
+    {"name": "write", "slow": "disk"}, {"name": "save"}, {"name": "main"},
+    {"name": "autosave"}, {"name": "fetch", "slow": "network"}],
+  "entries": [{"function": "main", "thread": "interface"}],
+  "calls": [{"from": "save", "to": "write"}, {"from": "main", "to": "save"}]}
+  `
 
 test "a build can be sent again, in any order, but not changed" {
   with_team(team => {
-    path = "/apps/paint/builds/1"
-    first = team.ci.put(path, paint_with([click_saves, save_writes]))
+    with_autosave = with_function(saving(), UploadedFunction { name: "autosave" })
+    fetch = UploadedFunction { name: "fetch", slow: :network }
+    first = team.put("1", with_function(with_autosave, fetch))
     expect first.status() == 201 and first.text_at("uploaded_by") == "ci"
     expect first.int_at("function_count") == 5 and first.int_at("call_count") == 2
 
-    again = team.ci.put(path, paint_with([save_writes, click_saves]))
+    again = team.ci.put("/apps/paint/builds/1", handwritten)
     expect again.status() == 200 and again.body == first.body
-    expect team.ci.put(path, paint_with([click_saves])).status() == 409
-    expect team.ci.put("/apps/paint/builds/2", paint_with([click_saves])).status() == 201
+
+    changed = handwritten.replace(`{"from": "save", "to": "write"}, `, "")
+    expect team.ci.put("/apps/paint/builds/1", changed).status() == 409
+    expect team.ci.put("/apps/paint/builds/2", changed).status() == 201
     expect team.dev.get("/apps/paint/builds").text_at("items.0.name") == "2"
   })
 }
 
 test "of two different uploads under one name at once, one is kept" {
   with_team(team => {
-    bodies = [paint_with([click_saves]), paint_with([save_writes])]
-    statuses = tasks.map_index(2, i => team.ci.put("/apps/paint/builds/1", bodies[i]).status())
+    builds = [saving(["main write"]), saving(["save main"])]
+    statuses = tasks.map_index(2, i => team.put("1", builds[i]).status())
     expect statuses.sorted() == [201, 409]
   })
 }
@@ -139,16 +180,16 @@ test "a bad upload is refused, with the field at fault" {
   with_team(team => {
     path = "/apps/paint/builds/1"
     for (call, field) in [
-      (`{"from": "click", "to": "nothing"}`, "calls[0].to"),
-      (`{"from": "click", "to": "save", "via": "later"}`, "calls[0].via"),
-      (`{"from": "click", "to": "save", "platform": ["linux"]}`, "calls[0].platform"),
+      (`{"from": "main", "to": "nothing"}`, "calls[0].to"),
+      (`{"from": "main", "to": "save", "via": "later"}`, "calls[0].via"),
+      (`{"from": "main", "to": "save", "platform": ["linux"]}`, "calls[0].platform"),
     ] {
-      refusal = team.ci.put(path, paint_with([call]))
+      refusal = team.ci.put(path, handwritten.replace(`{"from": "save", "to": "write"}`, call))
       expect refusal.status() == 400 and refusal.text_at("field") == field
     }
 
     expect team.ci.put(path, "not JSON").status() == 400
-    expect team.ci.put("/apps/mail/builds/1", paint_with([])).status() == 404
+    expect team.put("1", idle(), app: "mail").status() == 404
     expect team.dev.get("/apps/paint/builds").int_at("items.size") == 0
   })
 }
@@ -156,9 +197,9 @@ test "a bad upload is refused, with the field at fault" {
 test "only a builder uploads or deletes a build, and only in the app that it names" {
   with_team(team => {
     path = "/apps/paint/builds/1"
-    expect add_app("mail").status() == 201 and team.ci.put(path, paint_with([])).status() == 201
+    expect add_app("mail").status() == 201 and team.put("1", idle()).status() == 201
     for client in [team.dev, team.lead, admin()] {
-      expect client.put(path, paint_with([])).status() == 403
+      expect client.put(path, json.encode(idle())).status() == 403
         and client.delete(path).status() == 403
     }
 
@@ -168,13 +209,9 @@ test "only a builder uploads or deletes a build, and only in the app that it nam
   })
 }
 
-const saving_calls: List<Text> = ["interface:main", "main save", "save write"]
-
-fn saving_on(platforms: List<Name>) -> Upload { part_of(saving_calls, platforms) }
-
 test "builds are listed a page at a time, with the newest first" {
   with_team(team => {
-    for build in ["b", "c", "a"] { team.send(build, saving_on(["linux"])) }
+    for build in ["b", "c", "a"] { team.upload(build, saving_on(["linux"])) }
     first = team.dev.get("/apps/paint/builds?limit=2")
     expect first.int_at("items.size") == 2
     expect first.text_at("items.0.name") == "a" and first.text_at("items.1.name") == "c"
@@ -187,28 +224,20 @@ test "builds are listed a page at a time, with the newest first" {
 
 // ## Reports
 
-fn Team.upload(self, build: Str, calls: [Str]) {
-  expect @ci.put("/apps/paint/builds/{build}", paint_with(calls)).status() == 201
-}
-
 fn Team.report(self, build: Str, query: Str = "") -> Reply {
   @dev.get("/apps/paint/builds/{build}/report?{query}")
 }
 
-const click_fetches: Str = `{"from": "click", "to": "fetch", "platforms": ["windows"]}`
-const click_writes: Str = `{"from": "click", "to": "write"}`
-
 test "a report shows each step's thread, and the chain's platforms" {
   with_team(team => {
-    team.upload("1", [
-      `{"from": "click", "to": "save", "via": "background_wait", "platforms": ["linux"]}`,
-      save_writes,
-    ])
+    waiting = build_of(["interface:main", "main background_wait:save @linux", "save write"])
+    write = UploadedFunction { name: "write", slow: :disk, location: "io.c:7" }
+    team.upload("1", with_function(waiting, write))
     expect json.normalize(team.report("1").body) == json.normalize(`
       {"causes": [{
         "function": "write", "slow": "disk", "platforms": ["linux"],
         "chains": [{"platforms": ["linux"], "steps": [
-          {"function": "click", "via": "interface", "thread": "interface"},
+          {"function": "main", "via": "interface", "thread": "interface"},
           {"function": "save", "via": "background_wait", "thread": "awaited"},
           {"function": "write", "via": "direct", "thread": "awaited", "location": "io.c:7"}]}],
         "has_more_chains": false}], "baseline": null}
@@ -220,7 +249,7 @@ test "a report shows each step's thread, and the chain's platforms" {
 
 test "a report can be paged and narrowed, but not by a name that the build lacks" {
   with_team(team => {
-    team.upload("1", [click_saves, save_writes, click_fetches, click_writes])
+    team.upload("1", saving(["main fetch @windows", "main write"]))
     first = team.report("1", "limit=1")
     expect first.int_at("causes.size") == 1 and first.text_at("causes.0.function") == "fetch"
 
@@ -229,7 +258,7 @@ test "a report can be paged and narrowed, but not by a name that the build lacks
     expect second.int_at("causes.0.chains.size") == 1
     expect second.json_at("causes.0.has_more_chains") == "true"
 
-    for query in ["platform=linux", "function=write&entry=click"] {
+    for query in ["platform=linux", "function=write&entry=main"] {
       expect team.report("1", query).int_at("causes.size") == 1
     }
 
@@ -250,7 +279,7 @@ fn many_causes() -> Upload {
     for name in slow { lines.push("h{handler} {name}") }
   }
 
-  var upload = part_of(lines, ["linux"])
+  var upload = build_of(lines, ["linux"])
   for name in slow {
     upload = with_function(upload, UploadedFunction { name, slow: :disk })
   }
@@ -260,8 +289,8 @@ fn many_causes() -> Upload {
 
 test "unless it's told otherwise, a page has 20 causes with three chains each" {
   with_team(team => {
-    team.send("1", many_causes())
-    first = json.decode<findings.Report>(team.report("1").body)
+    team.upload("1", many_causes())
+    first = json.decode<Report>(team.report("1").body)
     expect first.causes.map(cause => Text(cause.function))
       == List.filled_by(20, n => "s{n.zero_pad(2)}")
     expect first.causes.all(cause => cause.chains.size == 3 and cause.has_more_chains)
@@ -277,7 +306,7 @@ test "unless it's told otherwise, a page has 20 causes with three chains each" {
 
 test "a report ignores an empty filter, and a name that it doesn't read" {
   with_team(team => {
-    team.send("1", many_causes())
+    team.upload("1", many_causes())
     for query in ["platform=&entry=&function=", "needs=windows"] {
       report = team.report("1", query)
       expect report.status() == 200 and report.body == team.report("1").body
@@ -287,11 +316,7 @@ test "a report ignores an empty filter, and a name that it doesn't read" {
 
 // ## Excuses
 
-const short_chain: Str = "interface:click save write"
-const click_autosaves: Str = `{"from": "click", "to": "autosave"}`
-const autosave_saves: Str = `{"from": "autosave", "to": "save"}`
-
-fn excuse_body(chain: Str, platforms: List<Text> = ["linux", "windows"], build: Str = "1") -> Text {
+fn excuse_body(build: Str, chain: Str, platforms: List<Text> = ["linux", "windows"]) -> Text {
   json.object()
     .put("build", build)
     .put("platforms", platforms)
@@ -300,57 +325,66 @@ fn excuse_body(chain: Str, platforms: List<Text> = ["linux", "windows"], build: 
     .finish()
 }
 
-fn Team.excuse(self, chain: Str, platforms: List<Text> = ["linux", "windows"]) -> Reply {
-  @lead.post("/apps/paint/excuses", excuse_body(chain, platforms))
+fn Team.post_excuse(self, body: Str) -> Reply { @lead.post("/apps/paint/excuses", body) }
+
+fn Team.excuse(
+  self,
+  build: Str,
+  chain: Str,
+  platforms: List<Text> = ["linux", "windows"],
+) -> Reply {
+  @post_excuse(excuse_body(build, chain, platforms))
 }
+
+// Excuses a chain just as a report has shown it.
+fn Team.paste(self, build: Str, shown: Str) -> Reply {
+  @post_excuse(shown.replace(`"steps"`, "\"build\":\"{build}\",\"reason\":\"Known\",\"steps\""))
+}
+
+fn Team.withdraw(self, id: Int) -> Reply { @lead.delete("/apps/paint/excuses/{id}") }
 
 test "an excuse lasts into later builds, where a new route to the same function is still caught" {
   with_team(team => {
-    team.upload("1", [click_saves, save_writes])
-    shown = team.report("1").json_at("causes.0.chains.0")
-    added = team.lead.post(
-      "/apps/paint/excuses",
-      shown.replace(`"steps"`, `"build":"1","reason":"Known","steps"`),
-    )
+    team.upload("1", saving())
+    added = team.paste("1", team.report("1").json_at("causes.0.chains.0"))
     expect added.status() == 201 and added.text_at("excused_by") == "lead"
     expect team.report("1").int_at("causes.size") == 0
     expect team.dev.get("/apps/paint/excuses").json_at("items.0") == added.body
 
-    team.upload("2", [click_saves, save_writes, click_autosaves, autosave_saves])
+    team.upload("2", saving(["main autosave", "autosave save"]))
     expect team.ci.delete("/apps/paint/builds/1").status() == 204
     expect team.report("2").int_at("causes.0.chains.size") == 1
     expect team.report("2").text_at("causes.0.chains.0.steps.1.function") == "autosave"
 
-    expect team.lead.delete("/apps/paint/excuses/{added.int_at("id")}").status() == 204
+    expect team.withdraw(added.int_at("id")).status() == 204
     expect team.report("2").int_at("causes.0.chains.size") == 2
   })
 }
 
 test "an excuse doesn't cover another platform, app or kind of slow work" {
   with_team(team => {
-    body = paint_with([click_saves, save_writes])
-    team.upload("1", [click_saves, save_writes])
-    id = team.excuse(short_chain, ["linux"]).int_at("id")
+    team.upload("1", saving())
+    id = team.excuse("1", saving_chain, ["linux"]).int_at("id")
     expect team.report("1").json_at("causes.0.chains.0.platforms") == `["windows"]`
 
     expect add_app("mail").status() == 201
-      and team.ci.put("/apps/mail/builds/1", body).status() == 201
+    team.upload("1", saving(), app: "mail")
     expect team.dev.get("/apps/mail/builds/1/report").int_at("causes.0.platforms.size") == 2
     expect team.dev.get("/apps/mail/excuses").int_at("items.size") == 0
     expect team.lead.delete("/apps/mail/excuses/{id}").status() == 404
 
-    expect team.ci.put("/apps/paint/builds/2", body.replace("disk", "network")).status() == 201
+    team.upload("2", with_function(saving(), UploadedFunction { name: "write", slow: :network }))
     expect team.report("2").int_at("causes.0.platforms.size") == 2
   })
 }
 
 test "only a lead adds or withdraws an excuse" {
   with_team(team => {
-    team.upload("1", [click_saves, save_writes])
-    id = team.excuse(short_chain, ["linux"]).int_at("id")
+    team.upload("1", saving())
+    id = team.excuse("1", saving_chain, ["linux"]).int_at("id")
+    body = excuse_body("1", saving_chain, ["windows"])
     for client in [team.dev, team.ci, admin()] {
-      expect client.post("/apps/paint/excuses", excuse_body(short_chain, ["windows"])).status()
-        == 403
+      expect client.post("/apps/paint/excuses", body).status() == 403
       expect client.delete("/apps/paint/excuses/{id}").status() == 403
     }
 
@@ -360,10 +394,10 @@ test "only a lead adds or withdraws an excuse" {
 
 test "a lead whose token is revoked can't excuse, though their earlier excuses stand" {
   with_team(team => {
-    team.upload("1", [click_saves, save_writes])
-    expect team.excuse(short_chain, ["linux"]).status() == 201
+    team.upload("1", saving())
+    expect team.excuse("1", saving_chain, ["linux"]).status() == 201
     expect admin().delete("/accounts/lead/token").status() == 204
-    expect team.excuse(short_chain, ["windows"]).status() == 401
+    expect team.excuse("1", saving_chain, ["windows"]).status() == 401
     expect team.report("1").json_at("causes.0.platforms") == `["windows"]`
   })
 }
@@ -372,14 +406,14 @@ test "an excuse matches its chain through the database, whatever its functions a
   name = each(`operator""_kb<'a', \>`, "\{a,b} NULL", "é 保存 🖌\n\t", "x".repeat(4096))
   with_team(team => {
     renamed = json.quote(name)
-    body = paint_with([click_saves, save_writes]).replace(`"save"`, renamed)
+    body = json.encode(saving()).replace(`"save"`, renamed)
     expect team.ci.put("/apps/paint/builds/1", body).status() == 201
     expect team.report("1").text_at("causes.0.chains.0.steps.1.function") == name
 
-    excuse = excuse_body(short_chain).replace(`"save"`, renamed)
-    expect team.lead.post("/apps/paint/excuses", excuse).status() == 201
-    expect team.lead.post("/apps/paint/excuses", excuse).status() == 409
-    expect team.verdict("1").json_at("is_clean") == "true"
+    excuse = excuse_body("1", saving_chain).replace(`"save"`, renamed)
+    expect team.post_excuse(excuse).status() == 201
+    expect team.post_excuse(excuse).status() == 409
+    expect team.is_clean("1")
   })
 }
 
@@ -389,69 +423,64 @@ test "a chain that a report shows can be excused, even if its names come to mega
   for n in 0..299 { lines.push("{names[n]} {names[n + 1]}") }
 
   with_team(team => {
-    upload = samples.upload_of(lines.map(line => line[..]))
-    expect team.ci.put("/apps/paint/builds/1", json.encode(upload)).status() == 201
+    team.upload("1", build_of(lines))
     shown = team.report("1").json_at("causes.0.chains.0")
-    pasted = shown.replace(`"steps"`, `"build":"1","reason":"Known","steps"`)
-    expect team.lead.post("/apps/paint/excuses", pasted).status() == 201
-    expect team.verdict("1").json_at("is_clean") == "true"
+    expect team.paste("1", shown).status() == 201
+    expect team.is_clean("1")
   })
 }
 
 test "only a chain that offends in the build can be excused, and it takes a reason" {
   with_team(team => {
-    team.upload("1", [click_saves, save_writes, click_fetches])
-    for chain in ["interface:click write", "interface:click save", "interface:click fetch"] {
-      expect team.excuse(chain).status() == 422
+    team.upload("1", saving(["main fetch @windows"]))
+    for chain in ["interface:main write", "interface:main save", "interface:main fetch"] {
+      expect team.excuse("1", chain).status() == 422
     }
 
-    expect team.excuse(short_chain, ["linux", "macos"]).status() == 422
-    expect team.excuse(short_chain, []).status() == 400
-    unexplained = excuse_body(short_chain).replace("It's a small file.", " ")
-    expect team.lead.post("/apps/paint/excuses", unexplained).status() == 400
-    with_nul = excuse_body(short_chain).replace("small", `\u0000`)
-    expect team.lead.post("/apps/paint/excuses", with_nul).status() == 400
-    expect team.lead.post("/apps/paint/excuses", excuse_body(short_chain, build: "2")).status()
-      == 404
+    expect team.excuse("1", saving_chain, ["linux", "macos"]).status() == 422
+    expect team.excuse("1", saving_chain, []).status() == 400
+    unexplained = excuse_body("1", saving_chain).replace("It's a small file.", " ")
+    expect team.post_excuse(unexplained).status() == 400
+    with_nul = excuse_body("1", saving_chain).replace("small", `\u0000`)
+    expect team.post_excuse(with_nul).status() == 400
+    expect team.excuse("2", saving_chain).status() == 404
     expect team.dev.get("/apps/paint/excuses").int_at("items.size") == 0
   })
 }
 
-const save_saves: Str = `{"from": "save", "to": "save"}`
-const looping_chain: Str = "interface:click save save write"
+const looping_chain: Str = "interface:main save save write"
 
 test "a chain that goes round a recursion can't be excused, since no report has it" {
   with_team(team => {
-    team.upload("1", [click_saves, save_saves, save_writes])
-    refusal = team.excuse(looping_chain)
+    team.upload("1", saving(["save save"]))
+    refusal = team.excuse("1", looping_chain)
     expect refusal.status() == 422 and refusal.text_at("code") == "has_loop"
-    expect team.excuse(short_chain).status() == 201
-    expect team.verdict("1").json_at("is_clean") == "true"
+    expect team.excuse("1", saving_chain).status() == 201
+    expect team.is_clean("1")
   })
 }
 
 test "when several leads excuse one chain at once, it gets one excuse on each platform" {
   with_team(team => {
-    team.upload("1", [click_saves, save_writes])
+    team.upload("1", saving())
     leads = [team.lead, add_account("bo", :lead), add_account("cy", :lead)]
     bodies = [
-      excuse_body(short_chain, ["linux"]),
-      excuse_body(short_chain, ["windows"]),
-      excuse_body(short_chain, ["linux"]),
+      excuse_body("1", saving_chain, ["linux"]),
+      excuse_body("1", saving_chain, ["windows"]),
+      excuse_body("1", saving_chain, ["linux"]),
     ]
     statuses = tasks.map_index(3, i => leads[i].post("/apps/paint/excuses", bodies[i]).status())
-    expect statuses.sorted() == [201, 201, 409] and team.excuse(short_chain).status() == 409
+    expect statuses.sorted() == [201, 201, 409] and team.excuse("1", saving_chain).status() == 409
   })
 }
 
 test "a retry adds nothing twice, even if a reply is lost" {
   with_team(team => {
-    body = paint_with([click_saves, save_writes])
     _ = simulate(
       only: [:lost_reply],
-      () => (team.ci.put("/apps/paint/builds/1", body), team.excuse(short_chain)),
+      () => (team.put("1", saving()), team.excuse("1", saving_chain)),
     )
-    _ = (team.ci.put("/apps/paint/builds/1", body), team.excuse(short_chain))
+    _ = (team.put("1", saving()), team.excuse("1", saving_chain))
     expect team.dev.get("/apps/paint/builds").int_at("items.size") == 1
     expect team.dev.get("/apps/paint/excuses").int_at("items.size") == 1
     expect team.report("1").int_at("causes.size") == 0
@@ -460,16 +489,15 @@ test "a retry adds nothing twice, even if a reply is lost" {
 
 test "an excuse lists each of its platforms once, and is unused in a build that has none of them" {
   with_team(team => {
-    chain = "interface:main save write"
-    team.send("1", saving_on(["linux", "windows"]))
-    id = team.excuse(chain, ["windows", "linux", "windows"]).int_at("id")
+    team.upload("1", saving_on(["linux", "windows"]))
+    id = team.excuse("1", saving_chain, ["windows", "linux", "windows"]).int_at("id")
     expect team.dev.get("/apps/paint/excuses").json_at("items.0.platforms") == `["linux","windows"]`
 
-    refusal = team.excuse(chain, ["linux"])
+    refusal = team.excuse("1", saving_chain, ["linux"])
     expect refusal.status() == 409 and refusal.text_at("code") == "already_excused"
     expect refusal.text_at("error").contains("Excuse {id} ")
 
-    team.send("2", saving_on(["macos"]))
+    team.upload("2", saving_on(["macos"]))
     expect not team.is_clean("2") and team.verdict("2").json_at("unused_excuses") == "[{id}]"
   })
 }
@@ -482,56 +510,53 @@ fn Team.verdict(self, build: Str, query: Str = "") -> Reply {
 
 test "a build is clean only once every chain is excused on every platform" {
   with_team(team => {
-    team.upload("1", [click_saves, save_writes, click_writes])
-    expect team.excuse("interface:click write").status() == 201
-    expect team.excuse(short_chain, ["windows"]).status() == 201
-    expect team.verdict("1").json_at("is_clean") == "false"
+    team.upload("1", saving(["main write"]))
+    expect team.excuse("1", "interface:main write").status() == 201
+    expect team.excuse("1", saving_chain, ["windows"]).status() == 201
+    expect not team.is_clean("1")
     expect team.verdict("1").json_at("platforms")
       == `[{"platform":"linux","causes":1},{"platform":"windows","causes":0}]`
 
-    expect team.excuse(short_chain, ["linux"]).status() == 201
+    expect team.excuse("1", saving_chain, ["linux"]).status() == 201
     kill()
     start([])
-    expect team.verdict("1").json_at("is_clean") == "true"
+    expect team.is_clean("1")
 
-    team.upload("2", [click_saves, save_writes, click_writes, click_autosaves, autosave_saves])
-    expect team.verdict("2").json_at("is_clean") == "false" and team.verdict("3").status() == 404
+    team.upload("2", saving(["main write", "main autosave", "autosave save"]))
+    expect not team.is_clean("2") and team.verdict("3").status() == 404
   })
 }
 
 test "a verdict names the excuses whose chains have been fixed" {
   with_team(team => {
-    team.upload("1", [click_saves, save_writes, click_writes])
-    (fixed, _) = (team.excuse(short_chain).int_at("id"), team.excuse("interface:click write"))
+    team.upload("1", saving(["main write"]))
+    fixed = team.excuse("1", saving_chain).int_at("id")
+    expect team.excuse("1", "interface:main write").status() == 201
     expect team.verdict("1").json_at("unused_excuses") == "[]"
 
-    team.upload("2", [
-      `{"from": "click", "to": "save", "via": "background"}`,
-      save_writes,
-      click_writes,
-    ])
+    team.upload("2", build_of([
+      "interface:main",
+      "main background:save",
+      "save write",
+      "main write",
+    ]))
     expect team.verdict("2").json_at("unused_excuses") == "[{fixed}]"
-    expect team.verdict("2").json_at("is_clean") == "true"
+    expect team.is_clean("2")
   })
 }
 
 // Such excuses were once accepted, so a database may still have them.
 test "a verdict names a saved excuse that goes round a recursion" {
   steps = json.encode(samples.chain_of(looping_chain).steps)
-  inserts: List<Sql> = [
-    "insert into app (name) values ('paint')",
-    "insert into account (name, role) values ('old', 'lead')",
+  fill: Sql = """
+    insert into excuse (app_id, steps, slow, platforms, reason, build, excused_by)
+    select id, {steps}, 'disk', array['linux'], 'Old', '0', 'old' from app
     """
-      insert into excuse (app_id, steps, slow, platforms, reason, build, excused_by)
-      select id, {steps}, 'disk', array['linux'], 'Old', '0', 'old' from app
-      """,
-  ]
-  test_db.run(main, database.Migrations.steps, inserts: inserts, () => {
-    team = add_team()
-    team.upload("1", [click_saves, save_saves, save_writes])
+  with_old_data(fill, team => {
+    team.upload("1", saving(["save save"]))
     id = team.dev.get("/apps/paint/excuses").int_at("items.0.id")
     expect team.verdict("1").json_at("unused_excuses") == "[{id}]"
-    expect team.verdict("1").json_at("is_clean") == "false"
+    expect not team.is_clean("1")
   })
 }
 
@@ -547,7 +572,7 @@ fn Team.set_baseline(self, build: Str) -> Reply { @lead.put(baseline_path, basel
 
 test "a lead sets and removes an app's baseline, and anyone who's signed in can read it" {
   with_team(team => {
-    team.upload("1", [click_saves, save_writes])
+    team.upload("1", saving())
     expect team.dev.get(baseline_path).status() == 404
     set = team.set_baseline("1")
     expect set.status() == 200 and set.text_at("build") == "1"
@@ -577,7 +602,7 @@ test "a lead sets and removes an app's baseline, and anyone who's signed in can 
 
 test "a baseline takes one of the app's builds and a reason, and no unknown field" {
   with_team(team => {
-    team.upload("1", [click_saves, save_writes])
+    team.upload("1", saving())
     for body in [
       `{"build":"1"}`,
       `{"reason":"Old"}`,
@@ -600,7 +625,7 @@ test "a baseline takes one of the app's builds and a reason, and no unknown fiel
 test "a build can't be deleted while it's the baseline, even as it's being made one" {
   with_team(team => {
     path = "/apps/paint/builds/1"
-    team.upload("1", [click_saves, save_writes])
+    team.upload("1", saving())
     expect team.set_baseline("1").status() == 200
     refusal = team.ci.delete(path)
     expect refusal.status() == 409 and refusal.text_at("code") == "is_baseline"
@@ -618,29 +643,28 @@ test "a build can't be deleted while it's the baseline, even as it's being made 
   })
 }
 
-const first_build: List<Text> = [
-  "interface:click",
-  "click save",
+// It has old debt: a route to `write` on both platforms, and one to `fetch` on windows.
+const legacy_calls: List<Text> = [
+  "interface:main",
+  "main save",
   "save write",
-  "click background:sync @linux",
-  "click background_wait:sync @windows",
+  "main background:sync @linux",
+  "main background_wait:sync @windows",
   "sync fetch",
 ]
 
-fn upload_of(lines: [Text]) -> uploads.Upload { samples.upload_of(lines.map(line => line[..])) }
+fn legacy() -> Upload { build_of(legacy_calls) }
 
-fn Team.send(self, build: Str, upload: uploads.Upload, app: Str = "paint") {
-  expect @ci.put("/apps/{app}/builds/{build}", json.encode(upload)).status() == 201
+fn Team.is_clean(self, build: Str) -> Bool {
+  json.decode<Bool>(@verdict(build).json_at("is_clean"))
 }
-
-fn Team.is_clean(self, build: Str) -> Bool { @verdict(build).json_at("is_clean") == "true" }
 
 const one_and_two_causes: Str =
   `[{"platform":"linux","causes":1},{"platform":"windows","causes":2}]`
 
 test "a baseline covers its build's routes in its own app, unless it's ignored" {
   with_team(team => {
-    team.send("1", upload_of(first_build))
+    team.upload("1", legacy())
     without = (team.report("1").body, team.verdict("1").body)
     expect team.set_baseline("1").status() == 200
     expect team.is_clean("1") and team.verdict("1").text_at("baseline") == "1"
@@ -656,17 +680,19 @@ test "a baseline covers its build's routes in its own app, unless it's ignored" 
     }
 
     expect add_app("mail").status() == 201
-    team.send("1", upload_of(first_build), app: "mail")
+    team.upload("1", legacy(), app: "mail")
     expect team.ci.get("/apps/mail/builds/1/verdict").body == without.1
   })
 }
 
-fn second_build() -> uploads.Upload {
-  upload_of(first_build + ["interface:key", "key save", "click export", "export save"])
+// A new entry calls `save`, and so does a new function.
+fn legacy_with_new_callers() -> Upload {
+  build_of(legacy_calls + ["interface:key", "key save", "main export", "export save"])
 }
 
-fn third_build() -> uploads.Upload {
-  var upload = upload_of(first_build.map(line => line.replace("background:", "background_wait:")))
+// It waits for its sync on linux too, and `write` waits for the network.
+fn legacy_with_new_waits() -> Upload {
+  var upload = build_of(legacy_calls.map(line => line.replace("background:", "background_wait:")))
   for edit function in upload.functions {
     if function.name == "write" { function.slow = :network }
   }
@@ -674,64 +700,68 @@ fn third_build() -> uploads.Upload {
   upload
 }
 
-fn first_build_without(line: Str) -> uploads.Upload {
-  upload_of(first_build.filter(other => other != line))
+fn legacy_without(line: Str) -> Upload { build_of(legacy_calls.filter(other => other != line)) }
+
+// Each of a report's chains, as its platforms and then its steps.
+fn Team.chains_by(self, build: Str, show: fn(ShownStep) -> Text) -> List<Text> {
+  json.decode<Report>(@report(build).body).causes.flat_map(cause => {
+    expect not cause.has_more_chains
+    cause.chains.map(chain => "{chain.platforms.join(",")}: {chain.steps.map(show).join(" ")}")
+  })
 }
 
-// Each of a report's chains, as in "linux,windows: click[] save[linux] write[]".
+// With no baseline, as in "linux,windows: main save write".
+fn Team.chains(self, build: Str) -> List<Text> {
+  @chains_by(build, step => {
+    expect step.new_on is none
+    Text(step.function)
+  })
+}
+
+// Under a baseline, with where each step is new, as in "linux,windows: main[] save[linux] write[]".
 fn Team.arrivals(self, build: Str) -> List<Text> {
-  json.decode<findings.Report>(@report(build).body).causes.flat_map(cause => {
-    expect not cause.has_more_chains
-    cause.chains.map(chain => {
-      steps = chain.steps.map(step => "{step.function}[{step.new_on?.join(",") else "?"}]")
-      "{chain.platforms.join(",")}: {steps.join(" ")}"
-    })
+  @chains_by(build, step => {
+    new_on = step.new_on else panic("under a baseline, each step says where it's new")
+    "{step.function}[{new_on.join(",")}]"
   })
 }
 
 test "under a baseline, a report shows the new routes, and where each of their steps is new" {
   with_team(team => {
-    team.send("1", upload_of(first_build))
+    team.upload("1", legacy())
     expect team.set_baseline("1").status() == 200
     both = "linux,windows"
 
-    team.send("2", second_build())
+    team.upload("2", legacy_with_new_callers())
     expect team.arrivals("2") == [
       "{both}: key[{both}] save[{both}] write[]",
-      "{both}: click[] export[{both}] save[{both}] write[]",
+      "{both}: main[] export[{both}] save[{both}] write[]",
     ]
 
-    team.send("3", third_build())
+    team.upload("3", legacy_with_new_waits())
     expect team.arrivals("3")
-      == ["linux: click[] sync[linux] fetch[]", "{both}: click[] save[] write[{both}]"]
+      == ["linux: main[] sync[linux] fetch[]", "{both}: main[] save[] write[{both}]"]
 
-    var with_macos = upload_of(first_build)
+    var with_macos = legacy()
     with_macos.platforms.push("macos")
-    team.send("4", with_macos)
-    expect team.arrivals("4") == ["macos: click[macos] save[macos] write[macos]"]
+    team.upload("4", with_macos)
+    expect team.arrivals("4") == ["macos: main[macos] save[macos] write[macos]"]
 
-    team.send("5", first_build_without("save write"))
+    team.upload("5", legacy_without("save write"))
     expect team.set_baseline("5").status() == 200
-    expect team.arrivals("1") == ["{both}: click[] save[] write[{both}]"]
+    expect team.arrivals("1") == ["{both}: main[] save[] write[{both}]"]
     expect not team.report("1", "baseline=ignore").contains("new_on")
     expect team.lead.delete(baseline_path).status() == 204
     expect not team.report("3").contains("new_on")
   })
 }
 
-fn Team.paste(self, build: Str, shown: Str) -> Reply {
-  @lead.post(
-    "/apps/paint/excuses",
-    shown.replace(`"steps"`, "\"build\":\"{build}\",\"reason\":\"Known\",\"steps\""),
-  )
-}
-
 test "a baseline only moves to a build with new chains once they're excused or accepted" {
   with_team(team => {
-    team.send("1", upload_of(first_build))
-    team.send("2", second_build())
-    team.send("3", third_build())
-    team.send("5", first_build_without("save write"))
+    team.upload("1", legacy())
+    team.upload("2", legacy_with_new_callers())
+    team.upload("3", legacy_with_new_waits())
+    team.upload("4", legacy_without("save write"))
     expect team.set_baseline("1").status() == 200
     refusal = team.set_baseline("2")
     expect refusal.status() == 409 and refusal.text_at("code") == "has_new_chains"
@@ -742,18 +772,15 @@ test "a baseline only moves to a build with new chains once they're excused or a
     expect team.set_baseline("2").status() == 200 and team.is_clean("1")
 
     // The new baseline covers what was excused, and the next one locks in a fix.
-    for id in ids {
-      expect team.lead.delete("/apps/paint/excuses/{id}").status() == 204
-    }
+    for id in ids { expect team.withdraw(id).status() == 204 }
 
     expect team.is_clean("2")
-    expect team.set_baseline("5").status() == 200 and not team.is_clean("1")
+    expect team.set_baseline("4").status() == 200 and not team.is_clean("1")
 
     expect team.set_baseline("3").status() == 409
     accepting = `{"build":"3","reason":"Old debt","accept_new":true}`
     expect team.lead.put(baseline_path, accepting).status() == 200 and team.is_clean("3")
-    fetching = excuse_body("interface:click background_wait:sync fetch", ["linux"], build: "3")
-    expect team.lead.post("/apps/paint/excuses", fetching).status() == 201
+    expect team.excuse("3", "interface:main background_wait:sync fetch", ["linux"]).status() == 201
     expect team.verdict("3").json_at("unused_excuses") == "[]"
 
     expect team.lead.delete(baseline_path).status() == 204
@@ -766,9 +793,9 @@ test "a baseline only moves to a build with new chains once they're excused or a
 test "of two moves at once, one doesn't undo what the other locked in" {
   has_baseline = each(false, true)
   with_team(team => {
-    team.send("1", upload_of(first_build))
-    team.send("2", first_build_without("save write"))
-    team.send("3", first_build_without("sync fetch"))
+    team.upload("1", legacy())
+    team.upload("2", legacy_without("save write"))
+    team.upload("3", legacy_without("sync fetch"))
     if has_baseline { expect team.set_baseline("1").status() == 200 }
 
     names: List<Text> = ["2", "3"]
@@ -781,13 +808,13 @@ test "of two moves at once, one doesn't undo what the other locked in" {
 
 test "a move isn't saved for a build that's replaced while it's being checked" {
   with_team(team => {
-    team.send("1", upload_of(first_build))
-    team.send("2", upload_of(first_build))
+    team.upload("1", legacy())
+    team.upload("2", legacy())
     expect team.set_baseline("1").status() == 200
     statuses = simulate(only: [], () => tasks.map_index(2, i => {
       if i == 0 { return team.set_baseline("2").status() }
       status = team.ci.delete("/apps/paint/builds/2").status()
-      if status == 204 { team.send("2", second_build()) }
+      if status == 204 { team.upload("2", legacy_with_new_callers()) }
       status
     }))
 
@@ -797,7 +824,7 @@ test "a move isn't saved for a build that's replaced while it's being checked" {
 
 test "a lead whose token is revoked can't remove the baseline, which stands" {
   with_team(team => {
-    team.send("1", saving_on(["linux"]))
+    team.upload("1", saving_on(["linux"]))
     expect team.set_baseline("1").status() == 200
     expect admin().delete("/accounts/lead/token").status() == 204
     expect team.lead.delete(baseline_path).status() == 401
@@ -807,28 +834,15 @@ test "a lead whose token is revoked can't remove the baseline, which stands" {
 
 // ## Parts
 
-const linux_calls: List<Text> = ["interface:click", "click save", "save write"]
-
-const windows_calls: List<Text> = [
-  "interface:click",
-  "click save",
-  "click background_wait:sync",
+// `main` waits for a sync, and saving isn't slow.
+const syncing_calls: List<Text> = [
+  "interface:main",
+  "main save",
+  "main background_wait:sync",
   "sync fetch",
 ]
 
-fn part_of(lines: [Text], platforms: List<Name>) -> Upload {
-  Upload { ..upload_of(lines), platforms }
-}
-
-fn part_l(platforms: List<Name> = ["linux"]) -> Upload { part_of(linux_calls, platforms) }
-
-fn part_w() -> Upload { part_of(windows_calls, ["windows"]) }
-
-fn with_function(take upload: Upload, function: UploadedFunction) -> Upload {
-  upload.functions.retain(listed => listed.name != function.name)
-  upload.functions.push(function)
-  upload
-}
+fn syncing_on(platforms: List<Name>) -> Upload { build_of(syncing_calls, platforms) }
 
 fn Team.send_part(self, build: Str, sent: Upload) -> Reply {
   @ci.post("/apps/paint/builds/{build}/parts", json.encode(sent))
@@ -839,146 +853,145 @@ fn summary(build: Reply) -> Text {
   "{build.json_at("platforms")} {build.int_at("function_count")} {build.int_at("call_count")}"
 }
 
-// The status of a PUT of L and W, written as one upload.
-fn Team.put_both(self, build: Str) -> Int {
-  whole = upload_of([
-    "interface:click",
-    "click save",
+// The status of a PUT of the two parts below, written as one upload.
+fn Team.put_whole(self, build: Str) -> Int {
+  whole = build_of([
+    "interface:main",
+    "main save",
     "save write @linux",
-    "click background_wait:sync @windows",
+    "main background_wait:sync @windows",
     "sync fetch @windows",
   ])
-  @ci.put("/apps/paint/builds/{build}", json.encode(whole)).status()
+  @put(build, whole).status()
 }
 
-// Runs a scene in which build 7 has been sent as L and then W.
+// Runs a scene in which build 1 has been sent as linux's saving part and windows's syncing one.
 fn with_two_parts(scene: fn(Team)) {
   with_team(team => {
-    for sent in [part_l(), part_w()] { expect team.send_part("7", sent).status() == 201 }
+    for sent in [saving_on(["linux"]), syncing_on(["windows"])] {
+      expect team.send_part("1", sent).status() == 201
+    }
+
     scene(team)
   })
 }
 
 test "a part starts a build, and another builder's part adds its platform" {
   with_team(team => {
-    first = team.send_part("7", part_l())
+    first = team.send_part("1", saving_on(["linux"]))
     expect first.status() == 201 and summary(first) == `["linux"] 3 2`
 
     scenarios.wait(1m)
-    second = Team { ..team, ci: add_account("other", :builder) }.send_part("7", part_w())
+    second =
+      Team { ..team, ci: add_account("other", :builder) }.send_part("1", syncing_on(["windows"]))
     expect second.status() == 201 and summary(second) == `["linux","windows"] 5 4`
     for field in ["id", "uploaded_by", "uploaded_at"] {
       expect second.json_at(field) == first.json_at(field)
     }
 
     expect team.dev.get("/apps/paint/builds").json_at("items") == "[{second.body}]"
-    expect team.arrivals("7")
-      == ["windows: click[?] sync[?] fetch[?]", "linux: click[?] save[?] write[?]"]
-    expect team.put_both("7") == 200
-    expect team.ci.put("/apps/paint/builds/7", json.encode(part_l())).status() == 409
+    expect team.chains("1") == ["windows: main sync fetch", "linux: main save write"]
+    expect team.put_whole("1") == 200
+    expect team.put("1", saving_on(["linux"])).status() == 409
 
-    expect team.ci.post("/apps/mail/builds/7/parts", json.encode(part_l())).status() == 404
+    expect team.ci.post("/apps/mail/builds/1/parts", json.encode(saving_on(["linux"]))).status()
+      == 404
     expect add_app("mail").status() == 201
-    expect summary(team.ci.post("/apps/mail/builds/7/parts", json.encode(part_l(["macos"]))))
+    expect summary(team.ci.post("/apps/mail/builds/1/parts", json.encode(saving_on(["macos"]))))
       == `["macos"] 3 2`
-    expect team.put_both("7") == 200
+    expect team.put_whole("1") == 200
   })
 }
 
 test "a part may follow a PUT, or arrive at the same moment as another" {
   with_two_parts(team => {
-    team.send("8", part_w())
-    expect team.send_part("8", part_l()).status() == 201
+    team.upload("2", syncing_on(["windows"]))
+    expect team.send_part("2", saving_on(["linux"])).status() == 201
 
-    parts = [part_l(), part_w()]
+    parts = [saving_on(["linux"]), syncing_on(["windows"])]
     statuses =
-      simulate(only: [], () => tasks.map_index(2, i => team.send_part("9", parts[i]).status()))
+      simulate(only: [], () => tasks.map_index(2, i => team.send_part("3", parts[i]).status()))
     expect statuses == [201, 201]
-    for build in ["8", "9"] { expect team.report(build).body == team.report("7").body }
+    for build in ["2", "3"] { expect team.report(build).body == team.report("1").body }
   })
 }
 
 test "a part for a platform that the build has is a retry or is refused, and changes nothing" {
   with_two_parts(team => {
     before = team.dev.get("/apps/paint/builds").json_at("items.0")
-    located = with_function(part_w(), UploadedFunction { name: "save", location: "doc.c:1" })
-    for sent in [part_w(), located] {
-      again = team.send_part("7", sent)
+    located =
+      with_function(syncing_on(["windows"]), UploadedFunction { name: "save", location: "doc.c:1" })
+    for sent in [syncing_on(["windows"]), located] {
+      again = team.send_part("1", sent)
       expect again.status() == 200 and again.body == before
     }
 
     for sent in [
-      part_of(windows_calls.filter(line => line != "sync fetch"), ["windows"]),
-      part_l(["linux", "macos"]),
-      part_l(["linux", "windows"]),
-      with_function(part_l(), UploadedFunction { name: "unused" }),
+      build_of(syncing_calls.filter(line => line != "sync fetch"), ["windows"]),
+      saving_on(["linux", "macos"]),
+      saving_on(["linux", "windows"]),
+      with_function(saving_on(["linux"]), UploadedFunction { name: "unused" }),
     ] {
-      refusal = team.send_part("7", sent)
+      refusal = team.send_part("1", sent)
       expect refusal.status() == 409 and refusal.text_at("code") == "has_platform"
     }
 
     expect team.dev.get("/apps/paint/builds").json_at("items.0") == before
-    expect team.put_both("7") == 200
+    expect team.put_whole("1") == 200
   })
 }
 
 test "a part is refused if it disagrees on what's slow, is invalid or isn't a builder's" {
   with_two_parts(team => {
-    for sent in [part_l(["macos"]), part_l()] {
+    for sent in [saving_on(["macos"]), saving_on(["linux"])] {
       for function in [
         UploadedFunction { name: "write", slow: :network },
         UploadedFunction { name: "write" },
         UploadedFunction { name: "save", slow: :disk },
       ] {
-        refusal = team.send_part("7", with_function(sent, function))
+        refusal = team.send_part("1", with_function(sent, function))
         expect refusal.status() == 409 and refusal.text_at("code") == "slow_differs"
         expect refusal.text_at("error").contains(function.name)
       }
     }
 
-    var unlisted = part_l(["macos"])
+    var unlisted = saving_on(["macos"])
     unlisted.functions.retain(function => function.name != "save")
-    expect team.send_part("7", unlisted).status() == 400
+    expect team.send_part("1", unlisted).status() == 400
     for client in [team.lead, team.dev, admin()] {
-      expect client.post("/apps/paint/builds/7/parts", json.encode(part_l(["macos"]))).status()
+      expect client.post("/apps/paint/builds/1/parts", json.encode(saving_on(["macos"]))).status()
         == 403
     }
 
-    expect team.put_both("7") == 200
+    expect team.put_whole("1") == 200
   })
 }
 
 test "slow_differs names its function, whatever that's called" {
   name: Text = each(`operator""_kb<'a', \>`, "é 保存 🖌\n\t", "x".repeat(4096))
   with_team(team => {
-    team.send("7", with_function(part_l(), UploadedFunction { name }))
-    refusal = team.send_part("7", with_function(part_w(), UploadedFunction { name, slow: :disk }))
-    expect refusal.text_at("error").contains(name)
+    team.upload("1", with_function(saving_on(["linux"]), UploadedFunction { name }))
+    slow = with_function(syncing_on(["windows"]), UploadedFunction { name, slow: :disk })
+    expect team.send_part("1", slow).text_at("error").contains(name)
   })
 }
 
 test "an excuse doesn't reach a later part's platform, and a step shows its first platform's location" {
   with_two_parts(team => {
-    expect team.lead.post("/apps/paint/excuses", excuse_body(short_chain, ["linux"], "7")).status()
-      == 201
-    macos =
-      with_function(part_l(["macos"]), UploadedFunction { name: "save", location: "doc.c:40" })
-    expect team.send_part("7", macos).status() == 201
-    expect team.verdict("7").json_at("platforms")
+    expect team.excuse("1", saving_chain, ["linux"]).status() == 201
+    expect team.send_part("1", saving_at("doc.c:40", ["macos"])).status() == 201
+    expect team.verdict("1").json_at("platforms")
       == `[{"platform":"linux","causes":0},{"platform":"macos","causes":1},{"platform":"windows","causes":1}]`
 
-    bsd = with_function(part_l(["bsd"]), UploadedFunction { name: "save", location: "doc.c:99" })
-    expect team.send_part("7", bsd).status() == 201
-    expect team.arrivals("7")
-      == ["windows: click[?] sync[?] fetch[?]", "bsd,macos: click[?] save[?] write[?]"]
-    expect team.report("7").text_at("causes.1.chains.0.steps.1.location") == "doc.c:99"
-    expect team.report("7", "platform=macos").text_at("causes.0.chains.0.steps.1.location")
-      == "doc.c:40"
+    expect team.send_part("1", saving_at("doc.c:99", ["bsd"])).status() == 201
+    expect team.chains("1") == ["windows: main sync fetch", "bsd,macos: main save write"]
+    expect team.report("1").text_at("causes.1.chains.0.steps.1.location") == "doc.c:99"
+    expect team.location_of_save("1", "platform=macos") == "doc.c:40"
   })
 }
 
 fn saving_at(location: Symbol?, platforms: List<Name>) -> Upload {
-  with_function(part_l(platforms), UploadedFunction { name: "save", location })
+  with_function(saving_on(platforms), UploadedFunction { name: "save", location })
 }
 
 fn Team.location_of_save(self, build: Str, query: Str = "") -> Text {
@@ -990,161 +1003,161 @@ test "a step shows the location that was given for its chain's own platforms" {
     windows = saving_at("file_win.c:80", ["windows"])
     linux = saving_at("file_posix.c:10", ["linux"])
     for sent in [windows, linux, saving_at(none, ["macos"])] {
-      expect team.send_part("7", sent).status() == 201
+      expect team.send_part("1", sent).status() == 201
     }
 
-    expect team.send_part("7", saving_at("other.c:1", ["linux"])).status() == 200
+    expect team.send_part("1", saving_at("other.c:1", ["linux"])).status() == 200
     for (location, status) in [("file_win.c:80", 200), ("file_posix.c:10", 409)] {
       whole = saving_at(Symbol(location), ["linux", "macos", "windows"])
-      expect team.ci.put("/apps/paint/builds/7", json.encode(whole)).status() == status
+      expect team.put("1", whole).status() == status
     }
 
-    expect team.arrivals("7") == ["linux,macos,windows: click[?] save[?] write[?]"]
-    expect team.location_of_save("7") == "file_posix.c:10"
-    expect team.location_of_save("7", "platform=windows") == "file_win.c:80"
-    expect team.location_of_save("7", "platform=linux") == "file_posix.c:10"
-    expect team.location_of_save("7", "platform=macos") == "file_win.c:80"
+    expect team.chains("1") == ["linux,macos,windows: main save write"]
+    expect team.location_of_save("1") == "file_posix.c:10"
+    expect team.location_of_save("1", "platform=windows") == "file_win.c:80"
+    expect team.location_of_save("1", "platform=linux") == "file_posix.c:10"
+    expect team.location_of_save("1", "platform=macos") == "file_win.c:80"
 
-    expect team.lead.post("/apps/paint/excuses", excuse_body(short_chain, ["linux"], "7")).status()
-      == 201
-    expect team.arrivals("7") == ["macos,windows: click[?] save[?] write[?]"]
-    expect team.location_of_save("7") == "file_win.c:80"
+    expect team.excuse("1", saving_chain, ["linux"]).status() == 201
+    expect team.chains("1") == ["macos,windows: main save write"]
+    expect team.location_of_save("1") == "file_win.c:80"
 
-    for sent in [linux, windows] { expect team.send_part("8", sent).status() == 201 }
-    expect team.arrivals("8") == ["windows: click[?] save[?] write[?]"]
-    expect team.location_of_save("8") == "file_win.c:80"
+    for sent in [linux, windows] { expect team.send_part("2", sent).status() == 201 }
+    expect team.chains("2") == ["windows: main save write"]
+    expect team.location_of_save("2") == "file_win.c:80"
   })
 }
 
 // It was sent as windows's part and then linux's, before locations had platforms.
 test "a stored build's locations count as given for all the platforms that it had" {
   graph = bytes.encode(uploads.read(saving_at("file_win.c:80", ["linux", "windows"])))
-  inserts: List<Sql> = [
-    "insert into app (name) values ('paint')",
-    "insert into account (name, role) values ('old', 'builder')",
+  fill: Sql = """
+    insert into build (app_id, name, platforms, function_count, call_count, uploaded_by, graph)
+    select id, '1', array['linux', 'windows'], 3, 2, 'old', {graph} from app
     """
-      insert into build (app_id, name, platforms, function_count, call_count, uploaded_by, graph)
-      select id, '7', array['linux', 'windows'], 3, 2, 'old', {graph} from app
-      """,
-  ]
-  test_db.run(main, database.Migrations.steps[..5], inserts: inserts, () => {
-    team = add_team()
-    expect team.location_of_save("7") == "file_win.c:80"
-    expect team.send_part("7", saving_at("file_posix.c:10", ["linux"])).status() == 200
+  with_old_data(fill, step_count: 5, team => {
+    expect team.location_of_save("1") == "file_win.c:80"
+    expect team.send_part("1", saving_at("file_posix.c:10", ["linux"])).status() == 200
     for sent in [saving_at("file_mac.c:5", ["macos"]), saving_at(none, ["bsd"])] {
-      expect team.send_part("7", sent).status() == 201
+      expect team.send_part("1", sent).status() == 201
     }
 
-    expect team.location_of_save("7") == "file_win.c:80"
-    expect team.lead.post("/apps/paint/excuses", excuse_body(short_chain, ["linux"], "7")).status()
-      == 201
-    expect team.location_of_save("7") == "file_mac.c:5"
+    expect team.location_of_save("1") == "file_win.c:80"
+    expect team.excuse("1", saving_chain, ["linux"]).status() == 201
+    expect team.location_of_save("1") == "file_mac.c:5"
   })
 }
 
 test "sixteen parts at once are all kept, and a seventeenth is refused" {
   with_team(team => {
-    statuses = tasks.map_index(16, i => team.send_part("10", part_l(["p{i}"])).status())
+    statuses = tasks.map_index(16, i => team.send_part("1", saving_on(["p{i}"])).status())
     expect statuses == List.filled(16, 201)
-    expect team.send_part("10", part_l(["p16"])).status() == 400
+    expect team.send_part("1", saving_on(["p16"])).status() == 400
 
     listed = team.dev.get("/apps/paint/builds")
     expect listed.int_at("items.0.platforms.size") == 16
     expect listed.int_at("items.0.function_count") == 3 and listed.int_at("items.0.call_count") == 2
-    expect team.report("10").int_at("causes.0.chains.0.platforms.size") == 16
+    expect team.report("1").int_at("causes.0.chains.0.platforms.size") == 16
   })
 }
 
 test "of two parts at once that can't both be added, just one is" {
   (has_build, rival) = (each(false, true), each(:has_platform, model.PartAnswer.slow_differs))
   with_team(team => {
-    if has_build { team.send("7", part_of(["interface:click"], ["bsd"])) }
+    if has_build { team.upload("1", build_of(["interface:main"], ["bsd"])) }
     parts = [
-      part_l(),
+      saving_on(["linux"]),
       if rival == :has_platform {
-        part_of(windows_calls, ["linux"])
+        syncing_on(["linux"])
       } else {
-        with_function(part_w(), UploadedFunction { name: "write" })
+        with_function(syncing_on(["windows"]), UploadedFunction { name: "write" })
       },
     ]
-    replies = simulate(only: [], () => tasks.map_index(2, i => team.send_part("7", parts[i])))
+    replies = simulate(only: [], () => tasks.map_index(2, i => team.send_part("1", parts[i])))
     winner = Int(replies[1].status() == 201)
     expect replies[1 - winner].text_at("code") == rival.name
     expect team.dev.get("/apps/paint/builds").json_at("items") == "[{replies[winner].body}]"
-    expect team.send_part("7", parts[winner]).status() == 200
+    expect team.send_part("1", parts[winner]).status() == 200
   })
 }
 
 test "a part doesn't bring back a build that's replaced while it's being merged" {
   with_team(team => {
-    team.send("7", part_l())
-    replacement = part_of(["interface:click"], ["linux"])
+    team.upload("1", saving_on(["linux"]))
+    replacement = build_of(["interface:main"], ["linux"])
     statuses = simulate(only: [], () => tasks.map_index(2, i => {
-      if i == 0 { return team.send_part("7", part_w()).status() }
-      expect team.ci.delete("/apps/paint/builds/7").status() == 204
-      team.ci.put("/apps/paint/builds/7", json.encode(replacement)).status()
+      if i == 0 { return team.send_part("1", syncing_on(["windows"])).status() }
+      expect team.ci.delete("/apps/paint/builds/1").status() == 204
+      team.put("1", replacement).status()
     }))
 
-    expect statuses[0] == 201 and not team.report("7").contains("write")
+    expect statuses[0] == 201 and not team.report("1").contains("write")
   })
 }
 
 test "no accepted part is lost, and a retry adds none twice, whatever fails" {
   set_time_limit(120s)
   with_team(team => {
-    parts = [part_l(), part_w()]
-    replies = simulate(() => tasks.map_index(2, i => team.send_part("7", parts[i])))
+    parts = [saving_on(["linux"]), syncing_on(["windows"])]
+    replies = simulate(() => tasks.map_index(2, i => team.send_part("1", parts[i])))
     for at, reply in replies {
-      status = team.send_part("7", parts[at]).status()
+      status = team.send_part("1", parts[at]).status()
       expect status == 200 or (status == 201 and reply.end is not :status(201))
     }
 
-    expect team.put_both("7") == 200
+    expect team.put_whole("1") == 200
   })
 }
 
 // Such a part would have the baseline cover routes that no lead has accepted.
 test "a part can't add a route to the baseline's build" {
   with_two_parts(team => {
-    expect team.set_baseline("7").status() == 200
-    team.send("8", part_l(["macos"]))
-    expect team.lead.post("/apps/paint/excuses", excuse_body(short_chain, ["macos"], "8")).status()
-      == 201
-    refusal = team.send_part("7", part_l(["macos"]))
+    expect team.set_baseline("1").status() == 200
+    team.upload("2", saving_on(["macos"]))
+    expect team.excuse("2", saving_chain, ["macos"]).status() == 201
+    refusal = team.send_part("1", saving_on(["macos"]))
     expect refusal.status() == 409 and refusal.text_at("code") == "is_baseline"
-    expect team.send_part("7", part_w()).status() == 200 and team.put_both("7") == 200
+    expect team.send_part("1", syncing_on(["windows"])).status() == 200
+      and team.put_whole("1") == 200
 
-    harmless = part_of(["interface:click", "click background:save", "save write"], ["bsd"])
-    expect team.send_part("7", harmless).status() == 201
-    expect team.send_part("8", part_l(["bsd"])).status() == 201
-    expect team.arrivals("8") == ["bsd: click[] save[bsd] write[]"]
+    harmless = build_of(["interface:main", "main background:save", "save write"], ["bsd"])
+    expect team.send_part("1", harmless).status() == 201
+    expect team.send_part("2", saving_on(["bsd"])).status() == 201
+    expect team.arrivals("2") == ["bsd: main[] save[bsd] write[]"]
 
     expect team.lead.delete(baseline_path).status() == 204
-    expect team.send_part("7", part_l(["macos"])).status() == 201
+    expect team.send_part("1", saving_on(["macos"])).status() == 201
   })
 }
 
 test "a part isn't saved for a build that becomes the baseline while it's being merged" {
   with_team(team => {
-    team.send("7", part_l())
-    team.send("8", part_w())
+    team.upload("1", saving_on(["linux"]))
+    team.upload("2", syncing_on(["windows"]))
     answers = simulate(only: [], () => tasks.map_index(2, i => {
-      if i == 0 { return team.send_part("7", part_w()).status() == 201 }
-      expect team.set_baseline("7").status() == 200
-      team.is_clean("8")
+      if i == 0 {
+        return team.send_part("1", syncing_on(["windows"])).status() == 201
+      }
+
+      expect team.set_baseline("1").status() == 200
+      team.is_clean("2")
     }))
 
     // What's covered hasn't changed since the lead was answered.
-    expect answers[0] == answers[1] and team.is_clean("8") == answers[1]
+    expect answers[0] == answers[1] and team.is_clean("2") == answers[1]
   })
 }
 
 test "a move isn't saved for a build that gains a part while it's being checked" {
   with_team(team => {
-    for build in ["6", "7"] { team.send(build, part_l()) }
-    expect team.set_baseline("6").status() == 200
+    for build in ["0", "1"] { team.upload(build, saving_on(["linux"])) }
+    expect team.set_baseline("0").status() == 200
     statuses = simulate(only: [], () => tasks.map_index(2, i => {
-      if i == 0 { team.set_baseline("7").status() } else { team.send_part("7", part_w()).status() }
+      if i == 0 {
+        team.set_baseline("1").status()
+      } else {
+        team.send_part("1", syncing_on(["windows"])).status()
+      }
     }))
 
     expect statuses is [200, 409] | [409, 201]
@@ -1155,7 +1168,7 @@ test "a part that has several faults is refused for the one that's checked first
   with_team(team => {
     sixteen = List.filled_by(16, n => Name("p{n}"))
     slow_save = UploadedFunction { name: "save", slow: :disk }
-    team.send("1", saving_on(sixteen))
+    team.upload("1", saving_on(sixteen))
     expect team.set_baseline("1").status() == 200
 
     differing = team.send_part("1", with_function(saving_on(["linux"]), slow_save))
@@ -1196,14 +1209,14 @@ test "a deleted build's locations don't pass to the next build of that name" {
 
 test "a build whose part was refused gets no verdict that needs that platform" {
   with_team(team => {
-    harmless = with_function(part_l(), UploadedFunction { name: "write" })
-    expect team.send_part("7", harmless).status() == 201
-    expect team.send_part("7", part_l(["windows"])).text_at("code") == "slow_differs"
-    expect team.is_clean("7")
+    harmless = with_function(saving_on(["linux"]), UploadedFunction { name: "write" })
+    expect team.send_part("1", harmless).status() == 201
+    expect team.send_part("1", saving_on(["windows"])).text_at("code") == "slow_differs"
+    expect team.is_clean("1")
 
     for rest in ["", "&baseline=ignore"] {
-      expect team.verdict("7", "needs=linux{rest}").body == team.verdict("7").body
-      refusal = team.verdict("7", "needs=linux,windows,macos{rest}")
+      expect team.verdict("1", "needs=linux{rest}").body == team.verdict("1").body
+      refusal = team.verdict("1", "needs=linux,windows,macos{rest}")
       expect refusal.status() == 409 and refusal.text_at("code") == "missing_platform"
       expect ["linux", "windows", "macos"].map(name => refusal.text_at("error").contains(name))
         == [false, true, true]
@@ -1215,32 +1228,32 @@ test "a build whose part was refused gets no verdict that needs that platform" {
       "platform=windows", "platform=", "Needs=windows", "needs=linux&windows", "=windows",
       "needs=linux;needs=windows", "baseline=ignore&baseline=ignore",
     ] {
-      expect team.verdict("7", query).status() == 400
+      expect team.verdict("1", query).status() == 400
     }
   })
 }
 
 test "once the platforms that it needs have arrived, a verdict is about the whole build" {
   with_team(team => {
-    expect team.send_part("7", part_of(["interface:main"], ["linux"])).status() == 201
-    expect team.verdict("7", "needs=linux,windows").status() == 409
+    expect team.send_part("1", build_of(["interface:main"], ["linux"])).status() == 201
+    expect team.verdict("1", "needs=linux,windows").status() == 409
 
-    expect team.send_part("7", part_of(["interface:main", "main write"], ["windows"])).status()
+    expect team.send_part("1", build_of(["interface:main", "main write"], ["windows"])).status()
       == 201
     for needs in ["linux,windows", "linux", "windows,linux,linux", "linux%2Cwindows"] {
-      verdict = team.verdict("7", "needs={needs}")
+      verdict = team.verdict("1", "needs={needs}")
       expect verdict.status() == 200 and verdict.json_at("is_clean") == "false"
       expect verdict.json_at("platforms")
         == `[{"platform":"linux","causes":0},{"platform":"windows","causes":1}]`
     }
 
-    expect team.verdict("8", "needs=linux").status() == 404
+    expect team.verdict("2", "needs=linux").status() == 404
   })
 }
 
 test "a verdict names each missing platform once, and checks its query before its build" {
   with_team(team => {
-    team.send("1", many_causes())
+    team.upload("1", many_causes())
     refusal = team.verdict("1", "needs=windows,bsd,windows,linux")
     expect refusal.status() == 409 and refusal.text_at("error").ends_with(": windows, bsd")
     for query in ["needs=", "need=linux"] { expect team.verdict("2", query).status() == 400 }
@@ -1289,21 +1302,15 @@ test "a build that's sent in parts agrees with the model after each, and once it
 
 // `fill` adds excuses to "paint", until just one more fits.
 fn expect_room_for_one_excuse(fill: Sql) {
-  inserts: List<Sql> = [
-    "insert into app (name) values ('paint')",
-    "insert into account (name, role) values ('old', 'lead')",
-    fill,
-  ]
-  test_db.run(main, database.Migrations.steps, inserts: inserts, () => {
-    team = add_team()
-    team.upload("1", [click_saves, save_writes])
-    id = team.excuse(short_chain, ["linux"]).int_at("id")
-    expect team.excuse(short_chain, ["windows"]).text_at("code") == "too_many_excuses"
-    expect team.lead.delete("/apps/paint/excuses/{id}").status() == 204
+  with_old_data(fill, team => {
+    team.upload("1", saving())
+    id = team.excuse("1", saving_chain, ["linux"]).int_at("id")
+    expect team.excuse("1", saving_chain, ["windows"]).text_at("code") == "too_many_excuses"
+    expect team.withdraw(id).status() == 204
 
     // Of two that ask for the last place at once, one gets it.
     platforms: List<Text> = ["linux", "windows"]
-    statuses = tasks.map_index(2, i => team.excuse(short_chain, [platforms[i]]).status())
+    statuses = tasks.map_index(2, i => team.excuse("1", saving_chain, [platforms[i]]).status())
     expect statuses.sorted() == [201, 409]
   })
 }
@@ -1325,24 +1332,21 @@ test "an app has room for 32 MiB of excused steps" {
 // ## Every route
 
 fn set_up_team(name: Str) -> Customer {
-  team = Team {
-    ci: add_account("{name}-ci", :builder),
-    dev: add_account("{name}-dev", :developer),
-    lead: add_account("{name}-lead", :lead),
-  }
-
+  team = add_team(prefix: "{name}-")
   expect add_app(name).status() == 201
   build = "/apps/{name}/builds/1"
-  expect team.ci.put(build, paint_with([click_saves, save_writes])).status() == 201
-  expect team.ci.post("/apps/{name}/builds/2/parts", json.encode(part_l())).status() == 201
-  expect team.lead.post("/apps/{name}/excuses", excuse_body(short_chain, ["linux"])).status() == 201
-  expect team.ci.put("/apps/{name}/builds/0", paint_with([])).status() == 201
+  team.upload("1", saving(), app: name)
+  expect team.ci.post("/apps/{name}/builds/2/parts", json.encode(saving_on(["linux"]))).status()
+    == 201
+  expect team.lead.post("/apps/{name}/excuses", excuse_body("1", saving_chain, ["linux"])).status()
+    == 201
+  team.upload("0", idle(), app: name)
   expect team.lead.put("/apps/{name}/baseline", baseline_body("0")).status() == 200
   for path in [
     "/apps/{name}/baseline",
     "/apps/{name}/builds",
     "/apps/{name}/excuses",
-    "{build}/report?entry=click",
+    "{build}/report?entry=main",
     "{build}/verdict?needs=linux",
   ] {
     expect team.dev.get(path).status() == 200 and anonymous().get(path).status() == 401
