@@ -2,14 +2,12 @@
 // the two say. src/main.tests runs it, on the real server and database.
 import json { Json }
 import random
-import server/scenarios { TestClient }
 import ./chains { Step }
 import ./findings { Cause, PlatformVerdict, Report }
 import ./model { Excuse, OpenChains }
 import ./names { Name }
+import ./teams { Team }
 import ./uploads { Upload }
-
-pub data Team { ci: TestClient, dev: TestClient, lead: TestClient }
 
 // What the server should have for one app. Every build is a revision of `base`.
 pub data Mirror {

@@ -1,7 +1,7 @@
 // Builds and chains for tests, in a short form.
 import ./call_graph { CallGraph, SlowWork }
 import ./chains { Chain, Step }
-import ./names { Name }
+import ./names { Name, Symbol }
 import ./threads { Handoff }
 import ./uploads { Upload, UploadedCall, UploadedEntry, UploadedFunction }
 
@@ -60,3 +60,91 @@ pub fn upload_of(lines: [Str]) -> Upload {
 }
 
 pub fn graph_of(lines: [Str]) -> CallGraph { uploads.read(upload_of(lines)) }
+
+// ## Builds for scenes
+
+// Like `upload_of`, for any platforms.
+pub fn build_of(lines: [Text], platforms: List<Name> = ["linux", "windows"]) -> Upload {
+  Upload { ..upload_of(lines.map(line => line[..])), platforms }
+}
+
+pub fn with_function(take upload: Upload, function: UploadedFunction) -> Upload {
+  upload.functions.retain(listed => listed.name != function.name)
+  upload.functions.push(function)
+  upload
+}
+
+pub fn idle() -> Upload { build_of(["interface:main"]) }
+
+// The saving build has the one route `saving_chain`, and any that `more` adds.
+pub fn saving(more: [Text] = [], platforms: List<Name> = ["linux", "windows"]) -> Upload {
+  lines: List<Text> = ["interface:main", "main save", "save write"]
+  build_of(lines + more, platforms)
+}
+
+pub const saving_chain: Str = "interface:main save write"
+
+// This goes round the recursion of `saving(["save save"])`.
+pub const looping_chain: Str = "interface:main save save write"
+
+pub fn saving_on(platforms: List<Name>) -> Upload { saving(platforms: platforms) }
+
+pub fn saving_at(location: Symbol?, platforms: List<Name>) -> Upload {
+  with_function(saving_on(platforms), UploadedFunction { name: "save", location })
+}
+
+// `main` waits for a sync, and saving isn't slow.
+pub const syncing_calls: List<Text> = [
+  "interface:main",
+  "main save",
+  "main background_wait:sync",
+  "sync fetch",
+]
+
+pub fn syncing_on(platforms: List<Name>) -> Upload { build_of(syncing_calls, platforms) }
+
+// On linux, each of four handlers calls all of the slow functions s00 to s20.
+pub fn many_causes() -> Upload {
+  slow = List.filled_by(21, n => "s{n.zero_pad(2)}")
+  var lines: List<Text> = ["interface:main"]
+  for handler in 0..4 {
+    lines.push("main h{handler}")
+    for name in slow { lines.push("h{handler} {name}") }
+  }
+
+  var upload = build_of(lines, ["linux"])
+  for name in slow {
+    upload = with_function(upload, UploadedFunction { name, slow: :disk })
+  }
+
+  upload
+}
+
+// It has old debt: a route to `write` on both platforms, and one to `fetch` on windows.
+const legacy_calls: List<Text> = [
+  "interface:main",
+  "main save",
+  "save write",
+  "main background:sync @linux",
+  "main background_wait:sync @windows",
+  "sync fetch",
+]
+
+pub fn legacy() -> Upload { build_of(legacy_calls) }
+
+pub fn legacy_without(line: Str) -> Upload { build_of(legacy_calls.filter(other => other != line)) }
+
+// A new entry calls `save`, and so does a new function.
+pub fn legacy_with_new_callers() -> Upload {
+  build_of(legacy_calls + ["interface:key", "key save", "main export", "export save"])
+}
+
+// It waits for its sync on linux too, and `write` waits for the network.
+pub fn legacy_with_new_waits() -> Upload {
+  var upload = build_of(legacy_calls.map(line => line.replace("background:", "background_wait:")))
+  for edit function in upload.functions {
+    if function.name == "write" { function.slow = :network }
+  }
+
+  upload
+}
