@@ -60,35 +60,64 @@ fn every_path(hops: [Hop], so_far: [Hop], goal: Node) -> List<Path> {
   found
 }
 
+// What was found is the first `limit` of the wanted paths, but for ties, and has none twice.
+// `wanted` has the shortest first.
+fn expect_shortest(found: [Path], wanted: [Path], limit: Size) {
+  expect Set.of(found).size == found.size and Set.of(wanted).has_all(Set.of(found))
+  expect sizes_of(found) == sizes_of(wanted).first_items(limit)
+}
+
+fn sizes_of(paths: [Path]) -> List<Int> { paths.map(path => path.size) }
+
+data Sample { hops: List<Hop>, new: Set<Hop>, graph: Graph }
+
+fn sample_of(node_count: Size, take hops: List<Hop>, take new: Set<Hop>) -> Sample {
+  Sample { graph: Graph.new(node_count, hops), hops, new }
+}
+
+// A small graph with loops, and a few new hops. `extra_hops` lets it be denser.
+fn random_sample(edit rng: random.Rng, most_nodes: Int = 10, extra_hops: Int = 0) -> Sample {
+  var distinct = Set<Hop>()
+  node_count = 2 + rng.below(most_nodes - 1)
+  for _ in 0..rng.below(3 * node_count + extra_hops) {
+    via: Handoff = if rng.below(8) == 0 { :background_wait } else { :direct }
+    distinct.add(Hop { ..hop(rng.below(node_count), rng.below(node_count)), via })
+  }
+
+  (hops, share) = (distinct.keys(), 2 + rng.below(10))
+  sample_of(node_count, hops, Set.of(hops.filter(_ => rng.below(share) == 0)))
+}
+
+// All but the start.
+fn Sample.nodes(self) -> List<Node> { List.filled_by(@last_node(), at => Node(at + 1)) }
+
+fn Sample.last_node(self) -> Node { Node(@graph.incoming.size - 1) }
+
+fn Sample.is_new(self, path: Path) -> Bool { path.any(step => @new.has(step)) }
+
+// The model's paths to a goal, with the shortest first.
+fn Sample.paths_to(self, goal: Node, only_new: Bool = false) -> List<Path> {
+  paths = every_path(@hops, [], goal).filter(path => not only_new or @is_new(path))
+  paths.sorted_by(path => path.size)
+}
+
+// ## Any paths
+
 test "agrees with trying every path, on small graphs with loops" {
   for seed in 0..1500 {
-    var rng = random.new(u64(seed)), distinct = Set<Hop>()
-    node_count = 2 + rng.below(7)
-    for _ in 0..rng.below(22) {
-      via: Handoff = if rng.below(5) == 0 { :background_wait } else { :direct }
-      distinct.add(Hop { ..hop(rng.below(node_count), rng.below(node_count)), via })
-    }
-
-    (hops, goal) = (distinct.keys(), Node(node_count - 1))
-    every_one = every_path(hops, [], goal)
+    var rng = random.new(u64(seed))
+    sample = random_sample(edit rng, most_nodes: 8, extra_hops: 16)
+    (graph, goal) = (sample.graph, sample.last_node())
+    every_one = sample.paths_to(goal)
     skipped = Set.of(every_one.filter(_ => rng.below(3) == 0))
     wanted = every_one.filter(path => not skipped.has(path))
-    graph = Graph.new(node_count, hops)
     expect graph.reaches(goal) == not every_one.is_empty()
 
     for method in Method.all {
       for limit in [1, 3, 100_000] {
         var searcher = Searcher(graph.memo_for(method))
-        found = graph.shortest_paths(
-          goal,
-          limit,
-          only_new: false,
-          edit searcher,
-          path => skipped.has(path),
-        )
-        expect Set.of(found).size == found.size and found.all(path => wanted.has(path))
-        expect found.map(path => path.size)
-          == wanted.map(path => path.size).sorted().first_items(limit)
+        found = graph.shortest_paths(goal, limit, false, edit searcher, path => skipped.has(path))
+        expect_shortest(found, wanted, limit)
       }
     }
   }
@@ -206,38 +235,15 @@ test "long paths are found in time, whatever short ones and loops lie beside the
 
 // ## New hops
 
-data Sample { hops: List<Hop>, new: Set<Hop>, graph: Graph }
-
-// A small graph with loops, and a few new hops.
-fn random_sample(edit rng: random.Rng, most_nodes: Int = 10) -> Sample {
-  var distinct = Set<Hop>()
-  node_count = 2 + rng.below(most_nodes - 1)
-  for _ in 0..rng.below(3 * node_count) {
-    via: Handoff = if rng.below(8) == 0 { :background_wait } else { :direct }
-    distinct.add(Hop { ..hop(rng.below(node_count), rng.below(node_count)), via })
-  }
-
-  (hops, share) = (distinct.keys(), 2 + rng.below(10))
-  Sample {
-    new: Set.of(hops.filter(_ => rng.below(share) == 0)),
-    graph: Graph.new(node_count, hops),
-    hops,
-  }
-}
-
-fn Sample.new_paths(self, goal: Node) -> List<Path> {
-  every_path(@hops, [], goal).filter(path => path.any(step => @new.has(step)))
-}
-
 test "the shortest way by a new hop is found, or ruled out, as by trying every path" {
   for seed in 0..4000 {
     var rng = random.new(u64(seed))
     sample = random_sample(edit rng)
     var memo = sample.graph.memo_for(if seed % 2 == 0 { :plain } else { :gates })
     bounds = sample.graph.bounds_of(sample.new, sample.graph.distances)
-    for goal in 1..sample.graph.distances.size {
-      wanted = sample.new_paths(Node(goal))
-      branch = sample.graph.branch_to(Node(goal), none)
+    for goal in sample.nodes() {
+      wanted = sample.paths_to(goal, only_new: true)
+      branch = sample.graph.branch_to(goal, none)
       expect wanted.is_empty() or sample.graph.may_have_new_way(branch, bounds)
 
       var budget = 0, spent = 0, way = List<Hop>()
@@ -249,7 +255,7 @@ test "the shortest way by a new hop is found, or ruled out, as by trying every p
       }
 
       expect if wanted.is_empty() { way.is_empty() } else { wanted.has(way.reversed()) }
-      expect way.size == (wanted.map(path => path.size).min() else 0) and way.size <= budget
+      expect way.size == (wanted.first()?.size else 0) and way.size <= budget
     }
   }
 }
@@ -259,14 +265,12 @@ test "each goal's arrival is its shortest path with a new hop, as found by tryin
     var rng = random.new(u64(seed))
     sample = random_sample(edit rng)
     var memo = sample.graph.memo_for(if seed % 2 == 0 { :plain } else { :gates })
-    goals = List
-      .filled_by(sample.graph.distances.size - 1, at => Node(at + 1))
-      .filter(_ => rng.below(3) > 0)
+    goals = sample.nodes().filter(_ => rng.below(3) > 0)
     arrivals = Arrivals(sample.graph, sample.new, goals, edit memo)
     for goal in goals {
-      wanted = sample.new_paths(goal)
+      wanted = sample.paths_to(goal, only_new: true)
       expect arrivals.include(goal, proof_only(sample.graph)) == not wanted.is_empty()
-      expect arrivals.bounds.least[goal] == (wanted.map(path => path.size).min() else unreached)
+      expect arrivals.bounds.least[goal] == (wanted.first()?.size else unreached)
       if arrivals.new_trails[goal] is some(trail) {
         way = arrivals.trails.way(trail)
         expect wanted.has(way.reversed()) and way.size == arrivals.bounds.least[goal]
@@ -281,14 +285,13 @@ test "passing over the paths that have no new hop is the same as skipping them" 
     var rng = random.new(u64(seed))
     sample = random_sample(edit rng, 18)
     memo = sample.graph.memo_for(Method.all[seed % Method.all.size])
-    goal = Node(sample.graph.distances.size - 1)
+    goal = sample.last_node()
     goals = [goal].filter(_ => seed % 3 > 0)
     var searcher = Searcher.with_arrivals(sample.graph, sample.new, goals, memo)
-    wanted = sample.graph.search(goal, 100_000, path => not path.any(step => sample.new.has(step)))
+    wanted = sample.graph.search(goal, 100_000, path => not sample.is_new(path))
     for limit in [1, 3, 100_000] {
       found = sample.graph.shortest_paths(goal, limit, only_new: true, edit searcher, _ => false)
-      expect Set.of(found).size == found.size and Set.of(wanted).has_all(Set.of(found))
-      expect found.map(path => path.size) == wanted.map(path => path.size).first_items(limit)
+      expect_shortest(found, wanted, limit)
     }
   }
 }
@@ -297,7 +300,7 @@ test "a search may turn to a listing or to surveys at any moment" {
   for seed in 0..4000 {
     var rng = random.new(u64(seed))
     sample = random_sample(edit rng)
-    goals = List.filled_by(sample.graph.distances.size - 1, at => Node(at + 1))
+    goals = sample.nodes()
     var memo = Memo(sample.graph, goals)
     moment = rng.below(750) - 150  // One in five has come already.
     memo.effort.schedule = Schedule {
@@ -310,14 +313,12 @@ test "a search may turn to a listing or to surveys at any moment" {
     var searcher = Searcher.with_arrivals(sample.graph, sample.new, goals, memo)
     for goal in goals {
       (limit, only_new) = (1 + rng.below(20), rng.below(3) > 0)
-      ways = if only_new { sample.new_paths(goal) } else { every_path(sample.hops, [], goal) }
+      ways = sample.paths_to(goal, only_new)
       skipped = Set.of(ways.filter(_ => rng.below(3) == 0))
       wanted = ways.filter(path => not skipped.has(path))
       found =
         sample.graph.shortest_paths(goal, limit, only_new, edit searcher, path => skipped.has(path))
-      expect Set.of(found).size == found.size and found.all(path => wanted.has(path))
-      expect found.map(path => path.size)
-        == wanted.map(path => path.size).sorted().first_items(limit)
+      expect_shortest(found, wanted, limit)
     }
   }
 }
@@ -334,12 +335,12 @@ test "a listing has each goal's paths, shortest first, as found by trying every 
   for seed in 0..3000 {
     var rng = random.new(u64(seed))
     sample = random_sample(edit rng)
-    goals = List.filled_by(sample.graph.distances.size - 1, at => Node(at + 1))
+    goals = sample.nodes()
     listing = sample.graph.listing(goals) else panic("a small graph is listed")
     for goal in goals {
-      wanted = every_path(sample.hops, [], goal)
+      wanted = sample.paths_to(goal)
       expect Set.of(listing[goal]) == Set.of(wanted)
-      expect listing[goal].map(path => path.size) == wanted.map(path => path.size).sorted()
+      expect sizes_of(listing[goal]) == sizes_of(wanted)
     }
   }
 }
@@ -365,7 +366,7 @@ fn repeated_tangle(seed: Int, copies: Int) -> Sample {
     }
   }
 
-  Sample { graph: Graph.new(common + 3 * copies, hops.keys()), hops: hops.keys(), new }
+  sample_of(common + 3 * copies, hops.keys(), new)
 }
 
 // These are too large for the model, so the plain search lists their paths.
@@ -379,9 +380,8 @@ test "the new paths of any graph with at most 1,000 hops and 10,000 paths are fo
 
     var searcher = Searcher.with_arrivals(sample.graph, sample.new, [2], Memo(sample.graph, [2]))
     found = sample.graph.shortest_paths(2, 101, only_new: true, edit searcher, _ => false)
-    wanted = every_one.filter(path => path.any(step => sample.new.has(step)))
-    expect Set.of(found).size == found.size and Set.of(wanted).has_all(Set.of(found))
-    expect found.map(path => path.size) == wanted.map(path => path.size).first_items(101)
+    wanted = every_one.filter(path => sample.is_new(path))
+    expect_shortest(found, wanted, 101)
     tried += 1
   }
 
@@ -394,15 +394,13 @@ test "a survey's lengths are those of the shortest paths that keep off its nodes
   for seed in 0..2000 {
     var rng = random.new(u64(seed))
     sample = random_sample(edit rng)
-    nodes = List.filled_by(sample.graph.distances.size - 1, at => Node(at + 1))
+    nodes = sample.nodes()
     barred = nodes.filter(_ => rng.below(5) == 0)
     lengths = sample.graph.lengths_without(barred, sample.new)
     for node in nodes {
       ways = every_path(sample.hops.filter(step => not barred.has(step.to)), [], node)
       expect lengths.plain[node] == (ways.map(way => way.size).min() else unreached)
-      expect ways.all(
-        way => lengths.with_new[node] <= way.size or not way.any(step => sample.new.has(step))
-      )
+      expect ways.all(way => lengths.with_new[node] <= way.size or not sample.is_new(way))
     }
   }
 }
@@ -436,10 +434,10 @@ fn crowded_sample(edit rng: random.Rng, handlers: Int, crowd_size: Int) -> Crowd
   }
 
   Crowded {
-    small: Sample { hops: distinct.keys(), new: small_new, graph: Graph.new(7, distinct.keys()) },
+    small: sample_of(7, distinct.keys(), small_new),
     lengths,
     crowds,
-    large: Sample { graph: Graph.new(node_count, hops), hops, new },
+    large: sample_of(node_count, hops, new),
     goal: 6,
   }
 }
@@ -466,7 +464,7 @@ test "thousands of paths are skipped in time, however crowds of nodes lead to th
       not path.any(step => is_in_crowd[step.to])
     })
 
-    ways = if only_new { small.new_paths(goal) } else { every_path(small.hops, [], goal) }
+    ways = small.paths_to(goal, only_new)
     open = ways.filter(way => way[1..].any(step => crowds.has(step)))
     shortest = open.map(way => way.sum(step => lengths[step])).min()
     expect found.map(path => path.size)
