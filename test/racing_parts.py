@@ -1,7 +1,8 @@
 #!/usr/bin/env python3
 """Sends a build's parts to two copies of the server at once. Within one copy, they'd take turns."""
 from concurrent.futures import ThreadPoolExecutor
-from service import PORT, URL, build_of, call, run, serving
+from graphs import build_of, numbered
+from service import PORT, URL, App, run, serving
 
 
 def upload_for(platforms):
@@ -11,19 +12,16 @@ def upload_for(platforms):
     return build_of(platforms, ["click"] + slow, set(slow), ["click"], calls)
 
 
-def two_copies(ci, lead):
-    platforms = [f"p{n}" for n in range(16)]
+def two_copies(team):
+    app, platforms = App(team, "racing"), numbered("p", 16)
     with serving(PORT + 1) as other, ThreadPoolExecutor(16) as jobs:
         for build in range(10):
-            path = f"/apps/paint/builds/{build}"
-
             def send(n):
-                part = upload_for([platforms[n]])
-                return call(ci, "POST", path + "/parts", part, 201, quiet=True, url=[URL, other][n % 2])
+                return app.send_part(build, upload_for([platforms[n]]), url=[URL, other][n % 2])
 
             answers = list(jobs.map(send, range(16)))
             assert sorted(len(answer["platforms"]) for answer in answers) == list(range(1, 17))
-            call(ci, "PUT", path, upload_for(platforms), 200, quiet=True)
+            app.upload(build, upload_for(platforms), 200)
 
 
 run(two_copies)

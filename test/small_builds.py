@@ -1,32 +1,22 @@
 #!/usr/bin/env python3
 """Runs builds of at most 1,000 calls and 10,000 routes under baselines. Each has to get its answers."""
-from service import ADMIN, MAX_FUNCTIONS, build_of, call, run
+from graphs import MAX_FUNCTIONS, build_from, line, numbered
+from service import App, run, sizes_in
 
-PLATFORMS = [f"p{n}" for n in range(16)]
 
-
-def sizes_of_arrivals(ci, lead, app, baseline, added, spare_functions=0):
+def sizes_of_arrivals(app, baseline, added, spare_functions=0):
     """Gives the size of each chain in the report on a build that adds some calls to its baseline."""
-    call(ADMIN, "POST", "/apps", {"name": app}, 201, quiet=True)
-    for build, pairs in [("1", baseline), ("2", baseline + added)]:
+    def build_with(pairs):
         assert len(pairs) <= 1000
-        names = sorted({name for pair in pairs for name in pair}) + [f"spare{n}" for n in range(spare_functions)]
-        calls = [{"from": caller, "to": callee} for caller, callee in pairs]
-        upload = build_of(PLATFORMS, names, {"write"}, ["main"], calls)
-        call(ci, "PUT", f"/apps/{app}/builds/{build}", upload, 201, quiet=True)
+        return build_from(pairs, {"write"}, platforms=numbered("p", 16), spares=numbered("spare", spare_functions))
 
-    call(lead, "PUT", f"/apps/{app}/baseline", {"build": "1", "reason": "Old debt"}, quiet=True)
-    verdict = call(ci, "GET", f"/apps/{app}/builds/2/verdict")
-    assert [platform["causes"] for platform in verdict["platforms"]] == [1] * 16
-    refusal = call(lead, "PUT", f"/apps/{app}/baseline", {"build": "2", "reason": "Newer"}, 409)
-    assert refusal["code"] == "has_new_chains"
-    [cause] = call(ci, "GET", f"/apps/{app}/builds/2/report?chains=100")["causes"]
+    app.upload_baseline("1", build_with(baseline))
+    app.upload("2", build_with(baseline + added))
+    assert [platform["causes"] for platform in app.verdict("2")["platforms"]] == [1] * 16
+    app.expect_move_refused("2")
+    [cause] = app.causes("2", "chains=100")
     assert cause["has_more_chains"]
-    return [len(chain["steps"]) for chain in cause["chains"]]
-
-
-def line(names):
-    return list(zip(names, names[1:]))
+    return sizes_in(cause)
 
 
 def commands(count, root="main", goal="write"):
@@ -38,23 +28,23 @@ def commands(count, root="main", goal="write"):
     return baseline, [(f"on{n}", f"cmd{n}") for n in range(count)]
 
 
-def every_shape(ci, lead):
+def every_shape(team):
     for count in [30, 90]:
-        assert sizes_of_arrivals(ci, lead, f"commands-{count}", *commands(count)) == [5] * count + [6] * (100 - count)
+        assert sizes_of_arrivals(App(team, f"commands-{count}"), *commands(count)) == [5] * count + [6] * (100 - count)
 
-    assert sizes_of_arrivals(ci, lead, "spares", *commands(30), MAX_FUNCTIONS - 63) == [5] * 30 + [6] * 70
+    assert sizes_of_arrivals(App(team, "spares"), *commands(30), MAX_FUNCTIONS - 63) == [5] * 30 + [6] * 70
 
     # Each of 9,900 routes has over 400 steps.
     baseline, added = commands(99, root="f399")
-    baseline += line(["main"] + [f"f{n}" for n in range(400)])
-    assert sizes_of_arrivals(ci, lead, "long", baseline, added) == [405] * 99 + [406]
+    baseline += line(["main"] + numbered("f", 400))
+    assert sizes_of_arrivals(App(team, "long"), baseline, added) == [405] * 99 + [406]
 
     # Each f has a caller that a long line leads to, but only from x or y, which every route ends in.
     baseline, added = commands(60, root="f199", goal="x")
-    baseline += line(["main"] + [f"f{n}" for n in range(200)]) + line(["x", "y", "write"])
-    baseline += [("main", "x"), ("main", "y"), ("x", "d0"), ("y", "d0")] + line([f"d{n}" for n in range(200)])
+    baseline += line(["main"] + numbered("f", 200)) + line(["x", "y", "write"])
+    baseline += [("main", "x"), ("main", "y"), ("x", "d0"), ("y", "d0")] + line(numbered("d", 200))
     baseline += [("d199", f"f{n}") for n in range(200)]
-    assert sizes_of_arrivals(ci, lead, "dead-ends", baseline, added) == [207] * 60 + [208] * 40
+    assert sizes_of_arrivals(App(team, "dead-ends"), baseline, added) == [207] * 60 + [208] * 40
 
 
 run(every_shape)
