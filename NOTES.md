@@ -1,8 +1,7 @@
 # Notes
 
 ## Rules that must always hold
-A route is open on a platform if neither an excuse nor the app's baseline covers it there. The baseline
-is left out only when I ask to ignore it.
+README.md explains the words. The app's baseline counts in all of these, unless I ask to ignore it.
 
 1. A chain that I'm shown ends in its cause's slow function, and every call in it exists on each
    platform that it names.
@@ -27,8 +26,6 @@ is left out only when I ask to ignore it.
 - A chain is known by its functions' names, its handoffs and its kind of slow work. If any of those
   changes, it's a new chain, which the old excuse doesn't cover. A change of `location` doesn't count.
 - Two calls between the same functions with the same `via` are one call, on the platforms of both.
-- Chains start only at the entries that the build lists. A function that no entry reaches on a
-  platform is dead there, even if it hands work to the interface thread.
 - A chain carries on through a slow function, so any slow function that it calls is a cause too.
 
 ### Uploads and parts
@@ -51,8 +48,7 @@ is left out only when I ask to ignore it.
 - A report's filter that names nothing in the build is refused, and doesn't give an empty report. An
   empty filter is ignored, as is a name that a report doesn't read. But `baseline` has to be `ignore`,
   and can't be empty.
-- A report's `next` is a position in that build, and means nothing in another. If a part is added
-  between two pages, the second may repeat causes, and the first lacks the part's. An `after` that's
+- A report's `next` is a position in that build, and means nothing in another. An `after` that's
   past the last cause gives an empty page.
 - A verdict is checked in this order: its query (400), the app and the build (404), and `needs` (409).
 
