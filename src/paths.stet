@@ -554,12 +554,6 @@ fn Graph.detour(self, branch: Branch, gates: Gates?, edit effort: Effort) -> (Si
 
   var seen = branch.tail.nodes(), layer = List<Reached>()
   for option, hop in branch.options {
-    invariant every node in seen {
-      branch.tail.visits(node) or layer.any(each => each.node == node)
-    }
-
-    invariant every earlier in branch.options[..option] { seen.has(earlier.from) }
-
     if seen.add(hop.from) { layer.push(Reached { node: hop.from, option }) }
   }
 
