@@ -28,9 +28,11 @@ const lookup_work = 16
 // Most searches are over before they've done this much, which takes a few hundredths of a second.
 const cheap_work = 4_000_000
 
-// Each method waits until the searches have cost about as much as it would. These are those costs.
+// A larger graph is allowed this many scans more, since any search of it takes a few.
+const cheap_scans = 4
+
+// The gates and each survey wait until the searches have cost about as much as they would.
 const gate_lookups_per_node = 8
-const listing_scans = 4
 const survey_scans = 32
 
 // With fewer hops than this, it's as quick to give each branch a list of them all.
@@ -38,7 +40,7 @@ const busy_hop_count = 16
 
 fn usual_schedule(node_count: Size, hop_count: Size) -> Schedule {
   scan_work = node_count + hop_count
-  costly_work = cheap_work + listing_scans * scan_work
+  costly_work = cheap_work + cheap_scans * scan_work
   Schedule {
     gates_after: gate_lookups_per_node * node_count,
     listing_after: costly_work,
