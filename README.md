@@ -25,7 +25,7 @@ window, and your pipeline asks for a verdict on whether the build is clean.
 ## Running it
 
 The service keeps its data in Postgres 14 or later. These commands start it at port 8080, on a
-development database in the folder data/. It logs to server.log.
+development database that's kept from one run to the next. It logs to server.log.
 
 ```sh
 export ADMIN_TOKEN=$(openssl rand -hex 16)
@@ -205,7 +205,8 @@ api $LEAD /apps/paint/baseline -X PUT --json '{"build": "101", "reason": "What w
 A build that's sent in parts has the same limits, with what its parts share counted once. Its 128 MiB
 are counted as if it were one compact upload in which no call or entry lists its `platforms`. Each of a
 function's different locations counts once, as a `location` field would. A build's parts take turns, and
-the wait counts toward their 2 minutes.
+the wait counts toward their 2 minutes. Sixteen of the largest at once can take a minute, and several
+gigabytes in all.
 
 A build with at most 1,000 calls and 10,000 routes on each platform gets its answers in time however it
 recurses, and whatever the baseline. These times are typical on four cores:
